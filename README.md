@@ -1,0 +1,3 @@
+# frames
+
+A full-screen terminal browser for folders of rendered animation frames.

@@ -1,0 +1,67 @@
+// These tests run the real main on a fake terminal. Time is simulated, so waiting takes no time.
+import sockets { FakeSignals }
+import system { FakeDisk, FakeEnv, FakeLog, FakeStdin, FakeStdout }
+import unix { FakeTerminal }
+import extra/tui
+
+// v001 is whole. In v002, frame 2 is missing and frame 3 is empty.
+fn disk_with_renders() -> FakeDisk {
+  var disk = FakeDisk.new()
+  for frame in 1..=4 {
+    disk.write_file("renders/intro_v001.000{frame}.exr", "pixels")
+  }
+
+  for frame in [1, 4] {
+    disk.write_file("renders/intro_v002.000{frame}.exr", "pixels")
+  }
+
+  disk.write_file("renders/intro_v002.0003.exr", "")
+  disk
+}
+
+with Env = FakeEnv { vars: Map(), arguments: ["renders"] },
+  Fs, Disk, FileInfo, FileControl = disk_with_renders(),
+  Log = FakeLog.new(),
+  Signals = FakeSignals.new(),
+  Stdin = FakeStdin { input: [], stays_open: true },
+  Stdout, Console = FakeStdout.new(),
+  Terminal = FakeTerminal.new()
+
+// What the terminal showed just before the program left its screen.
+fn last_screen() -> Text {
+  var pane = tui.Pane.new(80, 24, 0)
+  output = Stdout.out
+  _ = pane.push(output.cut_bytes("\x1b[?1049l").0)
+  pane.frame(0).text()
+}
+
+test "q quits, and the terminal is put back" {
+  // If the q were lost, the program would rightly keep running.
+  run_as_written()
+  Stdin.after(2s, "q")
+  expect main() == 0 and Terminal.mode is :normal
+  expect last_screen().contains("7 files")
+}
+
+test "Ctrl-C isn't a success" {
+  run_as_written()
+  Stdin.after(1s, "\x03")
+  expect main() == 130
+}
+
+test "the terminal is put back after SIGTERM" {
+  run_as_written()  // If the signal were lost, the program would rightly keep running.
+  Signals.after(1s, :term)
+  _ = main()
+  expect Terminal.mode is :normal and Signals.exit_signal == :term
+}
+
+test "it says so if there's no terminal" {
+  Terminal.attached = false
+  expect main() == 1 and Log.lines.any(line => line.contains("can't use the terminal"))
+}
+
+test "it says so if the folder isn't there" {
+  Env.arguments = ["nowhere"]
+  expect main() == 1 and Log.lines.any(line => line.contains("no such file or folder"))
+}
