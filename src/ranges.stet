@@ -1,0 +1,157 @@
+// Sets of frame numbers, held as ranges, so that a stray frame 99999999 costs nothing.
+
+// Eighteen digits leave room to subtract one frame from another.
+pub type Frame = Int where -999_999_999_999_999_999 <= it <= 999_999_999_999_999_999
+
+// Both ends are included.
+pub data Span { first: Frame, last: Frame } where first <= last
+
+pub fn Span.has(self, frame: Int) -> Bool { @first <= frame <= @last }
+
+pub fn Span.count(self) -> Int { @last - @first + 1 }
+
+pub fn Span.text(self) -> Text {
+  if @first == @last { "{@first}" } else { "{@first}-{@last}" }
+}
+
+// Reads what `text` writes, such as "7", "1-100" or "-5--1".
+pub fn Span.read(text: Str) -> Span? {
+  (from, to) = cut_range(text)
+  first = try Frame.of(try from.to_int())
+  last = try Frame.of(try to.to_int())
+  if first <= last { Span { first, last } } else { none }
+}
+
+// A dash at the very start is a minus sign.
+fn cut_range(text: [u8]) -> ([u8], [u8]) {
+  for at in 1..text.size {
+    if text[at] == '-' { return (text[..at], text[at + 1..]) }
+  }
+
+  (text, text)
+}
+
+pub spec fn covers(spans: [Span], frame: Int) -> Bool {
+  any span in spans { span.first <= frame <= span.last }
+}
+
+// The spans are in order, and no two could be joined.
+pub spec fn is_compact(spans: [Span]) -> Bool {
+  every i in 0..spans.size {
+    every j in i + 1..spans.size { spans[i].last + 1 < spans[j].first }
+  }
+}
+
+pub type FrameSet { pub readonly spans: List<Span> }
+  claim is_compact(@spans)
+
+pub fn FrameSet.of_span(span: Span) -> FrameSet {
+  claim every frame: Int { result.has(frame) == span.has(frame) }
+
+  FrameSet { spans: [span] }
+}
+
+// The frames may come in any order, and more than once.
+pub fn FrameSet.of(frames: [Frame]) -> FrameSet {
+  claim every frame: Int {
+    result.has(frame) == any given in frames { given == frame }
+  }
+
+  var spans = List<Span>()
+  sorted = frames.sorted()
+  for at, next in sorted {
+    invariant is_compact(spans)
+    invariant (at == 0) == (spans.size == 0)
+    invariant if at > 0 { spans[spans.size - 1].last == sorted[at - 1] }
+    invariant every frame: Int {
+      covers(spans, frame) == any i in 0..at { sorted[i] == frame }
+    }
+
+    if spans.last() is some(span) and next <= span.last + 1 {
+      spans[spans.size - 1] = Span { first: span.first, last: next }
+    } else {
+      spans.push(Span { first: next, last: next })
+    }
+  }
+
+  FrameSet { spans }
+}
+
+pub spec fn FrameSet.has(self, frame: Int) -> Bool { covers(@spans, frame) }
+
+pub fn FrameSet.is_empty(self) -> Bool {
+  claim result == every frame: Int { not @has(frame) }
+
+  prove if @spans.size > 0 { @has(@spans[0].first) }
+  @spans.is_empty()
+}
+
+pub fn FrameSet.count(self) -> Int { @spans.sum(span => span.count()) }
+
+pub fn FrameSet.overlaps(self, other: Span) -> Bool {
+  at = @spans.partition_point(span => span.last < other.first)
+  at < @spans.size and @spans[at].first <= other.last
+}
+
+pub fn FrameSet.without(self, other: FrameSet) -> FrameSet {
+  claim every frame: Int { result.has(frame) == (@has(frame) and not other.has(frame)) }
+
+  var kept = List<Span>()
+  for at, span in @spans {
+    invariant is_compact(kept)
+    invariant every done in kept { at > 0 and done.last <= @spans[at - 1].last }
+    invariant every frame: Int {
+      covers(kept, frame) == (covers(@spans[..at], frame) and not other.has(frame))
+    }
+
+    kept += other.gaps_in(span).spans
+  }
+
+  FrameSet { spans: kept }
+}
+
+pub fn FrameSet.shared_with(self, other: FrameSet) -> FrameSet {
+  claim every frame: Int { result.has(frame) == (@has(frame) and other.has(frame)) }
+
+  @without(@without(other))
+}
+
+// Returns the frames of `whole` that aren't in this set.
+pub fn FrameSet.gaps_in(self, whole: Span) -> FrameSet {
+  claim every frame: Int { result.has(frame) == (whole.has(frame) and not @has(frame)) }
+  claim every gap in result.spans { whole.first <= gap.first and gap.last <= whole.last }
+
+  var gaps = List<Span>(), next: Int = whole.first
+  var at = @spans.partition_point(span => span.last < whole.first)
+  while at < @spans.size and @spans[at].first <= whole.last {
+    invariant at <= @spans.size and whole.first <= next and is_compact(gaps)
+    invariant every i in 0..at { @spans[i].last < next }
+    invariant every i in at..@spans.size { next <= @spans[i].last }
+    invariant every gap in gaps {
+      whole.first <= gap.first and gap.last <= whole.last and gap.last + 1 < next
+    }
+
+    invariant every frame: Int {
+      covers(gaps, frame) == (whole.first <= frame < next and not @has(frame))
+    }
+
+    span = @spans[at]
+    if next < span.first { gaps.push(Span { first: next, last: span.first - 1 }) }
+    next = span.last + 1
+    at += 1
+  }
+
+  if next <= whole.last { gaps.push(Span { first: next, last: whole.last }) }
+  FrameSet { spans: gaps }
+}
+
+// Writes the set as a render queue takes it, as in "1-4,7,10-12". An empty set is an empty text.
+pub fn FrameSet.text(self) -> Text {
+  var text = ""
+  for at, span in @spans {
+    if at > 0 { text.push(',') }
+    text.add(span.text())
+  }
+
+  text
+}
