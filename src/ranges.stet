@@ -1,4 +1,5 @@
 // Sets of frame numbers, held as ranges, so that a stray frame 99999999 costs nothing.
+part proofs/ranges
 
 // Eighteen digits leave room to subtract one frame from another.
 pub type Frame = Int where -999_999_999_999_999_999 <= it <= 999_999_999_999_999_999
@@ -10,7 +11,14 @@ pub fn Span.has(self, frame: Int) -> Bool { @first <= frame <= @last }
 
 pub fn Span.count(self) -> Int { @last - @first + 1 }
 
+pub spec fn printed_span(span: Span) -> [u8] {
+  if span.first == span.last { return signed_decimal(span.first) }
+  signed_decimal(span.first) + ['-'] + signed_decimal(span.last)
+}
+
 pub fn Span.text(self) -> Text {
+  claim result == printed_span(self)
+
   if @first == @last { "{@first}" } else { "{@first}-{@last}" }
 }
 
@@ -145,12 +153,33 @@ pub fn FrameSet.gaps_in(self, whole: Span) -> FrameSet {
   FrameSet { spans: gaps }
 }
 
+// How a reader expands one printed range: it's a number, or two with a dash between them.
+pub spec fn range_names(range: [u8], frame: Int) -> Bool {
+  if range.size == 0 { return false }
+  dash = range[1..].find('-') else return parsed_int(range) == frame
+  parsed_int(range[..dash + 1]) is some(first)
+    and parsed_int(range[dash + 2..]) is some(last)
+    and first <= frame <= last
+}
+
+pub spec fn expands_to(text: [u8], frame: Int) -> Bool {
+  any range in text.parts(',') { range_names(range, frame) }
+}
+
 // Writes the set as a render queue takes it, as in "1-4,7,10-12". An empty set is an empty text.
 pub fn FrameSet.text(self) -> Text {
+  claim every frame: Int { expands_to(result, frame) == @has(frame) }
+
   var text = ""
   for at, span in @spans {
+    invariant text == printed(@spans[..at])
+
     if at > 0 { text.push(',') }
     text.add(span.text())
+  }
+
+  prove every frame: Int { expands_to(text, frame) == @has(frame) } by {
+    printed_expands(@spans, frame)
   }
 
   text
