@@ -1,0 +1,100 @@
+fn frame_in(stem: Str) -> Frame? { find_frame(stem, [])?.frame }
+
+fn version(text: Str) -> VersionNumber { VersionNumber.read(text) else panic("not a version") }
+
+fn versions_in(name: Str) -> List<VersionNumber> { find_versions(name).map(mark => mark.number) }
+
+test "the frame is found among other numbers" {
+  stem = each(
+    "12",
+    "0012",
+    "sh010_v003.0012",
+    "sh010_v003_0012",
+    "sh010.0012.v003",
+    "sh010_0012v003",
+    "shot_0010_beauty0012",
+    "shot_010_frame12",
+    "frame0012_v2",
+    "a.0012.mask2",
+    "a.12.depth",
+    "a.0012_1920x1080",
+    "a.0012.4k",
+    "a.0012_24fps",
+    "env0012",
+    "UV0012",
+    "motion_v.0012",
+    "a-0012",
+    "a - 0012",
+    "a_v1.2.0012",
+    "é0012",
+    "a.0012.version_0007",
+  )
+  expect frame_in(stem) == 12
+}
+
+test "a frame may be negative" {
+  expect frame_in(each("a.-005", "a_-5", "-005", "a.-005.v2")) == -5
+}
+
+test "a still has no frame" {
+  stem = each(
+    "",
+    "poster",
+    "sh010_v003",
+    "v0003",
+    "logoV0003",
+    "sh010v3",
+    "a_ver12",
+    "a_Version 0012",
+    "a_v_003",
+    "a_v2b",
+    "sh010_beauty",
+    "a_1920x1080",
+    "a.1000000000000000000",
+  )
+  expect frame_in(stem) is none
+}
+
+test "a number that belongs to a folder's name isn't a frame" {
+  expect find_frame("shot_0010_v003", ["shot_0010", "v003"]) is none
+  expect find_frame("shot_0010.0010", ["shot_0010", "0010"])?.start == 10
+}
+
+test "a version and a frame are told apart in either order" (number: u16, frame: u32) {
+  for label in ["v", "V", "ver", "version_"] {
+    for gap in [".", "_", "-", " "] {
+      for width in [1, 4] {
+        marked = "{label}{Int(number).zero_pad(width)}"
+        padded = Int(frame).zero_pad(width)
+        expect frame_in("sh010{gap}{marked}{gap}{padded}") == Int(frame)
+        expect frame_in("sh010{gap}{padded}{gap}{marked}") == Int(frame)
+        expect frame_in("sh010{gap}{marked}") is none
+        expect versions_in("sh010{gap}{marked}") == [VersionNumber { numbers: [number] }]
+      }
+    }
+  }
+}
+
+test "versions are read with their dots and letters" {
+  expect versions_in("a_v1.2_b_V03C") == [version("1.2"), version("3c")]
+  expect versions_in("a_v2beauty") == [version("2")]
+  expect versions_in("env2_aov3_server4").is_empty()
+}
+
+test "versions are ordered by their numbers" {
+  ordered = [
+    VersionNumber {},
+    version("0"),
+    version("2"),
+    version("2b"),
+    version("2.1"),
+    version("010"),
+  ]
+  for at in 1..ordered.size { expect ordered[at - 1] < ordered[at] }
+}
+
+expect natural_key("sh2") < natural_key("SH10")
+
+test "any name can be looked at" (name: Text) {
+  _ = (find_frame(name, []), find_versions(name), natural_key(name))
+}
