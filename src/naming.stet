@@ -1,0 +1,208 @@
+// Works out which shot, version, layer and frame a file's path stands for.
+import ./numbering { VersionNumber, separators }
+import ./ranges { Frame }
+
+// All that the files of one sequence have in common.
+pub data Identity {
+  shot: Text,
+  version: VersionNumber,
+  version_label: Text,
+  layer: Text,
+  extension: Text,
+  // The path on each side of the frame number.
+  head: Text,
+  tail: Text,
+}
+
+pub data Name { identity: Identity, frame: Frame }
+
+pub table NotAFrame | reason: Str {
+  not_an_image      | "not an image"
+  unnumbered        | "no frame number"
+}
+
+// These stand in for a part that the path doesn't have.
+pub const unnamed_shot = "."
+pub const unversioned = "unversioned"
+pub const main_layer = "main"
+
+const image_extensions: Set<Text> = word_set("""
+  avif bmp cin dng dpx exr gif hdr heic iff j2c j2k jp2 jpeg jpg jxl pic png ppm psb psd rgb rgba
+  rla rpf sgi sxr tga tif tiff vrimg webp
+  """)
+
+// The names that renderers give to passes.
+const layer_words: Set<Text> = word_set("""
+  albedo alpha ao background beauty bg coat crypto cryptomatte depth diff diffuse direct emission
+  fg foreground gi indirect mask matte mist motionvector motionvectors mv normal normals occlusion
+  position reflection refraction rgb rgba shadow shadows spec specular sss transmission uv
+  velocity z zdepth
+  """)
+
+// Just before a frame number, these say only that it is one.
+const frame_words: Set<Text> = word_set("f frame image img")
+
+fn word_set(text: Str) -> Set<Text> { Set.of(text.words().map(word => "{word}")) }
+
+// `gap` is the separator before the word.
+data Word { gap: Text, text: Text, is_after_version: Bool = false, is_layer: Bool = false }
+
+// A folder's name, or the file's without its frame number.
+data Level { words: List<Word>, version: (VersionNumber, Text)? }
+
+// Returns an image's path without its extension, and that extension.
+pub fn cut_extension(path: Str) -> (Str, Str) {
+  (rest, some(extension)) = path.cut_last('.') else fail NotAFrame.not_an_image
+  if not image_extensions.has(extension.lower_ascii()) { fail NotAFrame.not_an_image }
+  (rest, extension)
+}
+
+pub fn guess(path: Str) -> Name {
+  (rest, extension) = cut_extension(path)
+  var folders = rest.split('/').list()
+  stem = folders.pop() else panic("a split has at least one part")
+  mark = numbering.find_frame(stem, folders) else fail NotAFrame.unnumbered
+
+  var names = folders.map(folder => "{folder}")
+  names.push(without_frame(stem, mark))
+  var levels = names.map(name => read_level(name))
+  versioned = version_level(levels)
+  (version, version_label) = level_version(levels, versioned) else (VersionNumber {}, unversioned)
+
+  // Above the version, as in project_v2/intro_v7, another one is just part of a name.
+  for at in 0..(versioned else 0) {
+    levels[at] = Level { words: words_of(names[at]), version: none }
+  }
+
+  drop_repeats(edit levels)
+  mark_layer(edit levels, versioned)
+
+  stem_start = rest.size - stem.size
+  identity = Identity {
+    shot: join_words(levels, is_layer: false) else unnamed_shot,
+    version,
+    version_label,
+    layer: join_words(levels, is_layer: true) else main_layer,
+    extension,
+    head: path[..stem_start + mark.start],
+    tail: path[stem_start + mark.end..],
+  }
+
+  Name { identity, frame: mark.frame }
+}
+
+fn without_frame(stem: Str, mark: numbering.FrameMark) -> Text {
+  var before = words_of(stem[..mark.start])
+  if before.last() is some(word) and frame_words.has(word.text.lower_ascii()) { _ = before.pop() }
+  before.map(word => word.gap + word.text).join("") + "_" + stem[mark.end..].trim_chars(separators)
+}
+
+fn words_of(name: Str) -> List<Word> {
+  var words = List<Word>(), start = name.bytes.skip(0, separators), gap = "_"
+  while start < name.size {
+    end = start + (name[start..].find_in(separators) else (name.size - start))
+    words.push(Word { gap, text: name[start..end] })
+    start = name.bytes.skip(end, separators)
+    gap = name[end..start]
+  }
+
+  words
+}
+
+fn read_level(name: Str) -> Level {
+  marks = numbering.find_versions(name)
+  mark = marks.last() else return Level { words: words_of(name), version: none }
+  after = words_of(name[mark.end..]).map(word => Word { ..word, is_after_version: true })
+  Level {
+    words: words_of(name[..mark.start]) + after,
+    version: (mark.number, "{name[mark.start..mark.end]}"),
+  }
+}
+
+// Finds the level that gives the version. That's the innermost with one, unless it only repeats a
+// folder above it, as in v3/intro_v3 or intro_v3/intro_trees_v3.
+fn version_level(levels: [Level]) -> Size? {
+  innermost = try levels.last_where(level => level.version is not none)
+  levels.find_where(level => {
+    level.version is not none and level.words.all(word => {
+      word.is_after_version or innermost.words.any(inner => is_same_word(inner, word))
+    })
+  })
+}
+
+fn level_version(levels: [Level], at: Size?) -> (VersionNumber, Text)? { levels[try at].version }
+
+fn is_same_word(a: Word, b: Word) -> Bool { a.text.equals_no_case_ascii(b.text) }
+
+// A name often repeats the folders above it, as in sh010/beauty/sh010_beauty.
+fn drop_repeats(edit levels: List<Level>) {
+  for inner in 1..levels.size {
+    for outer in 0..inner {
+      phrase = copy levels[outer].words
+      if find_phrase(levels[inner].words, phrase) is some(at) {
+        levels[inner].words.remove_range(at, at + phrase.size)
+      }
+    }
+  }
+}
+
+fn find_phrase(words: [Word], phrase: [Word]) -> Size? {
+  for start in 0..=words.size - phrase.size {
+    if every i in 0..phrase.size { is_same_word(words[start + i], phrase[i]) } { return start }
+  }
+
+  none
+}
+
+// The layer is what follows the version, and any passes that end a name. A code such as sh010
+// overrules both: it ends the shot's name, wherever it is.
+fn mark_layer(edit levels: List<Level>, versioned: Size?) {
+  for at, edit level in levels {
+    is_below_version = versioned is some(above) and above < at
+    last_other = level.words.find_last_where(word => {
+      not word.is_after_version and not layer_words.has(word.text.lower_ascii())
+    })
+
+    for place, edit word in level.words {
+      word.is_layer = is_below_version or not (last_other is some(last) and place <= last)
+    }
+  }
+
+  coded = levels.find_last_where(level => find_shot_code(level.words) is not none) else return
+  code = find_shot_code(levels[coded].words) else panic("the code was just found")
+  for at in coded..levels.size {
+    for place, edit word in levels[at].words { word.is_layer = at > coded or place > code }
+  }
+}
+
+// Finds the last word of a code such as sh010, shot_20 or sh_010_020.
+fn find_shot_code(words: [Word]) -> Size? {
+  for at, word in reverse words {
+    text = word.text.lower_ascii()
+    number = text.strip_prefix("shot") else text.strip_prefix("sh") else continue
+    var last = at
+    while words.get(last + 1) is some(next)
+        and starts_with_digit(next.text)
+        and not next.is_after_version {
+      last += 1
+    }
+
+    if starts_with_digit(number) or (number.is_empty() and last > at) { return last }
+  }
+
+  none
+}
+
+fn starts_with_digit(text: Str) -> Bool { text.get(0) is some(byte) and byte.is_digit() }
+
+fn join_words(levels: [Level], is_layer: Bool) -> Text? {
+  var joined = ""
+  for level in levels {
+    for at, word in level.words.filter(word => word.is_layer == is_layer) {
+      if at > 0 { joined.add(word.gap) } else if not joined.is_empty() { joined.push('/') }
+      joined.add(word.text)
+    }
+  }
+
+  if joined.is_empty() { none } else { joined }
+}

@@ -1,0 +1,70 @@
+fn read(path: Str) -> Text {
+  Name { identity, frame } = guess(path)
+  "{identity.shot} | {identity.version_label} | {identity.layer} | {frame}"
+}
+
+test "the usual layouts of a coded shot all read alike" {
+  path = each(
+    "sh010/v003/trees/sh010_trees_v003.1001.exr",
+    "sh010/trees/v003/sh010_trees_v003.1001.exr",
+    "sh010/sh010_trees_v003/sh010_trees_v003.1001.exr",
+    "sh010/v003/trees/frame_1001.PNG",
+    "sh010_trees_v003.1001.exr",
+    "sh010_v003_trees1001.tif",
+    "sh010v003.1001.trees.exr",
+    "sh010_trees.1001.v003.exr",
+    "v003/sh010/trees/1001.exr",
+    "v003/trees/sh010_trees_v003.1001.exr",
+  )
+  expect read(path) == "sh010 | v003 | trees | 1001"
+}
+
+test "a shot with no code ends at its version or at a pass" {
+  path = each(
+    "logo reveal/v2/depth/0007.png",
+    "logo reveal/depth/v2/0007.png",
+    "logo reveal/depth/logo_reveal_depth_v2.0007.png",
+    "logo reveal_depth_v2.0007.png",
+    "logo reveal_v2/logo reveal_depth_v2.0007.png",
+    "logo reveal v2 depth 0007.png",
+  )
+  expect read(path) == "logo reveal | v2 | depth | 7"
+}
+
+test "the folders above a shot are part of its name" {
+  expect read("ep_01/sh_01/v1/0001.png") == "ep_01/sh_01 | v1 | main | 1"
+  expect read("2027-01-07/intro/v1/0001.png") == "2027-01-07/intro | v1 | main | 1"
+  expect read("project_v2/intro_v7.0001.png") == "project_v2/intro | v7 | main | 1"
+}
+
+test "words that only look like a code or a version stay in the name" {
+  expect read("shot_010_020_fog_v1.0001.png") == "shot_010_020 | v1 | fog | 1"
+  expect read("ship_wide_v1.0001.png") == "ship_wide | v1 | main | 1"
+  expect read("v8_engine_v002.0001.png") == "v8_engine | v002 | main | 1"
+}
+
+test "a version's folder overrules the files that were copied into it" {
+  expect read("intro/v004/intro_v003.0001.png") == "intro | v004 | main | 1"
+}
+
+test "parts that are left out get stand-ins" {
+  expect read("0001.png") == ". | unversioned | main | 1"
+  expect read("intro/beauty/intro.-002.png") == "intro | unversioned | beauty | -2"
+}
+
+test "other files are refused with a reason" {
+  expect guess(each("notes", "intro.0001.txt", "a.0001.exr.tmp", "a.png/b1")) fails :not_an_image
+  expect guess(each("sh010_v003.exr", "0001/poster.png")) fails :unnumbered
+}
+
+const pieces: List<Text> = [
+  "sh010", "shot", "v2", "V", "version", "_", ".", "-", "/", " ", "0001", "7", "depth", "é",
+  "frame",
+]
+
+test "a path is its head, its frame and its tail" (choices: List<u8>) {
+  path = choices.map(choice => pieces[choice % pieces.size]).join("") + ".exr"
+  Name { identity, frame } = guess(path) catch :unnumbered { return }
+  expect path.strip_prefix(identity.head)?.strip_suffix(identity.tail)?.to_int() == frame
+  expect not identity.shot.is_empty() and not identity.layer.is_empty()
+}
