@@ -1,0 +1,107 @@
+// Folds a listing's files into sequences, and groups those by shot, version and layer.
+import ./naming { Identity }
+import ./numbering
+import ./scan { LeftOut, Listing }
+import ./sequence { Sequence }
+import ./shots { Choices, Shot, Version }
+import ./suspects { FrameFile }
+
+pub data Catalog {
+  shots: List<Frozen<Shot>>,
+  frame_count: Int,
+  sequence_count: Int,
+  skipped: List<LeftOut>,
+  unreadable: List<LeftOut>,
+}
+
+// `number` is the frame as the file's name spells it.
+data SpelledFile { number: Text, file: FrameFile }
+
+data Found { identity: Identity, sequence: Sequence }
+
+// `choices_for` takes a shot's name.
+pub fn fold(listing: Listing, choices_for: fn(Str) -> Choices) -> Catalog {
+  var by_identity = Map<Identity, List<SpelledFile>>(), skipped = copy listing.skipped
+  for file in listing.files {
+    name = naming.guess(file.path) catch e {
+      skipped.push(LeftOut { path: file.path, reason: e.reason })
+      continue
+    }
+
+    by_identity.get_or_insert(name.identity, []).push(SpelledFile {
+      number: file.path[name.identity.head.size..file.path.size - name.identity.tail.size],
+      file: FrameFile { frame: name.frame, size: file.size, modified: file.modified },
+    })
+  }
+
+  var sequences = List<Found>()
+  for identity, files in by_identity { sequences += split_by_padding(identity, files) }
+
+  var shots = sequences
+    .group_by(found => found.identity.shot)
+    .map((name, found) => { Frozen.of(make_shot(name, found, choices_for(name))) })
+  shots.sort_by(shot => numbering.natural_key(shot.name))
+
+  Catalog {
+    shots,
+    frame_count: sequences.sum(found => found.sequence.files.size),
+    sequence_count: sequences.size,
+    skipped,
+    unreadable: listing.unreadable,
+  }
+}
+
+// A compositor that reads a.####.exr won't find a.07.exr, so that's another sequence. A number with
+// no leading zero goes with the widest padding that could have written it.
+fn split_by_padding(identity: Identity, files: [SpelledFile]) -> List<Found> {
+  widths = Set.of(files.filter_map(spelled => padded_width(spelled.number))).keys()
+  by_width =
+    files.group_by(spelled => widths.filter(width => width <= spelled.number.size).max() else 1)
+  by_width.map((_, members) => {
+    digits = members.map(spelled => spelled.number.size).min() else panic("a group has a member")
+    path = identity.head + "#".repeat(digits) + identity.tail
+    Found { identity, sequence: Sequence.new(path, members.map(spelled => spelled.file)) }
+  })
+}
+
+// A negative number shows no width, since renderers disagree on whether its sign counts.
+fn padded_width(number: Str) -> Int? {
+  if number.starts_with("0") { number.size } else { none }
+}
+
+fn make_shot(name: Str, sequences: [Found], choices: Choices) -> Shot {
+  by_version = sequences.group_by(found => found.identity.version)
+  var in_several_formats = Set<Text>()
+  for _, members in by_version {
+    for layer, alike in members.group_by(found => found.identity.layer) {
+      if alike.any(found => found.identity.extension != alike[0].identity.extension) {
+        in_several_formats.add(layer)
+      }
+    }
+  }
+
+  versions = by_version.map((_, members) => make_version(members, in_several_formats))
+
+  // If only excused layers are left since an earlier scan, they're required again.
+  Shot.of(name, versions, choices)
+    else Shot.of(name, versions, Choices { range: choices.range })
+    else panic("a shot has a sequence")
+}
+
+// Each sequence gets a layer of its own, even if several have the same name.
+fn make_version(sequences: [Found], in_several_formats: Set<Text>) -> Version {
+  var layers = Map<Text, Sequence>()
+  for Found { identity, sequence } in sequences {
+    suffix = if in_several_formats.has(identity.layer) { ".{identity.extension}" } else { "" }
+    var layer = identity.layer + suffix, copies = 1
+    while layers.has(layer) {
+      copies += 1
+      layer = "{identity.layer}{suffix}~{copies}"
+    }
+
+    layers[layer] = sequence
+  }
+
+  first = sequences[0].identity
+  Version { number: first.version, label: first.version_label, layers }
+}

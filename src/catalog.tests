@@ -1,0 +1,64 @@
+import ./samples { listing_of }
+
+fn layers_of(paths: [Str]) -> List<Text> {
+  fold(listing_of(paths), _ => Choices {}).shots
+    .flat_map(shot => shot.versions.flat_map(version => {
+      version.layers.map(
+        (layer, found) => "{shot.name} {version.label} {layer} {found.filled.text()}"
+      )
+    }))
+}
+
+test "files are grouped by shot, version and layer" {
+  expect layers_of([
+    "sh10_v1.1.exr", "sh2_v9_a.1.exr", "sh2_v9_a.2.exr", "sh2_v9_b.2.exr", "sh2_v10_a.4.exr",
+  ]) == ["sh2 v10 a 4", "sh2 v9 a 1-2", "sh2 v9 b 2", "sh10 v1 main 1"]
+}
+
+test "a preview in another format fills no gap" {
+  expect layers_of(["a_v1.1.exr", "a_v1.2.jpg", "a_v2.1.exr"])
+    == ["a v2 main.exr 1", "a v1 main.exr 1", "a v1 main.jpg 2"]
+}
+
+test "a layer may change its format from one version to the next" {
+  expect layers_of(["a_v1.1.jpg", "a_v2.1.exr"]) == ["a v2 main 1", "a v1 main 1"]
+}
+
+test "a sequence that's spelled or padded differently fills no gap" {
+  other = each("a_v1_0002.exr", "a_v01.0002.exr", "a/a_v1.0002.exr", "a_v1.02.exr", "a_v1.2.exr")
+  expect layers_of(["a_v1.0001.exr", "a_v1.0003.exr", other]) == ["a v1 main 1,3", "a v1 main~2 2"]
+}
+
+test "numbers may outgrow their padding, or go below zero" {
+  expect layers_of(["a.0.png", "a.9.png", "a.10.png"]) == ["a unversioned main 0,9-10"]
+  expect layers_of(["a.099.png", "a.100.png", "a.1000.png"]) == ["a unversioned main 99-100,1000"]
+  expect layers_of([each("a.-001.png", "a.-0001.png"), "a.0000.png"]) == ["a unversioned main -1-0"]
+}
+
+test "a shot is kept when all its layers were excused" {
+  catalog = fold(listing_of(["a.1.png"]), _ => Choices { excused: Set.of(["main"]) })
+  expect catalog.shots[0].required.layers == ["main"]
+}
+
+const pieces: List<Text> = ["sh1", "v2", "v02", "_", ".", "/", "01", "1", "2", "depth", "a"]
+
+test "every file is in one sequence, or is named as skipped" (names: List<(List<u8>, Bool)>) {
+  var listing = Listing {}
+  for size, (choices, is_exr) in names {
+    path = choices.map(choice => pieces[choice % pieces.size]).join("")
+      + if is_exr { ".exr" } else { ".png" }
+    listing.files.push(scan.File { path, size, modified: Moment.epoch() })
+  }
+
+  // Each file has a size of its own, which tells it from the others.
+  catalog = fold(listing, _ => Choices {})
+  sizes = catalog.shots.flat_map(shot => shot.versions.flat_map(version => {
+    version.layers.values().flat_map(found => found.files.map(file => file.size))
+  }))
+
+  expect sizes.size == catalog.frame_count
+  for file in listing.files {
+    is_skipped = catalog.skipped.any(entry => entry.path == file.path)
+    expect sizes.count(size => size == file.size) == Int(not is_skipped)
+  }
+}

@@ -1,0 +1,196 @@
+// A shot's versions: what they need to be complete, and which can supply each frame.
+import ./numbering { VersionNumber }
+import ./ranges { FrameSet, Span }
+import ./sequence { Sequence, has_nonempty_file }
+
+pub data Version { number: VersionNumber, label: Text, layers: Map<Text, Sequence> }
+
+// What the user has said about a shot. Without a range, one is guessed from the files.
+pub data Choices { range: Span? = none, excused: Set<Text> = Set() }
+
+pub data Requirement { frames: Span, layers: List<Text> }
+
+pub type Shot {
+  pub readonly name: Text,
+  pub readonly versions: List<Version>,
+  // Every layer that any version has, whether or not it's excused.
+  pub readonly layers: List<Text>,
+  pub readonly choices: Choices,
+  pub readonly required: Requirement,
+}
+  // The newest version comes first.
+  claim every i in 0..@versions.size {
+    every j in i + 1..@versions.size { not (@versions[i].number < @versions[j].number) }
+  }
+
+  // A layer that one version has is asked of them all, unless the user has excused it.
+  claim every version in @versions {
+    every layer, _ in version.layers { @choices.excused.has(layer) or @required.layers.has(layer) }
+  }
+  claim if @choices.range is some(range) { @required.frames == range }
+  claim @required.layers.size > 0
+
+// Returns none if that leaves no layer to require, since any version would then be complete.
+pub fn Shot.of(name: Str, found: [Version], take choices: Choices) -> Shot? {
+  versions = found.sorted_by(version => version.number).reversed()
+  layers = layer_names(versions)
+  required_layers = layers.filter(layer => not choices.excused.has(layer))
+  if required_layers.is_empty() { return none }
+
+  frames = choices.range else guess_range(versions, choices.excused)
+  Shot {
+    name,
+    versions,
+    layers,
+    choices,
+    required: Requirement { frames, layers: required_layers },
+  }
+}
+
+fn layer_names(versions: [Version]) -> List<Text> {
+  claim every version in versions {
+    every layer, _ in version.layers { result.has(layer) }
+  }
+
+  var names = Set<Text>()
+  for at, version in versions {
+    invariant every done in versions[..at] {
+      every layer, _ in done.layers { names.has(layer) }
+    }
+
+    for layer, _ in version.layers { names.add(layer) }
+  }
+
+  prove every version in versions {
+    every layer, _ in version.layers { names.has(layer) }
+  }
+
+  var sorted = names.keys()
+  sorted.sort_by(layer => numbering.natural_key(layer))
+  prove every layer in names { sorted.has(layer) }
+  sorted
+}
+
+fn guess_range(versions: [Version], excused: Set<Text>) -> Span {
+  extents = versions.flat_map(version => version.layers.filter_map((layer, found) => {
+    if excused.has(layer) { none } else { some(found.extent) }
+  }))
+
+  Span {
+    first: extents.map(extent => extent.first).min() else panic("a layer is required"),
+    last: extents.map(extent => extent.last).max() else panic("a layer is required"),
+  }
+}
+
+// Every required layer has a nonempty file for this frame.
+pub spec fn has_frame(version: Version, required: Requirement, frame: Int) -> Bool {
+  every layer in required.layers {
+    version.layers.get(layer) is some(found) and has_nonempty_file(found.files, frame)
+  }
+}
+
+pub spec fn has_every_frame(version: Version, required: Requirement) -> Bool {
+  every frame: Int {
+    if required.frames.first <= frame <= required.frames.last {
+      has_frame(version, required, frame)
+    }
+  }
+}
+
+// The frames for which a layer has no file, or an empty one.
+pub fn Version.gaps(self, layer: Str, frames: Span) -> FrameSet {
+  claim every frame: Int {
+    result.has(frame)
+      == (frames.first <= frame <= frames.last
+        and not (@layers.get(layer) is some(found) and has_nonempty_file(found.files, frame)))
+  }
+
+  if @layers.get(layer) is some(found) { found.gaps(frames) } else { FrameSet.of_span(frames) }
+}
+
+pub fn Version.is_complete(self, required: Requirement) -> Bool {
+  claim result == has_every_frame(self, required)
+
+  required.layers.all(layer => @gaps(layer, required.frames).is_empty())
+}
+
+// Returns a position in `versions`.
+pub fn Shot.newest_complete(self) -> Size? {
+  claim if result is some(at) {
+    at < @versions.size and has_every_frame(@versions[at], @required)
+  }
+
+  claim every version in @versions {
+    if has_every_frame(version, @required) {
+      result is some(at) and not (@versions[at].number < version.number)
+    }
+  }
+
+  @versions.find_where(version => version.is_complete(@required))
+}
+
+// Returns those of `wanted` that this version has in every required layer.
+fn Version.usable(self, required: Requirement, wanted: FrameSet) -> FrameSet {
+  claim every frame: Int {
+    result.has(frame) == (wanted.has(frame) and has_frame(self, required, frame))
+  }
+
+  var usable = copy wanted
+  for at, layer in required.layers {
+    invariant every frame: Int {
+      usable.has(frame)
+        == (wanted.has(frame) and every i in 0..at {
+          @layers.get(required.layers[i]) is some(found) and has_nonempty_file(found.files, frame)
+        })
+    }
+
+    found = @layers.get(layer) else return FrameSet.of([])
+    usable = usable.shared_with(found.filled)
+  }
+
+  usable
+}
+
+// `by_version` has the frames to take from each of a shot's versions, in their order.
+pub data Supply { by_version: List<FrameSet>, unsupplied: FrameSet }
+
+// Gives each required frame to the newest version that has it in every layer.
+pub fn Shot.supply(self) -> Supply {
+  claim result.by_version.size == @versions.size
+  claim every at in 0..@versions.size {
+    every frame: Int {
+      result.by_version[at].has(frame)
+        == (@is_unsupplied_by(at, frame) and has_frame(@versions[at], @required, frame))
+    }
+  }
+
+  claim every frame: Int {
+    result.unsupplied.has(frame) == @is_unsupplied_by(@versions.size, frame)
+  }
+
+  var by_version = List<FrameSet>(), unsupplied = FrameSet.of_span(@required.frames)
+  for done, version in @versions {
+    invariant by_version.size == done
+    invariant every frame: Int { unsupplied.has(frame) == @is_unsupplied_by(done, frame) }
+    invariant every at in 0..done {
+      every frame: Int {
+        by_version[at].has(frame)
+          == (@is_unsupplied_by(at, frame) and has_frame(@versions[at], @required, frame))
+      }
+    }
+
+    supplied = version.usable(@required, unsupplied)
+    unsupplied = unsupplied.without(supplied)
+    by_version.push(supplied)
+  }
+
+  Supply { by_version, unsupplied }
+}
+
+// The frame is required, and none of the `newest` newest versions has it.
+pub spec fn Shot.is_unsupplied_by(self, newest: Int, frame: Int) -> Bool {
+  @required.frames.first <= frame <= @required.frames.last
+    and every at in 0..min(newest, @versions.size) {
+      not has_frame(@versions[at], @required, frame)
+    }
+}
