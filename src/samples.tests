@@ -4,3 +4,33 @@ import ./scan { File, Listing }
 pub fn listing_of(paths: [Str]) -> Listing {
   Listing { files: paths.map(path => File { path, size: 1000, modified: Moment.epoch() }) }
 }
+
+// sh010 has a whole v001. In its v002, beauty lacks 5 to 7, and depth has an empty 10, a small 15
+// and an old 18. sh020 is whole, and title's only version lacks frame 3.
+pub fn overnight() -> Listing {
+  var listing = listing_of(["notes.txt"])
+  for name in [
+    "sh010_beauty_v001", "sh010_depth_v001", "sh010_beauty_v002", "sh010_depth_v002", "sh020_v001",
+    "title_v003",
+  ] {
+    for frame in 1..=20 {
+      var file = File {
+        path: "{name}.{frame.zero_pad(4)}.exr",
+        size: 1000,
+        modified: Moment.epoch() + 48h,
+      }
+
+      match (name, frame) {
+        ("sh010_beauty_v002", 5..=7) | ("title_v003", 3) => continue
+        ("sh010_depth_v002", 10) => file.size = 0
+        ("sh010_depth_v002", 15) => file.size = 50
+        ("sh010_depth_v002", 18) => file.modified = Moment.epoch()
+        else => {}
+      }
+
+      listing.files.push(file)
+    }
+  }
+
+  listing
+}

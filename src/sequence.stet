@@ -3,7 +3,12 @@ import ./ranges { FrameSet, Span }
 import ./suspects { FrameFile }
 
 // The worst comes first.
-pub type Fault = missing | empty | small | stale
+pub table Fault | word: Str {
+  missing       | "missing"
+  empty         | "empty"
+  small         | "small"
+  stale         | "old"
+}
 
 pub type Sequence {
   // The path, with a # for each digit of the frame.

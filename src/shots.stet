@@ -1,7 +1,7 @@
 // A shot's versions: what they need to be complete, and which can supply each frame.
 import ./numbering { VersionNumber }
 import ./ranges { FrameSet, Span }
-import ./sequence { Sequence, has_nonempty_file }
+import ./sequence { Fault, Sequence, has_nonempty_file }
 
 pub data Version { number: VersionNumber, label: Text, layers: Map<Text, Sequence> }
 
@@ -106,6 +106,11 @@ pub fn Version.gaps(self, layer: Str, frames: Span) -> FrameSet {
   }
 
   if @layers.get(layer) is some(found) { found.gaps(frames) } else { FrameSet.of_span(frames) }
+}
+
+pub fn Version.frames_with(self, fault: Fault, layer: Str, frames: Span) -> FrameSet {
+  if @layers.get(layer) is some(found) { return found.frames_with(fault, frames) }
+  if fault is :missing { FrameSet.of_span(frames) } else { FrameSet.of([]) }
 }
 
 pub fn Version.is_complete(self, required: Requirement) -> Bool {

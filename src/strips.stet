@@ -1,0 +1,72 @@
+// Squeezes or stretches a shot's frames into one row of cells.
+import extra/tui { Run, Style }
+import ./ranges { FrameSet, Span }
+import ./sequence { Fault }
+import ./shots { Version }
+
+table glyph(fault: Fault?) -> (Str, tui.Color) {
+  none           => ("▇", :green)
+  some(:missing) => ("×", :red)
+  some(:empty)   => ("0", :magenta)
+  some(:small)   => ("▂", :yellow)
+  some(:stale)   => ("▒", :blue)
+}
+
+fn cell(fault: Fault?) -> Run {
+  (text, color) = glyph(fault)
+  Run { text, style: Style { color } }
+}
+
+fn supplied_cell() -> Run { Run { text: "━", style: Style { color: :cyan } } }
+
+// The frames that one column of a strip stands for.
+fn frames_at(whole: Span, width: Size, column: Size) -> Span {
+  require column < width
+
+  first = Int(i128(whole.count()) * column / width)
+  next = Int(i128(whole.count()) * (column + 1) / width)
+  Span { first: whole.first + first, last: whole.first + max(first, next - 1) }
+}
+
+// A cell shows the worst fault of any of its frames, in any of `layers`, so one missing frame among
+// thousands still shows.
+pub fn faults(version: Version, layers: [Text], whole: Span, width: Size) -> List<Run> {
+  by_fault = Fault.all.map(fault => layers.map(layer => version.frames_with(fault, layer, whole)))
+  List.filled_by(width, column => {
+    span = frames_at(whole, width, column)
+    worst = by_fault.find_where(sets => sets.any(frames => frames.overlaps(span)))
+    cell(worst.map(at => Fault.all[at]))
+  })
+}
+
+pub fn supply(supplied: FrameSet, whole: Span, width: Size) -> List<Run> {
+  List.filled_by(width, column => {
+    if supplied.overlaps(frames_at(whole, width, column)) {
+      supplied_cell()
+    } else {
+      Run { text: " " }
+    }
+  })
+}
+
+// Each tick stands on the first column of the frame that's written after it.
+pub fn ruler(whole: Span, width: Size) -> Text {
+  var line = "", used = 0
+  for column in 0..width {
+    frame = frames_at(whole, width, column).first
+    label = "▏{frame}"
+    has_room = (column == 0 or column >= used + 3) and column + label.char_count() <= width
+    if has_room and (column == 0 or frames_at(whole, width, column - 1).last < frame) {
+      line.add(" ".repeat(column - used) + label)
+      used = column + label.char_count()
+    }
+  }
+
+  line
+}
+
+pub fn legend() -> List<Run> {
+  var runs: List<Run> = [cell(none), Run { text: " good  " }]
+  for fault in Fault.all { runs += [cell(fault), Run { text: " {fault.word}  " }] }
+  runs + [supplied_cell(), Run { text: " take from this version" }]
+}
