@@ -1,7 +1,51 @@
 // What the user is looking at, and what she can do to it. This module knows nothing of the screen.
+import unicode
+import ./catalog { Catalog }
 import ./scan { Listing }
+import ./shots { Choices, Shot }
+
+// A shot passes if each word is in its name, or in one of its versions' or layers'.
+pub data Filter { words: Text = "", only_troubled: Bool = false }
 
 // The state is copied at every key, so what's large in it is Frozen.
-pub type App { pub readonly listing: Frozen<Listing> }
+pub type App {
+  pub readonly catalog: Frozen<Catalog>,
+  pub readonly filter: Filter = Filter {},
+  // The positions in the catalog of the shots that pass the filter.
+  pub readonly shown: List<Size> = [],
+  // A position in `shown`, or 0 if that's empty.
+  pub selected: Size = 0,
+  pub is_typing_filter: Bool = false,
+}
 
-pub fn App.new(take listing: Listing) -> App { App { listing: Frozen.of(listing) } }
+pub fn App.new(listing: Listing) -> App {
+  var app = App { catalog: Frozen.of(catalog.fold(listing, _ => Choices {})) }
+  app.set_filter(Filter {})
+  app
+}
+
+pub fn App.shot_at(self, row: Size) -> Frozen<Shot> { @catalog.shots[@shown[row]] }
+
+pub fn App.selected_shot(self) -> Frozen<Shot>? {
+  if @shown.is_empty() { none } else { @shot_at(@selected) }
+}
+
+// The selection stays on its shot, if that still passes.
+pub fn App.set_filter(edit self, take filter: Filter) {
+  before = @shown.get(@selected)
+  words = unicode.lower(filter.words)
+  var shown = List<Size>()
+  for at, shot in @catalog.shots {
+    if filter.only_troubled and not shot.is_troubled() { continue }
+    if words.words().all(word => mentions(shot, word)) { shown.push(at) }
+  }
+
+  @selected = shown.find_where(at => at == before) else 0
+  (@shown, @filter) = (shown, filter)
+}
+
+fn mentions(shot: Shot, word: Str) -> Bool {
+  unicode.lower(shot.name).contains(word)
+    or shot.versions.any(version => unicode.lower(version.label).contains(word))
+    or shot.layers.any(layer => unicode.lower(layer).contains(word))
+}

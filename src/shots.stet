@@ -156,6 +156,25 @@ fn Version.usable(self, required: Requirement, wanted: FrameSet) -> FrameSet {
   usable
 }
 
+// How many required frames lack a nonempty file in some layer.
+pub fn Version.gap_count(self, required: Requirement) -> Int {
+  required.frames.count() - @usable(required, FrameSet.of_span(required.frames)).count()
+}
+
+// How many of the required files are small or old.
+pub fn Version.suspect_count(self, required: Requirement) -> Int {
+  required.layers.sum(layer => {
+    small = @frames_with(:small, layer, required.frames)
+    small.count() + @frames_with(:stale, layer, required.frames).without(small).count()
+  })
+}
+
+// Its newest version is incomplete, or has suspect files.
+pub fn Shot.is_troubled(self) -> Bool {
+  newest = @versions[0]
+  not newest.is_complete(@required) or newest.suspect_count(@required) > 0
+}
+
 // `by_version` has the frames to take from each of a shot's versions, in their order.
 pub data Supply { by_version: List<FrameSet>, unsupplied: FrameSet }
 

@@ -1,10 +1,55 @@
 // What the screen shows, and what each key does.
+import unicode
 import extra/term_ui as ui
-import ./app { App }
+import extra/tui { Run, Style }
+import ./app { App, Filter }
+import ./shots { Requirement, Shot, Version }
+import ./strips
 
+part shot_list
+
+// Reversing a whole row would turn its strip inside out, so only the row's name is reversed.
+pub const theme = ui.Theme {
+  selection: Style { bold: true },
+  inactive_selection: Style { bold: true },
+}
+
+const heading = Style { bold: true }
+const muted = Style { dim: true }
+const good = Style { color: :green }
+const doubtful = Style { color: :yellow }
+const bad = Style { color: :red }
+
+// This runs again after every key, so the state only changes inside a handler.
 pub fn show(edit app: App) {
-  ui.label(app.listing.files.size.with_noun("file", "files"))
-  ui.spacer()
+  ui.column(height: :fill, padding: (1, 0), () => shot_list(edit app))
   if ui.is_pressed(:char('q'), help: "quit") { ui.quit() }
-  ui.key_help()
+  ui.row(padding: (1, 0), () => ui.key_help())
+}
+
+fn row_name(name: Str, is_selected: Bool, width: Size, style: Style = Style {}) {
+  ui.label(name, style: Style { ..style, reverse: is_selected }, width: :fixed(width))
+}
+
+fn verdict(version: Version, required: Requirement) -> Run {
+  gaps = version.gap_count(required)
+  if gaps > 0 {
+    return Run { text: "{gaps.with_commas()} to render", style: bad }
+  }
+
+  suspects = version.suspect_count(required)
+  if suspects > 0 {
+    return Run { text: "{suspects.with_commas()} suspect", style: doubtful }
+  }
+
+  Run { text: "complete", style: good }
+}
+
+fn newest_complete(shot: Shot) -> Run {
+  at = shot.newest_complete() else return Run { text: "none", style: bad }
+  Run { text: shot.versions[at].label, style: if at == 0 { good } else { doubtful } }
+}
+
+fn strip(draw: fn(Size) -> List<Run>) {
+  ui.canvas(height: :fixed(1), (edit frame) => frame.put_row(0, 0, draw(frame.columns)))
 }

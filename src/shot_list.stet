@@ -1,0 +1,86 @@
+// The first screen: a row for each shot, about its newest version.
+part of view
+
+const range_width = 10
+const label_width = 8
+const verdict_width = 15
+
+fn shot_list(edit app: App) {
+  totals(app)
+  filter_line(edit app)
+  ui.with_size((columns, _) => {
+    name_width = columns / 4
+    ui.row(gap: 1, style: muted, () => {
+      ui.label("Shot", width: :fixed(name_width))
+      ui.label("Frames", width: :fixed(range_width))
+      ui.label("Complete", width: :fixed(label_width))
+      ui.label("Newest version")
+    })
+
+    if app.shown.is_empty() {
+      ui.text(
+        if app.catalog.shots.is_empty() {
+          "There are no numbered images here."
+        } else {
+          "No shot passes the filter."
+        }
+      )
+    }
+
+    app.selected = ui.list("shots", app.shown.size, app.selected, takes_focus: false, row => {
+      shot_row(app.shot_at(row), row == app.selected, name_width)
+    })
+  })
+}
+
+fn totals(app: App) {
+  frames = app.catalog.frame_count.with_noun("file", "files")
+  sequences = app.catalog.sequence_count.with_noun("sequence", "sequences")
+  all = app.catalog.shots.size.with_noun("shot", "shots")
+  shown = if app.filter == Filter {} { all } else { "{app.shown.size.with_commas()} of {all}" }
+  ui.styled_text(
+    runs: [
+      Run { text: shown, style: heading },
+      Run { text: if app.filter.only_troubled { " with problems" } else { "" }, style: doubtful },
+      Run { text: "   {frames} in {sequences}", style: muted },
+    ],
+    wraps: false,
+  )
+}
+
+fn filter_line(edit app: App) {
+  var filter = copy app.filter
+  if app.is_typing_filter {
+    ui.row(() => {
+      ui.label("Filter: ")
+      if ui.text_input("filter", edit filter.words, placeholder: "shot, version or layer") {
+        app.is_typing_filter = false
+      }
+    })
+
+    if ui.is_pressed(:escape, help: "clear") { (filter.words, app.is_typing_filter) = ("", false) }
+  } else {
+    ui.label(if filter.words.is_empty() { "" } else { "Filter: {filter.words}" })
+    if ui.is_pressed(:char('/'), help: "filter") { app.is_typing_filter = true }
+    if ui.is_pressed(:char('!'), help: "problems") {
+      filter.only_troubled = not filter.only_troubled
+    }
+
+    if ui.is_pressed(:escape) { filter = Filter {} }
+  }
+
+  if filter != app.filter { app.set_filter(filter) }
+}
+
+fn shot_row(shot: Shot, is_selected: Bool, name_width: Size) {
+  newest = shot.versions[0]
+  ui.row(gap: 1, () => {
+    // Shots in one folder differ at the ends of their names.
+    row_name(unicode.truncate_start(shot.name, name_width), is_selected, name_width)
+    ui.label(shot.required.frames.text(), width: :fixed(range_width))
+    ui.styled_text([newest_complete(shot)], wraps: false, width: :fixed(label_width))
+    ui.label(newest.label, width: :fixed(label_width))
+    ui.styled_text([verdict(newest, shot.required)], wraps: false, width: :fixed(verdict_width))
+    strip(width => strips.faults(newest, shot.required.layers, shot.required.frames, width))
+  })
+}

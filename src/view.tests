@@ -1,0 +1,69 @@
+// A Session runs the view with no terminal.
+import ./samples
+
+const down = "\x1b[B"
+const escape = "\x1b"
+
+fn render(edit session: ui.Session, edit app: App) -> tui.Frame {
+  session.render((edit provider) => with ui.View = edit provider { show(edit app) })
+}
+
+// Returns the screen after each group of keys has been typed, with its runs of spaces closed up.
+fn type_into(edit app: App, groups: [Str]) -> Text {
+  var session = ui.Session.new((80, 24), theme: theme)
+  for keys in groups {
+    session.send_keys(keys)
+    _ = render(edit session, edit app)
+  }
+
+  render(edit session, edit app)
+    .text()
+    .lines()
+    .map(line => line.words().list().join(" "))
+    .join("\n")
+}
+
+fn overnight() -> App { App.new(samples.overnight()) }
+
+fn screen_after(groups: [Str]) -> Text {
+  var app = overnight()
+  type_into(edit app, groups)
+}
+
+fn shown_after(groups: [Str]) -> List<Text> {
+  var app = overnight()
+  _ = type_into(edit app, groups)
+  List.filled_by(app.shown.size, row => app.shot_at(row).name)
+}
+
+test "the list says how each shot stands" {
+  screen = screen_after([])
+  expect screen.contains("3 shots 116 files in 6 sequences")
+  expect screen.contains("sh010 1-20 v001 v002 4 to render")
+  expect screen.contains("sh020 1-20 v001 v001 complete")
+  expect screen.contains("title 1-20 none v003 1 to render")
+}
+
+test "the filter looks for every word, in names, versions and layers" {
+  expect shown_after(["/SH0"]) == ["sh010", "sh020"]
+  expect shown_after(["/sh0 depth\r"]) == ["sh010"]
+  expect shown_after(["/v003\r"]) == ["title"]
+  expect screen_after(["/q!"]).contains("No shot passes the filter.")
+}
+
+test "! leaves the shots with problems, and Escape brings back the rest" {
+  expect shown_after(["!"]) == ["sh010", "title"]
+  expect shown_after(["/sh\r!"]) == ["sh010"]
+  expect shown_after([each("/sh", "/sh\r!"), escape]).size == 3
+}
+
+test "the selection stays on its shot as the filter changes" {
+  var app = overnight()
+  _ = type_into(edit app, [down, down, "!"])
+  expect app.selected_shot()?.name == "title"
+}
+
+test "a folder with no frames says so" {
+  var app = App.new(samples.listing_of(["notes.txt"]))
+  expect type_into(edit app, [down, "\r"]).contains("There are no numbered images here.")
+}
