@@ -16,6 +16,9 @@ pub type App {
   // A position in `shown`, or 0 if that's empty.
   pub selected: Size = 0,
   pub is_typing_filter: Bool = false,
+  // Whether the selected shot fills the screen, and which of its rows is selected.
+  pub is_open: Bool = false,
+  pub row: Size = 0,
 }
 
 pub fn App.new(listing: Listing) -> App {
@@ -29,6 +32,12 @@ pub fn App.shot_at(self, row: Size) -> Frozen<Shot> { @catalog.shots[@shown[row]
 pub fn App.selected_shot(self) -> Frozen<Shot>? {
   if @shown.is_empty() { none } else { @shot_at(@selected) }
 }
+
+pub fn App.open_shot(self) -> Frozen<Shot>? {
+  if @is_open { @selected_shot() } else { none }
+}
+
+pub fn App.open(edit self) { (@is_open, @row) = (not @shown.is_empty(), 0) }
 
 // The selection stays on its shot, if that still passes.
 pub fn App.set_filter(edit self, take filter: Filter) {
@@ -48,4 +57,14 @@ fn mentions(shot: Shot, word: Str) -> Bool {
   unicode.lower(shot.name).contains(word)
     or shot.versions.any(version => unicode.lower(version.label).contains(word))
     or shot.layers.any(layer => unicode.lower(layer).contains(word))
+}
+
+// An open shot has a row for each version, followed by one for each of the shot's layers.
+pub data Row { version: Size, layer: Text? }
+
+pub fn row_count(shot: Shot) -> Size { shot.versions.size * (shot.layers.size + 1) }
+
+pub fn row_at(shot: Shot, at: Size) -> Row {
+  place = at % (shot.layers.size + 1)
+  Row { version: at / (shot.layers.size + 1), layer: shot.layers.get(place - 1) }
 }

@@ -7,9 +7,14 @@ const verdict_width = 15
 
 fn shot_list(edit app: App) {
   totals(app)
+  if not app.is_typing_filter and (ui.is_pressed(:enter, help: "open") or ui.is_pressed(:right)) {
+    app.open()
+  }
+
   filter_line(edit app)
   ui.with_size((columns, _) => {
-    name_width = columns / 4
+    longest_name = app.catalog.shots.map(shot => shot.name.size).max() else 0
+    name_width = min(max(longest_name, label_width), columns / 3)
     ui.row(gap: 1, style: muted, () => {
       ui.label("Shot", width: :fixed(name_width))
       ui.label("Frames", width: :fixed(range_width))
@@ -81,6 +86,12 @@ fn shot_row(shot: Shot, is_selected: Bool, name_width: Size) {
     ui.styled_text([newest_complete(shot)], wraps: false, width: :fixed(label_width))
     ui.label(newest.label, width: :fixed(label_width))
     ui.styled_text([verdict(newest, shot.required)], wraps: false, width: :fixed(verdict_width))
-    strip(width => strips.faults(newest, shot.required.layers, shot.required.frames, width))
+    ui.canvas(height: :fixed(1), (edit frame) => {
+      frame.put_row(
+        0,
+        0,
+        strips.faults(newest, shot.required.layers, shot.required.frames, frame.columns),
+      )
+    })
   })
 }

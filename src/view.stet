@@ -2,11 +2,13 @@
 import unicode
 import extra/term_ui as ui
 import extra/tui { Run, Style }
-import ./app { App, Filter }
-import ./shots { Requirement, Shot, Version }
+import ./app { App, Filter, row_at, row_count }
+import ./ranges { FrameSet, Span }
+import ./sequence { Fault }
+import ./shots { Requirement, Shot, Supply, Version }
 import ./strips
 
-part shot_list
+part shot_list, shot_detail
 
 // Reversing a whole row would turn its strip inside out, so only the row's name is reversed.
 pub const theme = ui.Theme {
@@ -22,7 +24,10 @@ const bad = Style { color: :red }
 
 // This runs again after every key, so the state only changes inside a handler.
 pub fn show(edit app: App) {
-  ui.column(height: :fill, padding: (1, 0), () => shot_list(edit app))
+  ui.column(height: :fill, padding: (1, 0), () => {
+    if app.open_shot() is some(shot) { shot_detail(edit app, shot) } else { shot_list(edit app) }
+  })
+
   if ui.is_pressed(:char('q'), help: "quit") { ui.quit() }
   ui.row(padding: (1, 0), () => ui.key_help())
 }
@@ -48,8 +53,4 @@ fn verdict(version: Version, required: Requirement) -> Run {
 fn newest_complete(shot: Shot) -> Run {
   at = shot.newest_complete() else return Run { text: "none", style: bad }
   Run { text: shot.versions[at].label, style: if at == 0 { good } else { doubtful } }
-}
-
-fn strip(draw: fn(Size) -> List<Run>) {
-  ui.canvas(height: :fixed(1), (edit frame) => frame.put_row(0, 0, draw(frame.columns)))
 }

@@ -67,3 +67,21 @@ test "a folder with no frames says so" {
   var app = App.new(samples.listing_of(["notes.txt"]))
   expect type_into(edit app, [down, "\r"]).contains("There are no numbered images here.")
 }
+
+test "an open shot has a strip for each layer, and says which version supplies what" {
+  screen = screen_after(["\r"])
+  expect screen.contains("Newest complete version: v001 Frames 1-20, guessed from the files")
+  expect screen.contains("beauty 3 to render ▇▇▇▇▇▇▇▇▇×××××××▇")
+  expect screen.contains("v002 supplies 1-4,8-9,11-20")
+  expect screen_after(["\r", down, down, down]).contains("v001 supplies 5-7,10")
+  expect screen_after([down, down, "\r"]).contains("No version can supply 3")
+}
+
+test "the selected layer's faults are spelled out" {
+  expect screen_after(["\r", down, down])
+    .contains("sh010_depth_v002.####.exr\n1 empty: 10\n1 small: 15\n1 old: 18")
+}
+
+test "Escape closes a shot, and keeps the filter" {
+  expect screen_after(["/sh\r\r", escape]).contains("2 of 3 shots")
+}

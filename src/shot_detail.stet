@@ -1,0 +1,84 @@
+// The screen for one shot: a strip for each layer of each version, and the numbers behind one.
+part of view
+
+fn shot_detail(edit app: App, shot: Shot) {
+  shot_heading(shot)
+  supply = shot.supply()
+  ui.with_size((columns, _) => {
+    name_width = columns / 5
+
+    // The last column is kept for a scrollbar, so that the strips always line up with the ruler.
+    strip_width = max(columns - name_width - verdict_width - 3, 0)
+    ui.row(gap: 1, () => {
+      ui.label("", width: :fixed(name_width + 1 + verdict_width))
+      ui.label(strips.ruler(shot.required.frames, strip_width), style: muted)
+    })
+
+    app.row = ui.list("rows", row_count(shot), app.row, takes_focus: false, at => {
+      row = row_at(shot, at)
+      version = shot.versions[row.version]
+      ui.row(gap: 1, () => if row.layer is some(layer) {
+        row_name("  {layer}", at == app.row, name_width)
+        layer_cells(version, layer, shot.required, strip_width)
+      } else {
+        row_name(version.label, at == app.row, name_width, heading)
+        version_cells(version, supply.by_version[row.version], shot.required, strip_width)
+      })
+    })
+  })
+
+  ui.separator()
+  row = row_at(shot, app.row)
+  ui.column(height: :fixed(1 + Fault.all.size), () => if row.layer is some(layer) {
+    layer_numbers(shot.versions[row.version], layer, shot.required.frames)
+  } else {
+    version_numbers(shot, row.version, supply)
+  })
+
+  ui.styled_text(strips.legend(), wraps: false)
+
+  if ui.is_pressed(:escape, help: "back") or ui.is_pressed(:left) { app.is_open = false }
+}
+
+fn shot_heading(shot: Shot) {
+  source = if shot.choices.range is none { "guessed from the files" } else { "as given" }
+  ui.label(shot.name, style: heading)
+  ui.styled_text([
+    Run { text: "Newest complete version: " },
+    newest_complete(shot),
+    Run { text: "   Frames {shot.required.frames.text()}" },
+    Run { text: ", {source}", style: muted },
+  ])
+}
+
+fn version_cells(version: Version, supplied: FrameSet, required: Requirement, width: Size) {
+  ui.styled_text([verdict(version, required)], wraps: false, width: :fixed(verdict_width))
+  ui.styled_text(strips.supply(supplied, required.frames, width), wraps: false)
+}
+
+fn layer_cells(version: Version, layer: Text, required: Requirement, width: Size) {
+  state = verdict(version, Requirement { frames: required.frames, layers: [layer] })
+  ui.styled_text([state], wraps: false, width: :fixed(verdict_width))
+  ui.styled_text(strips.faults(version, [layer], required.frames, width), wraps: false)
+}
+
+fn version_numbers(shot: Shot, at: Size, supply: Supply) {
+  ui.label("{shot.versions[at].label} supplies {ranges_or_nothing(supply.by_version[at])}")
+  if not supply.unsupplied.is_empty() {
+    ui.label("No version can supply {supply.unsupplied.text()}", style: bad)
+  }
+}
+
+fn ranges_or_nothing(frames: FrameSet) -> Text {
+  if frames.is_empty() { "nothing" } else { frames.text() }
+}
+
+fn layer_numbers(version: Version, layer: Str, required: Span) {
+  ui.label(version.layers.get(layer)?.path else "This version has no file of this layer.")
+  for fault in Fault.all {
+    frames = version.frames_with(fault, layer, required)
+    if not frames.is_empty() {
+      ui.label("{frames.count().with_commas()} {fault.word}: {frames.text()}")
+    }
+  }
+}
