@@ -1,6 +1,7 @@
 // What the user is looking at, and what she can do to it. This module knows nothing of the screen.
 import unicode
 import ./catalog { Catalog }
+import ./reports { Report }
 import ./scan { Listing }
 import ./shots { Choices, Shot }
 
@@ -19,6 +20,9 @@ pub type App {
   // Whether the selected shot fills the screen, and which of its rows is selected.
   pub is_open: Bool = false,
   pub row: Size = 0,
+  pub report: Frozen<Report>? = none,
+  // What to print once the screen has closed.
+  pub output: Text = "",
 }
 
 pub fn App.new(listing: Listing) -> App {
@@ -38,6 +42,18 @@ pub fn App.open_shot(self) -> Frozen<Shot>? {
 }
 
 pub fn App.open(edit self) { (@is_open, @row) = (not @shown.is_empty(), 0) }
+
+// A report covers the open shot, or else all that pass the filter.
+pub fn App.shots_in_view(self) -> List<Frozen<Shot>> {
+  if @open_shot() is some(shot) { [shot] } else { @shown.map(at => @catalog.shots[at]) }
+}
+
+// The position of the selected row's version, or else of the newest.
+pub fn App.version_in_view(self) -> Size {
+  if @open_shot() is some(shot) { row_at(shot, @row).version } else { 0 }
+}
+
+pub fn App.show(edit self, take report: Report) { @report = Frozen.of(report) }
 
 // The selection stays on its shot, if that still passes.
 pub fn App.set_filter(edit self, take filter: Filter) {

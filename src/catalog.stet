@@ -14,6 +14,11 @@ pub data Catalog {
   unreadable: List<LeftOut>,
 }
 
+pub fn Catalog.warning(self) -> Text? {
+  if @unreadable.is_empty() { return none }
+  "{@unreadable.size.with_noun("path", "paths")} couldn't be read, so frames or layers may be unseen."
+}
+
 // `number` is the frame as the file's name spells it.
 data SpelledFile { number: Text, file: FrameFile }
 

@@ -4,6 +4,7 @@
 import cli
 import io
 import screen_io { ScreenIo }
+import system
 import terminal
 import extra/term_ui as ui
 import ./app { App }
@@ -18,19 +19,28 @@ Options is cli.Cli { folder as "FOLDER" }
 // How long the program has to finish after a signal such as SIGTERM.
 const time_to_stop = 5s
 
-// Takes over the terminal, runs the view until it ends, and then puts the terminal back.
+// Takes over the terminal, runs the view until it ends, and then puts the terminal back. Standard
+// output is kept for the report, so it can be a file or a pipe.
 fn run_on_screen(edit app: App) -> ui.Ending {
   // With the mouse left to the terminal, ranges can be selected and copied from the screen.
   options = ui.Options { theme: view.theme, uses_mouse: false, uses_alt: false }
-  (ending, received) = terminal.full_screen(time_to_stop, screen => with ScreenIo = screen.io() {
-    ui.run(edit app, options, (edit draft, edit provider) => with ui.View = edit provider {
-      view.show(edit draft)
+  (ending, received) = terminal.take_over_output(() => {
+    terminal.full_screen(time_to_stop, screen => with ScreenIo = screen.io() {
+      ui.run(edit app, options, (edit draft, edit provider) => with ui.View = edit provider {
+        view.show(edit draft)
+      })
     })
   })
 
   // If a signal stopped the program, it exits by that signal once main has returned.
   if received is some(signal) { Signals.exit_with_signal(signal) }
   ending
+}
+
+fn finish(app: App) -> u8 {
+  io.write_stdout(app.output) catch e { return io.report(1, "frames: the report was lost: {e}") }
+  warning = app.catalog.warning() else return 0
+  io.report(1, "frames: {system.unquoted_line(warning)}")
 }
 
 fn main() -> u8 {
@@ -42,7 +52,7 @@ fn main() -> u8 {
   }
 
   match ending {
-    :quit => 0
+    :quit => finish(app)
     :interrupted => 130  // as a shell reports Ctrl-C
   }
 }

@@ -1,4 +1,5 @@
 // These tests run the real main on a fake terminal. Time is simulated, so waiting takes no time.
+import file_details
 import sockets { FakeSignals }
 import system { FakeDisk, FakeEnv, FakeLog, FakeStdin, FakeStdout }
 import unix { FakeTerminal }
@@ -64,4 +65,25 @@ test "it says so if there's no terminal" {
 test "it says so if the folder isn't there" {
   Env.arguments = ["nowhere"]
   expect main() == 1 and Log.lines.any(line => line.contains("no such file or folder"))
+}
+
+test "a report is printed after the screen has closed" {
+  run_as_written()
+  Stdin.after(1s, "p\r")
+  expect main() == 0 and Stdout.out.ends_with("intro\tv002\tmain\t2-3\n")
+}
+
+test "a report that's only looked at isn't printed" {
+  run_as_written()
+  Stdin.after(1s, "pq")
+  expect main() == 0 and not Stdout.out.contains("intro\t")
+}
+
+test "a folder that can't be read is warned of, on the screen and after it" {
+  run_as_written()
+  Fs.write_file("renders/locked/intro_depth_v001.0001.exr", "pixels")
+  file_details.chmod("renders/locked", 0)
+  Stdin.after(1s, "n\r")
+  expect main() == 1 and last_screen().contains("1 path couldn't be read")
+  expect Log.lines.any(line => line.contains("1 path couldn't be read"))
 }

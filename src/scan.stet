@@ -55,6 +55,6 @@ fn Listing.add_link(edit self, entry: io.WalkEntry) {
     some(stat) if stat.kind is :file => {
       @files.push(File { path, size: stat.size, modified: stat.modified.moment() })
     }
-    some(_) => @skipped.push(LeftOut { path, reason: "a link, but not to a file" })
+    some(_) => @skipped.push(LeftOut { path, reason: "a link that isn't to a file" })
   }
 }

@@ -4,11 +4,12 @@ import extra/term_ui as ui
 import extra/tui { Run, Style }
 import ./app { App, Filter, row_at, row_count }
 import ./ranges { FrameSet, Span }
+import ./reports { Report }
 import ./sequence { Fault }
 import ./shots { Requirement, Shot, Supply, Version }
 import ./strips
 
-part shot_list, shot_detail
+part shot_list, shot_detail, report_page
 
 // Reversing a whole row would turn its strip inside out, so only the row's name is reversed.
 pub const theme = ui.Theme {
@@ -25,11 +26,18 @@ const bad = Style { color: :red }
 // This runs again after every key, so the state only changes inside a handler.
 pub fn show(edit app: App) {
   ui.column(height: :fill, padding: (1, 0), () => {
-    if app.open_shot() is some(shot) { shot_detail(edit app, shot) } else { shot_list(edit app) }
+    shown = copy app.report
+    if shown is some(report) { report_page(edit app, report) } else { browser(edit app) }
+    if app.catalog.warning() is some(warning) { ui.label("{warning} Press o.", style: bad) }
   })
 
   if ui.is_pressed(:char('q'), help: "quit") { ui.quit() }
   ui.row(padding: (1, 0), () => ui.key_help())
+}
+
+fn browser(edit app: App) {
+  if app.open_shot() is some(shot) { shot_detail(edit app, shot) } else { shot_list(edit app) }
+  if not app.is_typing_filter { report_keys(edit app) }
 }
 
 fn row_name(name: Str, is_selected: Bool, width: Size, style: Style = Style {}) {

@@ -85,3 +85,31 @@ test "the selected layer's faults are spelled out" {
 test "Escape closes a shot, and keeps the filter" {
   expect screen_after(["/sh\r\r", escape]).contains("2 of 3 shots")
 }
+
+fn printed_after(groups: [Str]) -> Text {
+  var app = overnight()
+  _ = type_into(edit app, groups)
+  app.output
+}
+
+test "a report covers the shots that pass the filter" {
+  expect printed_after(["n\r"]) == "sh010\tv001\t1-20\nsh020\tv001\t1-20\ntitle\tnone\t1-20\n"
+  expect printed_after(["/title\rs\r"]) == "title\tv003\t1-2,4-20\ntitle\tnone\t3\n"
+}
+
+test "in an open shot, the ranges are the selected version's" {
+  expect printed_after(["\rP\r"]) == "sh010\tv002\tbeauty\t5-7\nsh010\tv002\tdepth\t10,15,18\n"
+  expect screen_after(["\r", down, down, down, "p"]).contains("There's nothing to render again.")
+}
+
+test "a report is shown first, and Escape goes back" {
+  expect screen_after(["P"]).contains("sh010 v002 depth 10, 15, 18")
+  expect screen_after(["o"]).contains("notes.txt not an image")
+  expect screen_after(["\rp", escape]).contains("v002 supplies")
+}
+
+test "ranges that are longer than the screen can be scrolled to their end" {
+  paths = List.filled_by(1000, n => "a.{n * 2}.png")
+  var app = App.new(samples.listing_of(paths.map(path => path[..])))
+  expect type_into(edit app, ["p", "\x1b[F"]).contains("1997")
+}

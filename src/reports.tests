@@ -1,0 +1,89 @@
+import ./samples
+import ./scan
+
+fn shots_in(listing: scan.Listing) -> List<Frozen<Shot>> {
+  catalog.fold(listing, _ => shots.Choices {}).shots
+}
+
+test "suspects are only rendered again on request" {
+  all = shots_in(samples.overnight())
+  expect to_render(all, 0, with_suspects: false).printed()
+    == "sh010\tv002\tbeauty\t5-7\nsh010\tv002\tdepth\t10\ntitle\tv003\tmain\t3\n"
+  expect to_render(all, 0, with_suspects: true).rows[1] == ["sh010", "v002", "depth", "10,15,18"]
+}
+
+test "a name can't add a field, a line or an escape code" {
+  all = shots_in(samples.listing_of(["a\tb\nc\x1b_v1.1.png"]))
+  expect newest_complete(all).printed() == "a\u{fffd}b\u{fffd}c\u{fffd}\tv1\t1\n"
+}
+
+// The rest compares the whole way from names to reports with a model that looks at one file at a
+// time. Versions and frames share their numbers, so that a mix-up shows.
+type Number = Int where 8 <= it <= 11
+type Pass = fog | trees
+data Rendered { version: Number, layer: Pass, frame: Number, is_empty: Bool }
+type Layout = flat | version_last | nested
+
+fn path_of(file: Rendered, layout: Layout) -> Text {
+  (version, layer, frame) = ("v{file.version}", file.layer.name, file.frame.zero_pad(4))
+  match layout {
+    :flat => "sh9_{layer}_{version}_{file.frame}.png"
+    :version_last => "sh9_{layer}.{frame}.{version}.png"
+    :nested => "sh9/{version}/{layer}/{frame}.png"
+  }
+}
+
+fn expand(text: Str) -> List<Int> {
+  text.split(',').list().flat_map(range => {
+    ends = range.split('-').map(number => number.to_int() else panic("not a number"))
+    List.filled_by(ends[ends.size - 1] - ends[0] + 1, step => ends[0] + step)
+  })
+}
+
+test "the reports agree with a plain model" (drawn: List<Rendered>, layout: Layout) {
+  files = Map.of(drawn, file => (path_of(file, layout), file)).values()
+  all = shots_in(scan.Listing {
+    files: files.map(file => scan.File {
+      path: path_of(file, layout),
+      size: Int(not file.is_empty),
+      modified: Moment.epoch(),
+    }),
+  })
+
+  expect all.size == min(files.size, 1)
+  if files.is_empty() { return }
+
+  numbers: List<Int> = [8, 9, 10, 11]
+  required =
+    numbers.filter(n => files.any(file => file.frame <= n) and files.any(file => file.frame >= n))
+  versions = numbers.filter(n => files.any(file => file.version == n)).reversed()
+  layers = Pass.all.filter(layer => files.any(file => file.layer == layer))
+
+  again = layers.map(
+    layer => ("{layer.name}", required.filter(frame => not has(files, versions[0], [layer], frame)))
+  )
+  expect to_render(all, 0, with_suspects: false).rows.map(row => (row[2], expand(row[3])))
+    == again.filter(((_, frames)) => not frames.is_empty())
+
+  complete =
+    versions.first_where(version => required.all(frame => has(files, version, layers, frame)))
+  expect newest_complete(all).rows[0][1] == label(complete)
+
+  for frame in numbers {
+    suppliers = stretches(all).rows.filter(row => expand(row[2]).has(frame)).map(row => row[1])
+    newest = versions.first_where(version => has(files, version, layers, frame))
+    if required.has(frame) {
+      expect suppliers == [label(newest)]
+    } else {
+      expect suppliers.is_empty()
+    }
+  }
+}
+
+fn has(files: [Rendered], version: Int, layers: [Pass], frame: Int) -> Bool {
+  layers.all(layer => files.has(Rendered { version, layer, frame, is_empty: false }))
+}
+
+fn label(version: Int?) -> Text {
+  if version is some(number) { "v{number}" } else { "none" }
+}
