@@ -1,6 +1,7 @@
 // What the user is looking at, and what she can do to it. This module knows nothing of the screen.
 import unicode
 import ./catalog { Catalog }
+import ./ranges { Span }
 import ./reports { Report }
 import ./scan { Listing }
 import ./shots { Choices, Shot }
@@ -8,8 +9,12 @@ import ./shots { Choices, Shot }
 // A shot passes if each word is in its name, or in one of its versions' or layers'.
 pub data Filter { words: Text = "", only_troubled: Bool = false }
 
+// These come from the command line, and hold for every shot.
+pub data Settings { range: Span? = none }
+
 // The state is copied at every key, so what's large in it is Frozen.
 pub type App {
+  settings: Settings,
   pub readonly catalog: Frozen<Catalog>,
   pub readonly filter: Filter = Filter {},
   // The positions in the catalog of the shots that pass the filter.
@@ -20,15 +25,30 @@ pub type App {
   // Whether the selected shot fills the screen, and which of its rows is selected.
   pub is_open: Bool = false,
   pub row: Size = 0,
+  pub typed_range: Text? = none,
+  // A message that stays until the next key.
+  pub notice: Text = "",
   pub report: Frozen<Report>? = none,
   // What to print once the screen has closed.
   pub output: Text = "",
 }
 
-pub fn App.new(listing: Listing) -> App {
-  var app = App { catalog: Frozen.of(catalog.fold(listing, _ => Choices {})) }
-  app.set_filter(Filter {})
+pub fn App.new(listing: Listing, take settings: Settings = Settings {}) -> App {
+  var app = App { settings, catalog: Frozen.of(Catalog {}) }
+  app.load(listing)
   app
+}
+
+// Takes in a new scan. The filter, the selection and each shot's choices are kept.
+pub fn App.load(edit self, listing: Listing) {
+  before = @selected_shot()
+  chosen = Map.of(@catalog.shots, shot => (shot.name, shot.choices))
+  @catalog = Frozen.of(catalog.fold(listing, name => chosen.get(name)
+    else Choices { range: @settings.range }))
+  @apply_filter(before)
+
+  @is_open = @is_open and @selected_shot()?.name == before?.name
+  if @open_shot() is some(shot) and @row >= row_count(shot) { @row = 0 }
 }
 
 pub fn App.shot_at(self, row: Size) -> Frozen<Shot> { @catalog.shots[@shown[row]] }
@@ -43,6 +63,14 @@ pub fn App.open_shot(self) -> Frozen<Shot>? {
 
 pub fn App.open(edit self) { (@is_open, @row) = (not @shown.is_empty(), 0) }
 
+// What was chosen for the shot may have solved its problems, so the filter is applied again.
+pub fn App.close(edit self) {
+  @is_open = false
+  @apply_filter(@selected_shot())
+}
+
+pub fn App.is_typing(self) -> Bool { @is_typing_filter or @typed_range is not none }
+
 // A report covers the open shot, or else all that pass the filter.
 pub fn App.shots_in_view(self) -> List<Frozen<Shot>> {
   if @open_shot() is some(shot) { [shot] } else { @shown.map(at => @catalog.shots[at]) }
@@ -55,18 +83,63 @@ pub fn App.version_in_view(self) -> Size {
 
 pub fn App.show(edit self, take report: Report) { @report = Frozen.of(report) }
 
-// The selection stays on its shot, if that still passes.
+// Sets the open shot's required frames. A blank range goes back to the guess.
+pub fn App.enter_range(edit self, typed: Str) {
+  shot = @open_shot() else panic("only an open shot asks for a range")
+  range = Span.read(typed.trim())
+  if range is none and not typed.is_blank() {
+    @notice = "Write the first and the last frame, as in 1001-1100."
+    return
+  }
+
+  @choose(shot, Choices { ..shot.choices, range })
+  @typed_range = none
+}
+
+// Excuses the selected layer in all the open shot's versions, or requires it again.
+pub fn App.toggle_layer(edit self) {
+  shot = @open_shot() else panic("only an open shot shows its layers")
+  layer = row_at(shot, @row).layer else {
+    @notice = "Select a layer first."
+    return
+  }
+
+  var choices = shot.choices
+  if choices.excused.has(layer) {
+    choices.excused.swap_remove(layer)
+  } else {
+    choices.excused.add(layer)
+  }
+
+  @choose(shot, choices)
+}
+
+fn App.choose(edit self, shot: Shot, take choices: Choices) {
+  changed = Shot.of(shot.name, shot.versions, choices) else {
+    @notice = "At least one layer has to be required."
+    return
+  }
+
+  at = @shown[@selected]
+  @catalog.edit_value(whole => { whole.shots[at] = Frozen.of(changed) })
+}
+
 pub fn App.set_filter(edit self, take filter: Filter) {
-  before = @shown.get(@selected)
-  words = unicode.lower(filter.words)
+  @filter = filter
+  @apply_filter(@selected_shot())
+}
+
+// The selection goes to `wanted`, if that passes.
+fn App.apply_filter(edit self, wanted: Frozen<Shot>?) {
+  words = unicode.lower(@filter.words)
   var shown = List<Size>()
   for at, shot in @catalog.shots {
-    if filter.only_troubled and not shot.is_troubled() { continue }
+    if @filter.only_troubled and not shot.is_troubled() { continue }
     if words.words().all(word => mentions(shot, word)) { shown.push(at) }
   }
 
-  @selected = shown.find_where(at => at == before) else 0
-  (@shown, @filter) = (shown, filter)
+  @selected = shown.find_where(at => @catalog.shots[at].name == wanted?.name) else 0
+  @shown = shown
 }
 
 fn mentions(shot: Shot, word: Str) -> Bool {

@@ -7,11 +7,11 @@ import ./shots { Choices, Shot, Version }
 import ./suspects { FrameFile }
 
 pub data Catalog {
-  shots: List<Frozen<Shot>>,
-  frame_count: Int,
-  sequence_count: Int,
-  skipped: List<LeftOut>,
-  unreadable: List<LeftOut>,
+  shots: List<Frozen<Shot>> = [],
+  frame_count: Int = 0,
+  sequence_count: Int = 0,
+  skipped: List<LeftOut> = [],
+  unreadable: List<LeftOut> = [],
 }
 
 pub fn Catalog.warning(self) -> Text? {

@@ -7,28 +7,45 @@ import screen_io { ScreenIo }
 import system
 import terminal
 import extra/term_ui as ui
-import ./app { App }
+import ./app { App, Settings }
+import ./ranges { Span }
 import ./scan
 import ./view
 
 // Folds the numbered images below FOLDER into shots, versions and layers, and shows their gaps.
-data Options { folder: cli.File }
+data Options {
+  folder: cli.File,
+  range: Span?,  // the frames that every shot needs
+}
 
-Options is cli.Cli { folder as "FOLDER" }
+Options is cli.Cli { folder as "FOLDER", range as "--range FIRST-LAST" }
 
 // How long the program has to finish after a signal such as SIGTERM.
 const time_to_stop = 5s
 
+fn rescan(edit app: App, folder: Path) {
+  listing = scan.list(folder) catch e {
+    app.notice = "This is still the earlier scan, since the new one failed: {e}"
+    return
+  }
+
+  app.load(listing)
+  app.notice = "Scanned again: {app.catalog.frame_count.with_noun("file", "files")}."
+}
+
 // Takes over the terminal, runs the view until it ends, and then puts the terminal back. Standard
 // output is kept for the report, so it can be a file or a pipe.
-fn run_on_screen(edit app: App) -> ui.Ending {
+fn run_on_screen(edit app: App, folder: Path) -> ui.Ending {
   // With the mouse left to the terminal, ranges can be selected and copied from the screen.
   options = ui.Options { theme: view.theme, uses_mouse: false, uses_alt: false }
   (ending, received) = terminal.take_over_output(() => {
     terminal.full_screen(time_to_stop, screen => with ScreenIo = screen.io() {
-      ui.run(edit app, options, (edit draft, edit provider) => with ui.View = edit provider {
-        view.show(edit draft)
-      })
+      ui.run_with_hand_over(
+        edit app,
+        options,
+        (edit draft, edit provider) => with ui.View = edit provider { view.show(edit draft) },
+        on_hand_over: (edit current) => rescan(edit current, folder),
+      )
     })
   })
 
@@ -45,9 +62,10 @@ fn finish(app: App) -> u8 {
 
 fn main() -> u8 {
   options = cli.read<Options>("frames") catch e { return cli.report(e) }
-  listing = scan.list(options.folder.path()) catch e { return io.report(1, "frames: {e}") }
-  var app = App.new(listing)
-  ending = run_on_screen(edit app) catch e {
+  folder = options.folder.path()
+  listing = scan.list(folder) catch e { return io.report(1, "frames: {e}") }
+  var app = App.new(listing, Settings { range: options.range })
+  ending = run_on_screen(edit app, folder) catch e {
     return io.report(1, "frames: can't use the terminal: {e}")
   }
 

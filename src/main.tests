@@ -2,6 +2,7 @@
 import file_details
 import sockets { FakeSignals }
 import system { FakeDisk, FakeEnv, FakeLog, FakeStdin, FakeStdout }
+import tasks
 import unix { FakeTerminal }
 import extra/tui
 
@@ -86,4 +87,30 @@ test "a folder that can't be read is warned of, on the screen and after it" {
   Stdin.after(1s, "n\r")
   expect main() == 1 and last_screen().contains("1 path couldn't be read")
   expect Log.lines.any(line => line.contains("1 path couldn't be read"))
+}
+
+test "--range reveals frames that every version lacks" {
+  run_as_written()
+  Env.arguments = ["renders", "--range=-1-6"]
+  Stdin.after(1s, "p\r")
+  expect main() == 0 and Stdout.out.ends_with("intro\tv002\tmain\t-1-0,2-3,5-6\n")
+}
+
+test "a backward range is refused" {
+  Env.arguments = ["renders", "--range", "6-1"]
+  expect main() == 2 and Log.lines.any(line => line.contains("such as 1001-1100"))
+}
+
+test "r sees the frames that were rendered meanwhile" {
+  run_as_written()
+  Stdin.after(2s, "r")
+  Stdin.after(3s, "n\r")
+  tasks.all(
+    () => { expect main() == 0 },
+    () => {
+      _ = tasks.sleep(1s)
+      for frame in [2, 3] { Fs.write_file("renders/intro_v002.000{frame}.exr", "pixels") }
+    },
+  )
+  expect Stdout.out.ends_with("intro\tv002\t1-4\n")
 }

@@ -16,18 +16,22 @@ pub spec fn printed_span(span: Span) -> [u8] {
   signed_decimal(span.first) + ['-'] + signed_decimal(span.last)
 }
 
-pub fn Span.text(self) -> Text {
-  claim result == printed_span(self)
+pub Span is Shown, FromText {
+  misfit = "must be a range of frames, such as 1001-1100"
 
-  if @first == @last { "{@first}" } else { "{@first}-{@last}" }
-}
+  fn text(self) -> Text {
+    claim result == printed_span(self)
 
-// Reads what `text` writes, such as "7", "1-100" or "-5--1".
-pub fn Span.read(text: Str) -> Span? {
-  (from, to) = cut_range(text)
-  first = try Frame.of(try from.to_int())
-  last = try Frame.of(try to.to_int())
-  if first <= last { Span { first, last } } else { none }
+    if @first == @last { "{@first}" } else { "{@first}-{@last}" }
+  }
+
+  // Reads what `text` writes, such as "7", "1-100" or "-5--1".
+  fn read(text: Str) -> Span? {
+    (from, to) = cut_range(text)
+    first = try Frame.of(try from.to_int())
+    last = try Frame.of(try to.to_int())
+    if first <= last { Span { first, last } } else { none }
+  }
 }
 
 // A dash at the very start is a minus sign.

@@ -37,7 +37,21 @@ fn shot_detail(edit app: App, shot: Shot) {
 
   ui.styled_text(strips.legend(), wraps: false)
 
-  if ui.is_pressed(:escape, help: "back") or ui.is_pressed(:left) { app.is_open = false }
+  if app.typed_range is some(typed) { return range_prompt(edit app, typed) }
+  if ui.is_pressed(:escape, help: "back") or ui.is_pressed(:left) { app.close() }
+  if ui.is_pressed(:char('f'), help: "frames") { app.typed_range = "" }
+  if ui.is_pressed(:char('x'), help: "excuse") { app.toggle_layer() }
+}
+
+fn range_prompt(edit app: App, take typed: Text) {
+  ui.row(() => {
+    ui.label("Required frames: ")
+    is_entered = ui.text_input("range", edit typed, placeholder: "FIRST-LAST, or blank to guess")
+    app.typed_range = typed
+    if is_entered { app.enter_range(typed) }
+  })
+
+  if ui.is_pressed(:escape, help: "cancel") { app.typed_range = none }
 }
 
 fn shot_heading(shot: Shot) {
@@ -57,6 +71,7 @@ fn version_cells(version: Version, supplied: FrameSet, required: Requirement, wi
 }
 
 fn layer_cells(version: Version, layer: Text, required: Requirement, width: Size) {
+  if not required.layers.has(layer) { return ui.label("excused", style: muted) }
   state = verdict(version, Requirement { frames: required.frames, layers: [layer] })
   ui.styled_text([state], wraps: false, width: :fixed(verdict_width))
   ui.styled_text(strips.faults(version, [layer], required.frames, width), wraps: false)

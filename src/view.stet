@@ -25,9 +25,15 @@ const bad = Style { color: :red }
 
 // This runs again after every key, so the state only changes inside a handler.
 pub fn show(edit app: App) {
+  ui.intercept_keys(_ => {
+    app.notice.clear()
+    false
+  })
+
   ui.column(height: :fill, padding: (1, 0), () => {
     shown = copy app.report
     if shown is some(report) { report_page(edit app, report) } else { browser(edit app) }
+    if not app.notice.is_empty() { ui.text(app.notice, style: doubtful) }
     if app.catalog.warning() is some(warning) { ui.label("{warning} Press o.", style: bad) }
   })
 
@@ -37,7 +43,11 @@ pub fn show(edit app: App) {
 
 fn browser(edit app: App) {
   if app.open_shot() is some(shot) { shot_detail(edit app, shot) } else { shot_list(edit app) }
-  if not app.is_typing_filter { report_keys(edit app) }
+  if app.is_typing() { return }
+  report_keys(edit app)
+
+  // The view can't reach the disk, so it leaves the scan to main.
+  if ui.is_pressed(:char('r')) { ui.hand_over() }
 }
 
 fn row_name(name: Str, is_selected: Bool, width: Size, style: Style = Style {}) {

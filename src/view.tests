@@ -113,3 +113,42 @@ test "ranges that are longer than the screen can be scrolled to their end" {
   var app = App.new(samples.listing_of(paths.map(path => path[..])))
   expect type_into(edit app, ["p", "\x1b[F"]).contains("1997")
 }
+
+test "f sets a shot's range, and a blank one goes back to the guess" {
+  expect screen_after(["\rf11-20\r"]).contains("version: v002 Frames 11-20, as given")
+  expect screen_after(["\rf11-20\rf\r"]).contains("version: v001 Frames 1-20, guessed")
+  expect screen_after(["\rf11-20", escape]).contains("version: v001 Frames 1-20, guessed")
+  expect screen_after(["\rf20-11\r"])
+    .contains("Required frames: 20-11\nWrite the first and the last")
+}
+
+test "x excuses a layer, but not the last one" {
+  expect printed_after(["\r", down, "xp\r"]) == "sh010\tv002\tdepth\t10\n"
+  expect printed_after(["\r", down, "xxp\r"]) == printed_after(["\rp\r"])
+  expect screen_after(["\r", down, "x", down, "x"]).contains("At least one layer")
+}
+
+test "a shot whose problems are solved leaves the list of problems" {
+  expect shown_after(["!\rf1-4\r", escape]) == ["title"]
+}
+
+test "a new scan keeps the open shot and its choices, or closes one that's gone" {
+  var app = overnight()
+  _ = type_into(edit app, ["\rf1-2\r", down, down, down])
+  app.load(samples.listing_of(["a.1.png", "sh010_v3.1.png"]))
+  expect type_into(edit app, [])
+    .contains("sh010\nNewest complete version: none Frames 1-2, as given")
+  app.load(samples.listing_of(["a.1.png"]))
+  expect app.open_shot() is none
+}
+
+test "any keys work on a screen of any size" (choices: List<u8>, columns: u8, rows: u8) {
+  var app = overnight(), session = ui.Session.new((Int(columns), Int(rows) / 4))
+  _ = render(edit session, edit app)
+  for choice in choices.first_items(30) {
+    events = session.active_events()
+    session.send_event(events[choice % events.size])
+    _ = render(edit session, edit app)
+    expect app.selected < max(app.shown.size, 1)
+  }
+}
