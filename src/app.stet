@@ -1,6 +1,7 @@
 // What the user is looking at, and what she can do to it. This module knows nothing of the screen.
 import unicode
 import ./catalog { Catalog }
+import ./patterns { Pattern }
 import ./ranges { Span }
 import ./reports { Report }
 import ./scan { Listing }
@@ -10,7 +11,7 @@ import ./shots { Choices, Shot }
 pub data Filter { words: Text = "", only_troubled: Bool = false }
 
 // These come from the command line, and hold for every shot.
-pub data Settings { range: Span? = none }
+pub data Settings { range: Span? = none, pattern: Pattern? = none }
 
 // The state is copied at every key, so what's large in it is Frozen.
 pub type App {
@@ -43,8 +44,9 @@ pub fn App.new(listing: Listing, take settings: Settings = Settings {}) -> App {
 pub fn App.load(edit self, listing: Listing) {
   before = @selected_shot()
   chosen = Map.of(@catalog.shots, shot => (shot.name, shot.choices))
-  @catalog = Frozen.of(catalog.fold(listing, name => chosen.get(name)
-    else Choices { range: @settings.range }))
+  usual = Choices { range: @settings.range }
+  @catalog =
+    Frozen.of(catalog.fold(listing, @settings.pattern, name => chosen.get(name) else usual))
   @apply_filter(before)
 
   @is_open = @is_open and @selected_shot()?.name == before?.name

@@ -1,6 +1,7 @@
 // Folds a listing's files into sequences, and groups those by shot, version and layer.
 import ./naming { Identity }
 import ./numbering
+import ./patterns { Pattern }
 import ./scan { LeftOut, Listing }
 import ./sequence { Sequence }
 import ./shots { Choices, Shot, Version }
@@ -25,10 +26,14 @@ data SpelledFile { number: Text, file: FrameFile }
 data Found { identity: Identity, sequence: Sequence }
 
 // `choices_for` takes a shot's name.
-pub fn fold(listing: Listing, choices_for: fn(Str) -> Choices) -> Catalog {
+pub fn fold(
+  listing: Listing,
+  pattern: Pattern? = none,
+  choices_for: fn(Str) -> Choices,
+) -> Catalog {
   var by_identity = Map<Identity, List<SpelledFile>>(), skipped = copy listing.skipped
   for file in listing.files {
-    name = naming.guess(file.path) catch e {
+    name = read_name(file.path, pattern) catch e {
       skipped.push(LeftOut { path: file.path, reason: e.reason })
       continue
     }
@@ -54,6 +59,10 @@ pub fn fold(listing: Listing, choices_for: fn(Str) -> Choices) -> Catalog {
     skipped,
     unreadable: listing.unreadable,
   }
+}
+
+fn read_name(path: Str, pattern: Pattern?) -> naming.Name {
+  if pattern is some(given) { given.apply(path) } else { naming.guess(path) }
 }
 
 // A compositor that reads a.####.exr won't find a.07.exr, so that's another sequence. A number with

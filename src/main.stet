@@ -8,6 +8,7 @@ import system
 import terminal
 import extra/term_ui as ui
 import ./app { App, Settings }
+import ./patterns { Pattern }
 import ./ranges { Span }
 import ./scan
 import ./view
@@ -15,10 +16,13 @@ import ./view
 // Folds the numbered images below FOLDER into shots, versions and layers, and shows their gaps.
 data Options {
   folder: cli.File,
-  range: Span?,  // the frames that every shot needs
+  range: Span?,       // the frames that every shot needs
+  pattern: Pattern?,  // how the files are named, as in {shot}_{layer}_{version}.{frame}
 }
 
-Options is cli.Cli { folder as "FOLDER", range as "--range FIRST-LAST" }
+Options is cli.Cli {
+  folder as "FOLDER", range as "--range FIRST-LAST", pattern as "--pattern PATTERN"
+}
 
 // How long the program has to finish after a signal such as SIGTERM.
 const time_to_stop = 5s
@@ -64,7 +68,7 @@ fn main() -> u8 {
   options = cli.read<Options>("frames") catch e { return cli.report(e) }
   folder = options.folder.path()
   listing = scan.list(folder) catch e { return io.report(1, "frames: {e}") }
-  var app = App.new(listing, Settings { range: options.range })
+  var app = App.new(listing, Settings { range: options.range, pattern: options.pattern })
   ending = run_on_screen(edit app, folder) catch e {
     return io.report(1, "frames: can't use the terminal: {e}")
   }

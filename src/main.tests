@@ -114,3 +114,11 @@ test "r sees the frames that were rendered meanwhile" {
   )
   expect Stdout.out.ends_with("intro\tv002\t1-4\n")
 }
+
+test "--pattern replaces the guess, and leaves out what doesn't match" {
+  run_as_written()
+  for name in ["0001.7", "0002.7", "0002.8"] { Fs.write_file("renders/end.{name}.exr", "pixels") }
+  Env.arguments = ["renders", "--pattern", `{shot}.{frame}.{version}`]
+  Stdin.after(1s, "n\r")
+  expect main() == 0 and Stdout.out.ends_with("end\tv7\t1-2\n") and not Stdout.out.contains("intro")
+}

@@ -19,6 +19,7 @@ pub data Name { identity: Identity, frame: Frame }
 pub table NotAFrame | reason: Str {
   not_an_image      | "not an image"
   unnumbered        | "no frame number"
+  unmatched         | "doesn't match the pattern"
 }
 
 // These stand in for a part that the path doesn't have.

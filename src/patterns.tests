@@ -1,0 +1,32 @@
+fn applied(pattern: Str, path: Str) -> Text {
+  Name { identity, frame } = (Pattern.read(pattern) else panic("not a pattern")).apply(path)
+  "{identity.shot} | {identity.version_label} | {identity.layer} | {frame}"
+}
+
+test "a pattern tells an unlabeled version from the frame, on either side of it" {
+  expect applied(`{shot}.{frame}.{version}`, "x/intro.0012.0003.exr") == "intro | v0003 | main | 12"
+  expect applied(`{shot}_{layer}_{version}_{frame}`, "café_night_trees_003_-012.exr")
+    == "café_night | v003 | trees | -12"
+}
+
+test "a pattern may name folders and an extension, and pass over text" {
+  expect applied(`{shot}/take{version}/*{frame}.png`, "a/intro/take2/b_0012.png")
+    == "intro | v2 | main | 12"
+}
+
+test "a field that's repeated has to be the same each time" {
+  expect applied(`{shot}/{shot}_{layer}.{frame}`, "a/a_b_c.1.exr") == "a | unversioned | b_c | 1"
+  expect applied(`{shot}/{shot}_{layer}.{frame}`, "a/b_c.1.exr") fails :unmatched
+}
+
+test "a number is never cut in two" {
+  expect applied(`{shot}_v{version}{frame}`, "a_v0030001.exr") fails :unmatched
+}
+
+test "a pattern needs one frame, and no unknown field" {
+  expect Pattern.read(each("", `{shot}`, `{frame}{frame}`, `{frame}{take}`, `{frame`)) is none
+}
+
+test "any name can be tried" (name: Text) {
+  _ = applied(`{shot}*{version}_{frame}`, "{name.first_bytes(255)}.exr") catch :unmatched { "" }
+}
