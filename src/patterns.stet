@@ -76,7 +76,7 @@ fn read_frame(text: Str) -> Frame? { Frame.of(try text.to_int()) }
 
 // Lays `pieces` over the path from `start` to its end. Each takes as much as it can.
 fn place(pieces: [Piece], path: Str, start: Size, placed: Places) -> Places? {
-  piece = pieces.first() else return if start == path.size { placed } else { none }
+  piece = pieces.first() else return if start == path.size { copy placed } else { none }
   if piece is :literal(byte) {
     return if path.get(start) == byte { place(pieces[1..], path, start + 1, placed) } else { none }
   }

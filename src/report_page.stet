@@ -1,6 +1,29 @@
 // The screen that shows a report before it's printed, and the keys that ask for one.
 part of view
 
+const key_list = Report {
+  title: "Keys",
+  rows: [
+    ["↑ ↓", "move. So do Page Up and Page Down or Home and End"],
+    ["Enter →", "open the shot"],
+    ["Esc ←", "close the shot. In the list Esc clears the filter"],
+    ["/", "filter by the names of shots and their versions and layers"],
+    ["!", "show only the shots whose newest version has problems"],
+    ["", ""],
+    ["p", "ranges to render again: missing and empty frames"],
+    ["P", "the same with small and old frames too"],
+    ["n", "the newest complete version"],
+    ["s", "which version can supply each stretch"],
+    ["", "These cover the open shot or all that are listed."],
+    ["", ""],
+    ["f", "set the frames that the open shot needs"],
+    ["x", "excuse the selected layer or require it again"],
+    ["o", "list the files that were left out"],
+    ["r", "scan the folder again"],
+    ["q", "quit"],
+  ],
+}
+
 fn report_keys(edit app: App) {
   if ui.is_pressed(:char('p'), help: "re-render") {
     app.show(reports.to_render(app.shots_in_view(), app.version_in_view(), with_suspects: false))
@@ -16,6 +39,7 @@ fn report_keys(edit app: App) {
 
   if ui.is_pressed(:char('s')) { app.show(reports.stretches(app.shots_in_view())) }
   if ui.is_pressed(:char('o')) { app.show(reports.left_out(app.catalog)) }
+  if ui.is_pressed(:char('?'), help: "keys") { app.show(key_list) }
 }
 
 fn report_page(edit app: App, report: Report) {

@@ -41,13 +41,14 @@ fn shot_list(edit app: App) {
 fn totals(app: App) {
   frames = app.catalog.frame_count.with_noun("file", "files")
   sequences = app.catalog.sequence_count.with_noun("sequence", "sequences")
+  left_out = app.catalog.skipped.size + app.catalog.unreadable.size
   all = app.catalog.shots.size.with_noun("shot", "shots")
   shown = if app.filter == Filter {} { all } else { "{app.shown.size.with_commas()} of {all}" }
   ui.styled_text(
     runs: [
       Run { text: shown, style: heading },
       Run { text: if app.filter.only_troubled { " with problems" } else { "" }, style: doubtful },
-      Run { text: "   {frames} in {sequences}", style: muted },
+      Run { text: "   {frames} in {sequences}, {left_out.with_commas()} left out", style: muted },
     ],
     wraps: false,
   )

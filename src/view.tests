@@ -152,3 +152,10 @@ test "any keys work on a screen of any size" (choices: List<u8>, columns: u8, ro
     expect app.selected < max(app.shown.size, 1)
   }
 }
+
+test "the keys fit on 80 columns, and ? lists the rest" {
+  expect screen_after([each("", "\r")]).ends_with("? keys q quit")
+  expect screen_after(["?"]).contains("r scan the folder again")
+}
+
+test "the list counts what was left out" { expect screen_after([]).contains(", 1 left out") }
