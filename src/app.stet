@@ -30,6 +30,7 @@ pub type App {
   // A message that stays until the next key.
   pub notice: Text = "",
   pub report: Frozen<Report>? = none,
+  pub wants_scan: Bool = false,
   // What to print once the screen has closed.
   pub output: Text = "",
 }

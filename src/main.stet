@@ -44,12 +44,10 @@ fn run_on_screen(edit app: App, folder: Path) -> ui.Ending {
   options = ui.Options { theme: view.theme, uses_mouse: false, uses_alt: false }
   (ending, received) = terminal.take_over_output(() => {
     terminal.full_screen(time_to_stop, screen => with ScreenIo = screen.io() {
-      ui.run_with_hand_over(
-        edit app,
-        options,
-        (edit draft, edit provider) => with ui.View = edit provider { view.show(edit draft) },
-        on_hand_over: (edit current) => rescan(edit current, folder),
-      )
+      ui.run(edit app, options, (edit draft, edit provider) => with ui.View = edit provider {
+        view.show(edit draft)
+        if replace(edit draft.wants_scan, false) { rescan(edit draft, folder) }
+      })
     })
   })
 

@@ -122,3 +122,9 @@ test "--pattern replaces the guess, and leaves out what doesn't match" {
   Stdin.after(1s, "n\r")
   expect main() == 0 and Stdout.out.ends_with("end\tv7\t1-2\n") and not Stdout.out.contains("intro")
 }
+
+test "keys that are typed straight after r aren't lost" {
+  run_as_written()
+  Stdin.after(1s, "rn\r")
+  expect main() == 0 and Stdout.out.ends_with("intro\tv001\t1-4\n")
+}

@@ -46,8 +46,8 @@ fn browser(edit app: App) {
   if app.is_typing() { return }
   report_keys(edit app)
 
-  // The view can't reach the disk, so it leaves the scan to main.
-  if ui.is_pressed(:char('r')) { ui.hand_over() }
+  // The scan is left to main. A `hand_over` would lose the keys that were typed after this one.
+  if ui.is_pressed(:char('r')) { app.wants_scan = true }
 }
 
 fn row_name(name: Str, is_selected: Bool, width: Size, style: Style = Style {}) {

@@ -1,0 +1,89 @@
+#!/usr/bin/env python3
+"""Types into the built program, $PROGRAM, over forty thousand files, and checks what it prints."""
+import fcntl
+import os
+import pty
+import select
+import struct
+import subprocess
+import termios
+
+SHOTS = [f"sh{number:03}" for number in range(10, 260, 10)]
+LAYERS = ["beauty", "depth", "matte", "trees"]
+
+
+def path(shot, version, layer, frame):
+    return f"renders/{shot}/{version}/{layer}/{shot}_{layer}_{version}.{frame}.exr"
+
+
+def render():
+    for shot in SHOTS:
+        for version in ["v009", "v010"]:
+            for layer in LAYERS:
+                os.makedirs(f"renders/{shot}/{version}/{layer}")
+                for frame in range(1001, 1201):
+                    with open(path(shot, version, layer, frame), "wb") as file:
+                        file.truncate(50_000)
+
+
+def read_screen(keyboard):
+    assert select.select([keyboard], [], [], 60)[0], "the program stopped drawing"
+    try:
+        return os.read(keyboard, 65536)
+    except OSError:  # This is how Linux says that the program has closed the terminal.
+        return b""
+
+
+def printed_after(keys):
+    """Runs the program with its screen on a terminal and its output in a file."""
+    keyboard, terminal = pty.openpty()
+    fcntl.ioctl(terminal, termios.TIOCSWINSZ, struct.pack("4H", 24, 80, 0, 0))
+    with open("report.txt", "w") as report:
+        program = subprocess.Popen(
+            [os.environ["PROGRAM"], "renders"],
+            stdin=terminal,
+            stdout=report,
+            start_new_session=True,
+            preexec_fn=lambda: fcntl.ioctl(0, termios.TIOCSCTTY, 0),
+        )
+    os.close(terminal)
+
+    try:
+        screen = b""
+        while b"sequences" not in screen:
+            drawn = read_screen(keyboard)
+            assert drawn, f"the program ended after drawing {screen}"
+            screen += drawn
+        os.write(keyboard, keys)
+        while read_screen(keyboard):
+            pass
+        assert program.wait(60) == 0
+    finally:
+        program.kill()
+        os.close(keyboard)
+
+    with open("report.txt") as report:
+        return [line.rstrip("\n").split("\t") for line in report]
+
+
+def check(keys, expected):
+    printed = printed_after(keys)
+    assert printed == expected, f"{keys} printed {printed}"
+
+
+render()
+for frame in [1001, 1050, 1051, 1052, 1200]:
+    os.remove(path("sh020", "v010", "beauty", frame))
+os.truncate(path("sh020", "v010", "depth", 1100), 0)
+os.truncate(path("sh030", "v010", "trees", 1010), 900)
+os.utime(path("sh030", "v010", "trees", 1011), (0, 0))
+
+gaps = [["sh020", "v010", "beauty", "1001,1050-1052,1200"], ["sh020", "v010", "depth", "1100"]]
+check(b"p\r", gaps)
+check(b"P\r", gaps + [["sh030", "v010", "trees", "1010-1011"]])
+check(b"rn\r", [[shot, "v009" if shot == "sh020" else "v010", "1001-1200"] for shot in SHOTS])
+check(b"/sh020\r\rs\r", [
+    ["sh020", "v010", "1002-1049,1053-1099,1101-1199"],
+    ["sh020", "v009", "1001,1050-1052,1100,1200"],
+])
+check(b"q", [])
