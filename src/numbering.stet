@@ -58,6 +58,7 @@ pub fn find_frame(stem: Str, folders: [Str]) -> FrameMark? {
 
   candidates = digit_runs(stem).filter(run => {
     label_start(stem, run) is none
+      and not continues_version(stem, run)
       and not is_resolution(stem, run)
       and not repeats_folder(stem, run, folders)
   })
@@ -145,6 +146,18 @@ fn word_before(name: [u8], end: Size, word: [u8]) -> Size? {
 
 fn is_word_end(name: [u8], at: Size) -> Bool {
   at == name.size or not (name[at].is_letter() or name[at].is_digit())
+}
+
+// The digits are the 2 of intro.0001.v1.2. In intro_v1.2 nothing else could be the frame.
+fn continues_version(stem: Str, run: Digits) -> Bool {
+  if run.end - run.start >= 3 { return false }
+  marks = find_versions(stem)
+  version = marks.first_where(mark => mark.start < run.start < mark.end) else return false
+  digit_runs(stem[..version.start]).any(earlier => {
+    earlier.end - earlier.start >= 3
+      and stem.get(earlier.start - 1) == '.'
+      and earlier.end + 1 == version.start
+  })
 }
 
 // The digits are the 1080 of 1920x1080.

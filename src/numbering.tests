@@ -32,6 +32,10 @@ test "the frame is found among other numbers" {
   expect frame_in(stem) == 12
 }
 
+test "the tail of a dotted version isn't a frame, if one comes before it" {
+  expect frame_in(each("a.0012.v1.2", "a.012_v1.2.3", "shot_0010_v1.12")) == 12
+}
+
 test "a frame may be negative" {
   expect frame_in(each("a.-005", "a_-5", "-005", "a.-005.v2")) == -5
 }
