@@ -13,6 +13,9 @@ import ./ranges { Span }
 import ./scan
 import ./view
 
+// Only names, sizes and dates are looked at.
+claim never uses files except [io.walk, io.stat]
+
 // Folds the numbered images below FOLDER into shots, versions and layers, and shows their gaps.
 data Options {
   folder: cli.File,

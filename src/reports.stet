@@ -1,6 +1,8 @@
 // The answers that can be read on the screen, and then printed.
 import printf
 import ./catalog { Catalog }
+import ./ranges { Span, expands_to }
+import ./sequence { has_nonempty_file }
 import ./shots { Shot, Version }
 
 // Every row has the same number of fields. `if_empty` is shown when there are none, but not
@@ -27,16 +29,34 @@ pub fn to_render(shots: [Frozen<Shot>], version: Size, with_suspects: Bool) -> R
 fn rows_to_render(shot: Shot, version: Version, with_suspects: Bool) -> List<List<Text>> {
   var rows = List<List<Text>>()
   for layer in shot.required.layers {
-    frames = if with_suspects and version.layers.get(layer) is some(found) {
-      found.gaps_and_suspects(shot.required.frames)
-    } else {
-      version.gaps(layer, shot.required.frames)
-    }
-
-    if not frames.is_empty() { rows.push([shot.name, version.label, layer, frames.text()]) }
+    frames = ranges_to_render(version, layer, shot.required.frames, with_suspects)
+    if not frames.is_empty() { rows.push([shot.name, version.label, layer, frames]) }
   }
 
   rows
+}
+
+spec fn is_gap(version: Version, layer: Str, required: Span, frame: Int) -> Bool {
+  required.first <= frame <= required.last
+    and not (version.layers.get(layer) is some(found) and has_nonempty_file(found.files, frame))
+}
+
+fn ranges_to_render(version: Version, layer: Str, required: Span, with_suspects: Bool) -> Text {
+  // Rendering what's printed leaves no hole.
+  claim every frame: Int {
+    if is_gap(version, layer, required, frame) { expands_to(result, frame) }
+  }
+
+  // Nor does it spend time on a frame that's there, unless the suspects were asked for.
+  claim every frame: Int {
+    if expands_to(result, frame) and not with_suspects { is_gap(version, layer, required, frame) }
+  }
+
+  if with_suspects and version.layers.get(layer) is some(found) {
+    return found.gaps_and_suspects(required).text()
+  }
+
+  version.gaps(layer, required).text()
 }
 
 pub fn newest_complete(shots: [Frozen<Shot>]) -> Report {
