@@ -15,3 +15,36 @@
 5. The version that's offered, for a shot or a stretch, is the newest that has all of it.
 6. Two sequences never fill each other's gaps, and no file is left out without a word.
 7. My renders are never opened or changed.
+
+## Other rules
+Names
+- The frame is the last number that ends the name or is padded to four digits, or failing that, the
+  last that's a word by itself. One or two digits on the end of a word, as in `mask2`, count only as
+  that second choice. A version, a resolution or a repeat of a folder's name is never the frame.
+- A frame has up to 18 digits, and is negative after `.-` or `_-`.
+- A version is a number after `v`, `ver` or `version`. They rise as v2, v2b, v2.1, v10, whatever the
+  files' dates. Files with none are the oldest version, "unversioned".
+- A version's folder overrules the names of the files in it.
+- A shot's name ends at a code such as `sh010` or `shot_20`, or else at the version or at a usual
+  pass such as `beauty` (see src/naming.stet). The rest is the layer, or "main". So `intro_trees_v1`
+  is a shot of its own, unless `--pattern` says otherwise.
+- In a pattern, each field takes as much as it can, from the left. Files that don't match are left out.
+- Sequences that differ in folder, spelling, format or padding are separate layers, named as in
+  `beauty.jpg` or `beauty~2`.
+
+Frames
+- Every frame of the range is required, so a render on twos shows gaps.
+- A file is small if it's under half the median of the 25 around it, or a tenth of its layer's median.
+- A file is old if it's over an hour older than both neighbors, or predates its layer's last render:
+  the latest run of files, with no pause over an hour, that wrote at least a fifth of them.
+- Small and old files are only suspect. They don't make a version incomplete.
+- A stretch comes whole from one version. Layers of different versions aren't mixed.
+- A cell of a strip shows the worst of its frames: missing, then empty, small and old.
+- `p` and `P` are about each listed shot's newest version, or the selected version of an open shot.
+- What `f` and `x` set lasts through a new scan, but isn't saved. One layer always stays required.
+
+Files
+- Hidden files, files that aren't images and links to folders are left out, and `o` lists them.
+- A link to a file has that file's size and date. One that's broken counts as empty, and so does one
+  that leads out of FOLDER, which is also reported as unreadable.
+- If anything couldn't be read, the screen says so, a report is still printed, and the exit code is 1.
