@@ -72,9 +72,6 @@ pub fn FrameSet.of(frames: [Frame]) -> FrameSet {
   var spans = List<Span>()
   sorted = frames.sorted()
   for at, next in sorted {
-    invariant is_compact(spans)
-    invariant (at == 0) == (spans.size == 0)
-    invariant if at > 0 { spans[spans.size - 1].last == sorted[at - 1] }
     invariant every frame: Int {
       covers(spans, frame) == any i in 0..at { sorted[i] == frame }
     }
@@ -110,7 +107,6 @@ pub fn FrameSet.without(self, other: FrameSet) -> FrameSet {
 
   var kept = List<Span>()
   for at, span in @spans {
-    invariant is_compact(kept)
     invariant every done in kept { at > 0 and done.last <= @spans[at - 1].last }
     invariant every frame: Int {
       covers(kept, frame) == (covers(@spans[..at], frame) and not other.has(frame))

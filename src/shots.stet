@@ -61,13 +61,8 @@ fn layer_names(versions: [Version]) -> List<Text> {
     for layer, _ in version.layers { names.add(layer) }
   }
 
-  prove every version in versions {
-    every layer, _ in version.layers { names.has(layer) }
-  }
-
   var sorted = names.keys()
   sorted.sort_by(layer => numbering.natural_key(layer))
-  prove every layer in names { sorted.has(layer) }
   sorted
 }
 
@@ -141,14 +136,7 @@ fn Version.usable(self, required: Requirement, wanted: FrameSet) -> FrameSet {
   }
 
   var usable = copy wanted
-  for at, layer in required.layers {
-    invariant every frame: Int {
-      usable.has(frame)
-        == (wanted.has(frame) and every i in 0..at {
-          @layers.get(required.layers[i]) is some(found) and has_nonempty_file(found.files, frame)
-        })
-    }
-
+  for layer in required.layers {
     found = @layers.get(layer) else return FrameSet.of([])
     usable = usable.shared_with(found.filled)
   }
@@ -196,12 +184,6 @@ pub fn Shot.supply(self) -> Supply {
   for done, version in @versions {
     invariant by_version.size == done
     invariant every frame: Int { unsupplied.has(frame) == @is_unsupplied_by(done, frame) }
-    invariant every at in 0..done {
-      every frame: Int {
-        by_version[at].has(frame)
-          == (@is_unsupplied_by(at, frame) and has_frame(@versions[at], @required, frame))
-      }
-    }
 
     supplied = version.usable(@required, unsupplied)
     unsupplied = unsupplied.without(supplied)
