@@ -2,7 +2,7 @@
 part of view
 
 const range_width = 10
-const label_width = 8
+const min_width = 8
 const verdict_width = 15
 
 fn shot_list(edit app: App) {
@@ -14,7 +14,12 @@ fn shot_list(edit app: App) {
   filter_line(edit app)
   ui.with_size((columns, _) => {
     longest_name = app.catalog.shots.map(shot => shot.name.size).max() else 0
-    name_width = min(max(longest_name, label_width), columns / 3)
+    name_width = min(max(longest_name, min_width), columns / 3)
+
+    // Only the oldest version can have the long label "unversioned".
+    longest_label =
+      app.catalog.shots.filter_map(shot => shot.versions.last()?.label.size).max() else 0
+    label_width = max(longest_label, min_width)
     ui.row(gap: 1, style: muted, () => {
       ui.label("Shot", width: :fixed(name_width))
       ui.label("Frames", width: :fixed(range_width))
@@ -33,7 +38,7 @@ fn shot_list(edit app: App) {
     }
 
     app.selected = ui.list("shots", app.shown.size, app.selected, takes_focus: false, row => {
-      shot_row(app.shot_at(row), row == app.selected, name_width)
+      shot_row(app.shot_at(row), row == app.selected, name_width, label_width)
     })
   })
 }
@@ -78,7 +83,7 @@ fn filter_line(edit app: App) {
   if filter != app.filter { app.set_filter(filter) }
 }
 
-fn shot_row(shot: Shot, is_selected: Bool, name_width: Size) {
+fn shot_row(shot: Shot, is_selected: Bool, name_width: Size, label_width: Size) {
   newest = shot.versions[0]
   ui.row(gap: 1, () => {
     // Shots in one folder differ at the ends of their names.

@@ -159,3 +159,8 @@ test "the keys fit on 80 columns, and ? lists the rest" {
 }
 
 test "the list counts what was left out" { expect screen_after([]).contains(", 1 left out") }
+
+test "the list makes room for a shot with no version" {
+  var app = App.new(samples.listing_of(["a.1.png"]))
+  expect type_into(edit app, []).contains("a 1 unversioned unversioned complete")
+}
