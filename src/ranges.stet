@@ -95,7 +95,13 @@ pub fn FrameSet.is_empty(self) -> Bool {
   @spans.is_empty()
 }
 
-pub fn FrameSet.count(self) -> Int { @spans.sum(span => span.count()) }
+pub fn FrameSet.count(self) -> Int {
+  claim result >= 0
+  claim (result == 0) == every frame: Int { not @has(frame) }
+
+  prove if @spans.size > 0 { @has(@spans[0].first) }
+  @spans.sum(span => span.count())
+}
 
 pub fn FrameSet.overlaps(self, other: Span) -> Bool {
   at = @spans.partition_point(span => span.last < other.first)

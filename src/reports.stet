@@ -3,13 +3,11 @@ import printf
 import ./catalog { Catalog }
 import ./ranges { Span, expands_to }
 import ./sequence { has_nonempty_file }
-import ./shots { Shot, Version }
+import ./shots { Shot, Version, no_version }
 
 // Every row has the same number of fields. `if_empty` is shown when there are none, but not
 // printed.
 pub data Report { title: Text, rows: List<List<Text>>, if_empty: Text = "There are no shots." }
-
-const no_version = "none"
 
 // Tabs go between the fields, so a tab or a line break in a name is replaced.
 pub fn Report.printed(self) -> Text {

@@ -5,6 +5,9 @@ import ./sequence { Fault, Sequence, has_nonempty_file }
 
 pub data Version { number: VersionNumber, label: Text, layers: Map<Text, Sequence> }
 
+// Stands in for a label, where no version will do.
+pub const no_version = "none"
+
 // What the user has said about a shot. Without a range, one is guessed from the files.
 pub data Choices { range: Span? = none, excused: Set<Text> = Set() }
 
@@ -129,6 +132,19 @@ pub fn Shot.newest_complete(self) -> Size? {
   @versions.find_where(version => version.is_complete(@required))
 }
 
+// `label` is that of the newest version with every frame, or "none" if no version has them all.
+pub spec fn Shot.is_newest_complete(self, label: [u8]) -> Bool {
+  if every version in @versions { not has_every_frame(version, @required) } {
+    return label == "none"
+  }
+
+  any offered in @versions {
+    offered.label == label and has_every_frame(offered, @required) and every other in @versions {
+      if offered.number < other.number { not has_every_frame(other, @required) }
+    }
+  }
+}
+
 // Returns those of `wanted` that this version has in every required layer.
 fn Version.usable(self, required: Requirement, wanted: FrameSet) -> FrameSet {
   claim every frame: Int {
@@ -146,7 +162,11 @@ fn Version.usable(self, required: Requirement, wanted: FrameSet) -> FrameSet {
 
 // How many required frames lack a nonempty file in some layer.
 pub fn Version.gap_count(self, required: Requirement) -> Int {
-  required.frames.count() - @usable(required, FrameSet.of_span(required.frames)).count()
+  claim result >= 0
+  claim (result == 0) == has_every_frame(self, required)
+
+  wanted = FrameSet.of_span(required.frames)
+  wanted.without(@usable(required, wanted)).count()
 }
 
 // How many of the required files are small or old.
@@ -159,6 +179,8 @@ pub fn Version.suspect_count(self, required: Requirement) -> Int {
 
 // Its newest version is incomplete, or has suspect files.
 pub fn Shot.is_troubled(self) -> Bool {
+  claim result or has_every_frame(@versions[0], @required)
+
   newest = @versions[0]
   not newest.is_complete(@required) or newest.suspect_count(@required) > 0
 }

@@ -53,3 +53,8 @@ test "each stretch comes from the newest version that has it in every layer" {
   expect supply.by_version.map(frames => frames.text()) == ["1-2,7", "3-5"]
   expect supply.unsupplied.text() == "6"
 }
+
+test "a frame counts as one gap, however many layers lack it" {
+  made = shot([version(1, "a:#..0# b:##.##"), version(2, "a:#####"), version(3, "a:##### b:#####")])
+  expect made.versions.map(found => found.gap_count(made.required)) == [0, 5, 3]
+}

@@ -6,7 +6,7 @@ import ./app { App, Filter, row_at, row_count }
 import ./ranges { FrameSet, Span }
 import ./reports { Report }
 import ./sequence { Fault }
-import ./shots { Requirement, Shot, Supply, Version }
+import ./shots { Requirement, Shot, Supply, Version, has_every_frame }
 import ./strips
 
 part shot_list, shot_detail, report_page
@@ -55,6 +55,9 @@ fn row_name(name: Str, is_selected: Bool, width: Size, style: Style = Style {}) 
 }
 
 fn verdict(version: Version, required: Requirement) -> Run {
+  claim if result.text == "complete" { has_every_frame(version, required) }
+  claim result.text.ends_with(" to render") == not has_every_frame(version, required)
+
   gaps = version.gap_count(required)
   if gaps > 0 {
     return Run { text: "{gaps.with_commas()} to render", style: bad }
@@ -69,6 +72,8 @@ fn verdict(version: Version, required: Requirement) -> Run {
 }
 
 fn newest_complete(shot: Shot) -> Run {
-  at = shot.newest_complete() else return Run { text: "none", style: bad }
+  claim shot.is_newest_complete(result.text)
+
+  at = shot.newest_complete() else return Run { text: shots.no_version, style: bad }
   Run { text: shot.versions[at].label, style: if at == 0 { good } else { doubtful } }
 }
