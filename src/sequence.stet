@@ -22,6 +22,14 @@ pub type Sequence {
 }
   claim every frame: Int { @filled.has(frame) == has_nonempty_file(@files, frame) }
 
+  // The extent runs from the lowest file to the highest, whether or not they're empty.
+  claim every file in @files { @extent.first <= file.frame <= @extent.last }
+  claim has_file(@files, @extent.first) and has_file(@files, @extent.last)
+
+pub spec fn has_file(files: [FrameFile], frame: Int) -> Bool {
+  any file in files { file.frame == frame }
+}
+
 pub spec fn has_nonempty_file(files: [FrameFile], frame: Int) -> Bool {
   any file in files { file.frame == frame and file.size > 0 }
 }
@@ -44,9 +52,7 @@ pub fn Sequence.new(path: Str, found: [FrameFile]) -> Sequence {
 }
 
 fn frames_of(files: [FrameFile]) -> FrameSet {
-  claim every frame: Int {
-    result.has(frame) == any file in files { file.frame == frame }
-  }
+  claim every frame: Int { result.has(frame) == has_file(files, frame) }
 
   FrameSet.of(files.map(file => file.frame))
 }

@@ -1,7 +1,7 @@
 // A shot's versions: what they need to be complete, and which can supply each frame.
 import ./numbering { VersionNumber }
 import ./ranges { FrameSet, Span }
-import ./sequence { Fault, Sequence, has_nonempty_file }
+import ./sequence { Fault, Sequence, has_file, has_nonempty_file }
 
 pub data Version { number: VersionNumber, label: Text, layers: Map<Text, Sequence> }
 
@@ -30,11 +30,44 @@ pub type Shot {
   claim every version in @versions {
     every layer, _ in version.layers { @choices.excused.has(layer) or @required.layers.has(layer) }
   }
-  claim if @choices.range is some(range) { @required.frames == range }
+
+  // No other layer is asked for.
+  claim every layer in @required.layers {
+    not @choices.excused.has(layer) and any version in @versions { version.layers.has(layer) }
+  }
   claim @required.layers.size > 0
+
+  claim if @choices.range is some(range) {
+    @required.frames == range
+  } else {
+    is_full_range(@versions, @choices.excused, @required.frames)
+  }
+
+// The range holds every file of a layer that isn't excused, and has such a file at each end.
+spec fn is_full_range(versions: [Version], excused: Set<Text>, range: Span) -> Bool {
+  is_rendered(versions, excused, range.first)
+    and is_rendered(versions, excused, range.last)
+    and every frame: Int {
+      if is_rendered(versions, excused, frame) { range.first <= frame <= range.last }
+    }
+}
+
+spec fn is_rendered(versions: [Version], excused: Set<Text>, frame: Int) -> Bool {
+  any version in versions {
+    any layer, found in version.layers { not excused.has(layer) and has_file(found.files, frame) }
+  }
+}
 
 // Returns none if that leaves no layer to require, since any version would then be complete.
 pub fn Shot.of(name: Str, found: [Version], take choices: Choices) -> Shot? {
+  claim if result is some(shot) {
+    shot.name == name and is_permutation(shot.versions, found) and identical(shot.choices, choices)
+  }
+
+  claim (result is none) == every version in found {
+    every layer, _ in version.layers { choices.excused.has(layer) }
+  }
+
   versions = found.sorted_by(version => version.number).reversed()
   layers = layer_names(versions)
   required_layers = layers.filter(layer => not choices.excused.has(layer))
@@ -55,6 +88,10 @@ fn layer_names(versions: [Version]) -> List<Text> {
     every layer, _ in version.layers { result.has(layer) }
   }
 
+  claim every layer in result {
+    any version in versions { version.layers.has(layer) }
+  }
+
   var names = Set<Text>()
   for at, version in versions {
     invariant every done in versions[..at] {
@@ -70,14 +107,30 @@ fn layer_names(versions: [Version]) -> List<Text> {
 }
 
 fn guess_range(versions: [Version], excused: Set<Text>) -> Span {
-  extents = versions.flat_map(version => version.layers.filter_map((layer, found) => {
-    if excused.has(layer) { none } else { some(found.extent) }
-  }))
+  claim is_full_range(versions, excused, result)
+
+  extents = versions.flat_map(version => version.extents(excused))
+  prove every extent in extents {
+    is_rendered(versions, excused, extent.first) and is_rendered(versions, excused, extent.last)
+  }
+
+  prove every version in versions {
+    every layer, found in version.layers { excused.has(layer) or extents.has(found.extent) }
+  }
 
   Span {
     first: extents.map(extent => extent.first).min() else panic("a layer is required"),
     last: extents.map(extent => extent.last).max() else panic("a layer is required"),
   }
+}
+
+fn Version.extents(self, excused: Set<Text>) -> List<Span> {
+  claim every layer, found in @layers { excused.has(layer) or result.has(found.extent) }
+  claim every extent in result {
+    any layer, found in @layers { not excused.has(layer) and found.extent == extent }
+  }
+
+  @layers.filter_map((layer, found) => if excused.has(layer) { none } else { some(found.extent) })
 }
 
 // Every required layer has a nonempty file for this frame.
