@@ -6,6 +6,10 @@
   short at the same frame, only a given range reveals it. The screen says when a range is a guess.
 - **Is "every layer" the version's or the shot's?** The shot's: a layer that any version has is
   required of them all, since a layer that never started leaves no file. The user can excuse one.
+- **What of names that can be read both ways?** `intro_0001_fog_v.0003` has the shape of
+  `abc_0010_motion_v.1001`, and `intro_0001_v1.2` that of `shot_0010_v1.12`, so the last number is
+  the frame in all four. `shot_0010_motion_v_0012` has the shape of `intro_0001_fog_v_0003`, so it's
+  the version in both. `--pattern` settles them.
 
 ## Rules that must always hold
 1. A printed range expands to exactly the frames that it stands for.
@@ -24,6 +28,8 @@ Names
 - A frame has up to 18 digits, and is negative after `.-` or `_-`.
 - A version is a number after `v`, `ver` or `version`. They rise as v2, v2b, v2.1, v10, whatever the
   files' dates. Files with none are the oldest version, "unversioned".
+- After `v` and one separator, a number is a version too. It's the frame only if it has four digits
+  or more, and either no other number could be, or the name ends as `motion_v.0012` does.
 - A version's folder overrules the names of the files in it.
 - A shot's name ends at a code such as `sh010` or `shot_20`, or else at the version or at a usual
   pass such as `beauty` (see src/naming.stet). The rest is the layer, or "main". So `intro_trees_v1`

@@ -15,6 +15,13 @@ test "files are grouped by shot, version and layer" {
   ]) == ["sh2 v10 a 4", "sh2 v9 a 1-2", "sh2 v9 b 2", "sh10 v1 main 1"]
 }
 
+test "a padded version after v and a separator doesn't make each file a shot" {
+  expect layers_of([
+    "intro_0001_v_0003.exr", "intro_0003_v_0003.exr", "intro_0004_v_0003.exr",
+    "intro_0002_v_0002.exr",
+  ]) == ["intro v_0003 main 1,3-4", "intro v_0002 main 2"]
+}
+
 test "a preview in another format fills no gap" {
   expect layers_of(["a_v1.1.exr", "a_v1.2.jpg", "a_v2.1.exr"])
     == ["a v2 main.exr 1", "a v1 main.exr 1", "a v1 main.jpg 2"]

@@ -31,14 +31,64 @@ pub spec fn is_label_at(name: [u8], label: [u8], end: Int) -> Bool {
       or (name[start - 1] is 'a'..='z' and name[start] is 'A'..='Z'))
 }
 
-// The name says that the number at `at` is a version.
+// The label comes before the number at `at`, with nothing but separators between them.
+spec fn follows_label(name: [u8], label: [u8], at: Int) -> Bool {
+  any end in 0..=at { is_label_at(name, label, end) and is_gap(name, end, at) }
+}
+
+spec fn is_gap(name: [u8], start: Int, end: Int) -> Bool {
+  0 <= start <= end <= name.size and every i in start..end { name[i] is '.' | '_' | '-' | ' ' }
+}
+
+// The name leaves no doubt that the number at `at` is a version.
 pub spec fn is_labeled_version(name: [u8], at: Int) -> Bool {
-  is_label_at(name, "v", at)
-    or is_label_at(name, "ver", at)
-    or is_label_at(name, "version", at)
-    or (0 < at <= name.size
-      and name[at - 1] is '.' | '_' | '-' | ' '
-      and (is_label_at(name, "ver", at - 1) or is_label_at(name, "version", at - 1)))
+  is_label_at(name, "v", at) or follows_label(name, "ver", at) or follows_label(name, "version", at)
+}
+
+// The number at `at` follows a v and a separator. That v may be a label, or end a layer's name.
+pub spec fn follows_lone_v(name: [u8], at: Int) -> Bool {
+  is_gap(name, at - 1, at) and is_label_at(name, "v", at - 1)
+}
+
+// The name ends as motion_v.0012 does: the v is joined to a word, and a dot sets the number apart.
+spec fn ends_like_motion_v(name: [u8], start: Int, end: Int) -> Bool {
+  4 <= start < end
+    and end == name.size
+    and name[start - 4].is_letter()
+    and name[start - 3] != '.'
+    and name[start - 1] == '.'
+}
+
+// `start..end` is a number with no label, and is a word by itself. It isn't the 2 of v1.2, and
+// doesn't end a repeat of a folder's name.
+spec fn is_bare_number(name: [u8], folders: [Str], start: Int, end: Int) -> Bool {
+  0 <= start < end <= name.size
+    and every i in start..end { name[i].is_digit() }
+    and (start == 0 or is_gap(name, start - 1, start))
+    and (end == name.size or is_gap(name, end, end + 1))
+    and not is_labeled_version(name, start)
+    and not follows_lone_v(name, start)
+    and not (end - start < 3
+      and start >= 2
+      and name[start - 1] == '.'
+      and name[start - 2].is_digit())
+    and every folder in folders { not name[..end].ends_with(folder) }
+}
+
+// The number at `start..end` is a version, as far as the name can tell. After a lone v, it's only
+// let off if it's padded like a frame, and either has no rival or ends a name like motion_v.0012.
+pub spec fn is_version(name: [u8], folders: [Str], start: Int, end: Int) -> Bool {
+  is_labeled_version(name, start)
+    or (follows_lone_v(name, start)
+      and (end - start < 4
+        or (has_bare_number(name, folders) and not ends_like_motion_v(name, start, end))))
+}
+
+spec fn has_bare_number(name: [u8], folders: [Str]) -> Bool {
+  opaque
+  any start in 0..name.size {
+    any end in 0..=name.size { is_bare_number(name, folders, start, end) }
+  }
 }
 
 // Finds the frame number in a file's name, less its extension. `folders` are those above the file.
@@ -50,37 +100,77 @@ pub fn find_frame(stem: Str, folders: [Str]) -> FrameMark? {
 
   claim if result is some(mark) {
     first_digit = if stem[mark.start] == '-' { mark.start + 1 } else { mark.start }
-    not is_labeled_version(stem, first_digit)
+    not is_version(stem, folders, first_digit, mark.end)
   }
 
   // Nor is a frame the tail of a longer number, such as a version's.
   claim if result is some(mark) { mark.start == 0 or not stem[mark.start - 1].is_digit() }
 
-  candidates = digit_runs(stem).filter(run => {
-    label_start(stem, run) is none
-      and not continues_version(stem, run)
-      and not is_resolution(stem, run)
-      and not repeats_folder(stem, run, folders)
-  })
-
-  run = try (candidates.last_where(run => likeness(stem, run) is :strong)
-    else candidates.last_where(run => likeness(stem, run) is :weak))
+  candidates = frame_candidates(stem, folders)
+  run = try (candidates.last_where(run => likeness(stem, run) is :strong) else candidates.last())
 
   is_negative = run.start >= 2 and stem[run.start - 1] == '-' and stem[run.start - 2] is '.' | '_'
   start = if is_negative or (run.start == 1 and stem[0] == '-') { run.start - 1 } else { run.start }
   FrameMark { start, end: run.end, frame: try Frame.of(try stem[start..run.end].to_int()) }
 }
 
+fn frame_candidates(stem: Str, folders: [Str]) -> List<Digits> {
+  claim every run in result {
+    is_digit_run(stem, run) and not is_version(stem, folders, run.start, run.end)
+  }
+
+  runs = digit_runs(stem)
+  possible = runs.filter(run => could_be_frame(stem, run, folders))
+  has_rival = possible.any(run => not is_after_lone_v(stem, run.start))
+  prove every start in 0..stem.size {
+    every end in 0..=stem.size {
+      if is_bare_number(stem, folders, start, end) {
+        any run in runs { run.start == start and run.end == end }
+      }
+    }
+  }
+
+  prove every run in runs {
+    if is_bare_number(stem, folders, run.start, run.end) { has_rival }
+  }
+
+  prove if has_bare_number(stem, folders) { has_rival }
+  possible.filter(
+    run => not has_rival or not is_after_lone_v(stem, run.start) or ends_layer(stem, run)
+  )
+}
+
+fn could_be_frame(stem: Str, run: Digits, folders: [Str]) -> Bool {
+  claim if is_bare_number(stem, folders, run.start, run.end) { result }
+  claim if is_labeled_version(stem, run.start) { not result }
+  claim if follows_lone_v(stem, run.start) and run.end - run.start < 4 { not result }
+
+  is_padded = run.end - run.start >= usual_frame_digits
+  label_start(stem, run.start) is none
+    and (is_padded or not is_after_lone_v(stem, run.start))
+    and not continues_version(stem, run)
+    and not is_resolution(stem, run)
+    and not repeats_folder(stem, run, folders)
+    and likeness(stem, run) is not :unlike
+}
+
 // Finds the versions in a name, whose frame number has been taken out.
 pub fn find_versions(name: Str) -> List<VersionMark> {
   digit_runs(name).filter_map(run => {
-    start = try label_start(name, run)
+    is_apart = is_after_lone_v(name, run.start)
+    start = if is_apart { run.start - 2 } else { try label_start(name, run.start) }
     var end = run.end
     while end + 1 < name.size and name[end] == '.' and name[end + 1].is_digit() {
       end = name.skip(end + 1, decimal_digits)
     }
 
     if end < name.size and name[end].is_letter() and is_word_end(name, end + 1) { end += 1 }
+
+    // In promo_v_1080x1920 the v stands for vertical.
+    if is_apart and run.end - run.start >= usual_frame_digits and not is_word_end(name, end) {
+      return none
+    }
+
     VersionMark { start, end, number: try VersionNumber.read(name[run.start..end]) }
   })
 }
@@ -104,11 +194,19 @@ pub fn natural_key(name: Str) -> Text {
   key + name[done..].lower_ascii()
 }
 
+spec fn is_digit_run(name: [u8], run: Digits) -> Bool {
+  run.start < run.end <= name.size
+    and (run.start == 0 or not name[run.start - 1].is_digit())
+    and (run.end == name.size or not name[run.end].is_digit())
+    and every i in run.start..run.end { name[i].is_digit() }
+}
+
 fn digit_runs(name: Str) -> List<Digits> {
-  claim every run in result {
-    run.start < run.end <= name.size
-      and name[run.start].is_digit()
-      and (run.start == 0 or not name[run.start - 1].is_digit())
+  claim every run in result { is_digit_run(name, run) }
+  claim every start in 0..name.size {
+    if name[start].is_digit() and (start == 0 or not name[start - 1].is_digit()) {
+      any run in result { run.start == start }
+    }
   }
 
   var runs = List<Digits>()
@@ -121,18 +219,37 @@ fn digit_runs(name: Str) -> List<Digits> {
   runs
 }
 
-// Returns where the label begins, if these digits have a version's label before them.
-fn label_start(name: [u8], run: Digits) -> Size? {
-  claim if is_labeled_version(name, run.start) { result is not none }
+// Returns where the label begins, if the number at `at` is surely a version.
+pub fn label_start(name: [u8], at: Size) -> Size? {
+  require at <= name.size
+  claim (result is not none) == is_labeled_version(name, at)
 
-  is_apart = run.start > 0 and separators.has(name[run.start - 1])
-  end = if is_apart { run.start - 1 } else { run.start }
-  if word_before(name, end, "version") is some(start) { return start }
-  if word_before(name, end, "ver") is some(start) { return start }
+  var end = at
+  while end > 0 and separators.has(name[end - 1]) {
+    invariant is_gap(name, end, at)
 
-  // In motion_v.0001 the v is part of a layer's name.
-  if is_apart and run.end - run.start >= usual_frame_digits { return none }
-  word_before(name, end, "v")
+    end -= 1
+  }
+
+  word_before(name, end, "version")
+    else word_before(name, end, "ver")
+    else word_before(name, at, "v")
+}
+
+pub fn is_after_lone_v(name: [u8], at: Size) -> Bool {
+  require at <= name.size
+  claim result == follows_lone_v(name, at)
+
+  at > 0 and separators.has(name[at - 1]) and word_before(name, at - 1, "v") is not none
+}
+
+// The lone v before these digits is that of motion_v.0012.
+fn ends_layer(stem: [u8], run: Digits) -> Bool {
+  run.start >= 4
+    and run.end == stem.size
+    and stem[run.start - 4].is_letter()
+    and stem[run.start - 3] != '.'
+    and stem[run.start - 1] == '.'
 }
 
 fn word_before(name: [u8], end: Size, word: [u8]) -> Size? {
@@ -150,7 +267,8 @@ fn is_word_end(name: [u8], at: Size) -> Bool {
 
 // The digits are the 2 of intro.0001.v1.2. In intro_v1.2 nothing else could be the frame.
 fn continues_version(stem: Str, run: Digits) -> Bool {
-  if run.end - run.start >= 3 { return false }
+  follows_number = run.start >= 2 and stem[run.start - 1] == '.' and stem[run.start - 2].is_digit()
+  if run.end - run.start >= 3 or not follows_number { return false }
   marks = find_versions(stem)
   version = marks.first_where(mark => mark.start < run.start < mark.end) else return false
   digit_runs(stem[..version.start]).any(earlier => {

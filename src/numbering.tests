@@ -79,6 +79,30 @@ test "a version and a frame are told apart in either order" (number: u16, frame:
   }
 }
 
+test "a v with a separator labels a version, if another number can be the frame" {
+  (gap, apart) = (each(".", "_", "-", " "), each(".", "_", "-", " "))
+  marked = "{each("v", "V")}{apart}{each("3", "003", "0003", "00003")}"
+  frame = each("12", "012", "0012", "frame0012")
+  expect frame_in("intro{gap}{frame}{gap}{marked}") == 12
+  expect frame_in("intro{gap}{marked}{gap}{frame}") == 12
+  expect frame_in("intro{gap}{marked}{gap}{frame}{gap}depth") == 12
+  expect versions_in("intro{gap}{marked}") == [version("3")]
+}
+
+test "the v of a layer's name is no label" {
+  expect frame_in(each("motion_v_0012", "sh010_v003_motion_v_0012", "shot_0010_motion_v.0012"))
+    == 12
+  expect frame_in("motion_v.-012") == -12
+  expect frame_in(each("a_0012_motion_v_0003", "a.0012.motion.v.0003")) == 12
+  expect versions_in("promo_v_1080x1920").is_empty()
+}
+
+test "ver and version may have several separators after them" {
+  marked = each("ver. 3", "Version - 0003", "ver__3")
+  expect frame_in("intro 0012 {marked}") == 12
+  expect versions_in("intro {marked}") == [version("3")]
+}
+
 test "versions are read with their dots and letters" {
   expect versions_in("a_v1.2_b_V03C") == [version("1.2"), version("3c")]
   expect versions_in("a_v2beauty") == [version("2")]
