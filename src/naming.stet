@@ -16,6 +16,15 @@ pub data Identity {
 
 pub data Name { identity: Identity, frame: Frame }
 
+// The path is the name's head, then its frame, and then its tail.
+pub spec fn spells(path: [u8], name: Name) -> Bool {
+  (start, end) = (name.identity.head.size, path.size - name.identity.tail.size)
+  start < end
+    and path[..start] == name.identity.head
+    and parsed_int(path[start..end]) == name.frame
+    and path[end..] == name.identity.tail
+}
+
 pub table NotAFrame | reason: Str {
   not_an_image      | "not an image"
   unnumbered        | "no frame number"
@@ -59,6 +68,11 @@ pub fn cut_extension(path: Str) -> (Str, Str) {
 }
 
 pub fn guess(path: Str) -> Name {
+  claim if succeeds { spells(path, result) }
+  claim if succeeds {
+    last numbering.find_frame returned some(found) and found.frame == result.frame
+  }
+
   (rest, extension) = cut_extension(path)
   var folders = rest.split('/').list()
   stem = folders.pop() else panic("a split has at least one part")

@@ -1,6 +1,6 @@
 // A naming pattern that the user spells out, for names that would be guessed wrongly.
-import ./naming { Identity, Name, NotAFrame }
-import ./numbering { VersionNumber }
+import ./naming { Identity, Name, NotAFrame, spells }
+import ./numbering { VersionNumber, follows_lone_v, is_labeled_version }
 import ./ranges { Frame }
 
 type Field = shot | version | layer | frame
@@ -8,6 +8,9 @@ type Field = shot | version | layer | frame
 type Piece = literal(u8) | field(Field) | anything
 
 pub type Pattern { source: Text, pieces: List<Piece> }
+
+// The version labels that the frame may come after.
+type Tolerance = no_label | lone_v | any_label
 
 // Where each field starts and ends in a path.
 type Places = Map<Field, (Size, Size)>
@@ -35,16 +38,18 @@ pub Pattern is Shown, FromText {
   }
 }
 
+// The pattern itself puts a version's label before the frame, as {shot}_motion_v{frame} does.
+fn Pattern.labels_frame(self) -> Bool {
+  claim result == (@source.find_bytes(`{frame}`) is some(at) and is_labeled_version(@source, at))
+
+  @source.find_bytes(`{frame}`) is some(at) and numbering.label_start(@source, at) is not none
+}
+
 // The pattern stands for the file's name, with or without its extension, and for as many of the
 // folders above it as it has slashes.
 pub fn Pattern.apply(self, path: Str) -> Name {
   (rest, extension) = naming.cut_extension(path)
-  names = rest.split('/').list()
-  start = rest.size - names.last_items(@source.count("/") + 1).join("/").size
-  places = place(@pieces, rest, start, Map())
-    else place(@pieces, path, start, Map())
-    else fail NotAFrame.unmatched
-
+  places = @find_places(path, rest) else fail NotAFrame.unmatched
   (frame_start, frame_end) = places[:frame]
   version = field_text(path, places, :version)
   identity = Identity {
@@ -67,6 +72,21 @@ pub fn Pattern.apply(self, path: Str) -> Name {
   }
 }
 
+// `rest` is the path without its extension.
+fn Pattern.find_places(self, path: Str, rest: Str) -> Places? {
+  names = rest.split('/').list()
+  start = rest.size - names.last_items(@source.count("/") + 1).join("/").size
+  @lay_over(rest, start) else @lay_over(path, start)
+}
+
+// The frame only follows a lone v, as in motion_v_0012, if the pattern fits in no other way.
+fn Pattern.lay_over(self, path: Str, start: Size) -> Places? {
+  if @labels_frame() { return place(@pieces, path, start, Map(), :any_label) }
+  places = try place(@pieces, path, start, Map(), :lone_v)
+  if is_tolerated(path, places[:frame].0, :no_label) { return places }
+  place(@pieces, path, start, Map(), :no_label) else places
+}
+
 fn field_text(path: Str, places: Places, field: Field) -> Str? {
   (start, end) = try places.get(field)
   path[start..end]
@@ -75,16 +95,21 @@ fn field_text(path: Str, places: Places, field: Field) -> Str? {
 fn read_frame(text: Str) -> Frame? { Frame.of(try text.to_int()) }
 
 // Lays `pieces` over the path from `start` to its end. Each takes as much as it can.
-fn place(pieces: [Piece], path: Str, start: Size, placed: Places) -> Places? {
+fn place(pieces: [Piece], path: Str, start: Size, placed: Places, tolerance: Tolerance) -> Places? {
   piece = pieces.first() else return if start == path.size { copy placed } else { none }
   if piece is :literal(byte) {
-    return if path.get(start) == byte { place(pieces[1..], path, start + 1, placed) } else { none }
+    return if path.get(start) == byte {
+      place(pieces[1..], path, start + 1, placed, tolerance)
+    } else {
+      none
+    }
   }
 
   for end in reverse start..=start + path.bytes[start..].find_or_end('/') {
     var tried = copy placed
     if piece is :field(field) {
       if not fits(field, path, start, end) { continue }
+      if field is :frame and not is_tolerated(path, start, tolerance) { continue }
       if field_text(path, placed, field) is some(earlier) and earlier != path[start..end] {
         continue
       }
@@ -92,10 +117,20 @@ fn place(pieces: [Piece], path: Str, start: Size, placed: Places) -> Places? {
       tried[field] = (start, end)
     }
 
-    if place(pieces[1..], path, end, tried) is some(places) { return places }
+    if place(pieces[1..], path, end, tried, tolerance) is some(places) { return places }
   }
 
   none
+}
+
+fn is_tolerated(path: [u8], frame_start: Size, tolerance: Tolerance) -> Bool {
+  digit = if path[frame_start] == '-' { frame_start + 1 } else { frame_start }
+  match tolerance {
+    :any_label => true
+    :lone_v => numbering.label_start(path, digit) is none
+    :no_label =>
+      numbering.label_start(path, digit) is none and not numbering.is_after_lone_v(path, digit)
+  }
 }
 
 fn fits(field: Field, path: [u8], start: Size, end: Size) -> Bool {

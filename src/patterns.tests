@@ -30,3 +30,19 @@ test "a pattern needs one frame, and no unknown field" {
 test "any name can be tried" (name: Text) {
   _ = applied(`{shot}*{version}_{frame}`, "{name.first_bytes(255)}.exr") catch :unmatched { "" }
 }
+
+test "a loose pattern passes over a labeled version" {
+  pattern = each(`*{frame}*`, `{shot}_{frame}*`, `{shot}_*{frame}*`)
+  marked = each("v003", "V0003", "v_3", "v_0003", "v-0003", "ver_3", "version 0003")
+  expect applied(pattern, "intro_0012_{marked}.exr").ends_with("| 12")
+}
+
+test "a still's version isn't a frame, unless the pattern spells out its label" {
+  expect applied(`{shot}{frame}`, each("intro_v003.exr", "intro_ver-3.exr")) fails :unmatched
+  expect applied(`{shot}_v{frame}`, "motion_v0012.exr") == "motion | unversioned | main | 12"
+}
+
+test "a pattern can say that a lone v ends the layer" {
+  expect applied(`{shot}_v{version}_{layer}_{frame}`, "shot_0010_v3_motion_v_12.exr")
+    == "shot_0010 | v3 | motion_v | 12"
+}
