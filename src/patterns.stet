@@ -3,11 +3,14 @@ import ./naming { Identity, Name, NotAFrame, spells }
 import ./numbering { VersionNumber, follows_lone_v, is_labeled_version }
 import ./ranges { Frame }
 
+part proofs/patterns
+
 type Field = shot | version | layer | frame
 
 type Piece = literal(u8) | field(Field) | anything
 
 pub type Pattern { source: Text, pieces: List<Piece> }
+  claim @pieces.count(piece => piece is :field(:frame)) == 1
 
 // The version labels that the frame may come after.
 type Tolerance = no_label | lone_v | any_label
@@ -38,6 +41,39 @@ pub Pattern is Shown, FromText {
   }
 }
 
+// What was read from a path.
+spec data Reading { frame_start: Int, frame_end: Int, version_label: List<u8> }
+
+// Some stretch of the path fits the pattern.
+spec fn Pattern.matches(self, path: [u8], reading: Reading) -> Bool {
+  any end in 0..=path.size {
+    any start in 0..=end { lies_over(@pieces, path[..end], start, reading) }
+  }
+}
+
+// The pieces cover the path from `start` on, with {frame} on the frame and {version} on the
+// version.
+spec fn lies_over(pieces: [Piece], path: [u8], start: Int, reading: Reading) -> Bool {
+  piece = pieces.first() else return start == path.size
+  any end in start..=path.size {
+    covers(piece, path, start, end, reading) and lies_over(pieces[1..], path, end, reading)
+  }
+}
+
+spec fn covers(piece: Piece, path: [u8], start: Int, end: Int, reading: Reading) -> Bool {
+  0 <= start <= end <= path.size and match piece {
+    :literal(byte) => end == start + 1 and path[start] == byte
+    :field(:frame) => start == reading.frame_start and end == reading.frame_end
+    :field(:version) => ['v'] + path[start..end] == reading.version_label
+    else => true
+  }
+}
+
+// The number at `start`, after any minus sign, has a version's label.
+spec fn is_on_version(path: [u8], start: Int) -> Bool {
+  is_labeled_version(path, if path.get(start) == '-' { start + 1 } else { start })
+}
+
 // The pattern itself puts a version's label before the frame, as {shot}_motion_v{frame} does.
 fn Pattern.labels_frame(self) -> Bool {
   claim result == (@source.find_bytes(`{frame}`) is some(at) and is_labeled_version(@source, at))
@@ -48,6 +84,20 @@ fn Pattern.labels_frame(self) -> Bool {
 // The pattern stands for the file's name, with or without its extension, and for as many of the
 // folders above it as it has slashes.
 pub fn Pattern.apply(self, path: Str) -> Name {
+  claim if succeeds { spells(path, result) }
+  claim if succeeds {
+    @labels_frame() or not is_on_version(path, result.identity.head.size)
+  }
+
+  // The frame and the version come from where the pattern has them.
+  claim if succeeds {
+    @matches(path, Reading {
+      frame_start: result.identity.head.size,
+      frame_end: path.size - result.identity.tail.size,
+      version_label: result.identity.version_label.bytes,
+    })
+  }
+
   (rest, extension) = naming.cut_extension(path)
   places = @find_places(path, rest) else fail NotAFrame.unmatched
   (frame_start, frame_end) = places[:frame]
@@ -74,13 +124,20 @@ pub fn Pattern.apply(self, path: Str) -> Name {
 
 // `rest` is the path without its extension.
 fn Pattern.find_places(self, path: Str, rest: Str) -> Places? {
+  proved require rest.bytes.is_prefix_of(path.bytes)
+  claim if result is some(places) { @is_placed(path, places) }
+
   names = rest.split('/').list()
   start = rest.size - names.last_items(@source.count("/") + 1).join("/").size
-  @lay_over(rest, start) else @lay_over(path, start)
+  places = @lay_over(rest, start) else return @lay_over(path, start)
+  proof is_placed_in_longer_path(self, rest, path, places)
+  places
 }
 
 // The frame only follows a lone v, as in motion_v_0012, if the pattern fits in no other way.
 fn Pattern.lay_over(self, path: Str, start: Size) -> Places? {
+  claim if result is some(found) { @is_placed(path, found) }
+
   if @labels_frame() { return place(@pieces, path, start, Map(), :any_label) }
   places = try place(@pieces, path, start, Map(), :lone_v)
   if is_tolerated(path, places[:frame].0, :no_label) { return places }
@@ -96,6 +153,24 @@ fn read_frame(text: Str) -> Frame? { Frame.of(try text.to_int()) }
 
 // Lays `pieces` over the path from `start` to its end. Each takes as much as it can.
 fn place(pieces: [Piece], path: Str, start: Size, placed: Places, tolerance: Tolerance) -> Places? {
+  claim if result is some(places) and are_sound(path, placed, tolerance) {
+    are_sound(path, places, tolerance)
+  }
+
+  claim if result is some(places) and are_sound(path, placed, tolerance) and placed.has(:version) {
+    reading_of(path, places).version_label == reading_of(path, placed).version_label
+  }
+
+  claim if result is some(places) and frame_count(pieces) == 0 {
+    places.get(:frame) == placed.get(:frame)
+  }
+
+  claim if result is some(places)
+      and are_sound(path, placed, tolerance)
+      and frame_count(pieces) <= 1 {
+    start <= path.size and lies_over(pieces, path, start, reading_of(path, places))
+  }
+
   piece = pieces.first() else return if start == path.size { copy placed } else { none }
   if piece is :literal(byte) {
     return if path.get(start) == byte {
