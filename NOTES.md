@@ -25,7 +25,7 @@ Names
 - The frame is the last number that ends the name or is padded to four digits, or failing that, the
   last that's a word by itself. One or two digits on the end of a word, as in `mask2`, count only as
   that second choice. A version, a resolution or a repeat of a folder's name is never the frame.
-- A frame has up to 18 digits, and is negative after `.-` or `_-`.
+- A frame has up to 18 digits, and is negative after `.-` or `_-`. A plus sign is no part of it.
 - A version is a number after `v`, `ver` or `version`. They rise as v2, v2b, v2.1, v10, whatever the
   files' dates. Files with none are the oldest version, "unversioned".
 - After `v` and one separator, a number is a version too. It's the frame only if it has four digits
@@ -38,7 +38,7 @@ Names
 - `{frame}` never takes a labeled version, unless the pattern spells out the label, as in `_v{frame}`.
   It takes a number after `v` and a separator only if the pattern fits in no other way.
 - Sequences that differ in folder, spelling, format or padding are separate layers, named as in
-  `beauty.jpg` or `beauty~2`.
+  `beauty.jpg` or `beauty~2`. Either `-001` or `-0001` can go with `0000`, but not both.
 
 Frames
 - Every frame of the range is required, so a render on twos shows gaps.

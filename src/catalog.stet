@@ -65,12 +65,14 @@ fn read_name(path: Str, pattern: Pattern?) -> naming.Name {
   if pattern is some(given) { given.apply(path) } else { naming.guess(path) }
 }
 
-// A compositor that reads a.####.exr won't find a.07.exr, so that's another sequence. A number with
-// no leading zero goes with the widest padding that could have written it.
+// A compositor that reads a.####.exr won't find a.07.exr, so that's another sequence.
 fn split_by_padding(identity: Identity, files: [SpelledFile]) -> List<Found> {
-  widths = Set.of(files.filter_map(spelled => padded_width(spelled.number))).keys()
-  by_width =
-    files.group_by(spelled => widths.filter(width => width <= spelled.number.size).max() else 1)
+  paddings = Paddings {
+    plain: paddings_in(files, is_negative: false),
+    negative: paddings_in(files, is_negative: true),
+  }
+
+  by_width = files.group_by(spelled => paddings.width_of(spelled.number))
   by_width.map((_, members) => {
     digits = members.map(spelled => spelled.number.size).min() else panic("a group has a member")
     path = identity.head + "#".repeat(digits) + identity.tail
@@ -78,9 +80,41 @@ fn split_by_padding(identity: Identity, files: [SpelledFile]) -> List<Found> {
   })
 }
 
-// A negative number shows no width, since renderers disagree on whether its sign counts.
-fn padded_width(number: Str) -> Int? {
-  if number.starts_with("0") { number.size } else { none }
+// How many digits the numbers of each sign are padded to. No padding counts as 1.
+data Paddings { plain: List<Int>, negative: List<Int> }
+
+fn paddings_in(files: [SpelledFile], is_negative: Bool) -> List<Int> {
+  var paddings = List<Int>()
+  for SpelledFile { number, .. } in files {
+    if number.starts_with("-") == is_negative and shows_padding(number) {
+      paddings.push_unique(digit_count(number))
+    }
+  }
+
+  paddings
+}
+
+fn shows_padding(number: Str) -> Bool {
+  number.starts_with("0") or number.starts_with("-0") or digit_count(number) == 1
+}
+
+fn digit_count(number: Str) -> Int { number.size - Int(number.starts_with("-")) }
+
+// A number with no leading zero goes with the widest padding that could have written it.
+fn Paddings.width_of(self, number: Str) -> Int {
+  if not number.starts_with("-") or @negative.is_empty() { return widest(@plain, number.size) }
+
+  // Renderers disagree on whether the sign takes a digit's place, so either -001 or -0001 can go
+  // with 0000, but not both.
+  padding = widest(@negative, digit_count(number))
+  is_sign_extra = (padding == 1 or @plain.has(padding))
+    and not @plain.has(padding + 1)
+    and not @negative.has(padding - 1)
+  if is_sign_extra { padding } else { padding + 1 }
+}
+
+fn widest(paddings: [Int], digits: Int) -> Int {
+  paddings.filter(width => width <= digits).max() else 1
 }
 
 fn make_shot(name: Str, sequences: [Found], choices: Choices) -> Shot {

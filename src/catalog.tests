@@ -40,6 +40,26 @@ test "numbers may outgrow their padding, or go below zero" {
   expect layers_of(["a.0.png", "a.9.png", "a.10.png"]) == ["a unversioned main 0,9-10"]
   expect layers_of(["a.099.png", "a.100.png", "a.1000.png"]) == ["a unversioned main 99-100,1000"]
   expect layers_of([each("a.-001.png", "a.-0001.png"), "a.0000.png"]) == ["a unversioned main -1-0"]
+  expect layers_of(["a.-10.png", "a.000.png"]) == ["a unversioned main -10,0"]
+}
+
+test "a negative number that's padded differently fills no gap" {
+  paths: List<Str> = ["a.-003.exr", "a.-001.exr", "a.0000.exr"]
+  other = each("a.-2.exr", "a.-02.exr", "a.-0002.exr", "a.-00002.exr")
+  expect layers_of(paths + [other]) == ["a unversioned main -3,-1-0", "a unversioned main~2 -2"]
+}
+
+test "one renderer's numbers are one sequence, whether or not the sign takes a digit's place" {
+  (width, sign_width) = (each(1..=4), each(0, 1))
+  paths = List.filled_by(241, at => {
+    if at < 120 {
+      "a.-{(120 - at).zero_pad(width - sign_width)}.exr"
+    } else {
+      "a.{(at - 120).zero_pad(width)}.exr"
+    }
+  })
+
+  expect layers_of(paths.map(path => path[..])) == ["a unversioned main -120-120"]
 }
 
 test "a shot is kept when all its layers were excused" {

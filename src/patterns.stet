@@ -149,7 +149,9 @@ fn field_text(path: Str, places: Places, field: Field) -> Str? {
   path[start..end]
 }
 
-fn read_frame(text: Str) -> Frame? { Frame.of(try text.to_int()) }
+fn read_frame(text: Str) -> Frame? {
+  if text.starts_with("+") { none } else { Frame.of(try text.to_int()) }
+}
 
 // Lays `pieces` over the path from `start` to its end. Each takes as much as it can.
 fn place(pieces: [Piece], path: Str, start: Size, placed: Places, tolerance: Tolerance) -> Places? {

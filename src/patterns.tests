@@ -46,3 +46,8 @@ test "a pattern can say that a lone v ends the layer" {
   expect applied(`{shot}_v{version}_{layer}_{frame}`, "shot_0010_v3_motion_v_12.exr")
     == "shot_0010 | v3 | motion_v | 12"
 }
+
+test "a plus sign isn't part of a frame, so a.+002 can't pass for a.0002" {
+  expect applied(`{shot}.{frame}`, "a.+002.exr") fails :unmatched
+  expect applied(`{shot}.+{frame}`, "a.+002.exr") == "a | unversioned | main | 2"
+}
