@@ -1,11 +1,13 @@
 // Folds a listing's files into sequences, and groups those by shot, version and layer.
-import ./naming { Identity }
-import ./numbering
+import ./naming { Identity, Name }
+import ./numbering { VersionNumber }
 import ./patterns { Pattern }
-import ./scan { LeftOut, Listing }
+import ./scan { File, LeftOut, Listing }
 import ./sequence { Sequence }
 import ./shots { Choices, Shot, Version }
 import ./suspects { FrameFile }
+
+part proofs/catalog
 
 pub data Catalog {
   shots: List<Frozen<Shot>> = [],
@@ -23,7 +25,24 @@ pub fn Catalog.warning(self) -> Text? {
 // `number` is the frame as the file's name spells it.
 data SpelledFile { number: Text, file: FrameFile }
 
+type Groups = Map<Identity, List<SpelledFile>>
+
 data Found { identity: Identity, sequence: Sequence }
+
+// How many times the shots' sequences hold the file that was listed at `at`.
+spec fn times_held(shots: [Frozen<Shot>], at: Int) -> Int {
+  shots.sum(shot => times_in_versions(shot.versions, at))
+}
+
+spec fn times_in_versions(versions: [Version], at: Int) -> Int {
+  versions.sum(version => times_in_layers(version.layers, at))
+}
+
+spec fn times_in_layers(layers: Map<Text, Sequence>, at: Int) -> Int {
+  layers.values().sum(found => times_in(found.files, at))
+}
+
+spec fn times_in(files: [FrameFile], at: Int) -> Int { files.count(file => file.listed_at == at) }
 
 // `choices_for` takes a shot's name.
 pub fn fold(
@@ -31,8 +50,51 @@ pub fn fold(
   pattern: Pattern? = none,
   choices_for: fn(Str) -> Choices,
 ) -> Catalog {
-  var by_identity = Map<Identity, List<SpelledFile>>(), skipped = copy listing.skipped
-  for file in listing.files {
+  // A file whose name can be read is in exactly one sequence. Any other is named as left out.
+  claim every at, file in listing.files {
+    times_held(result.shots, at) == Int(name_of(file.path, pattern) is not none)
+  }
+
+  claim result.skipped.map(entry => entry.path) == left_out(listing.skipped, listing.files, pattern)
+  claim result.unreadable == listing.unreadable
+
+  (by_identity, skipped) = gather(listing, pattern)
+  sequences = make_sequences(by_identity)
+  Catalog {
+    shots: make_shots(sequences, choices_for),
+    frame_count: sequences.sum(found => found.sequence.files.size),
+    sequence_count: sequences.size,
+    skipped,
+    unreadable: listing.unreadable,
+  }
+}
+
+spec fn left_out(skipped: [LeftOut], files: [File], pattern: Pattern?) -> [Text] {
+  skipped.map(entry => entry.path)
+    + files.filter(file => name_of(file.path, pattern) is none).map(file => file.path)
+}
+
+fn name_of(path: Str, pattern: Pattern?) -> Name? {
+  read_name(path, pattern) catch _ { return none }
+}
+
+fn gather(listing: Listing, pattern: Pattern?) -> (Groups, List<LeftOut>) {
+  claim every at, file in listing.files {
+    times_in_groups(result.0, at) == Int(name_of(file.path, pattern) is not none)
+  }
+
+  claim result.1.map(entry => entry.path) == left_out(listing.skipped, listing.files, pattern)
+
+  var by_identity: Groups = Map(), skipped = copy listing.skipped
+  for done, file in listing.files {
+    invariant every at, listed in listing.files {
+      times_in_groups(by_identity, at)
+        == Int(at < done and name_of(listed.path, pattern) is not none)
+    }
+
+    invariant skipped.map(entry => entry.path)
+      == left_out(listing.skipped, listing.files[..done], pattern)
+
     name = read_name(file.path, pattern) catch e {
       skipped.push(LeftOut { path: file.path, reason: e.reason })
       continue
@@ -40,25 +102,37 @@ pub fn fold(
 
     by_identity.get_or_insert(name.identity, []).push(SpelledFile {
       number: file.path[name.identity.head.size..file.path.size - name.identity.tail.size],
-      file: FrameFile { frame: name.frame, size: file.size, modified: file.modified },
+      file: FrameFile {
+        frame: name.frame,
+        size: file.size,
+        modified: file.modified,
+        listed_at: proof_only(done),
+      },
     })
+  }
+
+  (by_identity, skipped)
+}
+
+fn make_sequences(by_identity: Groups) -> List<Found> {
+  claim every at: Int {
+    times_in_found(result, at) == times_in_groups(by_identity, at)
   }
 
   var sequences = List<Found>()
   for identity, files in by_identity { sequences += split_by_padding(identity, files) }
+  sequences
+}
 
-  var shots = sequences
-    .group_by(found => found.identity.shot)
-    .map((name, found) => { Frozen.of(make_shot(name, found, choices_for(name))) })
+fn make_shots(sequences: [Found], choices_for: fn(Str) -> Choices) -> List<Frozen<Shot>> {
+  claim every at: Int { times_held(result, at) == times_in_found(sequences, at) }
+
+  by_name = sequences.group_by(found => found.identity.shot)
+  proof grouping_keeps_files(sequences, found => found.identity.shot, by_name)
+  var shots = by_name.map((name, found) => Frozen.of(make_shot(name, found, choices_for(name))))
+  prove every at: Int { times_held(shots, at) == times_in_found(sequences, at) }
   shots.sort_by(shot => numbering.natural_key(shot.name))
-
-  Catalog {
-    shots,
-    frame_count: sequences.sum(found => found.sequence.files.size),
-    sequence_count: sequences.size,
-    skipped,
-    unreadable: listing.unreadable,
-  }
+  shots
 }
 
 fn read_name(path: Str, pattern: Pattern?) -> naming.Name {
@@ -67,17 +141,35 @@ fn read_name(path: Str, pattern: Pattern?) -> naming.Name {
 
 // A compositor that reads a.####.exr won't find a.07.exr, so that's another sequence.
 fn split_by_padding(identity: Identity, files: [SpelledFile]) -> List<Found> {
+  claim every at: Int { times_in_found(result, at) == times_spelled(files, at) }
+
   paddings = Paddings {
     plain: paddings_in(files, is_negative: false),
     negative: paddings_in(files, is_negative: true),
   }
 
   by_width = files.group_by(spelled => paddings.width_of(spelled.number))
-  by_width.map((_, members) => {
-    digits = members.map(spelled => spelled.number.size).min() else panic("a group has a member")
-    path = identity.head + "#".repeat(digits) + identity.tail
-    Found { identity, sequence: Sequence.new(path, members.map(spelled => spelled.file)) }
-  })
+  sequences = by_width.map((_, members) => make_sequence(identity, members))
+  prove every at: Int { times_in_found(sequences, at) == times_spelled(files, at) } by {
+    sum_by_groups(
+      files,
+      spelled => paddings.width_of(spelled.number),
+      by_width,
+      spelled => Int(spelled.file.listed_at == at),
+    )
+  }
+
+  sequences
+}
+
+fn make_sequence(identity: Identity, files: [SpelledFile]) -> Found {
+  claim every at: Int {
+    times_in(result.sequence.files, at) == times_spelled(files, at)
+  }
+
+  digits = files.map(spelled => spelled.number.size).min() else panic("a group has a member")
+  path = identity.head + "#".repeat(digits) + identity.tail
+  Found { identity, sequence: Sequence.new(path, files.map(spelled => spelled.file)) }
 }
 
 // How many digits the numbers of each sign are padded to. No padding counts as 1.
@@ -118,17 +210,11 @@ fn widest(paddings: [Int], digits: Int) -> Int {
 }
 
 fn make_shot(name: Str, sequences: [Found], choices: Choices) -> Shot {
-  by_version = sequences.group_by(found => found.identity.version)
-  var in_several_formats = Set<Text>()
-  for _, members in by_version {
-    for layer, alike in members.group_by(found => found.identity.layer) {
-      if alike.any(found => found.identity.extension != alike[0].identity.extension) {
-        in_several_formats.add(layer)
-      }
-    }
+  claim every at: Int {
+    times_in_versions(result.versions, at) == times_in_found(sequences, at)
   }
 
-  versions = by_version.map((_, members) => make_version(members, in_several_formats))
+  versions = make_versions(sequences)
 
   // If only excused layers are left since an earlier scan, they're required again.
   Shot.of(name, versions, choices)
@@ -136,10 +222,42 @@ fn make_shot(name: Str, sequences: [Found], choices: Choices) -> Shot {
     else panic("a shot has a sequence")
 }
 
+fn make_versions(sequences: [Found]) -> List<Version> {
+  claim every at: Int {
+    times_in_versions(result, at) == times_in_found(sequences, at)
+  }
+
+  by_version = sequences.group_by(found => found.identity.version)
+  in_several_formats = layers_in_several_formats(by_version)
+  proof grouping_keeps_files(sequences, found => found.identity.version, by_version)
+  by_version.map((_, members) => make_version(members, in_several_formats))
+}
+
+fn layers_in_several_formats(by_version: Map<VersionNumber, List<Found>>) -> Set<Text> {
+  var layers = Set<Text>()
+  for _, members in by_version {
+    for layer, alike in members.group_by(found => found.identity.layer) {
+      if alike.any(found => found.identity.extension != alike[0].identity.extension) {
+        layers.add(layer)
+      }
+    }
+  }
+
+  layers
+}
+
 // Each sequence gets a layer of its own, even if several have the same name.
 fn make_version(sequences: [Found], in_several_formats: Set<Text>) -> Version {
+  claim every at: Int {
+    times_in_layers(result.layers, at) == times_in_found(sequences, at)
+  }
+
   var layers = Map<Text, Sequence>()
-  for Found { identity, sequence } in sequences {
+  for done, Found { identity, sequence } in sequences {
+    invariant every at: Int {
+      times_in_layers(layers, at) == times_in_found(sequences[..done], at)
+    }
+
     suffix = if in_several_formats.has(identity.layer) { ".{identity.extension}" } else { "" }
     var layer = identity.layer + suffix, copies = 1
     while layers.has(layer) {

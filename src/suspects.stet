@@ -1,7 +1,13 @@
 // Picks out the files of a sequence that are there, but look wrong.
 import ./ranges { Frame }
 
-pub data FrameFile { frame: Frame, size: Int, modified: Moment }
+pub data FrameFile {
+  frame: Frame,
+  size: Int,
+  modified: Moment,
+  // Its position in the scan's listing, by which claims follow it.
+  listed_at: ProofOnly<Size> = proof_only(0),
+}
 
 // How many files on each side set the size that's usual for one.
 const neighborhood = 12

@@ -1,0 +1,84 @@
+// What each stage of folding keeps true of the files that it's given.
+part of catalog
+
+spec fn times_spelled(files: [SpelledFile], at: Int) -> Int {
+  files.sum(spelled => Int(spelled.file.listed_at == at))
+}
+
+spec fn times_in_groups(groups: Groups, at: Int) -> Int {
+  groups.values().sum(files => times_spelled(files, at))
+}
+
+spec fn times_in_found(sequences: [Found], at: Int) -> Int {
+  sequences.sum(found => times_in(found.sequence.files, at))
+}
+
+proof fn grouping_keeps_files<K: Key>(
+  sequences: [Found],
+  key: fn(Found) -> K,
+  groups: Map<K, List<Found>>,
+) {
+  require every found in sequences { groups.has(key(found)) }
+  require every name, group in groups {
+    identical(group, sequences.filter(found => key(found) == name))
+  }
+
+  claim every at: Int {
+    groups.entry_list().sum(group => times_in_found(group.value, at))
+      == times_in_found(sequences, at)
+  } by {
+    keys_cover_files(sequences, key, groups.entry_list(), at)
+    sum_same(
+      groups.entry_list(),
+      group => times_in_found(group.value, at),
+      group => times_with_key(sequences, key, group.key, at),
+    )
+  }
+}
+
+spec fn times_with_key<K: Key>(sequences: [Found], key: fn(Found) -> K, wanted: K, at: Int) -> Int {
+  times_in_found(sequences.filter(found => key(found) == wanted), at)
+}
+
+proof fn keys_cover_files<K: Key>(
+  sequences: [Found],
+  key: fn(Found) -> K,
+  groups: [MapEntry<K, List<Found>>],
+  at: Int,
+) {
+  require every found in sequences { groups.count(group => key(found) == group.key) == 1 }
+  claim groups.sum(group => times_with_key(sequences, key, group.key, at))
+    == times_in_found(sequences, at)
+
+  if sequences.last() is some(last) {
+    before = sequences[..sequences.size - 1]
+    keys_cover_files(before, key, groups, at)
+    prove every group in groups {
+      times_with_key(sequences, key, group.key, at)
+        == times_with_key(before, key, group.key, at)
+          + if key(last) == group.key { times_in(last.sequence.files, at) } else { 0 }
+    }
+
+    sum_grows(
+      groups,
+      group => times_with_key(before, key, group.key, at),
+      group => times_with_key(sequences, key, group.key, at),
+      group => key(last) == group.key,
+      times_in(last.sequence.files, at),
+    )
+  }
+}
+
+proof fn sum_grows<T: Exact>(
+  items: [T],
+  before: fn(T) -> Int,
+  after: fn(T) -> Int,
+  grows: fn(T) -> Bool,
+  step: Int,
+) {
+  require every item in items {
+    after(item) == before(item) + if grows(item) { step } else { 0 }
+  }
+
+  claim items.sum(after) == items.sum(before) + step * items.count(grows)
+}
