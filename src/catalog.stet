@@ -1,5 +1,5 @@
 // Folds a listing's files into sequences, and groups those by shot, version and layer.
-import ./naming { Identity, Name }
+import ./naming { Identity, Name, spells }
 import ./numbering { VersionNumber }
 import ./patterns { Pattern }
 import ./scan { File, LeftOut, Listing }
@@ -7,7 +7,7 @@ import ./sequence { Sequence }
 import ./shots { Choices, Shot, Version }
 import ./suspects { FrameFile }
 
-part proofs/catalog
+part catalog_rules, proofs/catalog
 
 pub data Catalog {
   shots: List<Frozen<Shot>> = [],
@@ -29,21 +29,6 @@ type Groups = Map<Identity, List<SpelledFile>>
 
 data Found { identity: Identity, sequence: Sequence }
 
-// How many times the shots' sequences hold the file that was listed at `at`.
-spec fn times_held(shots: [Frozen<Shot>], at: Int) -> Int {
-  shots.sum(shot => times_in_versions(shot.versions, at))
-}
-
-spec fn times_in_versions(versions: [Version], at: Int) -> Int {
-  versions.sum(version => times_in_layers(version.layers, at))
-}
-
-spec fn times_in_layers(layers: Map<Text, Sequence>, at: Int) -> Int {
-  layers.values().sum(found => times_in(found.files, at))
-}
-
-spec fn times_in(files: [FrameFile], at: Int) -> Int { files.count(file => file.listed_at == at) }
-
 // `choices_for` takes a shot's name.
 pub fn fold(
   listing: Listing,
@@ -58,8 +43,28 @@ pub fn fold(
   claim result.skipped.map(entry => entry.path) == left_out(listing.skipped, listing.files, pattern)
   claim result.unreadable == listing.unreadable
 
+  // A layer holds one sequence and nothing else, under the shot, version and layer that it names.
+  claim every shot in result.shots {
+    every version in shot.versions {
+      every layer, held in version.layers {
+        any identity: Identity {
+          is_one_sequence(held.files, identity, listing.files, pattern)
+            and shot.name == identity.shot
+            and version.number == identity.version
+            and layer.starts_with(identity.layer)
+        }
+      }
+    }
+  }
+
   (by_identity, skipped) = gather(listing, pattern)
   sequences = make_sequences(by_identity)
+  prove every found in sequences {
+    is_one_sequence(found.sequence.files, found.identity, listing.files, pattern)
+  } by {
+    drawn_is_one_sequence(found, by_identity, listing.files, pattern)
+  }
+
   Catalog {
     shots: make_shots(sequences, choices_for),
     frame_count: sequences.sum(found => found.sequence.files.size),
@@ -69,21 +74,14 @@ pub fn fold(
   }
 }
 
-spec fn left_out(skipped: [LeftOut], files: [File], pattern: Pattern?) -> [Text] {
-  skipped.map(entry => entry.path)
-    + files.filter(file => name_of(file.path, pattern) is none).map(file => file.path)
-}
-
-fn name_of(path: Str, pattern: Pattern?) -> Name? {
-  read_name(path, pattern) catch _ { return none }
-}
-
 fn gather(listing: Listing, pattern: Pattern?) -> (Groups, List<LeftOut>) {
   claim every at, file in listing.files {
     times_in_groups(result.0, at) == Int(name_of(file.path, pattern) is not none)
   }
 
   claim result.1.map(entry => entry.path) == left_out(listing.skipped, listing.files, pattern)
+
+  claim are_as_listed(result.0, listing.files, pattern)
 
   var by_identity: Groups = Map(), skipped = copy listing.skipped
   for done, file in listing.files {
@@ -94,6 +92,8 @@ fn gather(listing: Listing, pattern: Pattern?) -> (Groups, List<LeftOut>) {
 
     invariant skipped.map(entry => entry.path)
       == left_out(listing.skipped, listing.files[..done], pattern)
+
+    invariant are_as_listed(by_identity, listing.files, pattern)
 
     name = read_name(file.path, pattern) catch e {
       skipped.push(LeftOut { path: file.path, reason: e.reason })
@@ -119,6 +119,10 @@ fn make_sequences(by_identity: Groups) -> List<Found> {
     times_in_found(result, at) == times_in_groups(by_identity, at)
   }
 
+  claim every found in result {
+    by_identity.get(found.identity) is some(files) and is_drawn_from(found.sequence.files, files)
+  }
+
   var sequences = List<Found>()
   for identity, files in by_identity { sequences += split_by_padding(identity, files) }
   sequences
@@ -127,15 +131,35 @@ fn make_sequences(by_identity: Groups) -> List<Found> {
 fn make_shots(sequences: [Found], choices_for: fn(Str) -> Choices) -> List<Frozen<Shot>> {
   claim every at: Int { times_held(result, at) == times_in_found(sequences, at) }
 
+  claim every shot in result {
+    every version in shot.versions { is_made_of(version, shot.name, sequences) }
+  }
+
   by_name = sequences.group_by(found => found.identity.shot)
   proof grouping_keeps_files(sequences, found => found.identity.shot, by_name)
-  var shots = by_name.map((name, found) => Frozen.of(make_shot(name, found, choices_for(name))))
+  var shots = List<Frozen<Shot>>()
+  for name, members in by_name {
+    invariant every shot in shots {
+      every version in shot.versions { is_made_of(version, shot.name, sequences) }
+    }
+
+    made = make_shot(name, members, choices_for(name))
+    prove every member in members {
+      any found in sequences { identical(found, member) }
+    }
+
+    prove every version in made.versions { is_made_of(version, made.name, sequences) }
+    shots.push(Frozen.of(made))
+  }
+
   prove every at: Int { times_held(shots, at) == times_in_found(sequences, at) }
   shots.sort_by(shot => numbering.natural_key(shot.name))
   shots
 }
 
-fn read_name(path: Str, pattern: Pattern?) -> naming.Name {
+fn read_name(path: Str, pattern: Pattern?) -> Name {
+  claim if succeeds { spells(path, result) }
+
   if pattern is some(given) { given.apply(path) } else { naming.guess(path) }
 }
 
@@ -143,13 +167,44 @@ fn read_name(path: Str, pattern: Pattern?) -> naming.Name {
 fn split_by_padding(identity: Identity, files: [SpelledFile]) -> List<Found> {
   claim every at: Int { times_in_found(result, at) == times_spelled(files, at) }
 
+  claim every found in result {
+    found.identity == identity and is_drawn_from(found.sequence.files, files)
+  }
+
   paddings = Paddings {
     plain: paddings_in(files, is_negative: false),
     negative: paddings_in(files, is_negative: true),
   }
 
+  prove every a in files {
+    every b in files {
+      if is_padded_wider(a.number, b.number) {
+        paddings.width_of(a.number) != paddings.width_of(b.number)
+      }
+    }
+  }
+
   by_width = files.group_by(spelled => paddings.width_of(spelled.number))
-  sequences = by_width.map((_, members) => make_sequence(identity, members))
+  var sequences = List<Found>()
+  for width, members in by_width {
+    invariant every found in sequences {
+      found.identity == identity and is_drawn_from(found.sequence.files, files)
+    }
+
+    prove every member in members {
+      paddings.width_of(member.number) == width
+        and any spelled in files { identical(spelled, member) }
+    }
+
+    prove every a in members {
+      every b in members { not is_padded_wider(a.number, b.number) }
+    }
+
+    made = make_sequence(identity, members)
+    prove is_drawn_from(made.sequence.files, files)
+    sequences.push(made)
+  }
+
   prove every at: Int { times_in_found(sequences, at) == times_spelled(files, at) } by {
     sum_by_groups(
       files,
@@ -167,6 +222,11 @@ fn make_sequence(identity: Identity, files: [SpelledFile]) -> Found {
     times_in(result.sequence.files, at) == times_spelled(files, at)
   }
 
+  claim result.identity == identity
+  claim every file in result.sequence.files {
+    any spelled in files { identical(spelled.file, file) }
+  }
+
   digits = files.map(spelled => spelled.number.size).min() else panic("a group has a member")
   path = identity.head + "#".repeat(digits) + identity.tail
   Found { identity, sequence: Sequence.new(path, files.map(spelled => spelled.file)) }
@@ -176,6 +236,12 @@ fn make_sequence(identity: Identity, files: [SpelledFile]) -> Found {
 data Paddings { plain: List<Int>, negative: List<Int> }
 
 fn paddings_in(files: [SpelledFile], is_negative: Bool) -> List<Int> {
+  claim every spelled in files {
+    if spelled.number.starts_with("-") == is_negative and shows_padding(spelled.number) {
+      result.has(digit_count(spelled.number))
+    }
+  }
+
   var paddings = List<Int>()
   for SpelledFile { number, .. } in files {
     if number.starts_with("-") == is_negative and shows_padding(number) {
@@ -210,9 +276,13 @@ fn widest(paddings: [Int], digits: Int) -> Int {
 }
 
 fn make_shot(name: Str, sequences: [Found], choices: Choices) -> Shot {
+  proved require every found in sequences { found.identity.shot == name }
   claim every at: Int {
     times_in_versions(result.versions, at) == times_in_found(sequences, at)
   }
+
+  claim result.name == name
+  claim every version in result.versions { is_made_of(version, name, sequences) }
 
   versions = make_versions(sequences)
 
@@ -225,6 +295,14 @@ fn make_shot(name: Str, sequences: [Found], choices: Choices) -> Shot {
 fn make_versions(sequences: [Found]) -> List<Version> {
   claim every at: Int {
     times_in_versions(result, at) == times_in_found(sequences, at)
+  }
+
+  claim every version in result {
+    every layer, held in version.layers {
+      any found in sequences {
+        is_layer(found, layer, held) and found.identity.version == version.number
+      }
+    }
   }
 
   by_version = sequences.group_by(found => found.identity.version)
@@ -252,6 +330,14 @@ fn make_version(sequences: [Found], in_several_formats: Set<Text>) -> Version {
     times_in_layers(result.layers, at) == times_in_found(sequences, at)
   }
 
+  claim every layer, held in result.layers {
+    any found in sequences { is_layer(found, layer, held) }
+  }
+
+  claim sequences.size > 0
+    and result.number == sequences[0].identity.version
+    and result.label == sequences[0].identity.version_label
+
   var layers = Map<Text, Sequence>()
   for done, Found { identity, sequence } in sequences {
     invariant every at: Int {
@@ -261,6 +347,8 @@ fn make_version(sequences: [Found], in_several_formats: Set<Text>) -> Version {
     suffix = if in_several_formats.has(identity.layer) { ".{identity.extension}" } else { "" }
     var layer = identity.layer + suffix, copies = 1
     while layers.has(layer) {
+      invariant layer.starts_with(identity.layer)
+
       copies += 1
       layer = "{identity.layer}{suffix}~{copies}"
     }

@@ -82,3 +82,45 @@ proof fn sum_grows<T: Exact>(
 
   claim items.sum(after) == items.sum(before) + step * items.count(grows)
 }
+
+spec fn are_as_listed(groups: Groups, listed: [File], pattern: Pattern?) -> Bool {
+  every identity, files in groups {
+    every spelled in files {
+      is_as_listed(spelled.file, identity, listed, pattern)
+        and spelled.number == number_of(spelled.file, identity, listed)
+    }
+  }
+}
+
+// The files all come from the group, and are padded alike.
+spec fn is_drawn_from(files: [FrameFile], group: [SpelledFile]) -> Bool {
+  every file in files {
+    every other in files {
+      any a in group {
+        identical(a.file, file) and any b in group {
+          identical(b.file, other) and not is_padded_wider(a.number, b.number)
+        }
+      }
+    }
+  }
+}
+
+proof fn drawn_is_one_sequence(found: Found, groups: Groups, listed: [File], pattern: Pattern?) {
+  require are_as_listed(groups, listed, pattern)
+  require groups.get(found.identity) is some(group) and is_drawn_from(found.sequence.files, group)
+  claim is_one_sequence(found.sequence.files, found.identity, listed, pattern)
+}
+
+spec fn is_layer(found: Found, layer: Str, held: Sequence) -> Bool {
+  identical(found.sequence, held) and layer.starts_with(found.identity.layer)
+}
+
+spec fn is_made_of(version: Version, shot: Str, sequences: [Found]) -> Bool {
+  every layer, held in version.layers {
+    any found in sequences {
+      is_layer(found, layer, held)
+        and found.identity.version == version.number
+        and found.identity.shot == shot
+    }
+  }
+}
