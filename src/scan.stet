@@ -14,14 +14,38 @@ pub data Listing {
   unreadable: List<LeftOut> = [],
 }
 
+// A plain file is listed with its own size and date. Anything but a folder is at least named.
+spec fn Listing.accounts_for(self, entry: io.WalkEntry) -> Bool {
+  is_named = any skipped in @skipped { skipped.path == entry.name }
+  if is_hidden(entry.name) { return is_named }
+  match entry.stat.kind {
+    :folder => true
+    :file => any file in @files {
+      file.path == entry.name
+        and file.size == entry.stat.size
+        and file.modified == entry.stat.modified.moment()
+    }
+    else => is_named or any file in @files { file.path == entry.name }
+  }
+}
+
 // Fails only if `folder` itself can't be listed.
 pub fn list(folder: Path) -> Listing {
+  claim if succeeds {
+    last io.walk returned found and every entry in found { result.accounts_for(entry) }
+  }
+
   var listing = Listing {}
   entries = io.walk(folder, enter: path => not is_hidden(path), on_failure: (path, e) => {
     listing.unreadable.push(LeftOut { path, reason: "can't be read: {e.reason}" })
   })
 
-  for entry in entries { listing.add(entry) }
+  for at, entry in entries {
+    invariant every done in entries[..at] { listing.accounts_for(done) }
+
+    listing.add(entry)
+  }
+
   listing
 }
 
@@ -29,6 +53,9 @@ pub fn list(folder: Path) -> Listing {
 fn is_hidden(path: Str) -> Bool { path.starts_with(".") or path.contains("/.") }
 
 fn Listing.add(edit self, entry: io.WalkEntry) {
+  claim @accounts_for(entry)
+  claim (old @files).is_prefix_of(@files) and (old @skipped).is_prefix_of(@skipped)
+
   path = entry.name
   if is_hidden(path) { return @skipped.push(LeftOut { path, reason: "hidden" }) }
 
