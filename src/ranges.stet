@@ -104,7 +104,13 @@ pub fn FrameSet.count(self) -> Int {
 }
 
 pub fn FrameSet.overlaps(self, other: Span) -> Bool {
+  claim result == any frame: Int { @has(frame) and other.has(frame) }
+
   at = @spans.partition_point(span => span.last < other.first)
+  prove if at < @spans.size and @spans[at].first <= other.last {
+    @has(max(@spans[at].first, other.first))
+  }
+
   at < @spans.size and @spans[at].first <= other.last
 }
 

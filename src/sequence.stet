@@ -1,6 +1,6 @@
 // The files of one layer of one version, and what's wrong with them.
 import ./ranges { FrameSet, Span }
-import ./suspects { FrameFile }
+import ./suspects { FrameFile, is_old, is_small }
 
 // The worst comes first.
 pub table Fault | word: Str {
@@ -21,6 +21,18 @@ pub type Sequence {
   stale: FrameSet,
 }
   claim every frame: Int { @filled.has(frame) == has_nonempty_file(@files, frame) }
+  claim every frame: Int { @present.has(frame) == has_file(@files, frame) }
+  claim every frame: Int {
+    @small.has(frame) == has_small_file(nonempty_in(@files), frame)
+  }
+  claim every frame: Int {
+    @stale.has(frame) == has_old_file(nonempty_in(@files), frame)
+  }
+
+  // A file's neighbors in the list are its neighbors in the animation.
+  claim every j in 0..@files.size {
+    every i in 0..j { @files[i].frame <= @files[j].frame }
+  }
 
   // The extent runs from the lowest file to the highest, whether or not they're empty.
   claim every file in @files { @extent.first <= file.frame <= @extent.last }
@@ -32,6 +44,31 @@ pub spec fn has_file(files: [FrameFile], frame: Int) -> Bool {
 
 pub spec fn has_nonempty_file(files: [FrameFile], frame: Int) -> Bool {
   any file in files { file.frame == frame and file.size > 0 }
+}
+
+spec fn nonempty_in(files: [FrameFile]) -> [FrameFile] { files.filter(file => file.size > 0) }
+
+spec fn has_small_file(files: [FrameFile], frame: Int) -> Bool {
+  opaque
+  any at, file in files { file.frame == frame and is_small(files, at) }
+}
+
+spec fn has_old_file(files: [FrameFile], frame: Int) -> Bool {
+  opaque
+  any at, file in files { file.frame == frame and is_old(files, at) }
+}
+
+pub spec fn has_fault(files: [FrameFile], fault: Fault, frame: Int) -> Bool {
+  match fault {
+    :missing => not has_file(files, frame)
+    :empty => has_file(files, frame) and not has_nonempty_file(files, frame)
+    :small => has_small_file(nonempty_in(files), frame)
+    :stale => has_old_file(nonempty_in(files), frame)
+  }
+}
+
+pub spec fn is_suspect(files: [FrameFile], frame: Int) -> Bool {
+  has_fault(files, :small, frame) or has_fault(files, :stale, frame)
 }
 
 pub fn Sequence.new(path: Str, found: [FrameFile]) -> Sequence {
@@ -46,8 +83,8 @@ pub fn Sequence.new(path: Str, found: [FrameFile]) -> Sequence {
     extent: Span { first: files[0].frame, last: files[files.size - 1].frame },
     filled: frames_of(nonempty),
     present: frames_of(files),
-    small: FrameSet.of(suspects.small_frames(nonempty)),
-    stale: FrameSet.of(suspects.old_frames(nonempty)),
+    small: small_in(nonempty),
+    stale: old_in(nonempty),
   }
 }
 
@@ -57,7 +94,24 @@ fn frames_of(files: [FrameFile]) -> FrameSet {
   FrameSet.of(files.map(file => file.frame))
 }
 
+fn small_in(files: [FrameFile]) -> FrameSet {
+  claim every frame: Int { result.has(frame) == has_small_file(files, frame) }
+
+  FrameSet.of(suspects.small_frames(files))
+}
+
+fn old_in(files: [FrameFile]) -> FrameSet {
+  claim every frame: Int { result.has(frame) == has_old_file(files, frame) }
+
+  FrameSet.of(suspects.old_frames(files))
+}
+
 pub fn Sequence.frames_with(self, fault: Fault, required: Span) -> FrameSet {
+  claim every frame: Int {
+    result.has(frame)
+      == (required.first <= frame <= required.last and has_fault(@files, fault, frame))
+  }
+
   match fault {
     :missing => @present.gaps_in(required)
     :empty => @filled.gaps_in(required).shared_with(@present)
@@ -77,8 +131,10 @@ pub fn Sequence.gaps(self, required: Span) -> FrameSet {
 }
 
 pub fn Sequence.gaps_and_suspects(self, required: Span) -> FrameSet {
-  claim every frame in required.first..=required.last {
-    result.has(frame) or has_nonempty_file(@files, frame)
+  claim every frame: Int {
+    result.has(frame)
+      == (required.first <= frame <= required.last
+        and (not has_nonempty_file(@files, frame) or is_suspect(@files, frame)))
   }
 
   @filled.without(@small).without(@stale).gaps_in(required)

@@ -1,5 +1,7 @@
 import ./catalog
+import ./numbering
 import ./samples
+import ./suspects
 
 const twenty = Span { first: 1, last: 20 }
 
@@ -17,6 +19,37 @@ test "each fault has a mark of its own" {
 }
 
 test "a crowded cell shows its worst fault" { expect drawn(["beauty", "depth"], 2) == "×▂" }
+
+type Mark = absent | empty | tiny | early | whole
+type Marks = List<(Mark, Mark)> where 1 <= it.size <= 40
+
+fn layer_of(marks: [Mark]) -> sequence.Sequence {
+  // The files after the strip's end make the tiny and early ones stand out.
+  all = marks + List.filled(marks.size + 1, Mark.whole)
+  var files = List<suspects.FrameFile>()
+  for frame, mark in all {
+    if mark is :absent { continue }
+    size = if mark is :empty { 0 } else if mark is :tiny { 1 } else { 1000 }
+    modified = Moment.epoch() + if mark is :early { 0s } else { 24h }
+    files.push(suspects.FrameFile { frame, size, modified })
+  }
+
+  sequence.Sequence.new("#.exr", files)
+}
+
+test "every cell shows the worst of its frames in any layer" (marks: Marks, extra: u8) {
+  layers: Map<Text, sequence.Sequence> = Map.of_pairs([
+    ("a", layer_of(marks.map(pair => pair.0))),
+    ("b", layer_of(marks.map(pair => pair.1))),
+  ])
+  version = Version { number: numbering.VersionNumber {}, label: "", layers }
+  (whole, width) = (Span { first: 0, last: marks.size - 1 }, Int(extra) % 50 + 1)
+  for column, run in faults(version, layers.keys(), whole, width) {
+    span = frames_at(whole, width, column)
+    worst = marks[span.first..span.last + 1].map(((a, b)) => min(Int(a), Int(b))).min()
+    expect run.text == ["×", "0", "▂", "▒", "▇"][worst else panic("a cell has a frame")]
+  }
+}
 
 test "a few frames are stretched across the strip" {
   expect plain(supply(FrameSet.of([2]), Span { first: 1, last: 3 }, 6)) == "  ━━  "

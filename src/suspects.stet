@@ -20,6 +20,7 @@ const time_tolerance = 1h
 // At least half of the 25 files around this one are over twice its size, or half of them all are
 // over ten times its size.
 pub spec fn is_small(files: [FrameFile], at: Int) -> Bool {
+  opaque
   file = files.get(at) else return false
   is_half_over(files[max(at - 12, 0)..min(at + 13, files.size)], file.size * 2)
     or is_half_over(files, file.size * 10)
@@ -31,6 +32,7 @@ spec fn is_half_over(files: [FrameFile], size: Int) -> Bool {
 
 // Both its neighbors are over an hour newer, or a render began after it was written.
 pub spec fn is_old(files: [FrameFile], at: Int) -> Bool {
+  opaque
   file = files.get(at) else return false
   (files.get(at - 1) is some(before)
       and files.get(at + 1) is some(after)
