@@ -21,6 +21,9 @@ pub Span is Shown, FromText {
 
   fn text(self) -> Text {
     claim result == printed_span(self)
+    claim every frame: Int { expands_to(result, frame) == @has(frame) } by {
+      printed_span_expands(self, frame)
+    }
 
     if @first == @last { "{@first}" } else { "{@first}-{@last}" }
   }

@@ -2,8 +2,10 @@
 import printf
 import ./catalog { Catalog }
 import ./ranges { Span, expands_to }
-import ./sequence { has_nonempty_file }
-import ./shots { Shot, Version, no_version }
+import ./sequence { has_nonempty_file, is_suspect }
+import ./shots { Shot, Version, has_frame, no_version }
+
+part report_rules
 
 // Every row has the same number of fields. `if_empty` is shown when there are none, but not
 // printed.
@@ -16,27 +18,57 @@ pub fn Report.printed(self) -> Text {
 
 // `version` is a position in each shot's versions, so 0 is the newest.
 pub fn to_render(shots: [Frozen<Shot>], version: Size, with_suspects: Bool) -> Report {
+  // Every frame that needs rendering is in its layer's row.
+  claim every shot in shots {
+    shot.versions.get(version) is some(chosen)
+      and asks_for_all(result.rows, shot, chosen, with_suspects)
+  }
+
+  // Every row has just the frames that its layer needs.
+  claim every row in result.rows {
+    any shot in shots {
+      shot.versions.get(version) is some(chosen) and is_render_row(row, shot, chosen, with_suspects)
+    }
+  }
+
+  var rows = List<List<Text>>()
+  for at, shot in shots {
+    invariant every done in shots[..at] {
+      done.versions.get(version) is some(chosen) and asks_for_all(rows, done, chosen, with_suspects)
+    }
+
+    rows += rows_to_render(shot, shot.versions[version], with_suspects)
+  }
+
   faults = if with_suspects { "missing, empty, small or old" } else { "missing or empty" }
   Report {
     title: "Frames to render again: {faults}",
-    rows: shots.flat_map(shot => rows_to_render(shot, shot.versions[version], with_suspects)),
+    rows,
     if_empty: "There's nothing to render again.",
   }
 }
 
 fn rows_to_render(shot: Shot, version: Version, with_suspects: Bool) -> List<List<Text>> {
+  claim asks_for_all(result, shot, version, with_suspects)
+  claim every row in result { is_render_row(row, shot, version, with_suspects) }
+
   var rows = List<List<Text>>()
-  for layer in shot.required.layers {
+  for at, layer in shot.required.layers {
+    invariant every done in shot.required.layers[..at] {
+      every frame: Int {
+        if needs_render(version, done, shot.required.frames, with_suspects, frame) {
+          any row in rows {
+            is_about(row, shot, version, done) and expands_to(row[3], frame)
+          }
+        }
+      }
+    }
+
     frames = ranges_to_render(version, layer, shot.required.frames, with_suspects)
     if not frames.is_empty() { rows.push([shot.name, version.label, layer, frames]) }
   }
 
   rows
-}
-
-spec fn is_gap(version: Version, layer: Str, required: Span, frame: Int) -> Bool {
-  required.first <= frame <= required.last
-    and not (version.layers.get(layer) is some(found) and has_nonempty_file(found.files, frame))
 }
 
 fn ranges_to_render(version: Version, layer: Str, required: Span, with_suspects: Bool) -> Text {
@@ -50,6 +82,10 @@ fn ranges_to_render(version: Version, layer: Str, required: Span, with_suspects:
     if expands_to(result, frame) and not with_suspects { is_gap(version, layer, required, frame) }
   }
 
+  claim every frame: Int {
+    expands_to(result, frame) == needs_render(version, layer, required, with_suspects, frame)
+  }
+
   if with_suspects and version.layers.get(layer) is some(found) {
     return found.gaps_and_suspects(required).text()
   }
@@ -58,6 +94,9 @@ fn ranges_to_render(version: Version, layer: Str, required: Span, with_suspects:
 }
 
 pub fn newest_complete(shots: [Frozen<Shot>]) -> Report {
+  claim result.rows.size == shots.size
+  claim every at, row in result.rows { shots.get(at) is some(shot) and is_newest_row(row, shot) }
+
   var rows = List<List<Text>>()
   for shot in shots {
     label = shot.newest_complete().map(at => shot.versions[at].label) else no_version
@@ -68,24 +107,56 @@ pub fn newest_complete(shots: [Frozen<Shot>]) -> Report {
 }
 
 pub fn stretches(shots: [Frozen<Shot>]) -> Report {
-  var rows = List<List<Text>>()
-  for shot in shots {
-    supply = shot.supply()
-    for at, frames in supply.by_version {
-      if not frames.is_empty() {
-        rows.push([shot.name, shot.versions[at].label, frames.text()])
-      }
-    }
+  claim every row in result.rows {
+    any shot in shots { is_stretch_row(row, shot) }
+  }
 
-    if not supply.unsupplied.is_empty() {
-      rows.push([shot.name, no_version, supply.unsupplied.text()])
+  claim every shot in shots {
+    every frame: Int {
+      if shot.required.frames.has(frame) { names_frame(result.rows, shot, frame) }
     }
   }
 
+  var rows = List<List<Text>>()
+  for shot in shots { rows += stretch_rows(shot) }
   Report { title: "Newest version that can supply each stretch", rows }
 }
 
+fn stretch_rows(shot: Shot) -> List<List<Text>> {
+  claim every row in result { is_stretch_row(row, shot) }
+  claim every frame: Int {
+    if shot.required.frames.has(frame) { names_frame(result, shot, frame) }
+  }
+
+  var rows = List<List<Text>>()
+  supply = shot.supply()
+  for at, frames in supply.by_version {
+    invariant every row in rows { is_stretch_row(row, shot) }
+    invariant every frame: Int {
+      if shot.required.frames.has(frame) {
+        shot.is_unsupplied_by(at, frame) or names_frame(rows, shot, frame)
+      }
+    }
+
+    if not frames.is_empty() {
+      rows.push([shot.name, shot.versions[at].label, frames.text()])
+    }
+  }
+
+  if not supply.unsupplied.is_empty() {
+    rows.push([shot.name, no_version, supply.unsupplied.text()])
+  }
+
+  rows
+}
+
 pub fn left_out(catalog: Catalog) -> Report {
+  claim every entry in catalog.unreadable + catalog.skipped {
+    any row in result.rows {
+      row.size == 2 and row[0] == entry.path and row[1] == entry.reason
+    }
+  }
+
   var rows = List<List<Text>>()
   for entry in catalog.unreadable + catalog.skipped { rows.push([entry.path, entry.reason]) }
   Report { title: "Left out", rows, if_empty: "Every file is in a sequence." }

@@ -1,0 +1,82 @@
+// The terms that the reports' claims are stated in.
+part of reports
+
+spec fn is_gap(version: Version, layer: Str, required: Span, frame: Int) -> Bool {
+  required.first <= frame <= required.last
+    and not (version.layers.get(layer) is some(found) and has_nonempty_file(found.files, frame))
+}
+
+spec fn needs_render(
+  version: Version,
+  layer: Str,
+  required: Span,
+  with_suspects: Bool,
+  frame: Int,
+) -> Bool {
+  opaque
+  is_gap(version, layer, required, frame)
+    or (with_suspects
+      and required.first <= frame <= required.last
+      and version.layers.get(layer) is some(found)
+      and is_suspect(found.files, frame))
+}
+
+spec fn is_about(row: [Text], shot: Shot, version: Version, layer: Str) -> Bool {
+  row.size == 4 and row[0] == shot.name and row[1] == version.label and row[2] == layer
+}
+
+spec fn asks_for_all(
+  rows: [List<Text>],
+  shot: Shot,
+  version: Version,
+  with_suspects: Bool,
+) -> Bool {
+  every layer in shot.required.layers {
+    every frame: Int {
+      if needs_render(version, layer, shot.required.frames, with_suspects, frame) {
+        any row in rows {
+          is_about(row, shot, version, layer) and expands_to(row[3], frame)
+        }
+      }
+    }
+  }
+}
+
+spec fn is_render_row(row: [Text], shot: Shot, version: Version, with_suspects: Bool) -> Bool {
+  any layer in shot.required.layers {
+    is_about(row, shot, version, layer) and row[3].size > 0 and every frame: Int {
+      expands_to(row[3], frame)
+        == needs_render(version, layer, shot.required.frames, with_suspects, frame)
+    }
+  }
+}
+
+spec fn is_newest_row(row: [Text], shot: Shot) -> Bool {
+  row.size == 3
+    and row[0] == shot.name
+    and shot.is_newest_complete(row[1])
+    and every frame: Int { expands_to(row[2], frame) == shot.required.frames.has(frame) }
+}
+
+// The frame is required, and `label` is that of the newest version that has it, or else "none".
+spec fn is_supplier(shot: Shot, label: [u8], frame: Int) -> Bool {
+  opaque
+  (label == "none" and shot.is_unsupplied_by(shot.versions.size, frame))
+    or any at, version in shot.versions {
+      version.label == label
+        and has_frame(version, shot.required, frame)
+        and shot.is_unsupplied_by(at, frame)
+    }
+}
+
+spec fn is_stretch_row(row: [Text], shot: Shot) -> Bool {
+  row.size == 3 and row[0] == shot.name and every frame: Int {
+    if expands_to(row[2], frame) { is_supplier(shot, row[1], frame) }
+  }
+}
+
+spec fn names_frame(rows: [List<Text>], shot: Shot, frame: Int) -> Bool {
+  any row in rows {
+    row.size == 3 and row[0] == shot.name and expands_to(row[2], frame)
+  }
+}
