@@ -80,3 +80,15 @@ spec fn names_frame(rows: [List<Text>], shot: Shot, frame: Int) -> Bool {
     row.size == 3 and row[0] == shot.name and expands_to(row[2], frame)
   }
 }
+
+// A field is only changed if it has a character that's unsafe to print.
+spec fn is_line_of(line: [u8], row: [Text]) -> Bool {
+  fields = line.parts('\t')
+  fields.size == max(row.size, 1)
+    and every at, field in row { fields[at] == field or is_unsafe(field) }
+}
+
+spec fn is_unsafe(field: Str) -> Bool {
+  opaque
+  field.chars.remaining().any(char => char.is_unsafe_to_print())
+}

@@ -5,7 +5,7 @@ import ./ranges { Span, expands_to }
 import ./sequence { has_nonempty_file, is_suspect }
 import ./shots { Shot, Version, has_frame, no_version }
 
-part report_rules
+part report_rules, proofs/reports
 
 // Every row has the same number of fields. `if_empty` is shown when there are none, but not
 // printed.
@@ -13,7 +13,41 @@ pub data Report { title: Text, rows: List<List<Text>>, if_empty: Text = "There a
 
 // Tabs go between the fields, so a tab or a line break in a name is replaced.
 pub fn Report.printed(self) -> Text {
-  @rows.map(row => row.map(field => printf.replace_control_chars(field)).join("\t") + "\n").join("")
+  // Cutting it at line breaks and then at tabs gives back the rows.
+  claim result.parts('\n').size == @rows.size + 1 and result.parts('\n')[@rows.size] == ""
+  claim every at, row in @rows {
+    result.parts('\n').get(at) is some(line) and is_line_of(line, row)
+  }
+
+  var text = ""
+  for done, row in @rows {
+    invariant text.parts('\n').size == done + 1 and text.parts('\n')[done] == ""
+    invariant text == "" or text.ends_with("\n")
+    invariant every at in 0..done { is_line_of(text.parts('\n')[at], @rows[at]) }
+
+    line = printed_row(row)
+    proof one_more_line(text, line)
+    text.add(line + "\n")
+  }
+
+  text
+}
+
+fn printed_row(row: [Text]) -> Text {
+  claim is_line_of(result, row) and not result.has('\n')
+
+  var line = ""
+  for done, field in row {
+    invariant not line.has('\n')
+    invariant if done == 0 { line == "" } else { is_line_of(line, row[..done]) }
+
+    shown = printf.replace_control_chars(field)
+    proof parts_join(line, '\t', shown)
+    if done > 0 { line.push('\t') }
+    line.add(shown)
+  }
+
+  line
 }
 
 // `version` is a position in each shot's versions, so 0 is the newest.
