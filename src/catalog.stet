@@ -339,11 +339,7 @@ fn make_version(sequences: [Found], in_several_formats: Set<Text>) -> Version {
     and result.label == sequences[0].identity.version_label
 
   var layers = Map<Text, Sequence>()
-  for done, Found { identity, sequence } in sequences {
-    invariant every at: Int {
-      times_in_layers(layers, at) == times_in_found(sequences[..done], at)
-    }
-
+  for Found { identity, sequence } in sequences {
     suffix = if in_several_formats.has(identity.layer) { ".{identity.extension}" } else { "" }
     var layer = identity.layer + suffix, copies = 1
     while layers.has(layer) {

@@ -22,8 +22,6 @@ pub fn Report.printed(self) -> Text {
   var text = ""
   for done, row in @rows {
     invariant text.parts('\n').size == done + 1 and text.parts('\n')[done] == ""
-    invariant text == "" or text.ends_with("\n")
-    invariant every at in 0..done { is_line_of(text.parts('\n')[at], @rows[at]) }
 
     line = printed_row(row)
     proof one_more_line(text, line)
@@ -38,11 +36,9 @@ fn printed_row(row: [Text]) -> Text {
 
   var line = ""
   for done, field in row {
-    invariant not line.has('\n')
     invariant if done == 0 { line == "" } else { is_line_of(line, row[..done]) }
 
     shown = printf.replace_control_chars(field)
-    proof parts_join(line, '\t', shown)
     if done > 0 { line.push('\t') }
     line.add(shown)
   }
@@ -66,11 +62,7 @@ pub fn to_render(shots: [Frozen<Shot>], version: Size, with_suspects: Bool) -> R
   }
 
   var rows = List<List<Text>>()
-  for at, shot in shots {
-    invariant every done in shots[..at] {
-      done.versions.get(version) is some(chosen) and asks_for_all(rows, done, chosen, with_suspects)
-    }
-
+  for shot in shots {
     rows += rows_to_render(shot, shot.versions[version], with_suspects)
   }
 
@@ -87,17 +79,7 @@ fn rows_to_render(shot: Shot, version: Version, with_suspects: Bool) -> List<Lis
   claim every row in result { is_render_row(row, shot, version, with_suspects) }
 
   var rows = List<List<Text>>()
-  for at, layer in shot.required.layers {
-    invariant every done in shot.required.layers[..at] {
-      every frame: Int {
-        if needs_render(version, done, shot.required.frames, with_suspects, frame) {
-          any row in rows {
-            is_about(row, shot, version, done) and expands_to(row[3], frame)
-          }
-        }
-      }
-    }
-
+  for layer in shot.required.layers {
     frames = ranges_to_render(version, layer, shot.required.frames, with_suspects)
     if not frames.is_empty() { rows.push([shot.name, version.label, layer, frames]) }
   }
@@ -165,7 +147,6 @@ fn stretch_rows(shot: Shot) -> List<List<Text>> {
   var rows = List<List<Text>>()
   supply = shot.supply()
   for at, frames in supply.by_version {
-    invariant every row in rows { is_stretch_row(row, shot) }
     invariant every frame: Int {
       if shot.required.frames.has(frame) {
         shot.is_unsupplied_by(at, frame) or names_frame(rows, shot, frame)

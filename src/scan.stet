@@ -40,11 +40,7 @@ pub fn list(folder: Path) -> Listing {
     listing.unreadable.push(LeftOut { path, reason: "can't be read: {e.reason}" })
   })
 
-  for at, entry in entries {
-    invariant every done in entries[..at] { listing.accounts_for(done) }
-
-    listing.add(entry)
-  }
+  for entry in entries { listing.add(entry) }
 
   listing
 }

@@ -73,6 +73,9 @@ pub fn Shot.of(name: Str, found: [Version], take choices: Choices) -> Shot? {
   required_layers = layers.filter(layer => not choices.excused.has(layer))
   if required_layers.is_empty() { return none }
 
+  // Without this, Shot's claim on its layers needs the longer search.
+  prove every layer in layers { choices.excused.has(layer) or required_layers.has(layer) }
+
   frames = choices.range else guess_range(versions, choices.excused)
   Shot {
     name,
@@ -258,6 +261,8 @@ pub fn Shot.supply(self) -> Supply {
   var by_version = List<FrameSet>(), unsupplied = FrameSet.of_span(@required.frames)
   for done, version in @versions {
     invariant by_version.size == done
+
+    // What's left is what none of the newer versions has.
     invariant every frame: Int { unsupplied.has(frame) == @is_unsupplied_by(done, frame) }
 
     supplied = version.usable(@required, unsupplied)

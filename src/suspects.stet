@@ -110,7 +110,6 @@ fn median_size(files: [FrameFile]) -> Int {
 
   sizes = files.map(file => file.size).sorted()
   prove every size: i128 { (size < sizes[files.size / 2]) == is_half_over(files, size) } by {
-    prove sizes.count(other => other > size) == files.count(file => file.size > size)
     count_over(sizes, size, files.size / 2)
   }
 
@@ -146,7 +145,6 @@ fn last_render_start(times: [Moment]) -> Moment? {
 
     if start > 0 and times[start] - times[start - 1] <= time_tolerance { continue }
     written = end - start
-    prove if written >= 2 and written * 5 >= times.size { is_render(times, start, end) }
     if written >= 2 and written * 5 >= times.size { return times[start] }
     end = start
   }

@@ -28,11 +28,6 @@ proof fn grouping_keeps_files<K: Key>(
       == times_in_found(sequences, at)
   } by {
     keys_cover_files(sequences, key, groups.entry_list(), at)
-    sum_same(
-      groups.entry_list(),
-      group => times_in_found(group.value, at),
-      group => times_with_key(sequences, key, group.key, at),
-    )
   }
 }
 
@@ -53,11 +48,6 @@ proof fn keys_cover_files<K: Key>(
   if sequences.last() is some(last) {
     before = sequences[..sequences.size - 1]
     keys_cover_files(before, key, groups, at)
-    prove every group in groups {
-      times_with_key(sequences, key, group.key, at)
-        == times_with_key(before, key, group.key, at)
-          + if key(last) == group.key { times_in(last.sequence.files, at) } else { 0 }
-    }
 
     sum_grows(
       groups,

@@ -31,8 +31,4 @@ proof fn is_placed_in_longer_path(pattern: Pattern, path: [u8], longer: [u8], pl
   claim pattern.is_placed(longer, places)
 
   prove reading_of(path, places) == reading_of(longer, places)
-  prove every end in 0..=path.size { path[..end] == longer[..end] }
-  prove every at in 0..=path.size {
-    if is_labeled_version(longer, at) { is_labeled_version(path, at) }
-  }
 }

@@ -7,12 +7,8 @@ proof fn one_more_line(text: [u8], line: [u8]) {
   spec before = text.parts('\n')
   claim (text + line + "\n").parts('\n') == before[..before.size - 1] + [line, []]
 
-  parts_join(line, '\n', [])
   if text.size > 0 {
     body = text[..text.size - 1]
     prove text == body + ['\n'] + []
-    prove text + line + "\n" == body + ['\n'] + (line + ['\n'] + [])
-    parts_join(body, '\n', [])
-    parts_join(body, '\n', line + ['\n'] + [])
   }
 }

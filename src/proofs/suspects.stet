@@ -8,7 +8,4 @@ proof fn count_over(sizes: [Int], size: Int, at: Int) {
   }
 
   claim (sizes[at] > size) == (sizes.count(other => other > size) >= sizes.size - at)
-
-  cut = if sizes[at] > size { at } else { at + 1 }
-  count_join(sizes[..cut], sizes[cut..], other => other > size)
 }
