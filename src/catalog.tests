@@ -1,3 +1,4 @@
+import ./ranges
 import ./samples { listing_of }
 
 fn layers_of(paths: [Str]) -> List<Text> {
@@ -65,6 +66,11 @@ test "one renderer's numbers are one sequence, whether or not the sign takes a d
 test "a shot is kept when all its layers were excused" {
   catalog = fold(listing_of(["a.1.png"]), _ => Choices { excused: Set.of(["main"]) })
   expect catalog.shots[0].required.layers == ["main"]
+}
+
+test "a shot whose layers are required again keeps its given range" {
+  choices = Choices { range: ranges.Span { first: 1, last: 9 }, excused: Set.of(["main"]) }
+  expect fold(listing_of(["a.1.png"]), _ => copy choices).shots[0].required.frames.text() == "1-9"
 }
 
 const pieces: List<Text> = ["sh1", "v2", "v02", "_", ".", "/", "01", "1", "2", "depth", "a"]

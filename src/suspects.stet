@@ -117,6 +117,7 @@ fn median_size(files: [FrameFile]) -> Int {
 }
 
 fn times_of(files: [FrameFile]) -> List<Moment> {
+  claim is_permutation(result, files.map(file => file.modified))
   claim every j in 0..result.size {
     every i in 0..j { result[i] <= result[j] }
   }
