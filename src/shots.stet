@@ -68,13 +68,10 @@ pub fn Shot.of(name: Str, found: [Version], take choices: Choices) -> Shot? {
     every layer, _ in version.layers { choices.excused.has(layer) }
   }
 
-  versions = found.sorted_by(version => version.number).reversed()
+  versions = newest_first(found)
   layers = layer_names(versions)
   required_layers = layers.filter(layer => not choices.excused.has(layer))
   if required_layers.is_empty() { return none }
-
-  // Without this, Shot's claim on its layers needs the longer search.
-  prove every layer in layers { choices.excused.has(layer) or required_layers.has(layer) }
 
   frames = choices.range else guess_range(versions, choices.excused)
   Shot {
@@ -84,6 +81,15 @@ pub fn Shot.of(name: Str, found: [Version], take choices: Choices) -> Shot? {
     choices,
     required: Requirement { frames, layers: required_layers },
   }
+}
+
+fn newest_first(versions: [Version]) -> List<Version> {
+  claim is_permutation(result, versions)
+  claim every i in 0..result.size {
+    every j in i + 1..result.size { not (result[i].number < result[j].number) }
+  }
+
+  versions.sorted_by(version => version.number).reversed()
 }
 
 fn layer_names(versions: [Version]) -> List<Text> {
