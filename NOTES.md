@@ -9,7 +9,8 @@
 - **What of names that can be read both ways?** `intro_0001_fog_v.0003` has the shape of
   `abc_0010_motion_v.1001`, and `intro_0001_v1.2` that of `shot_0010_v1.12`, so the last number is
   the frame in all four. `shot_0010_motion_v_0012` has the shape of `intro_0001_fog_v_0003`, so it's
-  the version in both. `--pattern` settles them.
+  the version in both. `--pattern` settles them. A still named `intro_v_0003` has the shape of
+  `motion_v_0012`, and is read as frame 3.
 
 ## Rules that must always hold
 1. A printed range expands to exactly the frames that it stands for.

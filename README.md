@@ -42,19 +42,48 @@ A report covers the open shot, or all that are listed. It's shown first, and Ent
 prints it, with tabs between the fields: `sh010  v003  beauty  1001,1074-1080`.
 
 ## What's proved
-- A printed range expands to exactly the frames that it stands for.
-- The ranges that `p` works out for a layer are exactly its required frames that have no nonempty
-  file. Those of `P` include them all.
-- A version is complete exactly when every required layer has a nonempty file for every required
-  frame. Each layer of any of the shot's versions is required, unless it's excused.
-- The newest complete version is found if there is one, and each frame is supplied by the newest
-  version that has it in every required layer.
-- When names are guessed, a number straight after the word `v`, `ver` or `version` is never taken
-  for the frame. Nor is one after `ver` or `version` and a separator.
-- The program only lists folders and looks up sizes and dates. It opens and changes no render.
+These hold for every call that returns. Each ends with where its proof stops.
 
-## What's only tested
-Finding the right frame among a name's other numbers, reading versions, `--pattern`, grouping files
-into shots and layers with none lost, guessing the range, picking small and old files, assembling a
-report's lines, and the screen with its strips and counts. The way from names to reports is compared
-with a plain model, and a script types into the built program over forty thousand files.
+- **The scan.** The program only lists folders and looks up sizes and dates. It opens and changes no
+  render. Each plain file that it finds is listed with its own size and date, or named as hidden.
+  What's hidden, a link's size and folders that can't be read are only tested.
+- **Guessed names.** The frame is never a number straight after the word `v`, or one after `ver` or
+  `version` and any separators. Nor is it one after `v` and a separator, unless that has four digits
+  or more, and either the name ends as `motion_v.0012` does, or no other unlabeled number is a word
+  by itself. The 2 of `1.2` and a repeat of a folder's name don't count as one. Cutting the name
+  from its path, choosing among its other numbers, finding a frame at all, and reading the shot,
+  version and layer are only tested.
+- **Patterns.** The frame and the version's label come from where `{frame}` and `{version}` lie when
+  the pattern is laid over the path. The frame is never straight after `v`, or after `ver` or
+  `version`, unless the pattern spells that out. Reading the pattern, finding a fit, and choosing
+  among several, as after `v_`, are only tested.
+- **Sequences.** A listed file whose name can be read is in exactly one sequence, with its own
+  frame, size and date, under the shot and version that were read. Any other is among those left
+  out. A version's layer holds one sequence: its paths differ only in their frames, and those of one
+  sign are padded alike. That files which belong together aren't split up, which negative frames go
+  with which others, and the names of twin layers are only tested.
+- **What's required.** That's each layer of any of the shot's versions, unless it's excused. A given
+  range is used as it is, and a guessed one runs exactly from the lowest to the highest file of
+  those layers. That `--range`, `f` and `x` reach the right shot is only tested.
+- **Complete.** A version is complete exactly when every required layer has a nonempty file for
+  every required frame. The screen's word is "complete" only then, and otherwise "to render". The
+  counts, "suspect", and drawing each word beside the right version are only tested.
+- **Faults.** A sequence's missing, empty, small and old frames are exactly those that NOTES.md
+  defines. No file is suspect unless another is over twice its size, or over an hour newer. The
+  strips that show them are only tested.
+- **Reports.** A printed range expands to exactly the frames that it stands for. `p` has a row for
+  each required layer with a gap, holding exactly its gaps, and `P` adds exactly the suspects. `n`
+  has the label of each shot's newest complete version, or "none". `s` has every required frame, and
+  only under the label of the newest version that has it in every required layer, or "none". `o` has
+  all that was left out. Cutting the printed text at line breaks and tabs gives back those rows,
+  apart from a field with a character that's unsafe to print. Which shots and version a key reports
+  on, the report's page and writing it out are only tested.
+
+## What's tested
+Beside the examples, a plain model of two shots is compared with the screen and the printed reports,
+through real keys, given ranges, excused layers, new scans and a pattern. A script types into the
+built program over forty thousand files.
+
+## What's checked as it runs
+It isn't proved that the program never panics. Indexes, arithmetic and the order of a range's ends
+are checked at run time wherever the compiler couldn't prove them safe.
