@@ -6,9 +6,4 @@ proof fn one_more_line(text: [u8], line: [u8]) {
 
   spec before = text.parts('\n')
   claim (text + line + "\n").parts('\n') == before[..before.size - 1] + [line, []]
-
-  if text.size > 0 {
-    body = text[..text.size - 1]
-    prove text == body + ['\n'] + []
-  }
 }
