@@ -76,8 +76,8 @@ These hold for every call that returns. Each ends with where its proof stops.
   has the label of each shot's newest complete version, or "none". `s` has every required frame, and
   only under the label of the newest version that has it in every required layer, or "none". `o` has
   all that was left out. Cutting the printed text at line breaks and tabs gives back those rows,
-  apart from a field with a character that's unsafe to print. Which shots and version a key reports
-  on, the report's page and writing it out are only tested.
+  apart from a field with a character that's unsafe to print. That v10 is newer than v2b, which
+  shots and version a key reports on, the report's page and writing it out are only tested.
 
 ## What's tested
 Beside the examples, a plain model of two shots is compared with the screen and the printed reports,
