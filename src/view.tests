@@ -164,3 +164,18 @@ test "the list makes room for a shot with no version" {
   var app = App.new(samples.listing_of(["a.1.png"]))
   expect type_into(edit app, []).contains("a 1 unversioned unversioned complete")
 }
+
+test "deleting an excused stray doesn't excuse the real layer" {
+  renders: List<Str> = ["sh010_beauty_v1.1.exr", "sh010_depth_v1.1.exr", "sh010_depth_v1.2.exr"]
+  var app = App.new(samples.listing_of(["sh010_beauty_v1-2.exr"] + renders))
+  _ = type_into(edit app, ["\r", down, "x"])
+  app.load(samples.listing_of(renders))
+  _ = type_into(edit app, ["p\r"])
+  expect app.output == "sh010\tv1\tbeauty\t2\n"
+}
+
+test "an excused twin doesn't stand in for the one that a version lacks" {
+  var app = App.new(samples.listing_of(["a/a_v1.1.exr", "a_v1.1.exr", "a_v2.1.exr"]))
+  _ = type_into(edit app, ["\r", down, down, "xn\r"])
+  expect app.output == "a\tv1\t1\n"
+}
