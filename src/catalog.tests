@@ -37,6 +37,56 @@ test "a sequence that's spelled or padded differently fills no gap" {
   expect layers_of(["a_v1.0001.exr", "a_v1.0003.exr", other]) == ["a v1 main 1,3", "a v1 main~2 2"]
 }
 
+// Ways to render one layer, with N for the version. All but the last are in the same format.
+const guessed_sources: List<Text> = [
+  "a/vN/a_vN.0001.exr", "a/vN/a_vN_0001.exr", "a/vN/a_vN.01.exr", "a/vN/a_v2.0001.exr",
+  "a/vN/a.0001.V00N.exr", "a/vN/a_vN.0001.jpg",
+]
+
+const patterned_sources: List<Text> = [
+  "cam9/takeN/a_takeN.1.exr", "cam10/takeN/a_takeN.1.exr", "retake9/takeN/a_takeN.1.exr",
+  "take90/takeN/a_takeN.1.exr", "vN/takeN/a_takeN.1.exr", "cam9/takeN/a_takeN.1.jpg",
+]
+
+type Source = Int where 0 <= it <= 5
+type Number = Int where 9 <= it <= 10
+
+// Returns each layer's name and source, for every version. A file's size says where it came from.
+fn named_sources(rendered: Set<(Number, Source)>, is_patterned: Bool) -> List<(Text, Int)> {
+  sources = if is_patterned { patterned_sources } else { guessed_sources }
+  pattern = if is_patterned {
+    Pattern.read(`take{version}/{shot}_take{version}.{frame}`)
+  } else {
+    none
+  }
+
+  files = rendered.map(((version, source)) => File {
+    path: sources[source].replace("N", "{version}"),
+    size: source,
+    modified: Moment.epoch(),
+  })
+
+  fold(Listing { files }, pattern, _ => Choices {}).shots
+    .flat_map(shot => shot.versions.flat_map(version => {
+      version.layers.map((layer, found) => (copy layer, found.files[0].size))
+    }))
+}
+
+test "a twin's name stands for one source, in every version and every scan" (
+  first: Set<(Number, Source)>,
+  second: Set<(Number, Source)>,
+  is_patterned: Bool,
+) {
+  has_twins = [9, 10].any(n => first.count(((version, source)) => version == n and source < 5) > 1)
+  if not has_twins { return }
+
+  named = named_sources(first, is_patterned)
+  for (name, source) in named {
+    expect named.all(other => (other.0 == name) == (other.1 == source))
+    expect named_sources(second, is_patterned).all(other => other.0 != name or other.1 == source)
+  }
+}
+
 test "numbers may outgrow their padding, or go below zero" {
   expect layers_of(["a.0.png", "a.9.png", "a.10.png"]) == ["a unversioned main 0,9-10"]
   expect layers_of(["a.099.png", "a.100.png", "a.1000.png"]) == ["a unversioned main 99-100,1000"]
