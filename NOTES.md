@@ -38,8 +38,9 @@ Names
 - In a pattern, each field takes as much as it can, from the left. Files that don't match are left out.
 - `{frame}` never takes a labeled version, unless the pattern spells out the label, as in `_v{frame}`.
   It takes a number after `v` and a separator only if the pattern fits in no other way.
-- Sequences that differ in folder, spelling, format or padding are separate layers, named as in
-  `beauty.jpg` or `beauty~2`. Either `-001` or `-0001` can go with `0000`, but not both.
+- Sequences that differ in folder, spelling, format or padding are separate layers. If a version has
+  such twins, every version names them by format or else by path, as in `beauty.jpg` or
+  `beauty~proxy/a_v*.*.exr`. Either `-001` or `-0001` can go with `0000`, but not both.
 
 Frames
 - Every frame of the range is required, so a render on twos shows gaps.
@@ -51,6 +52,7 @@ Frames
 - A cell of a strip shows the worst of its frames: missing, then empty, small and old.
 - `p` and `P` are about each listed shot's newest version, or the selected version of an open shot.
 - What `f` and `x` set lasts through a new scan, but isn't saved. One layer always stays required.
+  A shot or a layer whose name changes in a scan starts afresh.
 
 Files
 - Hidden files, files that aren't images and links to folders are left out, and `o` lists them.

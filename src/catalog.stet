@@ -306,26 +306,41 @@ fn make_versions(sequences: [Found]) -> List<Version> {
   }
 
   by_version = sequences.group_by(found => found.identity.version)
-  in_several_formats = layers_in_several_formats(by_version)
+  contested = contested_names(by_version)
   proof grouping_keeps_files(sequences, found => found.identity.version, by_version)
-  by_version.map((_, members) => make_version(members, in_several_formats))
+  by_version.map((_, members) => make_version(members, contested))
 }
 
-fn layers_in_several_formats(by_version: Map<VersionNumber, List<Found>>) -> Set<Text> {
-  var layers = Set<Text>()
+// What can follow a layer's name, from the least telling to the most. These are the same in every
+// version and every scan, so that what the user excuses never passes to a twin.
+fn Found.suffixes(self) -> List<Text> {
+  paths: List<Text> = ["{@identity.head}*{@identity.tail}", @sequence.path]
+  var suffixes: List<Text> = ["", ".{@identity.extension}"]
+  for path in paths {
+    suffixes.push("~" + numbering.hide_version(path, @identity.version, @identity.version_prefix))
+  }
+
+  suffixes
+}
+
+// The names that would fit two sequences of one version.
+fn contested_names(by_version: Map<VersionNumber, List<Found>>) -> Set<Text> {
+  var contested = Set<Text>()
   for _, members in by_version {
-    for layer, alike in members.group_by(found => found.identity.layer) {
-      if alike.any(found => found.identity.extension != alike[0].identity.extension) {
-        layers.add(layer)
+    var seen = Set<Text>()
+    for found in members {
+      for suffix in found.suffixes() {
+        name = found.identity.layer + suffix
+        if seen.has(name) { contested.add(name) } else { seen.add(name) }
       }
     }
   }
 
-  layers
+  contested
 }
 
 // Each sequence gets a layer of its own, even if several have the same name.
-fn make_version(sequences: [Found], in_several_formats: Set<Text>) -> Version {
+fn make_version(sequences: [Found], contested: Set<Text>) -> Version {
   claim every at: Int {
     times_in_layers(result.layers, at) == times_in_found(sequences, at)
   }
@@ -339,17 +354,18 @@ fn make_version(sequences: [Found], in_several_formats: Set<Text>) -> Version {
     and result.label == sequences[0].identity.version_label
 
   var layers = Map<Text, Sequence>()
-  for Found { identity, sequence } in sequences {
-    suffix = if in_several_formats.has(identity.layer) { ".{identity.extension}" } else { "" }
-    var layer = identity.layer + suffix, copies = 1
+  for found in sequences {
+    name = found.identity.layer
+    suffixes = found.suffixes()
+    suffix = suffixes.first_where(tried => not contested.has(name + tried))
+    var layer = name + (suffix else "~{found.sequence.path}")
     while layers.has(layer) {
-      invariant layer.starts_with(identity.layer)
+      invariant layer.starts_with(name)
 
-      copies += 1
-      layer = "{identity.layer}{suffix}~{copies}"
+      layer.push('~')
     }
 
-    layers[layer] = sequence
+    layers[layer] = found.sequence
   }
 
   first = sequences[0].identity

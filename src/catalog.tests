@@ -32,14 +32,30 @@ test "a layer may change its format from one version to the next" {
   expect layers_of(["a_v1.1.jpg", "a_v2.1.exr"]) == ["a v2 main 1", "a v1 main 1"]
 }
 
-test "a sequence that's spelled or padded differently fills no gap" {
-  other = each("a_v1_0002.exr", "a_v01.0002.exr", "a/a_v1.0002.exr", "a_v1.02.exr", "a_v1.2.exr")
-  expect layers_of(["a_v1.0001.exr", "a_v1.0003.exr", other]) == ["a v1 main 1,3", "a v1 main~2 2"]
+test "a sequence that's spelled differently fills no gap" {
+  (other, name) = each(("a_v1_0002.exr", "a_v*_*.exr"), ("a/a_v1.0002.exr", "a/a_v*.*.exr"))
+  expect layers_of(["a_v1.0001.exr", "a_v1.0003.exr", other])
+    == ["a v1 main~a_v*.*.exr 1,3", "a v1 main~{name} 2"]
+}
+
+test "a sequence that's padded differently fills no gap, in any version" {
+  (number, padding) = each(("02", "##"), ("2", "#"))
+  expect layers_of(["a_v1.0001.exr", "a_v1.0003.exr", "a_v1.{number}.exr", "a_v2.{number}.exr"])
+    == [
+      "a v2 main~a_v*.{padding}.exr 2",
+      "a v1 main~a_v*.####.exr 1,3",
+      "a v1 main~a_v*.{padding}.exr 2",
+    ]
+}
+
+test "a sequence whose version is padded differently fills no gap" {
+  expect layers_of(["a_v1.0001.exr", "a_v1.0003.exr", "a_v01.0002.exr"])
+    == ["a v1 main~a_v1.####.exr 1,3", "a v1 main~a_v01.####.exr 2"]
 }
 
 // Ways to render one layer, with N for the version. All but the last are in the same format.
 const guessed_sources: List<Text> = [
-  "a/vN/a_vN.0001.exr", "a/vN/a_vN_0001.exr", "a/vN/a_vN.01.exr", "a/vN/a_v2.0001.exr",
+  "a/vN/a_vN.0001.exr", "a/vN/a_vN_0001.exr", "a/vN/a_vN-N.exr", "a/vN/a_v2.0001.exr",
   "a/vN/a.0001.V00N.exr", "a/vN/a_vN.0001.jpg",
 ]
 
@@ -96,8 +112,11 @@ test "numbers may outgrow their padding, or go below zero" {
 
 test "a negative number that's padded differently fills no gap" {
   paths: List<Str> = ["a.-003.exr", "a.-001.exr", "a.0000.exr"]
-  other = each("a.-2.exr", "a.-02.exr", "a.-0002.exr", "a.-00002.exr")
-  expect layers_of(paths + [other]) == ["a unversioned main -3,-1-0", "a unversioned main~2 -2"]
+  number = each("-2", "-02", "-0002", "-00002")
+  expect layers_of(paths + ["a.{number}.exr"]) == [
+    "a unversioned main~a.####.exr -3,-1-0",
+    "a unversioned main~a.{"#".repeat(number.size)}.exr -2",
+  ]
 }
 
 test "one renderer's numbers are one sequence, whether or not the sign takes a digit's place" {

@@ -7,6 +7,8 @@ pub data Identity {
   shot: Text,
   version: VersionNumber,
   version_label: Text,
+  // The letters before a pattern's {version}, such as "take".
+  version_prefix: Text? = none,
   layer: Text,
   extension: Text,
   // The path on each side of the frame number.

@@ -159,12 +159,7 @@ pub fn find_versions(name: Str) -> List<VersionMark> {
   digit_runs(name).filter_map(run => {
     is_apart = is_after_lone_v(name, run.start)
     start = if is_apart { run.start - 2 } else { try label_start(name, run.start) }
-    var end = run.end
-    while end + 1 < name.size and name[end] == '.' and name[end + 1].is_digit() {
-      end = name.skip(end + 1, decimal_digits)
-    }
-
-    if end < name.size and name[end].is_letter() and is_word_end(name, end + 1) { end += 1 }
+    end = version_end(name, run)
 
     // In promo_v_1080x1920 the v stands for vertical.
     if is_apart and run.end - run.start >= usual_frame_digits and not is_word_end(name, end) {
@@ -173,6 +168,40 @@ pub fn find_versions(name: Str) -> List<VersionMark> {
 
     VersionMark { start, end, number: try VersionNumber.read(name[run.start..end]) }
   })
+}
+
+// A version goes on through its dots and its letter, as in 1.2b.
+fn version_end(name: Str, run: Digits) -> Size {
+  var end = run.end
+  while end + 1 < name.size and name[end] == '.' and name[end + 1].is_digit() {
+    end = name.skip(end + 1, decimal_digits)
+  }
+
+  if end < name.size and name[end].is_letter() and is_word_end(name, end + 1) { end += 1 }
+  end
+}
+
+// Puts a * for this version's number, wherever it follows a usual label or the letters `prefix`.
+pub fn hide_version(name: Str, number: VersionNumber, prefix: Text?) -> Text {
+  var hidden = "", done = 0
+  for run in digit_runs(name) {
+    end = version_end(name, run)
+    is_labeled = label_start(name, run.start) is not none
+      or is_after_lone_v(name, run.start)
+      or prefix == letters_before(name, run.start)
+    if is_labeled and done <= run.start and VersionNumber.read(name[run.start..end]) == number {
+      hidden.add(name[done..run.start] + "*")
+      done = end
+    }
+  }
+
+  hidden + name[done..]
+}
+
+pub fn letters_before(name: Str, end: Size) -> Text {
+  var start = end
+  while start > 0 and name[start - 1].is_letter() { start -= 1 }
+  name[start..end]
 }
 
 // Reads a version without its label, such as "003", "1.2" or "4b".

@@ -110,6 +110,7 @@ pub fn Pattern.apply(self, path: Str) -> Name {
       VersionNumber {}
     },
     version_label: if version is some(text) { "v{text}" } else { naming.unversioned },
+    version_prefix: places.get(:version).map(((start, _)) => numbering.letters_before(path, start)),
     layer: field_text(path, places, :layer) else naming.main_layer,
     extension,
     head: path[..frame_start],
