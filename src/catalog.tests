@@ -23,6 +23,13 @@ test "a padded version after v and a separator doesn't make each file a shot" {
   ]) == ["intro v_0003 main 1,3-4", "intro v_0002 main 2"]
 }
 
+test "a version that's in both the folder and the file makes no new shot or layer" {
+  expect layers_of(["render_v7/intro_v7.1.exr", "render_v8/intro_v8.2.exr"])
+    == ["render/intro v8 main 2", "render/intro v7 main 1"]
+  expect layers_of(["sh010_v7/beauty_v7.1.exr", "sh010_v8/beauty_v8.2.exr"])
+    == ["sh010 v8 beauty 2", "sh010 v7 beauty 1"]
+}
+
 test "a preview in another format fills no gap" {
   expect layers_of(["a_v1.1.exr", "a_v1.2.jpg", "a_v2.1.exr"])
     == ["a v2 main.exr 1", "a v1 main.exr 1", "a v1 main.jpg 2"]
