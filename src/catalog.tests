@@ -30,6 +30,22 @@ test "a version that's in both the folder and the file makes no new shot or laye
     == ["sh010 v8 beauty 2", "sh010 v7 beauty 1"]
 }
 
+test "paths that differ only in their version are one layer of one shot" {
+  top = each("", "exr_vN/", "vN/", "promo_v9/")
+  shot = each("intro", "sh010")
+  folder = each("", "{shot}_vN/", "{shot}/light_vN/", "{shot}_light_V00N/")
+  name = each("{shot}_vN", "{shot}_vN_depth_vN", "trees_v_N", "{shot}_anim_v9_fog_vN")
+  paths = [9, 10].map(n => "{top}{folder}{name}.0001.exr".replace("N", "{n}"))
+  shots = fold(listing_of(paths.map(path => path[..])), _ => Choices {}).shots
+  expect shots.map(found => (found.versions.size, found.layers.size)) == [(2, 1)]
+}
+
+test "a version in a name stays there, unless it follows the files' own" {
+  expect layers_of(["promo_v2/a_v2.1.exr"]) == ["promo_v2/a v2 main 1"]
+  expect layers_of(["promo_v1/a_v1.1.exr", "promo_v2/a_v1.2.exr", "promo_v2/a_v2.3.exr"])
+    == ["promo_v1/a v1 main 1", "promo_v2/a v2 main 3", "promo_v2/a v1 main 2"]
+}
+
 test "a preview in another format fills no gap" {
   expect layers_of(["a_v1.1.exr", "a_v1.2.jpg", "a_v2.1.exr"])
     == ["a v2 main.exr 1", "a v1 main.exr 1", "a v1 main.jpg 2"]
