@@ -32,6 +32,8 @@ Names
 - After `v` and one separator, a number is a version too. It's the frame only if it has four digits
   or more, and either no other number could be, or the name ends as `motion_v.0012` does.
 - A version's folder overrules the names of the files in it.
+- A second version in a path, as in `render_v3/intro_v3`, is cut from the shot's or layer's name if
+  it always equals the files' own, and either several versions show that or the shorter name is in use.
 - A shot's name ends at a code such as `sh010` or `shot_20`, or else at the version or at a usual
   pass such as `beauty` (see src/naming.stet). The rest is the layer, or "main". So `intro_trees_v1`
   is a shot of its own, unless `--pattern` says otherwise.

@@ -1,7 +1,8 @@
 // Folds a listing's files into sequences, and groups those by shot, version and layer.
-import ./naming { Identity, Name, spells }
-import ./numbering { VersionNumber }
+import ./naming { Identity, Name, main_layer, spells, unnamed_shot }
+import ./numbering { VersionNumber, has_version }
 import ./patterns { Pattern }
+import ./repeats { Named, Repeats, can_stand_for }
 import ./scan { File, LeftOut, Listing }
 import ./sequence { Sequence }
 import ./shots { Choices, Shot, Version }
@@ -49,9 +50,9 @@ pub fn fold(
       every layer, held in version.layers {
         any identity: Identity {
           is_one_sequence(held.files, identity, listing.files, pattern)
-            and shot.name == identity.shot
+            and can_stand_for(shot.name, identity.shot)
             and version.number == identity.version
-            and layer.starts_with(identity.layer)
+            and is_named_after(layer, identity)
         }
       }
     }
@@ -135,8 +136,13 @@ fn make_shots(sequences: [Found], choices_for: fn(Str) -> Choices) -> List<Froze
     every version in shot.versions { is_made_of(version, shot.name, sequences) }
   }
 
-  by_name = sequences.group_by(found => found.identity.shot)
-  proof grouping_keeps_files(sequences, found => found.identity.shot, by_name)
+  repeated = Repeats.of(
+    sequences.map(found => Named { name: found.identity.shot, version: found.identity.version }),
+    unnamed_shot,
+  )
+
+  by_name = sequences.group_by(found => repeated.shorten(found.identity.shot))
+  proof grouping_keeps_files(sequences, found => repeated.shorten(found.identity.shot), by_name)
   var shots = List<Frozen<Shot>>()
   for name, members in by_name {
     invariant every shot in shots {
@@ -276,7 +282,7 @@ fn widest(paddings: [Int], digits: Int) -> Int {
 }
 
 fn make_shot(name: Str, sequences: [Found], choices: Choices) -> Shot {
-  proved require every found in sequences { found.identity.shot == name }
+  proved require every found in sequences { can_stand_for(name, found.identity.shot) }
   claim every at: Int {
     times_in_versions(result.versions, at) == times_in_found(sequences, at)
   }
@@ -306,9 +312,14 @@ fn make_versions(sequences: [Found]) -> List<Version> {
   }
 
   by_version = sequences.group_by(found => found.identity.version)
-  contested = contested_names(by_version)
+  repeated = Repeats.of(
+    sequences.map(found => Named { name: found.identity.layer, version: found.identity.version }),
+    main_layer,
+  )
+
+  contested = contested_names(by_version, repeated)
   proof grouping_keeps_files(sequences, found => found.identity.version, by_version)
-  by_version.map((_, members) => make_version(members, contested))
+  by_version.map((_, members) => make_version(members, repeated, contested))
 }
 
 // What can follow a layer's name, from the least telling to the most. These are the same in every
@@ -324,13 +335,14 @@ fn Found.suffixes(self) -> List<Text> {
 }
 
 // The names that would fit two sequences of one version.
-fn contested_names(by_version: Map<VersionNumber, List<Found>>) -> Set<Text> {
+fn contested_names(by_version: Map<VersionNumber, List<Found>>, repeated: Repeats) -> Set<Text> {
   var contested = Set<Text>()
   for _, members in by_version {
     var seen = Set<Text>()
     for found in members {
+      layer = repeated.shorten(found.identity.layer)
       for suffix in found.suffixes() {
-        name = found.identity.layer + suffix
+        name = layer + suffix
         if seen.has(name) { contested.add(name) } else { seen.add(name) }
       }
     }
@@ -340,7 +352,7 @@ fn contested_names(by_version: Map<VersionNumber, List<Found>>) -> Set<Text> {
 }
 
 // Each sequence gets a layer of its own, even if several have the same name.
-fn make_version(sequences: [Found], contested: Set<Text>) -> Version {
+fn make_version(sequences: [Found], repeated: Repeats, contested: Set<Text>) -> Version {
   claim every at: Int {
     times_in_layers(result.layers, at) == times_in_found(sequences, at)
   }
@@ -355,7 +367,7 @@ fn make_version(sequences: [Found], contested: Set<Text>) -> Version {
 
   var layers = Map<Text, Sequence>()
   for found in sequences {
-    name = found.identity.layer
+    name = repeated.shorten(found.identity.layer)
     suffixes = found.suffixes()
     suffix = suffixes.first_where(tried => not contested.has(name + tried))
     var layer = name + (suffix else "~{found.sequence.path}")

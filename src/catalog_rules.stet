@@ -60,6 +60,11 @@ spec fn is_one_sequence(
   }
 }
 
+// A twin's name goes on after that of its layer, and a repeated version is cut out of it.
+spec fn is_named_after(layer: Str, identity: Identity) -> Bool {
+  layer.starts_with(identity.layer) or has_version(identity.layer)
+}
+
 spec fn left_out(skipped: [LeftOut], files: [File], pattern: Pattern?) -> [Text] {
   skipped.map(entry => entry.path)
     + files.filter(file => name_of(file.path, pattern) is none).map(file => file.path)

@@ -154,8 +154,17 @@ fn could_be_frame(stem: Str, run: Digits, folders: [Str]) -> Bool {
     and likeness(stem, run) is not :unlike
 }
 
+pub spec fn has_version(name: [u8]) -> Bool {
+  opaque
+  any at in 0..name.size {
+    name[at].is_digit() and (is_labeled_version(name, at) or follows_lone_v(name, at))
+  }
+}
+
 // Finds the versions in a name, whose frame number has been taken out.
 pub fn find_versions(name: Str) -> List<VersionMark> {
+  claim result.is_empty() or has_version(name)
+
   digit_runs(name).filter_map(run => {
     is_apart = is_after_lone_v(name, run.start)
     start = if is_apart { run.start - 2 } else { try label_start(name, run.start) }

@@ -102,7 +102,7 @@ proof fn drawn_is_one_sequence(found: Found, groups: Groups, listed: [File], pat
 }
 
 spec fn is_layer(found: Found, layer: Str, held: Sequence) -> Bool {
-  identical(found.sequence, held) and layer.starts_with(found.identity.layer)
+  identical(found.sequence, held) and is_named_after(layer, found.identity)
 }
 
 spec fn is_made_of(version: Version, shot: Str, sequences: [Found]) -> Bool {
@@ -110,7 +110,7 @@ spec fn is_made_of(version: Version, shot: Str, sequences: [Found]) -> Bool {
     any found in sequences {
       is_layer(found, layer, held)
         and found.identity.version == version.number
-        and found.identity.shot == shot
+        and can_stand_for(shot, found.identity.shot)
     }
   }
 }
