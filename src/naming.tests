@@ -47,6 +47,12 @@ test "a version's folder overrules the files that were copied into it" {
   expect read("intro/v004/intro_v003.0001.png") == "intro | v004 | main | 1"
 }
 
+test "a project's version doesn't overrule a shot's" {
+  expect read("promo_v2/sh010/v007/promo_sh010_v007.0001.png")
+    == "promo_v2/sh010 | v007 | promo | 1"
+  expect read("v8_engine/v007/0001.png") == "v8_engine | v007 | main | 1"
+}
+
 test "parts that are left out get stand-ins" {
   expect read("0001.png") == ". | unversioned | main | 1"
   expect read("intro/beauty/intro.-002.png") == "intro | unversioned | beauty | -2"
