@@ -53,6 +53,20 @@ test "a project's version doesn't overrule a shot's" {
   expect read("v8_engine/v007/0001.png") == "v8_engine | v007 | main | 1"
 }
 
+test "a project's folder changes nothing but the start of the shot's name" {
+  project = each("promo_v2", "promo_v7", "promo v2 final", "other_v2")
+  path = each(
+    "intro/v7/0001.png",
+    "intro/v7/promo_intro_v7.0001.png",
+    "intro/v7/depth/promo_intro_v6.0001.png",
+    "promo_sh010_v7.0001.png",
+    "promo_sh010_v7/0001.png",
+    "promo_sh010_v7/promo_sh010_depth_v6.0001.png",
+    "sh010/promo_sh010_v7.0001.png",
+  )
+  expect read("{project}/{path}") == "{project}/{read(path)}"
+}
+
 test "parts that are left out get stand-ins" {
   expect read("0001.png") == ". | unversioned | main | 1"
   expect read("intro/beauty/intro.-002.png") == "intro | unversioned | beauty | -2"
