@@ -31,7 +31,9 @@ Names
   files' dates. Files with none are the oldest version, "unversioned".
 - After `v` and one separator, a number is a version too. It's the frame only if it has four digits
   or more, and either no other number could be, or the name ends as `motion_v.0012` does.
-- A version's folder overrules the names of the files in it.
+- A version's folder overrules the names of the files in it, if they repeat any words before its
+  version, as in `v4/intro_v3` or `intro_v4/intro_depth_v3`. A project's folder doesn't: that's one
+  such as `promo_v2` above a shot's code, or above a folder such as `v7`.
 - A second version in a path, as in `render_v3/intro_v3`, is cut from the shot's or layer's name if
   it always equals the files' own, and either several versions show that or the shorter name is in use.
 - A shot's name ends at a code such as `sh010` or `shot_20`, or else at the version or at a usual

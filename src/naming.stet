@@ -139,12 +139,28 @@ fn read_level(name: Str) -> Level {
 // Finds the level that gives the version. That's the innermost with one, unless it only repeats a
 // folder above it, as in v3/intro_v3 or intro_v3/intro_trees_v3.
 fn version_level(levels: [Level]) -> Size? {
-  innermost = try levels.last_where(level => level.version is not none)
-  levels.find_where(level => {
-    level.version is not none and level.words.all(word => {
-      word.is_after_version or innermost.words.any(inner => is_same_word(inner, word))
+  innermost = try levels.find_last_where(level => level.version is not none)
+  for at, level in levels[..innermost] {
+    is_repeated = level.version is not none and level.words.all(word => {
+      word.is_after_version or levels[innermost].words.any(inner => is_same_word(inner, word))
     })
-  })
+
+    if is_repeated and not is_project(levels, at) { return at }
+  }
+
+  innermost
+}
+
+// The folder has a name besides its version, and it's above a shot's code or a shot's own version
+// folder, as promo_v2 is in promo_v2/promo_sh010_v7 and promo_v2/intro/v7/0001.
+fn is_project(levels: [Level], at: Size) -> Bool {
+  first_word = levels[at].words.first() else return false
+  if levels.find_where(level => find_shot_code(level.words) is not none) is some(coded) {
+    if coded <= at { return false }
+    if not first_word.is_after_version { return true }
+  }
+
+  levels[at + 1..levels.size - 1].any(level => level.version is not none and level.words.is_empty())
 }
 
 fn level_version(levels: [Level], at: Size?) -> (VersionNumber, Text)? { levels[try at].version }
