@@ -23,6 +23,11 @@ test "a padded version after v and a separator doesn't make each file a shot" {
   ]) == ["intro v_0003 main 1,3-4", "intro v_0002 main 2"]
 }
 
+test "a layer that ends in v stays in its shot, after a labeled version" {
+  expect layers_of(["shot_0010_v003_beauty_0001.exr", "shot_0010_v003_motion_v_0002.exr"])
+    == ["shot_0010 v003 beauty 1", "shot_0010 v003 motion_v 2"]
+}
+
 test "a version that's in both the folder and the file makes no new shot or layer" {
   expect layers_of(["render_v7/intro_v7.1.exr", "render_v8/intro_v8.2.exr"])
     == ["render/intro v8 main 2", "render/intro v7 main 1"]
