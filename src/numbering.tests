@@ -97,6 +97,20 @@ test "the v of a layer's name is no label" {
   expect versions_in("promo_v_1080x1920").is_empty()
 }
 
+test "a shot's numbers don't change the frame that follows its version and layer" {
+  shot =
+    each("intro", "sh010", "shot_010", "abc_0010", "abc.0010.0020", "promo 2027", "v8_engine_1")
+  label = each("v3", "V0003", "ver_3", "v1.2")
+  layer = each("beauty", "v", "motion_v", "motion.V", "uv", "mask2")
+  gap = each(".", "_", "-", " ")
+  expect frame_in("{shot}{gap}{label}{gap}{layer}{gap}0012") == 12
+}
+
+test "an earlier version or code doesn't make the last version a frame" {
+  expect frame_in(each("v8_engine_0012_v_0003", "promo_v2_intro_0012_v_0003", "sh010.12_v_0003"))
+    == 12
+}
+
 test "ver and version may have several separators after them" {
   marked = each("ver. 3", "Version - 0003", "ver__3")
   expect frame_in("intro 0012 {marked}") == 12
