@@ -59,8 +59,8 @@ spec fn ends_like_motion_v(name: [u8], start: Int, end: Int) -> Bool {
     and name[start - 1] == '.'
 }
 
-// `start..end` is a number with no label, and is a word by itself. It isn't the 2 of v1.2, and
-// doesn't end a repeat of a folder's name.
+// `start..end` is a number with no label, and is a word by itself. It isn't the 2 of v1.2, doesn't
+// end a repeat of a folder's name, and has no labeled version after it.
 spec fn is_bare_number(name: [u8], folders: [Str], start: Int, end: Int) -> Bool {
   0 <= start < end <= name.size
     and every i in start..end { name[i].is_digit() }
@@ -73,6 +73,7 @@ spec fn is_bare_number(name: [u8], folders: [Str], start: Int, end: Int) -> Bool
       and name[start - 1] == '.'
       and name[start - 2].is_digit())
     and every folder in folders { not name[..end].ends_with(folder) }
+    and every at in start..name.size { not (name[at].is_digit() and is_labeled_version(name, at)) }
 }
 
 // The number at `start..end` is a version, as far as the name can tell. After a lone v, it's only
@@ -121,7 +122,8 @@ fn frame_candidates(stem: Str, folders: [Str]) -> List<Digits> {
 
   runs = digit_runs(stem)
   possible = runs.filter(run => could_be_frame(stem, run, folders))
-  has_rival = possible.any(run => not is_after_lone_v(stem, run.start))
+  version = runs.last_where(run => label_start(stem, run.start) is not none)
+  has_rival = possible.any(run => is_rival(stem, run, version))
   prove every start in 0..stem.size {
     every end in 0..=stem.size {
       if is_bare_number(stem, folders, start, end) {
@@ -138,6 +140,22 @@ fn frame_candidates(stem: Str, folders: [Str]) -> List<Digits> {
   possible.filter(
     run => not has_rival or not is_after_lone_v(stem, run.start) or ends_layer(stem, run)
   )
+}
+
+// This number could be the frame, and leave one after a lone v to be the version. That isn't so for
+// the 0010 of abc_0010_v3_motion_v_0012, which already has a labeled `version` after it.
+fn is_rival(stem: Str, run: Digits, version: Digits?) -> Bool {
+  if is_after_lone_v(stem, run.start) { return false }
+  labeled = version else return true
+  run.start > if is_short_decimal(stem, run) { version_end(stem, labeled) } else { labeled.start }
+}
+
+// The digits could be the 2 of v1.2.
+fn is_short_decimal(stem: Str, run: Digits) -> Bool {
+  run.end - run.start < 3
+    and run.start >= 2
+    and stem[run.start - 1] == '.'
+    and stem[run.start - 2].is_digit()
 }
 
 fn could_be_frame(stem: Str, run: Digits, folders: [Str]) -> Bool {
@@ -305,8 +323,7 @@ fn is_word_end(name: [u8], at: Size) -> Bool {
 
 // The digits are the 2 of intro.0001.v1.2. In intro_v1.2 nothing else could be the frame.
 fn continues_version(stem: Str, run: Digits) -> Bool {
-  follows_number = run.start >= 2 and stem[run.start - 1] == '.' and stem[run.start - 2].is_digit()
-  if run.end - run.start >= 3 or not follows_number { return false }
+  if not is_short_decimal(stem, run) { return false }
   marks = find_versions(stem)
   version = marks.first_where(mark => mark.start < run.start < mark.end) else return false
   digit_runs(stem[..version.start]).any(earlier => {
