@@ -67,6 +67,12 @@ test "a project's folder changes nothing but the start of the shot's name" {
   expect read("{project}/{path}") == "{project}/{read(path)}"
 }
 
+test "a short number doesn't take the place of a frame that the name points out" {
+  expect read("sh010_frame0001_v1.2.exr") == "sh010 | v1.2 | main | 1"
+  expect read("sh010_v003.1001.light_01.exr") == "sh010 | v003 | light_01 | 1001"
+  expect read("sh010_v003.1002 2.exr") == "sh010 | v003 | 2 | 1002"
+}
+
 test "parts that are left out get stand-ins" {
   expect read("0001.png") == ". | unversioned | main | 1"
   expect read("intro/beauty/intro.-002.png") == "intro | unversioned | beauty | -2"
