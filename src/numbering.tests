@@ -36,6 +36,22 @@ test "the tail of a dotted version isn't a frame, if one comes before it" {
   expect frame_in(each("a.0012.v1.2", "a.012_v1.2.3", "shot_0010_v1.12")) == 12
 }
 
+test "a frame that the name points out is found, whatever short numbers follow" (
+  frame: u16,
+  endings: List<(u8, u8)>,
+) {
+  labels: List<Str> = [" ", "_", ".light_", "_take", "_v1.", "_ver 2.0.", "_v_", "-copy-"]
+  tail =
+    endings.first_items(4).map(((label, n)) => "{labels[label % labels.size]}{n % 100}").join("")
+  for head in ["frame", "sh010_frame_", "heroFrame ", "abc_0010_v003.", "a_v1.2.", "a_v_2b."] {
+    expect frame_in("{head}{Int(frame).zero_pad(4)}{tail}") == Int(frame)
+  }
+}
+
+test "a long number still takes the place of a held frame or a version's date" {
+  expect frame_in(each("frame0050_hold.012", "a_v1.20270108.0012", "keyframe0050_12")) == 12
+}
+
 test "a frame may be negative" {
   expect frame_in(each("a.-005", "a_-5", "-005", "a.-005.v2")) == -5
 }
