@@ -26,6 +26,8 @@ Names
 - The frame is the last number that ends the name or is padded to four digits, or failing that, the
   last that's a word by itself. One or two digits on the end of a word, as in `mask2`, count only as
   that second choice. A version, a resolution or a repeat of a folder's name is never the frame.
+- A padded number after the word `frame`, or after a version and a dot, rules out any of one or two
+  digits, as in `frame0001_v1.2` and `a_v3.1001.light_01`.
 - A frame has up to 18 digits, and is negative after `.-` or `_-`. A plus sign is no part of it.
 - A version is a number after `v`, `ver` or `version`. They rise as v2, v2b, v2.1, v10, whatever the
   files' dates. Files with none are the oldest version, "unversioned".

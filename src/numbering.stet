@@ -107,12 +107,22 @@ pub fn find_frame(stem: Str, folders: [Str]) -> FrameMark? {
   // Nor is a frame the tail of a longer number, such as a version's.
   claim if result is some(mark) { mark.start == 0 or not stem[mark.start - 1].is_digit() }
 
-  candidates = frame_candidates(stem, folders)
+  possible = frame_candidates(stem, folders)
+  is_settled = possible.any(run => is_pointed_out(stem, run))
+  candidates = possible.filter(run => not is_settled or run.end - run.start >= 3)
   run = try (candidates.last_where(run => likeness(stem, run) is :strong) else candidates.last())
 
   is_negative = run.start >= 2 and stem[run.start - 1] == '-' and stem[run.start - 2] is '.' | '_'
   start = if is_negative or (run.start == 1 and stem[0] == '-') { run.start - 1 } else { run.start }
   FrameMark { start, end: run.end, frame: try Frame.of(try stem[start..run.end].to_int()) }
+}
+
+// The digits are padded, and come after the word "frame", or after a version and a dot.
+fn is_pointed_out(stem: Str, run: Digits) -> Bool {
+  if run.end - run.start < usual_frame_digits or run.start == 0 { return false }
+  end = if separators.has(stem[run.start - 1]) { run.start - 1 } else { run.start }
+  word_before(stem, end, "frame") is not none
+    or (stem[end] == '.' and find_versions(stem[..end]).last()?.end == end)
 }
 
 fn frame_candidates(stem: Str, folders: [Str]) -> List<Digits> {
