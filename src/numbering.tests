@@ -80,6 +80,10 @@ test "a number that belongs to a folder's name isn't a frame" {
   expect find_frame("shot_0010.0010", ["shot_0010", "0010"])?.start == 10
 }
 
+test "a frame that equals its shot's number isn't a repeat of the folder" {
+  expect find_frame("0010_0010_0010", ["0010_0010"])?.start == 10
+}
+
 test "a version and a frame are told apart in either order" (number: u16, frame: u32) {
   for label in ["v", "V", "ver", "version_"] {
     for gap in [".", "_", "-", " "] {
