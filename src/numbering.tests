@@ -84,6 +84,13 @@ test "a frame that equals its shot's number isn't a repeat of the folder" {
   expect find_frame("0010_0010_0010", ["0010_0010"])?.start == 10
 }
 
+test "any frame can follow a folder's name" {
+  (scene, shot, frame) = (each("1", "01", "010"), each("1", "01", "010"), each("1", "01", "010"))
+  folder = "{each("", "sh_")}{scene}{each("_", ".")}{shot}"
+  head = "{each("", "ep_")}{folder}{each("_", ".")}"
+  expect find_frame(head + frame, [folder])?.start == head.size
+}
+
 test "a version and a frame are told apart in either order" (number: u16, frame: u32) {
   for label in ["v", "V", "ver", "version_"] {
     for gap in [".", "_", "-", " "] {
