@@ -350,9 +350,15 @@ fn is_resolution(name: [u8], run: Digits) -> Bool {
     and name[run.start - 3..run.start - 1].all(byte => byte.is_digit())
 }
 
-// The digits are the second 0010 of shot_0010/shot_0010_poster.jpg.
+// The digits are the second 0010 of shot_0010/shot_0010_poster.jpg. Repeats don't overlap, so the
+// last 01 of 01_01/01_01_01.jpg isn't in one.
 fn repeats_folder(stem: Str, run: Digits, folders: [Str]) -> Bool {
-  folders.any(folder => folder.size > run.end - run.start and stem[..run.end].ends_with(folder))
+  head = stem[..run.end]
+  folders.any(folder => {
+    folder.size > run.end - run.start
+      and head.ends_with(folder)
+      and head.split_text(folder).last() == ""
+  })
 }
 
 type Likeness = strong | weak | unlike
