@@ -51,3 +51,7 @@ test "a plus sign isn't part of a frame, so a.+002 can't pass for a.0002" {
   expect applied(`{shot}.{frame}`, "a.+002.exr") fails :unmatched
   expect applied(`{shot}.+{frame}`, "a.+002.exr") == "a | unversioned | main | 2"
 }
+
+test "a * doesn't swallow a frame's minus sign" {
+  expect applied(`{shot}/v{version}/*{frame}`, "a/v1/a.-003.exr") == "a | v1 | main | -3"
+}
