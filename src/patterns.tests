@@ -55,3 +55,19 @@ test "a plus sign isn't part of a frame, so a.+002 can't pass for a.0002" {
 test "a * doesn't swallow a frame's minus sign" {
   expect applied(`{shot}/v{version}/*{frame}`, "a/v1/a.-003.exr") == "a | v1 | main | -3"
 }
+
+test "a pattern reads a frame's sign, whatever comes before it" (frame: i16) {
+  pattern =
+    each(`*{frame}`, `*{frame}*`, `{shot}*{frame}`, `{shot}_{layer}{frame}`, `*v{version}*{frame}`)
+  number = (if frame < 0 { "-" } else { "" }) + Int(frame).abs().zero_pad(3)
+  for gap in [".", "_"] {
+    expect applied(pattern, "x/a_v1_fog{gap}{number}.exr").ends_with("| {frame}")
+  }
+
+  expect applied(`*{frame}`, "x/{number}.exr").ends_with("| {frame}")
+}
+
+test "a dash after a word, or one that the pattern spells out, is no sign" {
+  expect applied(`*{frame}`, each("a-003.exr", "a - 003.exr")).ends_with("| 3")
+  expect applied(`*_-{frame}`, "a_-003.exr").ends_with("| 3")
+}
