@@ -42,7 +42,8 @@ Names
 - A shot's name ends at a code such as `sh010` or `shot_20`, or else at the version or at a usual
   pass such as `beauty` (see src/naming.stet). The rest is the layer, or "main". So `intro_trees_v1`
   is a shot of its own, unless `--pattern` says otherwise.
-- In a pattern, each field takes as much as it can, from the left. Files that don't match are left out.
+- In a pattern, each field takes as much as it can, from the left, but never the frame's minus sign.
+  Files that don't match are left out.
 - `{frame}` never takes a labeled version, unless the pattern spells out the label, as in `_v{frame}`.
   It takes a number after `v` and a separator only if the pattern fits in no other way.
 - Sequences that differ in folder, spelling, format or padding are separate layers. If a version has

@@ -112,9 +112,13 @@ pub fn find_frame(stem: Str, folders: [Str]) -> FrameMark? {
   candidates = possible.filter(run => not is_settled or run.end - run.start >= 3)
   run = try (candidates.last_where(run => likeness(stem, run) is :strong) else candidates.last())
 
-  is_negative = run.start >= 2 and stem[run.start - 1] == '-' and stem[run.start - 2] is '.' | '_'
-  start = if is_negative or (run.start == 1 and stem[0] == '-') { run.start - 1 } else { run.start }
+  start = if follows_minus(stem, run.start) { run.start - 1 } else { run.start }
   FrameMark { start, end: run.end, frame: try Frame.of(try stem[start..run.end].to_int()) }
+}
+
+// A dash is a minus sign after a dot or an underscore, or at the start of a name.
+pub fn follows_minus(path: [u8], at: Size) -> Bool {
+  at >= 1 and path[at - 1] == '-' and (at == 1 or path[at - 2] is '.' | '_' | '/')
 }
 
 // The digits are padded, and come after the word "frame", or after a version and a dot.

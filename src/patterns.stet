@@ -184,6 +184,8 @@ fn place(pieces: [Piece], path: Str, start: Size, placed: Places, tolerance: Tol
   }
 
   for end in reverse start..=start + path.bytes[start..].find_or_end('/') {
+    if pieces.get(1) is some(:field(:frame)) and numbering.follows_minus(path, end) { continue }
+
     var tried = copy placed
     if piece is :field(field) {
       if not fits(field, path, start, end) { continue }
