@@ -71,3 +71,10 @@ test "a dash after a word, or one that the pattern spells out, is no sign" {
   expect applied(`*{frame}`, each("a-003.exr", "a - 003.exr")).ends_with("| 3")
   expect applied(`*_-{frame}`, "a_-003.exr").ends_with("| 3")
 }
+
+test "names that don't match a loose pattern are refused quickly" {
+  for frame in 1001..=1500 {
+    path = "big_client_spot_12_wide_camera_evening_light_beauty_denoised_v003.{frame}.exr"
+    expect applied(`*{shot}*{layer}*_take{version}.{frame}`, path) fails :unmatched
+  }
+}
