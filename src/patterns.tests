@@ -78,3 +78,14 @@ test "names that don't match a loose pattern are refused quickly" {
     expect applied(`*{shot}*{layer}*_take{version}.{frame}`, path) fails :unmatched
   }
 }
+
+// Trying every way to place so many pieces would never end.
+test "a long pattern fits a name that was written from it, and refuses another" (
+  choices: [u8; 24],
+) {
+  pieces: List<(Str, Str)> = [("*", "ab"), ("*", ""), ("*", "_"), ("_", "_"), (`{shot}`, "a_b")]
+  chosen = choices.map(choice => pieces[choice % pieces.size])
+  (pattern, name) = (chosen.map(piece => piece.0).join(""), chosen.map(piece => piece.1).join(""))
+  expect applied(pattern + `.{frame}`, "{name}.12.exr").ends_with("| 12")
+  expect applied(pattern + `.{frame}`, "{name}_12.exr") fails :unmatched
+}
