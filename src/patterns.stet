@@ -18,6 +18,10 @@ type Tolerance = no_label | lone_v | any_label
 // Where each field starts and ends in a path.
 type Places = Map<Field, (Size, Size)>
 
+// How many pieces were left, where they began, and the earlier places of the fields among them.
+// That's all that their fit depends on, so it's only tried once.
+type Attempts = Set<(Size, Size, List<(Size, Size)>)>
+
 pub Pattern is Shown, FromText {
   misfit = `must have {frame} once, and may have {shot}, {version}, {layer} and *`
 
@@ -139,10 +143,15 @@ fn Pattern.find_places(self, path: Str, rest: Str) -> Places? {
 fn Pattern.lay_over(self, path: Str, start: Size) -> Places? {
   claim if result is some(found) { @is_placed(path, found) }
 
-  if @labels_frame() { return place(@pieces, path, start, Map(), :any_label) }
-  places = try place(@pieces, path, start, Map(), :lone_v)
+  if @labels_frame() { return place_all(@pieces, path, start, :any_label) }
+  places = try place_all(@pieces, path, start, :lone_v)
   if is_tolerated(path, places[:frame].0, :no_label) { return places }
-  place(@pieces, path, start, Map(), :no_label) else places
+  place_all(@pieces, path, start, :no_label) else places
+}
+
+fn place_all(pieces: [Piece], path: Str, start: Size, tolerance: Tolerance) -> Places? {
+  var attempts: Attempts = Set()
+  place(pieces, path, start, Map(), tolerance, edit attempts)
 }
 
 fn field_text(path: Str, places: Places, field: Field) -> Str? {
@@ -155,7 +164,14 @@ fn read_frame(text: Str) -> Frame? {
 }
 
 // Lays `pieces` over the path from `start` to its end. Each takes as much as it can.
-fn place(pieces: [Piece], path: Str, start: Size, placed: Places, tolerance: Tolerance) -> Places? {
+fn place(
+  pieces: [Piece],
+  path: Str,
+  start: Size,
+  placed: Places,
+  tolerance: Tolerance,
+  edit attempts: Attempts,
+) -> Places? {
   claim if result is some(places) and are_sound(path, placed, tolerance) {
     are_sound(path, places, tolerance)
   }
@@ -177,11 +193,14 @@ fn place(pieces: [Piece], path: Str, start: Size, placed: Places, tolerance: Tol
   piece = pieces.first() else return if start == path.size { copy placed } else { none }
   if piece is :literal(byte) {
     return if path.get(start) == byte {
-      place(pieces[1..], path, start + 1, placed, tolerance)
+      place(pieces[1..], path, start + 1, placed, tolerance, edit attempts)
     } else {
       none
     }
   }
+
+  repeated = pieces.filter_map(left => if left is :field(field) { placed.get(field) } else { none })
+  if not attempts.add((pieces.size, start, repeated)) { return none }
 
   for end in reverse start..=start + path.bytes[start..].find_or_end('/') {
     if pieces.get(1) is some(:field(:frame)) and numbering.follows_minus(path, end) { continue }
@@ -197,7 +216,9 @@ fn place(pieces: [Piece], path: Str, start: Size, placed: Places, tolerance: Tol
       tried[field] = (start, end)
     }
 
-    if place(pieces[1..], path, end, tried, tolerance) is some(places) { return places }
+    if place(pieces[1..], path, end, tried, tolerance, edit attempts) is some(places) {
+      return places
+    }
   }
 
   none
