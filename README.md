@@ -50,18 +50,21 @@ These hold for every call that returns. Each ends with where its proof stops.
 - **Guessed names.** The frame is never a number straight after the word `v`, or one after `ver` or
   `version` and any separators. Nor is it one after `v` and a separator, unless that has four digits
   or more, and either the name ends as `motion_v.0012` does, or no other unlabeled number is a word
-  by itself. The 2 of `1.2` and a repeat of a folder's name don't count as one. Cutting the name
-  from its path, choosing among its other numbers, finding a frame at all, and reading the shot,
-  version and layer are only tested.
+  by itself. The 2 of `1.2`, a repeat of a folder's name and a number before a labeled version don't
+  count as one. The proof covers only a version's first number, and the 2 of `v1.2` can be taken for
+  the frame (see NOTES.md). Cutting the name from its path, choosing among its other numbers, finding
+  a frame at all, and reading the shot, version and layer are only tested.
 - **Patterns.** The frame and the version's label come from where `{frame}` and `{version}` lie when
   the pattern is laid over the path. The frame is never straight after `v`, or after `ver` or
   `version`, unless the pattern spells that out. Reading the pattern, finding a fit, and choosing
-  among several, as after `v_`, are only tested.
+  among several, as after `v_` or at a minus sign, are only tested.
 - **Sequences.** A listed file whose name can be read is in exactly one sequence, with its own
-  frame, size and date, under the shot and version that were read. Any other is among those left
-  out. A version's layer holds one sequence: its paths differ only in their frames, and those of one
-  sign are padded alike. That files which belong together aren't split up, which negative frames go
-  with which others, and the names of twin layers are only tested.
+  frame, size and date, under the version that was read. Any other is among those left out. A
+  version's layer holds one sequence: its paths differ only in their frames, and those of one sign
+  are padded alike. It's under the shot that was read, unless that name has a second version in it,
+  as in `render_v3/intro_v3`. Grouping such shots, that files which belong together aren't split up,
+  which negative frames go with which others, and matching a layer from one version or scan to the
+  next are only tested.
 - **What's required.** That's each layer of any of the shot's versions, unless it's excused. A given
   range is used as it is, and a guessed one runs exactly from the lowest to the highest file of
   those layers. That `--range`, `f` and `x` reach the right shot is only tested.
