@@ -371,11 +371,7 @@ fn make_version(sequences: [Found], repeated: Repeats, contested: Set<Text>) -> 
     suffixes = found.suffixes()
     suffix = suffixes.first_where(tried => not contested.has(name + tried))
     var layer = name + (suffix else "~{found.sequence.path}")
-    while layers.has(layer) {
-      invariant layer.starts_with(name)
-
-      layer.push('~')
-    }
+    while layers.has(layer) { layer.push('~') }
 
     layers[layer] = found.sequence
   }
