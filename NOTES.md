@@ -1,34 +1,9 @@
 # Notes
 
 ## Open questions
-- **Which frames are required?** Names don't say. A shot needs every frame from the lowest to the
-  highest that any of its versions has, until the user gives a range. So if every version stops
-  short at the same frame, only a given range reveals it. The screen says when a range is a guess.
-- **Is "every layer" the version's or the shot's?** The shot's: a layer that any version has is
-  required of them all, since a layer that never started leaves no file. The user can excuse one.
-- **What of names that can be read both ways?** `intro_0001_fog_v.0003` has the shape of
-  `abc_0010_motion_v.1001`, and `intro_0001_v1.2` that of `shot_0010_v1.12`, so the last number is
-  the frame in all four. `shot_0010_motion_v_0012` has the shape of `intro_0001_fog_v_0003`, so it's
-  the version in both. `--pattern` settles them. A still named `intro_v_0003` has the shape of
-  `motion_v_0012`, and is read as frame 3. A wrong guess makes a shot of one frame, which is called
-  complete. Choosing the number that varies among the files would often be right, but a name could
-  then be read differently as more files arrive.
-- **Is `promo_v2` a version's folder or a project's?** `promo_v2/promo_intro_v7` has the shape of
-  `intro_v4/intro_depth_v3`, and `v8_engine/intro_v7` that of `v4_final/intro_v3`, so the folder gives
-  the version in all four. Scanning from inside the project's folder settles it.
-- **Is a note after the version a layer?** Yes, since `intro_v2_final` has the shape of
-  `intro_v2_trees`. Beside `intro_v1`, neither is complete until a layer is excused.
-- **Should what's left out stop a version from being complete?** It doesn't: it's only counted, and
-  listed by `o`. So a layer isn't required if all its files are left out, as `motion_v.012` is, or if
-  it's a link to a folder.
-- **Can a preview be a version?** Yes. If no version has both formats, a v2 of JPEGs is complete
-  after a v1 of EXRs. The alternative is to make each format a layer.
 - **Do the folders above a pattern tell shots apart?** No. With `{shot}_v{version}.{frame}`,
   `ep1/sh010_v1` is offered for the gaps of `ep2/sh010_v2`. Adding the folders to the shot's name
   would stop that, but would split a shot whose versions have folders of their own.
-- **What if most of a layer is bad?** Then nothing stands out. A layer is plain "complete" if over
-  half its files are tiny and together, or if tonight's render died after replacing under a fifth.
-  Marking those would also mark a long fade, or all the frames beside a repair.
 
 ## Rules that must always hold
 1. A printed range expands to exactly the frames that it stands for.

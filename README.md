@@ -41,6 +41,20 @@ each path. It needs `{frame}`, and may have `{shot}`, `{version}`, `{layer}`, `*
 A report covers the open shot, or all that are listed. It's shown first, and Enter then quits and
 prints it, with tabs between the fields: `sh010  v003  beauty  1001,1074-1080`.
 
+## Limits
+Names, sizes and dates can't settle everything.
+
+| Limit | What to do |
+|-|-|
+| If every version stops short at the same frame, so does the guessed range. | Give `--range`, or press `f`. |
+| A layer that any version has is required of them all. | Excuse it with `x`. |
+| Some names read both ways. The last number is the frame in `intro_0001_v1.2`, `intro_0001_fog_v.0003` and the still `intro_v_0003`, but the version in `shot_0010_motion_v_0012`. | Give `--pattern`. |
+| A project's folder gives the version in `promo_v2/promo_intro_v7` and `v8_engine/intro_v7`. | Scan from inside that folder. |
+| A note after the version, as in `intro_v2_final`, is a layer. | Excuse a layer with `x`, or pass over the note with a pattern's `*`. |
+| Files that are left out, such as `motion_v.012` or a link to a folder, make no version incomplete. | Look at `o`. Give `--pattern`, or scan the linked folder. |
+| A preview can be a version: a v2 of JPEGs is complete after a v1 of EXRs. | End a pattern with `.exr`. |
+| If over half of a layer's files are tiny and together, they aren't marked as small. | Check a few sizes yourself. |
+
 ## What's proved
 These hold for every call that returns. Each ends with where its proof stops.
 
@@ -52,7 +66,7 @@ These hold for every call that returns. Each ends with where its proof stops.
   or more, and either the name ends as `motion_v.0012` does, or no other unlabeled number is a word
   by itself. The 2 of `1.2`, a repeat of a folder's name and a number before a labeled version don't
   count as one. The proof covers only a version's first number, and the 2 of `v1.2` can be taken for
-  the frame (see NOTES.md). Cutting the name from its path, choosing among its other numbers, finding
+  the frame (see Limits). Cutting the name from its path, choosing among its other numbers, finding
   a frame at all, and reading the shot, version and layer are only tested.
 - **Patterns.** The frame and the version's label come from where `{frame}` and `{version}` lie when
   the pattern is laid over the path. The frame is never straight after `v`, or after `ver` or
