@@ -1,9 +1,13 @@
+import ./patterns { Pattern }
 import ./samples
 import ./scan
 
-fn shots_in(listing: scan.Listing) -> List<Frozen<Shot>> {
-  catalog.fold(listing, _ => shots.Choices {}).shots
+fn shots_in(listing: scan.Listing, pattern: Str? = none) -> List<Frozen<Shot>> {
+  given = pattern.map(text => Pattern.read(text) else panic("not a pattern"))
+  catalog.fold(listing, given, _ => shots.Choices {}).shots
 }
+
+fn Report.lines(self) -> List<Text> { @rows.map(row => row.join(" ")) }
 
 test "suspects are only rendered again on request" {
   all = shots_in(samples.overnight())
@@ -15,6 +19,32 @@ test "suspects are only rendered again on request" {
 test "a name can't add a field, a line or an escape code" {
   all = shots_in(samples.listing_of(["a\tb\nc\x1b_v1.1.png"]))
   expect newest_complete(all).printed() == "a\u{fffd}b\u{fffd}c\u{fffd}\tv1\t1\n"
+}
+
+test "a pattern keeps two episodes' shots apart, unless its * matches their folders" {
+  apart: List<Text> = ["ep1/sh010 v1 1001-1010", "ep2/sh010 none 1001-1010"]
+  flat = samples.sequences(["ep1/sh010_v1.#.exr"], without_1004: ["ep2/sh010_v2.#.exr"])
+  expect newest_complete(shots_in(flat, `{shot}_v{version}.{frame}`)).lines() == apart
+  expect newest_complete(shots_in(flat, `*/{shot}_v{version}.{frame}`)).lines()
+    == ["sh010 v1 1001-1010"]
+
+  nested = samples.sequences(["ep1/sh010/v1/#.exr"], without_1004: ["ep2/sh010/v2/#.exr"])
+  pattern = each(`{shot}/v{version}/{frame}`, `v{version}/{frame}`)
+  expect newest_complete(shots_in(nested, pattern)).lines() == apart
+}
+
+test "under a pattern, the folders of a shot, a version or a layer don't split the shot" {
+  listing = samples.sequences(
+    [
+      "ep1/sh010/v1/sh010_beauty_v1.#.exr", "ep1/sh010/v1/aovs/sh010_depth_v1.#.exr",
+      "ep1/v2/sh010_beauty_v2.#.exr",
+    ],
+    without_1004: ["ep1/depth/sh010_depth_v2.#.exr"],
+  )
+
+  all = shots_in(listing, `{shot}_{layer}_v{version}.{frame}`)
+  expect newest_complete(all).lines() == ["ep1/sh010 v1 1001-1010"]
+  expect to_render(all, 0, with_suspects: false).lines() == ["ep1/sh010 v2 depth 1004"]
 }
 
 // The rest compares the whole way from names to reports with a model that looks at one file at a

@@ -5,6 +5,18 @@ pub fn listing_of(paths: [Str]) -> Listing {
   Listing { files: paths.map(path => File { path, size: 1000, modified: Moment.epoch() }) }
 }
 
+// A # in a path stands for the frames 1001 to 1010.
+pub fn sequences(whole: [Str] = [], without_1004: [Str] = []) -> Listing {
+  var paths = List<Text>()
+  for frame in 1001..=1010 {
+    for path in whole + without_1004.filter(_ => frame != 1004) {
+      paths.push_unique(path.replace("#", "{frame}"))
+    }
+  }
+
+  listing_of(paths.map(path => path[..]))
+}
+
 // sh010 has a whole v001. In its v002, beauty lacks 5 to 7, and depth has an empty 10, a small 15
 // and an old 18. sh020 is whole, and title's only version lacks frame 3.
 pub fn overnight() -> Listing {
