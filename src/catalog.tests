@@ -51,6 +51,44 @@ test "a version in a name stays there, unless it follows the files' own" {
     == ["promo_v1/a v1 main 1", "promo_v2/a v2 main 3", "promo_v2/a v1 main 2"]
 }
 
+const outer_folders: List<Text> = ["ep1", "ep2", "sh01", "depth_tests", "promo_v5", "v5_v6", "main"]
+const own_folders: List<Text> = ["sh010", "old_sh010_v1", "depth", "v1", "V_0002", "_ver 1.2b"]
+
+// `inner` begins with a folder of the shot's own, and may go on with any.
+data Folders { outer: List<u8>, inner: List<u8> } where outer.size <= 2
+
+fn Folders.above(self) -> Text {
+  @outer.map(choice => outer_folders[choice % outer_folders.size] + "/").join("")
+}
+
+fn Folders.path(self) -> Text {
+  var path = @above()
+  for at, choice in @inner {
+    names = if at == 0 { own_folders } else { own_folders + outer_folders }
+    path.add(names[choice % names.size] + "/")
+  }
+
+  path
+}
+
+test "under a pattern, only the folders above a shot's own tell it from another" (
+  first: Folders,
+  second: Folders,
+) {
+  layouts: List<(Str, Str)> = [
+    (`{shot}_{layer}_v{version}.{frame}`, "sh010_depth_vN.1.exr"),
+    (`{layer}/{shot}/{version}/{frame}.exr`, "depth/sh010/N/1.exr"),
+    (`*/{shot}_{layer}.{version}.{frame}`, "dayN/sh010_depth.N.1.exr"),
+  ]
+
+  for (pattern, ending) in layouts {
+    paths = [first.path() + ending.replace("N", "1"), second.path() + ending.replace("N", "2")]
+    catalog = fold(listing_of(paths.map(path => path[..])), Pattern.read(pattern), _ => Choices {})
+    expect Set.of(catalog.shots.map(shot => shot.name))
+      == Set.of(["{first.above()}sh010", "{second.above()}sh010"])
+  }
+}
+
 test "a preview in another format fills no gap" {
   expect layers_of(["a_v1.1.exr", "a_v1.2.jpg", "a_v2.1.exr"])
     == ["a v2 main.exr 1", "a v1 main.exr 1", "a v1 main.jpg 2"]
