@@ -1,10 +1,5 @@
 # Notes
 
-## Open questions
-- **Do the folders above a pattern tell shots apart?** No. With `{shot}_v{version}.{frame}`,
-  `ep1/sh010_v1` is offered for the gaps of `ep2/sh010_v2`. Adding the folders to the shot's name
-  would stop that, but would split a shot whose versions have folders of their own.
-
 ## Rules that must always hold
 1. A printed range expands to exactly the frames that it stands for.
 2. A version number is never taken for a frame number, if the name tells them apart.
@@ -37,6 +32,8 @@ Names
   is a shot of its own, unless `--pattern` says otherwise.
 - In a pattern, each field takes as much as it can, from the left, but never the frame's minus sign.
   Files that don't match are left out.
+- The folders above a pattern are compared with `{shot}` and `{layer}` exactly, capitals included.
+  With no `{layer}`, a folder named `main` is like any other.
 - `{frame}` never takes a labeled version, unless the pattern spells out the label, as in `_v{frame}`.
   It takes a number after `v` and a separator only if the pattern fits in no other way. After a
   `*`, it can take the 2 of `v1.2`.

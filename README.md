@@ -28,6 +28,9 @@ Without `--range`, a shot needs every frame from the lowest to the highest that 
 Without `--pattern`, names are guessed, which suits layouts such as `sh010/v003/trees/1001.exr`,
 `sh010_trees_v003.1001.exr` and `intro_v2_depth_0007.png`. A pattern is matched against the end of
 each path. It needs `{frame}`, and may have `{shot}`, `{version}`, `{layer}`, `*` and slashes.
+The folders above the match begin the shot's name, as in `ep1/sh010`. They stop before the first that
+contains the `{shot}`, is the `{layer}`, or is only a version, such as `v003`. With no `{shot}` they're
+the whole name, or else it's `.`. To leave out a folder such as `take2` or a date, match it with `*/`.
 
 | Key | What it does |
 |-|-|

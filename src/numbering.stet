@@ -211,6 +211,13 @@ pub fn find_versions(name: Str) -> List<VersionMark> {
   })
 }
 
+// Finds the version of a folder that has nothing else in its name, such as v003.
+pub fn only_version(folder: Str) -> VersionMark? {
+  find_versions(folder).first_where(mark => {
+    folder.skip(0, separators) == mark.start and folder.skip(mark.end, separators) == folder.size
+  })
+}
+
 // A version goes on through its dots and its letter, as in 1.2b.
 fn version_end(name: Str, run: Digits) -> Size {
   var end = run.end

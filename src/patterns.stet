@@ -106,8 +106,9 @@ pub fn Pattern.apply(self, path: Str) -> Name {
   places = @find_places(path, rest) else fail NotAFrame.unmatched
   (frame_start, frame_end) = places[:frame]
   version = field_text(path, places, :version)
+  layer = field_text(path, places, :layer)
   identity = Identity {
-    shot: field_text(path, places, :shot) else naming.unnamed_shot,
+    shot: shot_name(path[..@match_start(rest)], field_text(path, places, :shot), layer),
     version: if version is some(text) {
       VersionNumber.read(text) else panic("only a version is placed")
     } else {
@@ -115,7 +116,7 @@ pub fn Pattern.apply(self, path: Str) -> Name {
     },
     version_label: if version is some(text) { "v{text}" } else { naming.unversioned },
     version_prefix: places.get(:version).map(((start, _)) => numbering.letters_before(path, start)),
-    layer: field_text(path, places, :layer) else naming.main_layer,
+    layer: layer else naming.main_layer,
     extension,
     head: path[..frame_start],
     tail: path[frame_end..],
@@ -127,13 +128,34 @@ pub fn Pattern.apply(self, path: Str) -> Name {
   }
 }
 
+// The folders `above` the match tell ep1/sh010 from ep2/sh010. They stop before one of the shot's
+// own, which would split it by version or by layer.
+fn shot_name(above: Str, shot: Str?, layer: Str?) -> Text {
+  var names = List<Str>()
+  for folder in above.split('/') {
+    is_own = (shot is some(name) and folder.contains(name))
+      or layer == folder
+      or numbering.only_version(folder) is not none
+    if is_own { break }
+    if not folder.is_empty() { names.push(folder) }
+  }
+
+  if shot is some(name) { names.push(name) }
+  if names.is_empty() { naming.unnamed_shot } else { names.join("/") }
+}
+
+// Returns where the part of a path that the pattern stands for begins.
+fn Pattern.match_start(self, path: Str) -> Size {
+  names = path.split('/').list()
+  path.size - names.last_items(@source.count("/") + 1).join("/").size
+}
+
 // `rest` is the path without its extension.
 fn Pattern.find_places(self, path: Str, rest: Str) -> Places? {
   proved require rest.bytes.is_prefix_of(path.bytes)
   claim if result is some(places) { @is_placed(path, places) }
 
-  names = rest.split('/').list()
-  start = rest.size - names.last_items(@source.count("/") + 1).join("/").size
+  start = @match_start(rest)
   places = @lay_over(rest, start) else return @lay_over(path, start)
   proof is_placed_in_longer_path(self, rest, path, places)
   places

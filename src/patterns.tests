@@ -4,14 +4,20 @@ fn applied(pattern: Str, path: Str) -> Text {
 }
 
 test "a pattern tells an unlabeled version from the frame, on either side of it" {
-  expect applied(`{shot}.{frame}.{version}`, "x/intro.0012.0003.exr") == "intro | v0003 | main | 12"
+  expect applied(`{shot}.{frame}.{version}`, "x/intro.0012.0003.exr")
+    == "x/intro | v0003 | main | 12"
   expect applied(`{shot}_{layer}_{version}_{frame}`, "café_night_trees_003_-012.exr")
     == "café_night | v003 | trees | -12"
 }
 
 test "a pattern may name folders and an extension, and pass over text" {
   expect applied(`{shot}/take{version}/*{frame}.png`, "a/intro/take2/b_0012.png")
-    == "intro | v2 | main | 12"
+    == "a/intro | v2 | main | 12"
+}
+
+test "with no shot in the pattern, the folders above it are the whole name" {
+  expect applied(`{layer}.{frame}`, "ep1/intro/fog/left/fog.1.exr").starts_with("ep1/intro |")
+  expect applied(`{layer}.{frame}`, each("fog.1.exr", "v2/intro/fog.1.exr")).starts_with(". |")
 }
 
 test "a field that's repeated has to be the same each time" {

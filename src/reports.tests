@@ -47,6 +47,12 @@ test "under a pattern, the folders of a shot, a version or a layer don't split t
   expect to_render(all, 0, with_suspects: false).lines() == ["ep1/sh010 v2 depth 1004"]
 }
 
+test "under a pattern, a repeated version is cut from the folders" {
+  listing = samples.sequences(["exr_v1/sh010_v1.#.exr"], without_1004: ["exr_v2/sh010_v2.#.exr"])
+  expect newest_complete(shots_in(listing, `{shot}_v{version}.{frame}`)).lines()
+    == ["exr/sh010 v1 1001-1010"]
+}
+
 // The rest compares the whole way from names to reports with a model that looks at one file at a
 // time. Versions and frames share their numbers, so that a mix-up shows.
 type Number = Int where 8 <= it <= 11
