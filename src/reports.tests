@@ -53,6 +53,25 @@ test "under a pattern, a repeated version is cut from the folders" {
     == ["exr/sh010 v1 1001-1010"]
 }
 
+test "below a version's folder, a V for vertical doesn't turn frames into versions" {
+  all = shots_in(samples.sequences(["promo/v2/promo_2027_H_#.png"], without_1004: [
+    "promo/v2/promo_2027_V_#.png",
+  ]))
+
+  expect newest_complete(all).lines() == ["promo none 1001-1010"]
+  expect to_render(all, 0, with_suspects: false).lines() == ["promo v2 2027_V 1004"]
+
+  alone = shots_in(samples.sequences(without_1004: ["v003/abc_0010_motion_v_#.exr"]))
+  expect to_render(alone, 0, with_suspects: false).lines() == [". v003 abc_0010_motion_v 1004"]
+}
+
+test "below other folders, a v and a separator still label a version" {
+  paths: List<Str> = ["v_0003/intro_#_v_0003.exr", "promo_v2/sh010_#_v_0003.exr"]
+  all = shots_in(samples.sequences(without_1004: paths))
+  expect to_render(all, 0, with_suspects: false).lines()
+    == [". v_0003 intro 1004", "promo_v2/sh010 v_0003 main 1004"]
+}
+
 // The rest compares the whole way from names to reports with a model that looks at one file at a
 // time. Versions and frames share their numbers, so that a mix-up shows.
 type Number = Int where 8 <= it <= 11
