@@ -133,6 +133,33 @@ test "a shot's numbers don't change the frame that follows its version and layer
   expect frame_in("{shot}{gap}{label}{gap}{layer}{gap}0012") == 12
 }
 
+test "below a version's folder, no words before a lone v displace the frame" (
+  choices: List<u8>,
+  frame: u32,
+) {
+  words: List<Str> = ["promo", "2027", "0010", "frame0001", "v3.0002", "v_0003", "1.2", "1920x1080"]
+  number = Int(frame).zero_pad(4)
+  for gap in [".", "_", "-", " "] {
+    head = choices.first_items(5).map(choice => words[choice % words.size] + gap).join("")
+    for folder in ["v2", "V0003", "ver3", "Version1.2b", "_v2_"] {
+      for stem in ["{head}v{gap}{number}", "{head}tallV_{number}"] {
+        expect find_frame(stem, [folder])?.frame == Int(frame)
+        expect find_frame(stem, ["promo", folder, stem])?.frame == Int(frame)
+      }
+    }
+  }
+}
+
+test "no other folder makes a version the frame" {
+  folder = each("v_2", "ver 2", "version_0002", "promo_v2", "v2_final", "v2_v3", "v", "2", "uv2")
+  expect find_frame("intro_0012_v_0003", [folder])?.frame == 12
+}
+
+test "a version's folder makes no other ending the frame" {
+  ending = each("v_003", "v0003", "ver_0003", "v_0003_depth", "v_0003b")
+  expect find_frame("intro_0012_{ending}", ["v3"])?.frame == 12
+}
+
 test "an earlier version or code doesn't make the last version a frame" {
   expect frame_in(each("v8_engine_0012_v_0003", "promo_v2_intro_0012_v_0003", "sh010.12_v_0003"))
     == 12
