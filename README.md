@@ -52,6 +52,7 @@ Names, sizes and dates can't settle everything.
 | If every version stops short at the same frame, so does the guessed range. | Give `--range`, or press `f`. |
 | A layer that any version has is required of them all. | Excuse it with `x`. |
 | Some names read both ways. The last number is the frame in `intro_0001_v1.2`, `intro_0001_fog_v.0003` and the still `intro_v_0003`, but the version in `shot_0010_motion_v_0012`. | Give `--pattern`. |
+| Below a folder such as `v003`, four or more digits that end a name after `v_` are the frame, even in `v003/intro_1001_v_0003`. | Give `--pattern '{shot}_{frame}_v_{version}'`. |
 | A project's folder gives the version in `promo_v2/promo_intro_v7` and `v8_engine/intro_v7`. | Scan from inside that folder. |
 | A note after the version, as in `intro_v2_final`, is a layer. | Excuse a layer with `x`, or pass over the note with a pattern's `*`. |
 | Files that are left out, such as `motion_v.012` or a link to a folder, make no version incomplete. | Look at `o`. Give `--pattern`, or scan the linked folder. |
@@ -66,11 +67,12 @@ These hold for every call that returns. Each ends with where its proof stops.
   What's hidden, a link's size and folders that can't be read are only tested.
 - **Guessed names.** The frame is never a number straight after the word `v`, or one after `ver` or
   `version` and any separators. Nor is it one after `v` and a separator, unless that has four digits
-  or more, and either the name ends as `motion_v.0012` does, or no other unlabeled number is a word
-  by itself. The 2 of `1.2`, a repeat of a folder's name and a number before a labeled version don't
-  count as one. The proof covers only a version's first number, and the 2 of `v1.2` can be taken for
-  the frame (see Limits). Cutting the name from its path, choosing among its other numbers, finding
-  a frame at all, and reading the shot, version and layer are only tested.
+  or more, and one of these holds: the name ends as `motion_v.0012` does, the number ends a name below
+  a folder such as `v2`, or no other unlabeled number is a word by itself. The 2 of `1.2`, a repeat of
+  a folder's name and a number before a labeled version don't count as one. The proof covers only a
+  version's first number, and the 2 of `v1.2` can be taken for the frame (see Limits). Cutting the
+  name from its path, choosing among its other numbers, finding a frame at all, and reading the shot,
+  version and layer are only tested.
 - **Patterns.** The frame and the version's label come from where `{frame}` and `{version}` lie when
   the pattern is laid over the path. The frame is never straight after `v`, or after `ver` or
   `version`, unless the pattern spells that out. Reading the pattern, finding a fit, and choosing

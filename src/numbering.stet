@@ -77,12 +77,54 @@ spec fn is_bare_number(name: [u8], folders: [Str], start: Int, end: Int) -> Bool
 }
 
 // The number at `start..end` is a version, as far as the name can tell. After a lone v, it's only
-// let off if it's padded like a frame, and either has no rival or ends a name like motion_v.0012.
+// let off if it's padded like a frame, and has no rival, ends a name like motion_v.0012, or ends
+// any name below a version's folder.
 pub spec fn is_version(name: [u8], folders: [Str], start: Int, end: Int) -> Bool {
+  is_let_off = not has_bare_number(name, folders)
+    or ends_like_motion_v(name, start, end)
+    or (end == name.size and any folder in folders { is_joined_version(folder) })
   is_labeled_version(name, start)
-    or (follows_lone_v(name, start)
-      and (end - start < 4
-        or (has_bare_number(name, folders) and not ends_like_motion_v(name, start, end))))
+    or (follows_lone_v(name, start) and (end - start < 4 or not is_let_off))
+}
+
+// The folder is only a version, with its number straight after its label.
+spec fn is_joined_version(folder: [u8]) -> Bool {
+  opaque
+  (any at in 1..folder.size { folder[at - 1].is_letter() and folder[at].is_digit() })
+    and any start in 0..folder.size {
+      any end in 0..=folder.size {
+        is_gap(folder, 0, start)
+          and is_version_at(folder, start, end)
+          and is_gap(folder, end, folder.size)
+      }
+    }
+}
+
+// `start..end` is a version's label and its number, as in v003, v_3 or ver 1.2b.
+spec fn is_version_at(name: [u8], start: Int, end: Int) -> Bool {
+  opaque
+  any at in start..end {
+    is_label_between(name, start, at) and is_number_between(name, at, end)
+  }
+}
+
+spec fn is_label_between(name: [u8], start: Int, end: Int) -> Bool {
+  (is_label_at(name, "v", start + 1) and is_gap(name, start + 1, end) and end <= start + 2)
+    or (is_label_at(name, "ver", start + 3) and is_gap(name, start + 3, end))
+    or (is_label_at(name, "version", start + 7) and is_gap(name, start + 7, end))
+}
+
+spec fn is_number_between(name: [u8], start: Int, end: Int) -> Bool {
+  0 <= start < end <= name.size
+    and name[start].is_digit()
+    and (end == name.size or not name[end].is_digit())
+    and every i in start..end {
+      name[i].is_digit()
+        or (name[i] == '.' and i + 1 < end and name[i + 1].is_digit())
+        or (name[i].is_letter()
+          and i + 1 == end
+          and (end == name.size or not name[end].is_letter()))
+    }
 }
 
 spec fn has_bare_number(name: [u8], folders: [Str]) -> Bool {
@@ -135,6 +177,8 @@ fn frame_candidates(stem: Str, folders: [Str]) -> List<Digits> {
   }
 
   runs = digit_runs(stem)
+  if runs.last() is some(run) and is_settled_by_folder(stem, run, folders) { return [run] }
+
   possible = runs.filter(run => could_be_frame(stem, run, folders))
   version = runs.last_where(run => label_start(stem, run.start) is not none)
   has_rival = possible.any(run => is_rival(stem, run, version))
@@ -154,6 +198,23 @@ fn frame_candidates(stem: Str, folders: [Str]) -> List<Digits> {
   possible.filter(
     run => not has_rival or not is_after_lone_v(stem, run.start) or ends_layer(stem, run)
   )
+}
+
+// In v2/promo_2027_V_1001 the folder gives the version, so the V labels none.
+fn is_settled_by_folder(stem: Str, run: Digits, folders: [Str]) -> Bool {
+  claim if result { not is_version(stem, folders, run.start, run.end) }
+
+  run.end == stem.size
+    and run.end - run.start >= usual_frame_digits
+    and is_after_lone_v(stem, run.start)
+    and folders.any(folder => is_plain_version(folder))
+}
+
+// This is so of v003, but not of v_0003, whose files may well spell their version the same way.
+fn is_plain_version(folder: Str) -> Bool {
+  claim if result { is_joined_version(folder) }
+
+  only_version(folder) is not none and folder[digit_runs(folder)[0].start - 1].is_letter()
 }
 
 // This number could be the frame, and leave one after a lone v to be the version. That isn't so for
@@ -196,6 +257,7 @@ pub spec fn has_version(name: [u8]) -> Bool {
 // Finds the versions in a name, whose frame number has been taken out.
 pub fn find_versions(name: Str) -> List<VersionMark> {
   claim result.is_empty() or has_version(name)
+  claim every mark in result { is_version_at(name, mark.start, mark.end) }
 
   digit_runs(name).filter_map(run => {
     is_apart = is_after_lone_v(name, run.start)
@@ -213,6 +275,12 @@ pub fn find_versions(name: Str) -> List<VersionMark> {
 
 // Finds the version of a folder that has nothing else in its name, such as v003.
 pub fn only_version(folder: Str) -> VersionMark? {
+  claim if result is some(mark) {
+    is_gap(folder, 0, mark.start)
+      and is_version_at(folder, mark.start, mark.end)
+      and is_gap(folder, mark.end, folder.size)
+  }
+
   find_versions(folder).first_where(mark => {
     folder.skip(0, separators) == mark.start and folder.skip(mark.end, separators) == folder.size
   })
@@ -220,8 +288,14 @@ pub fn only_version(folder: Str) -> VersionMark? {
 
 // A version goes on through its dots and its letter, as in 1.2b.
 fn version_end(name: Str, run: Digits) -> Size {
+  claim if is_digit_run(name, run) { is_number_between(name, run.start, result) }
+
   var end = run.end
   while end + 1 < name.size and name[end] == '.' and name[end + 1].is_digit() {
+    invariant if is_digit_run(name, run) {
+      is_number_between(name, run.start, end) and name[end - 1].is_digit()
+    }
+
     end = name.skip(end + 1, decimal_digits)
   }
 
@@ -300,6 +374,7 @@ fn digit_runs(name: Str) -> List<Digits> {
 pub fn label_start(name: [u8], at: Size) -> Size? {
   require at <= name.size
   claim (result is not none) == is_labeled_version(name, at)
+  claim if result is some(start) { is_label_between(name, start, at) }
 
   var end = at
   while end > 0 and separators.has(name[end - 1]) {
