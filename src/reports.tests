@@ -72,6 +72,30 @@ test "below other folders, a v and a separator still label a version" {
     == [". v_0003 intro 1004", "promo_v2/sh010 v_0003 main 1004"]
 }
 
+test "an overwrite that died early leaves the rest old, but a repair doesn't" {
+  overwritten: List<(Str, Int, Int)> = [
+    ("sh010", 1001, 1030),
+    ("sh020", 1101, 1130),
+    ("sh030", 1001, 1001),
+  ]
+  var listing = scan.Listing {}
+  for (shot, first, last) in overwritten {
+    for frame in 1001..=1200 {
+      listing.files.push(scan.File {
+        path: "{shot}_v1.{frame}.exr",
+        size: 1000,
+        modified: Moment.epoch() + 1m * frame + if first <= frame <= last { 24h } else { 0s },
+      })
+    }
+  }
+
+  all = shots_in(listing)
+  expect to_render(all, 0, with_suspects: true).lines() == ["sh010 v1 main 1031-1200"]
+  expect to_render(all, 0, with_suspects: false).rows.is_empty()
+  expect newest_complete(all).lines()
+    == ["sh010 v1 1001-1200", "sh020 v1 1001-1200", "sh030 v1 1001-1200"]
+}
+
 // The rest compares the whole way from names to reports with a model that looks at one file at a
 // time. Versions and frames share their numbers, so that a mix-up shows.
 type Number = Int where 8 <= it <= 11
