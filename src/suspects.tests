@@ -37,6 +37,20 @@ test "frames that tonight's render didn't overwrite are old" {
   expect stale(n => if n >= 20 { 1m * n } else { 24h + 1m * n }) == "20-99"
 }
 
+test "wherever an overwrite stopped after its second frame, just the rest is old" {
+  (written, chunk) = (each(2..=100), each(1, 3, 100))
+
+  // A farm's machines each begin a chunk at the same time.
+  expect stale(n => 1m * (n % chunk) + if n < written { 24h } else { 0s })
+    == FrameSet.of(List.filled_by(100 - written, n => Frame(written + n))).text()
+}
+
+test "a later repair doesn't hide an overwrite that stopped" {
+  written = each(2..=97)
+  expect stale(n => if n == 99 { 48h } else if n < written { 24h - 1m * n } else { 0s })
+    == "{written}-98"
+}
+
 test "a frame over an hour older than both neighbors is old, even within one render" {
   expect stale(n => if n == 50 { 489m - 1h } else { 10m * n }) == "50"
   expect stale(n => if n == 50 { 490m - 1h } else { 10m * n }) == ""
