@@ -48,7 +48,8 @@ Frames
 - Every frame of the range is required, so a render on twos shows gaps.
 - A file is small if it's under half the median of the 25 around it, or a tenth of its layer's median.
 - A file is old if it's over an hour older than both neighbors, or predates its layer's last render:
-  the latest run of files, with no pause over an hour, that wrote at least a fifth of them, and two.
+  the latest run of files, with no pause over an hour, that wrote its two lowest frames, or at least a
+  fifth of its files, and two. Empty files take no part in this.
 - Small and old files are only suspect. They don't make a version incomplete.
 - A stretch comes whole from one version. Layers of different versions aren't mixed.
 - A cell of a strip shows the worst of its frames: missing, then empty, small and old.

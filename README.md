@@ -58,6 +58,7 @@ Names, sizes and dates can't settle everything.
 | Files that are left out, such as `motion_v.012` or a link to a folder, make no version incomplete. | Look at `o`. Give `--pattern`, or scan the linked folder. |
 | A preview can be a version: a v2 of JPEGs is complete after a v1 of EXRs. | End a pattern with `.exr`. |
 | If over half of a layer's files are tiny and together, they aren't marked as small. | Check a few sizes yourself. |
+| Repairing a layer's two lowest frames looks like an overwrite that died, so the rest are marked as old. | The version is still complete. Use `p`, which leaves old frames out. |
 
 ## What's proved
 These hold for every call that returns. Each ends with where its proof stops.

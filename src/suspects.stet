@@ -38,22 +38,25 @@ pub spec fn is_old(files: [FrameFile], at: Int) -> Bool {
       and files.get(at + 1) is some(after)
       and before.modified > file.modified + 1h
       and after.modified > file.modified + 1h)
-    or precedes_render(times_of(files), file.modified)
+    or precedes_render(times_of(files), files[..min(2, files.size)], file.modified)
 }
 
-spec fn precedes_render(times: [Moment], time: Moment) -> Bool {
+spec fn precedes_render(times: [Moment], lowest: [FrameFile], time: Moment) -> Bool {
   any start in 0..times.size {
-    time < times[start] and any end in 0..=times.size { is_render(times, start, end) }
+    time < times[start] and any end in 0..=times.size { is_render(times, lowest, start, end) }
   }
 }
 
-// `times[start..end]` is a whole sitting, and wrote at least two of the files, and a fifth of them.
-spec fn is_render(times: [Moment], start: Int, end: Int) -> Bool {
-  is_pause(times, start)
+// `times[start..end]` is a whole sitting, and wrote at least two of the files. Those are a fifth of
+// them all, or include the `lowest` frames.
+spec fn is_render(times: [Moment], lowest: [FrameFile], start: Int, end: Int) -> Bool {
+  0 <= start
+    and start + 2 <= end <= times.size
+    and is_pause(times, start)
     and is_pause(times, end)
     and every at in start + 1..end { not is_pause(times, at) }
-    and end - start >= 2
-    and (end - start) * 5 >= times.size
+    and ((end - start) * 5 >= times.size
+      or every file in lowest { times[start] <= file.modified <= times[end - 1] })
 }
 
 spec fn is_pause(times: [Moment], at: Int) -> Bool {
@@ -89,7 +92,7 @@ pub fn old_frames(files: [FrameFile]) -> List<Frame> {
   }
 
   var stale = List<Frame>()
-  render_start = last_render_start(times_of(files))
+  render_start = last_render_start(times_of(files), files.first_items(2))
   for at, file in files {
     invariant every frame: Frame {
       stale.has(frame) == any i in 0..at { files[i].frame == frame and is_old(files, i) }
@@ -126,14 +129,15 @@ fn times_of(files: [FrameFile]) -> List<Moment> {
 }
 
 // A sitting is a run of files with no long pause between them. The last render is the latest
-// sitting that wrote a fifth of the files, and at least two. Any after it are only repairs.
-fn last_render_start(times: [Moment]) -> Moment? {
+// sitting of two files or more that wrote a fifth of them, or the `lowest` frames, as an overwrite
+// that died early did. Any after it are only repairs.
+fn last_render_start(times: [Moment], lowest: [FrameFile]) -> Moment? {
   proved require every j in 0..times.size {
     every i in 0..j { times[i] <= times[j] }
   }
 
   claim every time: Moment {
-    precedes_render(times, time) == (result is some(start) and time < start)
+    precedes_render(times, lowest, time) == (result is some(start) and time < start)
   }
 
   var end = times.size
@@ -141,12 +145,13 @@ fn last_render_start(times: [Moment]) -> Moment? {
     invariant start <= end <= times.size and is_pause(times, end)
     invariant every at in start..end { not is_pause(times, at) }
     invariant every later in start..times.size {
-      every stop in 0..=times.size { not is_render(times, later, stop) }
+      every stop in 0..=times.size { not is_render(times, lowest, later, stop) }
     }
 
     if start > 0 and times[start] - times[start - 1] <= time_tolerance { continue }
     written = end - start
-    if written >= 2 and written * 5 >= times.size { return times[start] }
+    has_lowest = lowest.all(file => times[start] <= file.modified <= times[end - 1])
+    if written >= 2 and (written * 5 >= times.size or has_lowest) { return times[start] }
     end = start
   }
 
