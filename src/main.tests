@@ -5,6 +5,7 @@ import system { FakeDisk, FakeEnv, FakeLog, FakeStdin, FakeStdout }
 import tasks
 import unix { FakeTerminal }
 import extra/tui
+import ./samples
 
 // v001 is whole. In v002, frame 2 is missing and frame 3 is empty.
 fn disk_with_renders() -> FakeDisk {
@@ -127,4 +128,44 @@ test "keys that are typed straight after r aren't lost" {
   run_as_written()
   Stdin.after(1s, "rn\r")
   expect main() == 0 and Stdout.out.ends_with("intro\tv001\t1-4\n")
+}
+
+fn browse_single_frames() {
+  for file in samples.single_frames().files { Fs.write_file("short/{file.path}", "pixels") }
+  Env.arguments = ["short"]
+}
+
+test "shots of one frame are counted on a report's page and on standard error" {
+  run_as_written()
+  browse_single_frames()
+  Stdin.after(1s, "n")
+  Stdin.after(2s, "\r")
+  expect main() == 0
+  expect Stdout.out.ends_with("sh010\tv1\t1001-1010\nsh050\tv1\t2\nsh060\tv1\t1001\n")
+  expect last_screen().contains("2 shots have one frame only")
+  expect Log.lines.size == 1 and Log.lines[0].contains("2 shots have one frame only")
+}
+
+test "a report doesn't warn of shots that it doesn't cover" {
+  run_as_written()
+  browse_single_frames()
+  Stdin.after(1s, "/sh010\rn")
+  Stdin.after(2s, "\r")
+  expect main() == 0 and Stdout.out.ends_with("sh010\tv1\t1001-1010\n")
+  expect not last_screen().contains("one frame only") and Log.lines.is_empty()
+}
+
+test "a warning that's only looked at isn't printed" {
+  run_as_written()
+  browse_single_frames()
+  Stdin.after(1s, "nq")
+  expect main() == 0 and Log.lines.is_empty()
+}
+
+test "--range ends the warning, even if it's of one frame" {
+  run_as_written()
+  Fs.write_file("still/sh060_v1.1001.exr", "pixels")
+  Env.arguments = ["still", "--range", "1001-1001"]
+  Stdin.after(1s, "n\r")
+  expect main() == 0 and Stdout.out.ends_with("sh060\tv1\t1001\n") and Log.lines.is_empty()
 }

@@ -17,6 +17,11 @@ pub fn sequences(whole: [Str] = [], without_1004: [Str] = []) -> Listing {
   listing_of(paths.map(path => path[..]))
 }
 
+// sh010 is whole, sh050's names are all read as frame 2, and sh060 died after one frame.
+pub fn single_frames() -> Listing {
+  sequences(["sh010_v1.#.exr", "sh060_v1.1001.exr"], without_1004: ["sh050_beauty_#_v1.2.exr"])
+}
+
 // sh010 has a whole v001. In its v002, beauty lacks 5 to 7, and depth has an empty 10, a small 15
 // and an old 18. sh020 is whole, and title's only version lacks frame 3.
 pub fn overnight() -> Listing {

@@ -1,4 +1,5 @@
 // A Session runs the view with no terminal.
+import ./app { Settings }
 import ./samples
 
 const down = "\x1b[B"
@@ -178,4 +179,22 @@ test "an excused twin doesn't stand in for the one that a version lacks" {
   var app = App.new(samples.listing_of(["a/a_v1.1.exr", "a_v1.1.exr", "a_v2.1.exr"]))
   _ = type_into(edit app, ["\r", down, down, "xn\r"])
   expect app.output == "a\tv1\t1\n"
+}
+
+test "a shot of one frame doesn't pass as finished" {
+  var app = App.new(samples.single_frames())
+  screen = type_into(edit app, [])
+  expect screen.contains("sh010 1001-1010 v1 v1 complete")
+  expect screen.contains("sh050 2 v1 v1 one frame only")
+  expect screen.contains("sh060 1001 v1 v1 one frame only")
+
+  _ = type_into(edit app, ["!"])
+  expect app.shots_in_view().map(shot => shot.name) == ["sh050", "sh060"]
+}
+
+test "a shot that's given a range of one frame is finished" {
+  range = Span { first: 1001, last: 1001 }
+  var app = App.new(samples.listing_of(["sh060_v1.1001.exr"]), Settings { range })
+  expect type_into(edit app, []).contains("sh060 1001 v1 v1 complete")
+  expect type_into(edit app, ["!"]).contains("No shot passes the filter.")
 }
