@@ -9,7 +9,8 @@ type FrameNumber = Int where 8 <= it <= 12
 type Pass = fog | trees
 type Condition = good | empty | tiny | early
 type Layout = flat | lone_v | nested | patterned
-data Range { first: u8, last: u8 } where 7 <= first <= last <= 13
+type RangeEnd = Int where 7 <= it <= 13
+data Range { first: RangeEnd, last: RangeEnd } where first <= last
 
 data Rendered {
   shot: Number,
@@ -25,6 +26,7 @@ data Removal { version: Number?, layer: Pass?, frame: FrameNumber? }
 type Step =
   | write(Rendered)
   | remove(Number, Removal)
+  | keep_only(Number, FrameNumber)
   | set_range(Number, Range?)
   | toggle(Number, Pass)
 
@@ -73,6 +75,10 @@ fn Model.required_frames(self, shot: Int) -> List<Int> {
     if @ranges.get(shot) is some(given) { return given.first <= n <= given.last }
     seen.any(file => file.frame <= n) and seen.any(file => file.frame >= n)
   })
+}
+
+fn Model.has_one_frame(self, shot: Int) -> Bool {
+  not @ranges.has(shot) and @required_frames(shot).size == 1
 }
 
 fn Model.nonempty(self, shot: Int, version: Int, layer: Pass) -> List<Rendered> {
@@ -198,6 +204,7 @@ fn take_step(edit app: App, edit model: Model, step: Step, layout: Layout) {
         or file.layer != (layer else file.layer)
         or file.frame != (frame else file.frame)
     })
+    :keep_only(shot, frame) => model.files.retain(file => file.shot != shot or file.frame == frame)
     :set_range(shot, range) => {
       typed = range.map(given => "{given.first}-{given.last}") else ""
       _ = type_into(edit app, keys_to_open(shot, 0) + ["f{typed}\r", escape, escape])
@@ -218,7 +225,7 @@ fn take_step(edit app: App, edit model: Model, step: Step, layout: Layout) {
     }
   }
 
-  if step is :write(_) | :remove(_, _) { app.load(model.listing(layout)) }
+  if step is :write(_) | :remove(_, _) | :keep_only(_, _) { app.load(model.listing(layout)) }
 }
 
 // A shot that's gone loses its choices, and one with only excused layers left requires them again.
@@ -237,6 +244,28 @@ test "the program agrees with a plain model" (
   range: Range?,
 ) {
   set_time_limit(120s)
+  compare_with_model(damaged, steps, layout, range)
+}
+
+test "a shot that's down to one frame agrees with the model" {
+  set_time_limit(120s)
+  last = Rendered { shot: 9, version: 10, layer: :fog, frame: 8, condition: each(:good, :empty) }
+  one_frame = Range { first: 8, last: 8 }
+  extra = Rendered { ..last, layer: :trees, frame: 9 }
+  endings: List<List<Step>> = [
+    [],
+    [:keep_only(10, 12)],
+    [:set_range(9, one_frame)],
+    [:set_range(9, none)],
+    [:write(extra)],
+    [:write(extra), :toggle(9, :trees)],
+  ]
+
+  steps = [Step.keep_only(9, 8)] + endings[each(0..endings.size)]
+  compare_with_model([last], steps, :flat, each(none, some(one_frame)))
+}
+
+fn compare_with_model(damaged: [Rendered], steps: [Step], layout: Layout, range: Range?) {
   var model = Model.whole(range)
   for file in damaged { model.write(file) }
   var app = App.new(model.listing(layout), Settings {
@@ -257,9 +286,24 @@ test "the program agrees with a plain model" (
   for key in ["p", "P", "n", "s"] {
     expect printed_by(app, key)
       == listed.map(shot => model.report(key, shot, model.versions(shot)[0], layout)).join("")
+
+    var shown = copy app
+    page = type_into(edit shown, [key])
+    doubtful = listed.count(shot => model.has_one_frame(shot))
+    expect page.contains("one frame only") == (doubtful > 0)
+    expect page.contains("{doubtful} shot") == (doubtful > 0)
   }
 
+  var filtered = copy app
+  problems = type_into(edit filtered, ["!"])
   for shot in listed {
+    is_clean = model.report("P", shot, model.versions(shot)[0], layout).is_empty()
+    expect problems.contains("sh{shot}") == (not is_clean or model.has_one_frame(shot))
+
+    var alone = copy app
+    expect type_into(edit alone, ["/sh{shot}\r"]).contains("one frame only")
+      == (is_clean and model.has_one_frame(shot))
+
     for at, version in model.versions(shot) {
       var opened = copy app
       screen = type_into(edit opened, keys_to_open(shot, at * (model.layers(shot).size + 1)))
@@ -267,6 +311,7 @@ test "the program agrees with a plain model" (
       again = model.report("P", shot, version, layout)
       expect screen.contains("{label(version, layout)} {gaps} to render") == (gaps > 0)
       expect screen.contains("{label(version, layout)} complete") == again.is_empty()
+      expect screen.contains("--pattern") == model.has_one_frame(shot)
       expect printed_by(opened, "P") == again
     }
   }

@@ -242,6 +242,7 @@ pub fn Version.suspect_count(self, required: Requirement) -> Int {
 // Its newest version is incomplete, or has suspect files.
 pub fn Shot.is_troubled(self) -> Bool {
   claim result or has_every_frame(@versions[0], @required)
+  claim result or @choices.range is not none or @required.frames.first < @required.frames.last
 
   newest = @versions[0]
   not newest.is_complete(@required) or newest.suspect_count(@required) > 0
