@@ -8,6 +8,8 @@
 5. The version that's offered, for a shot or a stretch, is the newest that has all of it.
 6. Two sequences never fill each other's gaps, and no file is left out without a word.
 7. My renders are never opened or changed.
+8. A shot with a guessed range of one frame is always among those with problems.
+9. A warning or an old mark never changes which version is complete, or the rows of `p`.
 
 ## Other rules
 Names
@@ -51,6 +53,7 @@ Frames
   the latest run of files, with no pause over an hour, that wrote its two lowest frames, or at least a
   fifth of its files, and two. Empty files take no part in this.
 - Small and old files are only suspect. They don't make a version incomplete.
+- In an open shot of one frame, the rows still say "complete", below the advice.
 - A stretch comes whole from one version. Layers of different versions aren't mixed.
 - A cell of a strip shows the worst of its frames: missing, then empty, small and old.
 - `p` and `P` are about each listed shot's newest version, or the selected version of an open shot.

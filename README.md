@@ -24,6 +24,9 @@ and which version can supply each stretch.
     tmp/main renders --pattern '{shot}_{layer}_v{version}.{frame}'
 
 Without `--range`, a shot needs every frame from the lowest to the highest that any version has.
+If that's a single frame, its render may have died or its names been misread. The list then says
+`one frame only` in place of `complete`, and `!` lists the shot. `p`, `P`, `n` and `s` count such
+shots, on their page and on standard error. A range from `--range` or `f` ends the warning.
 
 Without `--pattern`, names are guessed, which suits layouts such as `sh010/v003/trees/1001.exr`,
 `sh010_trees_v003.1001.exr` and `intro_v2_depth_0007.png`. A pattern is matched against the end of
@@ -91,6 +94,9 @@ These hold for every call that returns. Each ends with where its proof stops.
 - **Complete.** A version is complete exactly when every required layer has a nonempty file for
   every required frame. The screen's word is "complete" only then, and otherwise "to render". The
   counts, "suspect", and drawing each word beside the right version are only tested.
+- **One frame.** A shot whose guessed range is one frame counts as having problems, and the list's
+  word for it is never "complete". That `!` lists those shots, the advice in an open shot and the
+  reports' warning are only tested.
 - **Faults.** A sequence's missing, empty, small and old frames are exactly those that NOTES.md
   defines. No file is suspect unless another is over twice its size, or over an hour newer. The
   strips that show them are only tested.

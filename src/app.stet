@@ -33,6 +33,7 @@ pub type App {
   pub wants_scan: Bool = false,
   // What to print once the screen has closed.
   pub output: Text = "",
+  pub output_warning: Text? = none,
 }
 
 pub fn App.new(listing: Listing, take settings: Settings = Settings {}) -> App {

@@ -61,6 +61,7 @@ fn run_on_screen(edit app: App, folder: Path) -> ui.Ending {
 
 fn finish(app: App) -> u8 {
   io.write_stdout(app.output) catch e { return io.report(1, "frames: the report was lost: {e}") }
+  if app.output_warning is some(warning) { Log.line("frames: {system.unquoted_line(warning)}") }
   warning = app.catalog.warning() else return 0
   io.report(1, "frames: {system.unquoted_line(warning)}")
 }

@@ -44,6 +44,7 @@ fn report_keys(edit app: App) {
 
 fn report_page(edit app: App, report: Report) {
   ui.label(report.title, style: heading)
+  if report.warning is some(warning) { ui.text(warning, style: doubtful) }
   ui.separator()
   if report.rows.is_empty() { ui.text(report.if_empty) }
 
@@ -64,6 +65,7 @@ fn report_page(edit app: App, report: Report) {
 
   if ui.is_pressed(:enter, help: "print this and quit") {
     app.output = report.printed()
+    app.output_warning = report.warning
     ui.quit()
   }
 

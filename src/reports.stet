@@ -7,9 +7,21 @@ import ./shots { Shot, Version, has_frame, no_version }
 
 part report_rules, proofs/reports
 
-// Every row has the same number of fields. `if_empty` is shown when there are none, but not
-// printed.
-pub data Report { title: Text, rows: List<List<Text>>, if_empty: Text = "There are no shots." }
+pub data Report {
+  title: Text,
+  // Every row has the same number of fields.
+  rows: List<List<Text>>,
+  // This is shown when there are no rows, but not printed.
+  if_empty: Text = "There are no shots.",
+  // This is shown above the rows, and printed to standard error.
+  warning: Text? = none,
+}
+
+fn one_frame_warning(shots: [Frozen<Shot>]) -> Text? {
+  count = shots.count(shot => shot.has_one_frame_only())
+  if count == 0 { return none }
+  "{count.with_noun("shot has", "shots have")} one frame only, and may need a range or a pattern."
+}
 
 // Tabs go between the fields, so a tab or a line break in a name is replaced.
 pub fn Report.printed(self) -> Text {
@@ -71,6 +83,7 @@ pub fn to_render(shots: [Frozen<Shot>], version: Size, with_suspects: Bool) -> R
     title: "Frames to render again: {faults}",
     rows,
     if_empty: "There's nothing to render again.",
+    warning: one_frame_warning(shots),
   }
 }
 
@@ -119,7 +132,7 @@ pub fn newest_complete(shots: [Frozen<Shot>]) -> Report {
     rows.push([shot.name, label, shot.required.frames.text()])
   }
 
-  Report { title: "Newest complete version", rows }
+  Report { title: "Newest complete version", rows, warning: one_frame_warning(shots) }
 }
 
 pub fn stretches(shots: [Frozen<Shot>]) -> Report {
@@ -135,7 +148,11 @@ pub fn stretches(shots: [Frozen<Shot>]) -> Report {
 
   var rows = List<List<Text>>()
   for shot in shots { rows += stretch_rows(shot) }
-  Report { title: "Newest version that can supply each stretch", rows }
+  Report {
+    title: "Newest version that can supply each stretch",
+    rows,
+    warning: one_frame_warning(shots),
+  }
 }
 
 fn stretch_rows(shot: Shot) -> List<List<Text>> {

@@ -63,6 +63,13 @@ fn shot_heading(shot: Shot) {
     Run { text: "   Frames {shot.required.frames.text()}" },
     Run { text: ", {source}", style: muted },
   ])
+
+  if shot.has_one_frame_only() {
+    ui.text(
+      "This shot has one frame only. Press f to give a range, or use --pattern.",
+      style: doubtful,
+    )
+  }
 }
 
 fn version_cells(version: Version, supplied: FrameSet, required: Requirement, width: Size) {

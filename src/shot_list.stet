@@ -91,7 +91,7 @@ fn shot_row(shot: Shot, is_selected: Bool, name_width: Size, label_width: Size) 
     ui.label(shot.required.frames.text(), width: :fixed(range_width))
     ui.styled_text([newest_complete(shot)], wraps: false, width: :fixed(label_width))
     ui.label(newest.label, width: :fixed(label_width))
-    ui.styled_text([verdict(newest, shot.required)], wraps: false, width: :fixed(verdict_width))
+    ui.styled_text([newest_verdict(shot)], wraps: false, width: :fixed(verdict_width))
     ui.canvas(height: :fixed(1), (edit frame) => {
       frame.put_row(
         0,
@@ -100,4 +100,20 @@ fn shot_row(shot: Shot, is_selected: Bool, name_width: Size, label_width: Size) 
       )
     })
   })
+}
+
+fn newest_verdict(shot: Shot) -> Run {
+  claim if result.text == "complete" {
+    has_every_frame(shot.versions[0], shot.required)
+      and (shot.choices.range is not none or shot.required.frames.first < shot.required.frames.last)
+  }
+
+  claim result.text.ends_with(" to render") == not has_every_frame(shot.versions[0], shot.required)
+
+  usual = verdict(shot.versions[0], shot.required)
+  if usual.text == "complete" and shot.has_one_frame_only() {
+    return Run { text: "one frame only", style: doubtful }
+  }
+
+  usual
 }

@@ -239,13 +239,18 @@ pub fn Version.suspect_count(self, required: Requirement) -> Int {
   })
 }
 
-// Its newest version is incomplete, or has suspect files.
+// Its range was guessed, and is a single frame. Its render may have died, or its names be misread.
+pub fn Shot.has_one_frame_only(self) -> Bool {
+  @choices.range is none and @required.frames.first == @required.frames.last
+}
+
+// Its range is in doubt, or its newest version is incomplete or has suspect files.
 pub fn Shot.is_troubled(self) -> Bool {
   claim result or has_every_frame(@versions[0], @required)
   claim result or @choices.range is not none or @required.frames.first < @required.frames.last
 
   newest = @versions[0]
-  not newest.is_complete(@required) or newest.suspect_count(@required) > 0
+  @has_one_frame_only() or not newest.is_complete(@required) or newest.suspect_count(@required) > 0
 }
 
 // `by_version` has the frames to take from each of a shot's versions, in their order.

@@ -163,7 +163,7 @@ test "the list counts what was left out" { expect screen_after([]).contains(", 1
 
 test "the list makes room for a shot with no version" {
   var app = App.new(samples.listing_of(["a.1.png"]))
-  expect type_into(edit app, []).contains("a 1 unversioned unversioned complete")
+  expect type_into(edit app, []).contains("a 1 unversioned unversioned one frame only")
 }
 
 test "deleting an excused stray doesn't excuse the real layer" {
