@@ -9,6 +9,19 @@ test "a repeat is cut out with its separators" {
   expect shortened(name) == name
 }
 
+test "the words around a repeat are all kept" (first: u16, second: u16, word: Text) {
+  letters = word.chars.filter(char => char is not '0'..='9').map(char => "{char}").join("")
+  (a, b) = ("Ep{first}", "sh{Int(second).zero_pad(3)}é{letters}x")
+  for (name, short) in [
+    ("{a}_v3/{b}", "{a}/{b}"),
+    ("{b}.v3_{a}", "{b}_{a}"),
+    ("{a}/v3/{b}/v3", "{a}/{b}"),
+    ("v3 - {a}_v3-{b} ver 3", "{a}-{b}"),
+  ] {
+    expect shortened(name, [short]) == short
+  }
+}
+
 expect shortened("v3", ["main"]) == "main"
 
 const pieces: List<Text> = ["v3", "v", "3", "_", ".", "/", "é"]

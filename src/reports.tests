@@ -96,6 +96,13 @@ test "an overwrite that died early leaves the rest old, but a repair doesn't" {
     == ["sh010 v1 1001-1200", "sh020 v1 1001-1200", "sh030 v1 1001-1200"]
 }
 
+test "two shots in folders that differ only in their version stay apart" {
+  listing =
+    samples.sequences(["render_v1/sh010_v1.#.exr"], without_1004: ["render_v2/sh020_v2.#.exr"])
+  expect newest_complete(shots_in(listing)).lines()
+    == ["render_v1/sh010 v1 1001-1010", "render_v2/sh020 none 1001-1010"]
+}
+
 // The rest compares the whole way from names to reports with a model that looks at one file at a
 // time. Versions and frames share their numbers, so that a mix-up shows.
 type Number = Int where 8 <= it <= 11
