@@ -10,6 +10,7 @@
 7. My renders are never opened or changed.
 8. A shot with a guessed range of one frame is always among those with problems.
 9. A warning or an old mark never changes which version is complete, or the rows of `p`.
+10. Shots whose names differ in more than versions and their separators are never joined.
 
 ## Other rules
 Names

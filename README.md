@@ -79,15 +79,17 @@ These hold for every call that returns. Each ends with where its proof stops.
   version and layer are only tested.
 - **Patterns.** The frame and the version's label come from where `{frame}` and `{version}` lie when
   the pattern is laid over the path. The frame is never straight after `v`, or after `ver` or
-  `version`, unless the pattern spells that out. Reading the pattern, finding a fit, and choosing
-  among several, as after `v_` or at a minus sign, are only tested.
+  `version`, unless the pattern spells that out. Reading the pattern, finding a fit, choosing
+  among several, as after `v_` or at a minus sign, and naming the shot by its folders are only tested.
 - **Sequences.** A listed file whose name can be read is in exactly one sequence, with its own
   frame, size and date, under the version that was read. Any other is among those left out. A
   version's layer holds one sequence: its paths differ only in their frames, and those of one sign
-  are padded alike. It's under the shot that was read, unless that name has a second version in it,
-  as in `render_v3/intro_v3`. Grouping such shots, that files which belong together aren't split up,
-  which negative frames go with which others, and matching a layer from one version or scan to the
-  next are only tested.
+  are padded alike. It's under the shot and the layer that were read, and nothing but versions and
+  their separators is cut from those names, as in `render_v3/intro_v3`. So shots whose names differ in
+  more are never joined. A name with nothing left is `.` or "main", and a layer's may go on after a
+  `.` or a `~`, to tell twins apart. Which versions are cut, that files which belong together aren't
+  split up, which negative frames go with which others, and matching a layer from one version or scan
+  to the next are only tested.
 - **What's required.** That's each layer of any of the shot's versions, unless it's excused. A given
   range is used as it is, and a guessed one runs exactly from the lowest to the highest file of
   those layers. That `--range`, `f` and `x` reach the right shot is only tested.

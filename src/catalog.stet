@@ -1,6 +1,6 @@
 // Folds a listing's files into sequences, and groups those by shot, version and layer.
 import ./naming { Identity, Name, main_layer, spells, unnamed_shot }
-import ./numbering { VersionNumber, has_version }
+import ./numbering { VersionNumber }
 import ./patterns { Pattern }
 import ./repeats { Named, Repeats, can_stand_for }
 import ./scan { File, LeftOut, Listing }
@@ -45,12 +45,13 @@ pub fn fold(
   claim result.unreadable == listing.unreadable
 
   // A layer holds one sequence and nothing else, under the shot, version and layer that it names.
+  // Only versions and their separators are cut from those names.
   claim every shot in result.shots {
     every version in shot.versions {
       every layer, held in version.layers {
         any identity: Identity {
           is_one_sequence(held.files, identity, listing.files, pattern)
-            and can_stand_for(shot.name, identity.shot)
+            and can_stand_for(shot.name, identity.shot, unnamed_shot)
             and version.number == identity.version
             and is_named_after(layer, identity)
         }
@@ -282,7 +283,7 @@ fn widest(paddings: [Int], digits: Int) -> Int {
 }
 
 fn make_shot(name: Str, sequences: [Found], choices: Choices) -> Shot {
-  proved require every found in sequences { can_stand_for(name, found.identity.shot) }
+  proved require every found in sequences { can_stand_for(name, found.identity.shot, unnamed_shot) }
   claim every at: Int {
     times_in_versions(result.versions, at) == times_in_found(sequences, at)
   }
@@ -325,6 +326,8 @@ fn make_versions(sequences: [Found]) -> List<Version> {
 // What can follow a layer's name, from the least telling to the most. These are the same in every
 // version and every scan, so that what the user excuses never passes to a twin.
 fn Found.suffixes(self) -> List<Text> {
+  claim every suffix in result { suffix.is_empty() or suffix[0] is '.' | '~' }
+
   paths: List<Text> = ["{@identity.head}*{@identity.tail}", @sequence.path]
   var suffixes: List<Text> = ["", ".{@identity.extension}"]
   for path in paths {
@@ -353,6 +356,7 @@ fn contested_names(by_version: Map<VersionNumber, List<Found>>, repeated: Repeat
 
 // Each sequence gets a layer of its own, even if several have the same name.
 fn make_version(sequences: [Found], repeated: Repeats, contested: Set<Text>) -> Version {
+  proved require repeated.stand_in == main_layer
   claim every at: Int {
     times_in_layers(result.layers, at) == times_in_found(sequences, at)
   }
@@ -371,8 +375,14 @@ fn make_version(sequences: [Found], repeated: Repeats, contested: Set<Text>) -> 
     suffixes = found.suffixes()
     suffix = suffixes.first_where(tried => not contested.has(name + tried))
     var layer = name + (suffix else "~{found.sequence.path}")
-    while layers.has(layer) { layer.push('~') }
+    while layers.has(layer) {
+      invariant layer.starts_with(name)
+        and (layer.size == name.size or layer[name.size] is '.' | '~')
 
+      layer.push('~')
+    }
+
+    proof begins_with_name(layer, name, found.identity)
     layers[layer] = found.sequence
   }
 

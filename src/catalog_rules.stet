@@ -62,7 +62,11 @@ spec fn is_one_sequence(
 
 // A twin's name goes on after that of its layer, and a repeated version is cut out of it.
 spec fn is_named_after(layer: Str, identity: Identity) -> Bool {
-  layer.starts_with(identity.layer) or has_version(identity.layer)
+  opaque
+  any end in 0..=layer.size {
+    can_stand_for(layer.bytes[..end], identity.layer, main_layer)
+      and (end == layer.size or layer[end] is '.' | '~')
+  }
 }
 
 spec fn left_out(skipped: [LeftOut], files: [File], pattern: Pattern?) -> [Text] {

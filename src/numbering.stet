@@ -36,7 +36,7 @@ spec fn follows_label(name: [u8], label: [u8], at: Int) -> Bool {
   any end in 0..=at { is_label_at(name, label, end) and is_gap(name, end, at) }
 }
 
-spec fn is_gap(name: [u8], start: Int, end: Int) -> Bool {
+pub spec fn is_gap(name: [u8], start: Int, end: Int) -> Bool {
   0 <= start <= end <= name.size and every i in start..end { name[i] is '.' | '_' | '-' | ' ' }
 }
 
@@ -101,7 +101,7 @@ spec fn is_joined_version(folder: [u8]) -> Bool {
 }
 
 // `start..end` is a version's label and its number, as in v003, v_3 or ver 1.2b.
-spec fn is_version_at(name: [u8], start: Int, end: Int) -> Bool {
+pub spec fn is_version_at(name: [u8], start: Int, end: Int) -> Bool {
   opaque
   any at in start..end {
     is_label_between(name, start, at) and is_number_between(name, at, end)
@@ -247,16 +247,8 @@ fn could_be_frame(stem: Str, run: Digits, folders: [Str]) -> Bool {
     and likeness(stem, run) is not :unlike
 }
 
-pub spec fn has_version(name: [u8]) -> Bool {
-  opaque
-  any at in 0..name.size {
-    name[at].is_digit() and (is_labeled_version(name, at) or follows_lone_v(name, at))
-  }
-}
-
 // Finds the versions in a name, whose frame number has been taken out.
 pub fn find_versions(name: Str) -> List<VersionMark> {
-  claim result.is_empty() or has_version(name)
   claim every mark in result { is_version_at(name, mark.start, mark.end) }
 
   digit_runs(name).filter_map(run => {

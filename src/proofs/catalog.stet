@@ -101,6 +101,14 @@ proof fn drawn_is_one_sequence(found: Found, groups: Groups, listed: [File], pat
   claim is_one_sequence(found.sequence.files, found.identity, listed, pattern)
 }
 
+proof fn begins_with_name(layer: Str, name: Str, identity: Identity) {
+  require can_stand_for(name, identity.layer, main_layer), layer.starts_with(name)
+  require layer.size == name.size or layer[name.size] is '.' | '~'
+  claim is_named_after(layer, identity)
+
+  prove layer.bytes[..name.size] == name
+}
+
 spec fn is_layer(found: Found, layer: Str, held: Sequence) -> Bool {
   identical(found.sequence, held) and is_named_after(layer, found.identity)
 }
@@ -110,7 +118,7 @@ spec fn is_made_of(version: Version, shot: Str, sequences: [Found]) -> Bool {
     any found in sequences {
       is_layer(found, layer, held)
         and found.identity.version == version.number
-        and can_stand_for(shot, found.identity.shot)
+        and can_stand_for(shot, found.identity.shot, unnamed_shot)
     }
   }
 }
