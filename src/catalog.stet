@@ -375,12 +375,7 @@ fn make_version(sequences: [Found], repeated: Repeats, contested: Set<Text>) -> 
     suffixes = found.suffixes()
     suffix = suffixes.first_where(tried => not contested.has(name + tried))
     var layer = name + (suffix else "~{found.sequence.path}")
-    while layers.has(layer) {
-      invariant layer.starts_with(name)
-        and (layer.size == name.size or layer[name.size] is '.' | '~')
-
-      layer.push('~')
-    }
+    while layers.has(layer) { layer.push('~') }
 
     proof begins_with_name(layer, name, found.identity)
     layers[layer] = found.sequence

@@ -105,8 +105,6 @@ proof fn begins_with_name(layer: Str, name: Str, identity: Identity) {
   require can_stand_for(name, identity.layer, main_layer), layer.starts_with(name)
   require layer.size == name.size or layer[name.size] is '.' | '~'
   claim is_named_after(layer, identity)
-
-  prove layer.bytes[..name.size] == name
 }
 
 spec fn is_layer(found: Found, layer: Str, held: Sequence) -> Bool {

@@ -18,6 +18,4 @@ proof fn cuts(kept: [u8], name: [u8], start: Int, middle: Int, mark: VersionMark
   require is_version_at(name, mark.start, mark.end), can_follow_cut(name, mark.end, end, kept)
   claim is_cut(name, start, end, kept)
   claim is_left_of(kept, name, end)
-
-  version_bounds(name, mark.start, mark.end)
 }
