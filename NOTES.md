@@ -25,9 +25,9 @@ Names
 - After `v` and one separator, a number is a version too. It's the frame only if it has four digits
   or more, and either no other number could be, or the name ends as `motion_v.0012` does. One before
   a labeled version, as in `abc_0010_v3_motion_v_0012`, doesn't count as another.
-- Those four or more digits are also the frame if they end a name anywhere below a folder that's only
-  a version, with its number straight after its label: `v2`, but not `v_0002` or `promo_v2`. FOLDER's
-  own name isn't looked at.
+- Whatever else a name holds, those four or more digits are the frame if they end it anywhere below a
+  folder that's only a version, with its number straight after its label: `v2`, but not `v_0002` or
+  `promo_v2`. FOLDER's own name isn't looked at.
 - A version's folder overrules the names of the files in it, if they repeat any words before its
   version, as in `v4/intro_v3` or `intro_v4/intro_depth_v3`. A project's folder doesn't: that's one
   such as `promo_v2` above a shot's code, or above a folder such as `v7`.

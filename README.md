@@ -54,13 +54,15 @@ Names, sizes and dates can't settle everything.
 |-|-|
 | If every version stops short at the same frame, so does the guessed range. | Give `--range`, or press `f`. |
 | A layer that any version has is required of them all. | Excuse it with `x`. |
-| Some names read both ways. The last number is the frame in `intro_0001_v1.2`, `intro_0001_fog_v.0003` and the still `intro_v_0003`, but the version in `shot_0010_motion_v_0012`. | Give `--pattern`. |
+| Each name is read alone, and some read both ways. The last number is the frame in `intro_0001_v1.2`, `intro_0001_fog_v.0003` and the still `intro_v_0003`, but the version in `shot_0010_motion_v_0012`. | Give `--pattern`. |
 | Below a folder such as `v003`, four or more digits that end a name after `v_` are the frame, even in `v003/intro_1001_v_0003`. | Give `--pattern '{shot}_{frame}_v_{version}'`. |
 | A project's folder gives the version in `promo_v2/promo_intro_v7` and `v8_engine/intro_v7`. | Scan from inside that folder. |
+| Under a pattern, the folders past a stop don't tell shots apart, so `v1/ep1/sh010_v1` and `v2/ep2/sh010_v2` are one shot. | Spell out the folder, as in `ep1/{shot}_v{version}.{frame}`. |
 | A note after the version, as in `intro_v2_final`, is a layer. | Excuse a layer with `x`, or pass over the note with a pattern's `*`. |
 | Files that are left out, such as `motion_v.012` or a link to a folder, make no version incomplete. | Look at `o`. Give `--pattern`, or scan the linked folder. |
 | A preview can be a version: a v2 of JPEGs is complete after a v1 of EXRs. | End a pattern with `.exr`. |
 | If over half of a layer's files are tiny and together, they aren't marked as small. | Check a few sizes yourself. |
+| An overwrite that died after its first frame looks like a repair, so nothing is marked as old. | Check the render's log. |
 | Repairing a layer's two lowest frames looks like an overwrite that died, so the rest are marked as old. | The version is still complete. Use `p`, which leaves old frames out. |
 
 ## What's proved
