@@ -1,16 +1,18 @@
 # Notes
 
 ## Rules that must always hold
-1. A printed range expands to exactly the frames that it stands for.
+1. A printed range, stepped or not, expands to exactly the frames that it stands for.
 2. A version number is never taken for a frame number, if the name tells them apart.
-3. A version is complete only if every layer has a nonempty file for every required frame.
+3. A version is complete only if every layer has a nonempty file for every frame required of it.
 4. The ranges to render again leave out no missing or empty frame, and hold no good one.
 5. The version that's offered, for a shot or a stretch, is the newest that has all of it.
 6. Two sequences never fill each other's gaps, and no file is left out without a word.
-7. My renders are never opened or changed.
+7. My renders are never opened or changed. Only the sheet is opened, and no file is changed.
 8. A shot with a guessed range of one frame is always among those with problems.
 9. A warning or an old mark never changes which version is complete, or the rows of `p`.
 10. Shots whose names differ in more than versions and their separators are never joined.
+11. Whatever the sheet asks of a layer that I haven't excused is either a nonempty file of the shot's
+    newest version or in `p`, even if that shot, version or layer never started.
 
 ## Other rules
 Names
@@ -48,18 +50,43 @@ Names
   `beauty~proxy/a_v*.*.exr`. Either `-001` or `-0001` can go with `0000`, but not both.
 
 Frames
-- Every frame of the range is required, so a render on twos shows gaps.
+- Off the sheet, every frame of the range is required, so a render on twos shows gaps.
+- A frame that a layer doesn't need is never its gap or its suspect. Its file still counts among
+  those that the others are compared with.
+- "To render" counts a frame's number once, however many layers lack it. A missing hold is one frame.
 - A file is small if it's under half the median of the 25 around it, or a tenth of its layer's median.
 - A file is old if it's over an hour older than both neighbors, or predates its layer's last render:
   the latest run of files, with no pause over an hour, that wrote its two lowest frames, or at least a
   fifth of its files, and two. Empty files take no part in this.
 - Small and old files are only suspect. They don't make a version incomplete.
 - In an open shot of one frame, the rows still say "complete", below the advice.
-- A stretch comes whole from one version. Layers of different versions aren't mixed.
-- A cell of a strip shows the worst of its frames: missing, then empty, small and old.
+- A stretch comes whole from one version. Layers of different versions aren't mixed. A version
+  supplies a frame if it has every required hold, and that frame in each layer that needs it.
+- A cell of a strip shows the worst of its frames: missing, then empty, small and old. With no
+  needed frame it's blank. A hold's state fills its strip, and counts in every cell of the list's.
 - `p` and `P` are about each listed shot's newest version, or the selected version of an open shot.
-- What `f` and `x` set lasts through a new scan, but isn't saved. One layer always stays required.
+- What `f` and `x` set lasts through a new scan, but isn't saved. One layer always stays required,
+  so if only excused ones are left, in the files or on the sheet, they're all required again.
   A shot or a layer whose name changes in a scan starts afresh.
+
+The sheet
+- Rows are numbered as a spreadsheet does: blank ones count, and line breaks inside quotes don't. The
+  first that isn't blank names the columns. Only the four known names can't be repeated.
+- A row with nothing in those four columns is blank. The fields that a short row lacks are blank. Text
+  past the last column is broken CSV, since it may be frames that lost their quotes.
+- Ranges may overlap, come in any order and have spaces around their commas. `hold` and `x` are in
+  lower case. Only a range takes a step, so `5x2` is refused.
+- `x1` is a step like any other. The limit of 100,000 adds up a row's stepped ranges as they're written.
+- A version has its label, as in a name: `v4`, `V004`, `ver 4` or `v4.1b`, but not `4`. One row's is
+  due for the whole shot, and the first spelling is the one listed.
+- A due version takes its place by its number. If the files have a higher one, that's still the newest.
+- `not started` means no file at all in the newest version, not even an empty one or another layer's.
+- A lone frame has neither neighbor in the printed set. Runs are found upward, each as long as
+  possible. Any of a shot's rows turns steps on, even an excused layer's, on the screen as in reports.
+- A shot on the sheet never says `one frame only`. One that's off it says that, and not `not on sheet`.
+- A range from `--range` or `f` holds again if its shot leaves the sheet.
+- At `r`, the sheet and the scan fail separately: whichever could be read is used. Neither failure
+  changes the exit code.
 
 Files
 - Hidden files, files that aren't images and links to folders are left out, and `o` lists them.
