@@ -22,7 +22,7 @@ pub Span is Shown, FromText {
   fn text(self) -> Text {
     claim result == printed_span(self)
     claim every frame: Int { expands_to(result, frame) == @has(frame) } by {
-      printed_span_expands(self, frame)
+      printed_span_expands(self, 1, frame)
     }
 
     if @first == @last { "{@first}" } else { "{@first}-{@last}" }
@@ -168,34 +168,95 @@ pub fn FrameSet.gaps_in(self, whole: Span) -> FrameSet {
   FrameSet { spans: gaps }
 }
 
-// How a reader expands one printed range: it's a number, or two with a dash between them.
+// Every `step`th frame of a span, starting with its first.
+pub data Stride { span: Span, step: Int = 1 } where step >= 1
+
+pub spec fn Stride.has(self, frame: Int) -> Bool {
+  @span.first <= frame <= @span.last and (frame - @span.first) % @step == 0
+}
+
+fn Stride.text(self) -> Text {
+  claim not result.has(',') and (@step > 1 or not result.has('x'))
+  claim every frame: Int { range_names(result, frame) == @has(frame) } by {
+    printed_span_expands(@span, @step, frame)
+  }
+
+  if @step == 1 { @span.text() } else { "{@span.text()}x{@step}" }
+}
+
+// How a reader expands one printed range: it may end with an x and a step.
 pub spec fn range_names(range: [u8], frame: Int) -> Bool {
-  if range.size == 0 { return false }
-  dash = range[1..].find('-') else return parsed_int(range) == frame
-  parsed_int(range[..dash + 1]) is some(first)
-    and parsed_int(range[dash + 2..]) is some(last)
+  x = range.find('x') else return span_names(range, 1, frame)
+  parsed_int(range[x + 1..]) is some(step) and span_names(range[..x], step, frame)
+}
+
+// Before any step, there's a number, or two with a dash between them.
+spec fn span_names(span: [u8], step: Int, frame: Int) -> Bool {
+  if span.size == 0 or step < 1 { return false }
+  dash = span[1..].find('-') else return parsed_int(span) == frame
+  parsed_int(span[..dash + 1]) is some(first)
+    and parsed_int(span[dash + 2..]) is some(last)
     and first <= frame <= last
+    and (frame - first) % step == 0
 }
 
 pub spec fn expands_to(text: [u8], frame: Int) -> Bool {
   any range in text.parts(',') { range_names(range, frame) }
 }
 
-// Writes the set as a render queue takes it, as in "1-4,7,10-12". An empty set is an empty text.
-pub fn FrameSet.text(self) -> Text {
+// Writes the set as a render queue takes it, as in "1-4,7,10-12", or with steps "1-4,7-11x2". An
+// empty set is an empty text.
+pub fn FrameSet.text(self, with_steps: Bool = false) -> Text {
   claim every frame: Int { expands_to(result, frame) == @has(frame) }
+  claim with_steps or not result.has('x')
 
-  var text = ""
-  for at, span in @spans {
-    invariant text == printed(@spans[..at])
+  var text = "", at = 0
+  while at < @spans.size {
+    invariant at <= @spans.size and (at > 0 or text == "")
+    invariant every frame: Int { expands_to(text, frame) == covers(@spans[..at], frame) }
+    invariant with_steps or not text.has('x')
 
+    count = if with_steps { run_size(@spans[at..]) } else { 1 }
+    range = stride_over(@spans[at..at + count]).text()
+    proof one_more_range(text, range)
     if at > 0 { text.push(',') }
-    text.add(span.text())
-  }
-
-  prove every frame: Int { expands_to(text, frame) == @has(frame) } by {
-    printed_expands(@spans, frame)
+    text.add(range)
+    at += count
   }
 
   text
+}
+
+// How many spans, from the first, print as one range. That's three or more lone frames that are
+// equally spaced, or else just the first span.
+fn run_size(spans: [Span]) -> Size {
+  claim result == 1 or (3 <= result <= spans.size and is_run(spans[..result]))
+
+  if spans.size < 3 { return 1 }
+  step = spans[1].first - spans[0].first
+  var size = 0
+  while size < spans.size
+      and spans[size].first == spans[size].last
+      and (size == 0 or spans[size].first - spans[size - 1].first == step) {
+    invariant size <= spans.size and is_run(spans[..size])
+
+    size += 1
+  }
+
+  if size >= 3 { size } else { 1 }
+}
+
+fn stride_over(run: [Span]) -> Stride {
+  proved require run.size == 1 or is_run(run)
+  claim every frame: Int { result.has(frame) == covers(run, frame) } by {
+    if run.size > 1 { run_is_stepped(run, frame) }
+  }
+
+  claim run.size > 1 or result.step == 1
+
+  if run.size == 1 { return Stride { span: run[0] } }
+  Stride {
+    span: Span { first: run[0].first, last: run[run.size - 1].last },
+    step: run[1].first - run[0].first,
+  }
 }

@@ -4,16 +4,19 @@ fn set_of(frames: [Near]) -> FrameSet { FrameSet.of(frames.map(frame => Frame(fr
 
 // Expands printed ranges a character at a time, with no help from the code that's tested.
 fn expand(text: Str) -> List<Int> {
-  var frames = List<Int>(), number = "", from: Int? = none
+  var frames = List<Int>(), number = "", numbers = List<Int>()
   if text.is_empty() { return frames }
   for char in "{text},".chars {
-    if char == ',' {
-      to = replace(edit number, "").to_int() else panic("not a number")
-      for frame in (from.take() else to)..=to { frames.push(frame) }
-    } else if char == '-' and not number.is_empty() {
-      from = replace(edit number, "").to_int()
+    if char is ',' | 'x' or (char == '-' and not number.is_empty()) {
+      numbers.push(replace(edit number, "").to_int() else panic("not a number"))
     } else {
       number.push_char(char)
+    }
+
+    if char == ',' {
+      (from, to, step) = (numbers[0], numbers.get(1) else numbers[0], numbers.get(2) else 1)
+      frames += List.filled_by((to - from) / step + 1, n => from + n * step)
+      numbers.clear()
     }
   }
 
@@ -33,7 +36,29 @@ test "neighbors are joined, whatever their order" {
 test "a printed set expands to its frames" (frames: List<Near>) {
   expected = near_frames(frame => frames.has(frame))
   expect expand(set_of(frames).text()) == expected
+  expect expand(set_of(frames).text(with_steps: true)) == expected
   expect set_of(frames).count() == expected.size
+}
+
+fn stepped(frames: [Frame]) -> Text { FrameSet.of(frames).text(with_steps: true) }
+
+test "three or more lone frames that are equally spaced print with a step, if that's asked for" {
+  expect set_of([1, 3, 5]).text() == "1,3,5"
+  expect stepped([1, 3, 5]) == "1-5x2"
+  expect stepped([1, 3]) == "1,3"
+  expect stepped([1, 3, 5, 6]) == "1,3,5-6"
+  expect stepped([0, 1, 3, 5, 7]) == "0-1,3-7x2"
+  expect stepped([1, 4, 5, 11, 21]) == "1,4-5,11,21"
+  expect stepped([-9, -5, -1, 3, 4]) == "-9--1x4,3-4"
+  expect stepped([-999_999_999_999_999_999, 0, 999_999_999_999_999_999])
+    == "-999999999999999999-999999999999999999x999999999999999999"
+}
+
+test "runs are found upward, each as long as possible" {
+  expect stepped([1, 3, 5, 8, 11, 14]) == "1-5x2,8-14x3"
+  expect stepped([1, 3, 5, 8, 11]) == "1-5x2,8,11"
+  expect stepped([1, 3, 6, 9]) == "1,3-9x3"
+  expect stepped([3, 5, 7, 13, 17, 19, 21]) == "3-7x2,13,17-21x2"
 }
 
 test "sets combine as lists of frames do" (a: List<Near>, b: List<Near>) {

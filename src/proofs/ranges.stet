@@ -1,23 +1,48 @@
 // Why printed ranges expand to the frames that they were printed from.
 part of ranges
 
-spec fn printed(spans: [Span]) -> [u8] {
-  last = spans.last() else return []
-  if spans.size == 1 { return printed_span(last) }
-  printed(spans[..spans.size - 1]) + [','] + printed_span(last)
+proof fn printed_span_expands(span: Span, step: Int, frame: Int) {
+  require step >= 1
+  claim not printed_span(span).has(',') and not printed_span(span).has('x')
+  claim span_names(printed_span(span), step, frame)
+    == (span.first <= frame <= span.last and (frame - span.first) % step == 0)
 }
 
-proof fn printed_span_expands(span: Span, frame: Int) {
-  claim not printed_span(span).has(',')
-  claim range_names(printed_span(span), frame) == (span.first <= frame <= span.last)
-}
-
-proof fn printed_expands(spans: [Span], frame: Int) {
-  claim expands_to(printed(spans), frame) == covers(spans, frame)
-
-  if spans.last() is some(last) {
-    before = spans[..spans.size - 1]
-    printed_expands(before, frame)
-    printed_span_expands(last, frame)
+proof fn one_more_range(text: [u8], range: [u8]) {
+  require not range.has(',')
+  claim every frame: Int { expands_to(range, frame) == range_names(range, frame) }
+  claim every frame: Int {
+    expands_to(text + [','] + range, frame)
+      == (expands_to(text, frame) or range_names(range, frame))
   }
+}
+
+// The spans are single frames, equally spaced.
+spec fn is_run(spans: [Span]) -> Bool {
+  every i in 0..spans.size {
+    spans[i].first == spans[i].last
+      and (i == 0 or spans[i].first - spans[i - 1].first == spans[1].first - spans[0].first)
+  }
+}
+
+proof fn run_is_stepped(run: [Span], frame: Int) {
+  require run.size >= 2, is_run(run), run[0].first < run[1].first
+
+  spec first = run[0].first
+  spec step = run[1].first - first
+  claim covers(run, frame)
+    == (first <= frame <= run[run.size - 1].last and (frame - first) % step == 0)
+
+  prove every at in 0..run.size { run[at].first == first + at * step } by { place_in_run(run, at) }
+  if first <= frame <= run[run.size - 1].last and (frame - first) % step == 0 {
+    prove (frame - first) / step < run.size
+    prove run[(frame - first) / step].first == frame
+  }
+}
+
+proof fn place_in_run(run: [Span], at: Int) {
+  require run.size >= 2, is_run(run), 0 <= at < run.size
+  claim run[at].first == run[0].first + at * (run[1].first - run[0].first)
+
+  if at > 0 { place_in_run(run, at - 1) }
 }
