@@ -200,7 +200,7 @@ test "one renderer's numbers are one sequence, whether or not the sign takes a d
 
 test "a shot is kept when all its layers were excused" {
   catalog = fold(listing_of(["a.1.png"]), _ => Choices { excused: Set.of(["main"]) })
-  expect catalog.shots[0].required.layers == ["main"]
+  expect catalog.shots[0].required.layers.keys() == ["main"]
 }
 
 test "a shot whose layers are required again keeps its given range" {

@@ -72,17 +72,24 @@ pub fn FrameSet.of(frames: [Frame]) -> FrameSet {
     result.has(frame) == any given in frames { given == frame }
   }
 
-  var spans = List<Span>()
-  sorted = frames.sorted()
-  for at, next in sorted {
-    invariant every frame: Int {
-      covers(spans, frame) == any i in 0..at { sorted[i] == frame }
-    }
+  FrameSet.of_spans(frames.map(frame => Span { first: frame, last: frame }))
+}
 
-    if spans.last() is some(span) and next <= span.last + 1 {
-      spans[spans.size - 1] = Span { first: span.first, last: next }
+// The spans may come in any order, and overlap.
+pub fn FrameSet.of_spans(given: [Span]) -> FrameSet {
+  claim every frame: Int { result.has(frame) == covers(given, frame) }
+
+  var spans = List<Span>()
+  sorted = given.sorted_by(span => span.first)
+  for at, next in sorted {
+    invariant is_compact(spans)
+    invariant every span in spans { at > 0 and span.first <= sorted[at - 1].first }
+    invariant every frame: Int { covers(spans, frame) == covers(sorted[..at], frame) }
+
+    if spans.last() is some(span) and next.first <= span.last + 1 {
+      spans[spans.size - 1] = Span { first: span.first, last: max(span.last, next.last) }
     } else {
-      spans.push(Span { first: next, last: next })
+      spans.push(next)
     }
   }
 
@@ -104,6 +111,17 @@ pub fn FrameSet.count(self) -> Int {
 
   prove if @spans.size > 0 { @has(@spans[0].first) }
   @spans.sum(span => span.count())
+}
+
+// Runs from the lowest frame to the highest.
+pub fn FrameSet.extent(self) -> Span? {
+  claim if result is some(extent) {
+    @has(extent.first) and @has(extent.last) and every frame: Int {
+      if @has(frame) { extent.first <= frame <= extent.last }
+    }
+  }
+
+  Span { first: (try @spans.first()).first, last: (try @spans.last()).last }
 }
 
 pub fn FrameSet.overlaps(self, other: Span) -> Bool {

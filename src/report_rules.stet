@@ -1,22 +1,22 @@
 // The terms that the reports' claims are stated in.
 part of reports
 
-spec fn is_gap(version: Version, layer: Str, required: Span, frame: Int) -> Bool {
-  required.first <= frame <= required.last
+spec fn is_gap(version: Version, layer: Str, required: FrameSet, frame: Int) -> Bool {
+  required.has(frame)
     and not (version.layers.get(layer) is some(found) and has_nonempty_file(found.files, frame))
 }
 
 spec fn needs_render(
   version: Version,
   layer: Str,
-  required: Span,
+  required: FrameSet,
   with_suspects: Bool,
   frame: Int,
 ) -> Bool {
   opaque
   is_gap(version, layer, required, frame)
     or (with_suspects
-      and required.first <= frame <= required.last
+      and required.has(frame)
       and version.layers.get(layer) is some(found)
       and is_suspect(found.files, frame))
 }
@@ -31,9 +31,9 @@ spec fn asks_for_all(
   version: Version,
   with_suspects: Bool,
 ) -> Bool {
-  every layer in shot.required.layers {
+  every layer, need in shot.required.layers {
     every frame: Int {
-      if needs_render(version, layer, shot.required.frames, with_suspects, frame) {
+      if needs_render(version, layer, need.frames, with_suspects, frame) {
         any row in rows {
           is_about(row, shot, version, layer) and expands_to(row[3], frame)
         }
@@ -43,10 +43,9 @@ spec fn asks_for_all(
 }
 
 spec fn is_render_row(row: [Text], shot: Shot, version: Version, with_suspects: Bool) -> Bool {
-  any layer in shot.required.layers {
+  any layer, need in shot.required.layers {
     is_about(row, shot, version, layer) and row[3].size > 0 and every frame: Int {
-      expands_to(row[3], frame)
-        == needs_render(version, layer, shot.required.frames, with_suspects, frame)
+      expands_to(row[3], frame) == needs_render(version, layer, need.frames, with_suspects, frame)
     }
   }
 }

@@ -1,7 +1,7 @@
 // The answers that can be read on the screen, and then printed.
 import printf
 import ./catalog { Catalog }
-import ./ranges { Span, expands_to }
+import ./ranges { FrameSet, expands_to }
 import ./sequence { has_nonempty_file, is_suspect }
 import ./shots { Shot, Version, has_frame, no_version }
 
@@ -92,15 +92,15 @@ fn rows_to_render(shot: Shot, version: Version, with_suspects: Bool) -> List<Lis
   claim every row in result { is_render_row(row, shot, version, with_suspects) }
 
   var rows = List<List<Text>>()
-  for layer in shot.required.layers {
-    frames = ranges_to_render(version, layer, shot.required.frames, with_suspects)
+  for layer, need in shot.required.layers {
+    frames = ranges_to_render(version, layer, need.frames, with_suspects)
     if not frames.is_empty() { rows.push([shot.name, version.label, layer, frames]) }
   }
 
   rows
 }
 
-fn ranges_to_render(version: Version, layer: Str, required: Span, with_suspects: Bool) -> Text {
+fn ranges_to_render(version: Version, layer: Str, required: FrameSet, with_suspects: Bool) -> Text {
   // Rendering what's printed leaves no hole.
   claim every frame: Int {
     if is_gap(version, layer, required, frame) { expands_to(result, frame) }

@@ -106,36 +106,34 @@ fn old_in(files: [FrameFile]) -> FrameSet {
   FrameSet.of(suspects.old_frames(files))
 }
 
-pub fn Sequence.frames_with(self, fault: Fault, required: Span) -> FrameSet {
+pub fn Sequence.frames_with(self, fault: Fault, required: FrameSet) -> FrameSet {
   claim every frame: Int {
-    result.has(frame)
-      == (required.first <= frame <= required.last and has_fault(@files, fault, frame))
+    result.has(frame) == (required.has(frame) and has_fault(@files, fault, frame))
   }
 
   match fault {
-    :missing => @present.gaps_in(required)
-    :empty => @filled.gaps_in(required).shared_with(@present)
-    :small => FrameSet.of_span(required).shared_with(@small)
-    :stale => FrameSet.of_span(required).shared_with(@stale)
+    :missing => required.without(@present)
+    :empty => @present.without(@filled).shared_with(required)
+    :small => @small.shared_with(required)
+    :stale => @stale.shared_with(required)
   }
 }
 
 // The required frames that have no file, or an empty one.
-pub fn Sequence.gaps(self, required: Span) -> FrameSet {
+pub fn Sequence.gaps(self, required: FrameSet) -> FrameSet {
   claim every frame: Int {
-    result.has(frame)
-      == (required.first <= frame <= required.last and not has_nonempty_file(@files, frame))
+    result.has(frame) == (required.has(frame) and not has_nonempty_file(@files, frame))
   }
 
-  @filled.gaps_in(required)
+  required.without(@filled)
 }
 
-pub fn Sequence.gaps_and_suspects(self, required: Span) -> FrameSet {
+pub fn Sequence.gaps_and_suspects(self, required: FrameSet) -> FrameSet {
   claim every frame: Int {
     result.has(frame)
-      == (required.first <= frame <= required.last
+      == (required.has(frame)
         and (not has_nonempty_file(@files, frame) or is_suspect(@files, frame)))
   }
 
-  @filled.without(@small).without(@stale).gaps_in(required)
+  required.without(@filled.without(@small).without(@stale))
 }

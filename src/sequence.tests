@@ -14,7 +14,7 @@ fn damaged() -> Sequence {
 }
 
 test "each fault has its frames" {
-  required = Span { first: 1, last: 12 }
+  required = FrameSet.of_span(Span { first: 1, last: 12 })
   expect Fault.all.map(fault => damaged().frames_with(fault, required).text())
     == ["3,11-12", "4", "5,9", "7,9"]
   expect damaged().gaps(required).text() == "3-4,11-12"
@@ -23,7 +23,7 @@ test "each fault has its frames" {
 }
 
 test "faults outside the required frames don't count" {
-  required = Span { first: 1, last: 2 }
+  required = each(FrameSet.of([1, 2]), FrameSet.of([2, 6, 8, 10]))
   expect damaged().frames_with(each(Fault.all), required).is_empty()
   expect damaged().gaps_and_suspects(required).is_empty()
 }

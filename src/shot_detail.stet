@@ -11,7 +11,7 @@ fn shot_detail(edit app: App, shot: Shot) {
     strip_width = max(columns - name_width - verdict_width - 3, 0)
     ui.row(gap: 1, () => {
       ui.label("", width: :fixed(name_width + 1 + verdict_width))
-      ui.label(strips.ruler(shot.required.frames, strip_width), style: muted)
+      ui.label(strips.ruler(shot.required.extent, strip_width), style: muted)
     })
 
     app.row = ui.list("rows", row_count(shot), app.row, takes_focus: false, at => {
@@ -74,14 +74,14 @@ fn shot_heading(shot: Shot) {
 
 fn version_cells(version: Version, supplied: FrameSet, required: Requirement, width: Size) {
   ui.styled_text([verdict(version, required)], wraps: false, width: :fixed(verdict_width))
-  ui.styled_text(strips.supply(supplied, required.frames, width), wraps: false)
+  ui.styled_text(strips.supply(supplied, required.extent, width), wraps: false)
 }
 
 fn layer_cells(version: Version, layer: Text, required: Requirement, width: Size) {
-  if not required.layers.has(layer) { return ui.label("excused", style: muted) }
-  state = verdict(version, Requirement { frames: required.frames, layers: [layer] })
-  ui.styled_text([state], wraps: false, width: :fixed(verdict_width))
-  ui.styled_text(strips.faults(version, [layer], required.frames, width), wraps: false)
+  need = required.layers.get(layer) else return ui.label("excused", style: muted)
+  alone = Requirement.of(Map.of_pairs([(layer, need)]))
+  ui.styled_text([verdict(version, alone)], wraps: false, width: :fixed(verdict_width))
+  ui.styled_text(strips.faults(version, alone.layers, required.extent, width), wraps: false)
 }
 
 fn version_numbers(shot: Shot, at: Size, supply: Supply) {
@@ -95,7 +95,7 @@ fn ranges_or_nothing(frames: FrameSet) -> Text {
   if frames.is_empty() { "nothing" } else { frames.text() }
 }
 
-fn layer_numbers(version: Version, layer: Str, required: Span) {
+fn layer_numbers(version: Version, layer: Str, required: FrameSet) {
   ui.label(version.layers.get(layer)?.path else "This version has no file of this layer.")
   for fault in Fault.all {
     frames = version.frames_with(fault, layer, required)

@@ -96,7 +96,7 @@ fn shot_row(shot: Shot, is_selected: Bool, name_width: Size, label_width: Size) 
       frame.put_row(
         0,
         0,
-        strips.faults(newest, shot.required.layers, shot.required.frames, frame.columns),
+        strips.faults(newest, shot.required.layers, shot.required.extent, frame.columns),
       )
     })
   })
@@ -105,7 +105,7 @@ fn shot_row(shot: Shot, is_selected: Bool, name_width: Size, label_width: Size) 
 fn newest_verdict(shot: Shot) -> Run {
   claim if result.text == "complete" {
     has_every_frame(shot.versions[0], shot.required)
-      and (shot.choices.range is not none or shot.required.frames.first < shot.required.frames.last)
+      and (shot.choices.range is not none or shot.required.extent.first < shot.required.extent.last)
   }
 
   claim result.text.ends_with(" to render") == not has_every_frame(shot.versions[0], shot.required)

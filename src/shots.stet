@@ -1,6 +1,7 @@
 // A shot's versions: what they need to be complete, and which can supply each frame.
 import ./numbering { VersionNumber }
 import ./ranges { FrameSet, Span }
+import ./requirements { Need, Requirement }
 import ./sequence { Fault, Sequence, has_file, has_nonempty_file }
 
 pub data Version { number: VersionNumber, label: Text, layers: Map<Text, Sequence> }
@@ -10,8 +11,6 @@ pub const no_version = "none"
 
 // What the user has said about a shot. Without a range, one is guessed from the files.
 pub data Choices { range: Span? = none, excused: Set<Text> = Set() }
-
-pub data Requirement { frames: Span, layers: List<Text> }
 
 pub type Shot {
   pub readonly name: Text,
@@ -32,15 +31,19 @@ pub type Shot {
   }
 
   // No other layer is asked for.
-  claim every layer in @required.layers {
+  claim every layer, _ in @required.layers {
     not @choices.excused.has(layer) and any version in @versions { version.layers.has(layer) }
   }
-  claim @required.layers.size > 0
+
+  // Each layer needs the whole range.
+  claim every _, need in @required.layers {
+    not need.is_hold and every frame: Int { need.frames.has(frame) == @required.extent.has(frame) }
+  }
 
   claim if @choices.range is some(range) {
-    @required.frames == range
+    @required.extent == range
   } else {
-    is_full_range(@versions, @choices.excused, @required.frames)
+    is_full_range(@versions, @choices.excused, @required.extent)
   }
 
 // The range holds every file of a layer that isn't excused, and has such a file at each end.
@@ -73,13 +76,13 @@ pub fn Shot.of(name: Str, found: [Version], take choices: Choices) -> Shot? {
   required_layers = layers.filter(layer => not choices.excused.has(layer))
   if required_layers.is_empty() { return none }
 
-  frames = choices.range else guess_range(versions, choices.excused)
+  need = Need.of_span(choices.range else guess_range(versions, choices.excused))
   Shot {
     name,
     versions,
     layers,
     choices,
-    required: Requirement { frames, layers: required_layers },
+    required: Requirement.of(Map.of(required_layers, layer => (layer, need))),
   }
 }
 
@@ -142,41 +145,50 @@ fn Version.extents(self, excused: Set<Text>) -> List<Span> {
   @layers.filter_map((layer, found) => if excused.has(layer) { none } else { some(found.extent) })
 }
 
-// Every required layer has a nonempty file for this frame.
-pub spec fn has_frame(version: Version, required: Requirement, frame: Int) -> Bool {
-  every layer in required.layers {
-    version.layers.get(layer) is some(found) and has_nonempty_file(found.files, frame)
+pub spec fn Version.is_filled(self, layer: Str, frame: Int) -> Bool {
+  @layers.get(layer) is some(found) and has_nonempty_file(found.files, frame)
+}
+
+// The layer has a nonempty file for every frame that it needs.
+pub spec fn Version.meets(self, layer: Str, need: Need) -> Bool {
+  every frame: Int {
+    if need.frames.has(frame) { @is_filled(layer, frame) }
   }
 }
 
-pub spec fn has_every_frame(version: Version, required: Requirement) -> Bool {
-  every frame: Int {
-    if required.frames.first <= frame <= required.frames.last {
-      has_frame(version, required, frame)
+// The version has every required hold, and this frame in each layer that needs it.
+pub spec fn has_frame(version: Version, required: Requirement, frame: Int) -> Bool {
+  every layer, need in required.layers {
+    if need.is_hold {
+      version.meets(layer, need)
+    } else {
+      not need.frames.has(frame) or version.is_filled(layer, frame)
     }
   }
 }
 
-// The frames for which a layer has no file, or an empty one.
-pub fn Version.gaps(self, layer: Str, frames: Span) -> FrameSet {
-  claim every frame: Int {
-    result.has(frame)
-      == (frames.first <= frame <= frames.last
-        and not (@layers.get(layer) is some(found) and has_nonempty_file(found.files, frame)))
-  }
-
-  if @layers.get(layer) is some(found) { found.gaps(frames) } else { FrameSet.of_span(frames) }
+pub spec fn has_every_frame(version: Version, required: Requirement) -> Bool {
+  every layer, need in required.layers { version.meets(layer, need) }
 }
 
-pub fn Version.frames_with(self, fault: Fault, layer: Str, frames: Span) -> FrameSet {
+// Those of `frames` for which a layer has no file, or an empty one.
+pub fn Version.gaps(self, layer: Str, frames: FrameSet) -> FrameSet {
+  claim every frame: Int {
+    result.has(frame) == (frames.has(frame) and not @is_filled(layer, frame))
+  }
+
+  if @layers.get(layer) is some(found) { found.gaps(frames) } else { frames }
+}
+
+pub fn Version.frames_with(self, fault: Fault, layer: Str, frames: FrameSet) -> FrameSet {
   if @layers.get(layer) is some(found) { return found.frames_with(fault, frames) }
-  if fault is :missing { FrameSet.of_span(frames) } else { FrameSet.of([]) }
+  if fault is :missing { frames } else { FrameSet.of([]) }
 }
 
 pub fn Version.is_complete(self, required: Requirement) -> Bool {
   claim result == has_every_frame(self, required)
 
-  required.layers.all(layer => @gaps(layer, required.frames).is_empty())
+  required.layers.all((layer, need) => @gaps(layer, need.frames).is_empty())
 }
 
 // Returns a position in `versions`.
@@ -207,47 +219,52 @@ pub spec fn Shot.is_newest_complete(self, label: [u8]) -> Bool {
   }
 }
 
-// Returns those of `wanted` that this version has in every required layer.
+// Returns those of `wanted` that this version can supply.
 fn Version.usable(self, required: Requirement, wanted: FrameSet) -> FrameSet {
   claim every frame: Int {
     result.has(frame) == (wanted.has(frame) and has_frame(self, required, frame))
   }
 
   var usable = copy wanted
-  for layer in required.layers {
-    found = @layers.get(layer) else return FrameSet.of([])
-    usable = usable.shared_with(found.filled)
+  for layer, need in required.layers {
+    gaps = @gaps(layer, need.frames)
+    if need.is_hold and not gaps.is_empty() { return FrameSet.of([]) }
+    usable = usable.without(gaps)
   }
 
   usable
 }
 
-// How many required frames lack a nonempty file in some layer.
+// How many frames lack a nonempty file in some layer that needs them.
 pub fn Version.gap_count(self, required: Requirement) -> Int {
   claim result >= 0
   claim (result == 0) == has_every_frame(self, required)
 
-  wanted = FrameSet.of_span(required.frames)
-  wanted.without(@usable(required, wanted)).count()
+  var gaps = List<Span>()
+  for layer, need in required.layers { gaps += @gaps(layer, need.frames).spans }
+  FrameSet.of_spans(gaps).count()
 }
 
 // How many of the required files are small or old.
 pub fn Version.suspect_count(self, required: Requirement) -> Int {
-  required.layers.sum(layer => {
-    small = @frames_with(:small, layer, required.frames)
-    small.count() + @frames_with(:stale, layer, required.frames).without(small).count()
-  })
+  var count = 0
+  for layer, need in required.layers {
+    small = @frames_with(:small, layer, need.frames)
+    count += small.count() + @frames_with(:stale, layer, need.frames).without(small).count()
+  }
+
+  count
 }
 
 // Its range was guessed, and is a single frame. Its render may have died, or its names be misread.
 pub fn Shot.has_one_frame_only(self) -> Bool {
-  @choices.range is none and @required.frames.first == @required.frames.last
+  @choices.range is none and @required.extent.first == @required.extent.last
 }
 
 // Its range is in doubt, or its newest version is incomplete or has suspect files.
 pub fn Shot.is_troubled(self) -> Bool {
   claim result or has_every_frame(@versions[0], @required)
-  claim result or @choices.range is not none or @required.frames.first < @required.frames.last
+  claim result or @choices.range is not none or @required.extent.first < @required.extent.last
 
   newest = @versions[0]
   @has_one_frame_only() or not newest.is_complete(@required) or newest.suspect_count(@required) > 0
@@ -256,7 +273,7 @@ pub fn Shot.is_troubled(self) -> Bool {
 // `by_version` has the frames to take from each of a shot's versions, in their order.
 pub data Supply { by_version: List<FrameSet>, unsupplied: FrameSet }
 
-// Gives each required frame to the newest version that has it in every layer.
+// Gives each required frame to the newest version that can supply it.
 pub fn Shot.supply(self) -> Supply {
   claim result.by_version.size == @versions.size
   claim every at in 0..@versions.size {
@@ -270,7 +287,7 @@ pub fn Shot.supply(self) -> Supply {
     result.unsupplied.has(frame) == @is_unsupplied_by(@versions.size, frame)
   }
 
-  var by_version = List<FrameSet>(), unsupplied = FrameSet.of_span(@required.frames)
+  var by_version = List<FrameSet>(), unsupplied = copy @required.frames
   for done, version in @versions {
     invariant by_version.size == done
 
@@ -287,8 +304,7 @@ pub fn Shot.supply(self) -> Supply {
 
 // The frame is required, and none of the `newest` newest versions has it.
 pub spec fn Shot.is_unsupplied_by(self, newest: Int, frame: Int) -> Bool {
-  @required.frames.first <= frame <= @required.frames.last
-    and every at in 0..min(newest, @versions.size) {
-      not has_frame(@versions[at], @required, frame)
-    }
+  @required.frames.has(frame) and every at in 0..min(newest, @versions.size) {
+    not has_frame(@versions[at], @required, frame)
+  }
 }

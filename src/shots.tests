@@ -61,5 +61,5 @@ test "a frame counts as one gap, however many layers lack it" {
 
 test "the guess runs from the lowest file of any version to the highest, even an empty one" {
   made = shot([version(1, "a:.0## b:...#"), version(2, "a:..## b:...#.0"), version(3, "a:...#")])
-  expect made.required.frames == Span { first: 2, last: 6 }
+  expect made.required.frames.spans == [Span { first: 2, last: 6 }]
 }

@@ -1,6 +1,7 @@
 // Squeezes or stretches a shot's frames into one row of cells.
 import extra/tui { Run, Style }
 import ./ranges { FrameSet, Span }
+import ./requirements { Need }
 import ./sequence { Fault }
 import ./shots { Version }
 
@@ -17,6 +18,8 @@ fn cell(fault: Fault?) -> Run {
   Run { text, style: Style { color } }
 }
 
+fn blank_cell() -> Run { Run { text: " " } }
+
 fn supplied_cell() -> Run { Run { text: "━", style: Style { color: :cyan } } }
 
 // The frames that one column of a strip stands for.
@@ -28,12 +31,20 @@ fn frames_at(whole: Span, width: Size, column: Size) -> Span {
   Span { first: whole.first + first, last: whole.first + max(first, next - 1) }
 }
 
-// A cell shows the worst fault of any of its frames, in any of `layers`, so one missing frame among
-// thousands still shows.
-pub fn faults(version: Version, layers: [Text], whole: Span, width: Size) -> List<Run> {
-  by_fault = Fault.all.map(fault => layers.map(layer => version.frames_with(fault, layer, whole)))
+// A cell shows the worst fault of any of its needed frames, in any of `layers`, so one missing
+// frame among thousands still shows.
+pub fn faults(version: Version, layers: Map<Text, Need>, whole: Span, width: Size) -> List<Run> {
+  by_fault = Fault.all.map(fault => layers.map((layer, need) => {
+    frames = version.frames_with(fault, layer, need.frames)
+    if need.is_hold and not frames.is_empty() { FrameSet.of_span(whole) } else { frames }
+  }))
+
   List.filled_by(width, column => {
     span = frames_at(whole, width, column)
+    if not layers.any((_, need) => need.is_hold or need.frames.overlaps(span)) {
+      return blank_cell()
+    }
+
     worst = by_fault.find_where(sets => sets.any(frames => frames.overlaps(span)))
     cell(worst.map(at => Fault.all[at]))
   })
@@ -41,11 +52,7 @@ pub fn faults(version: Version, layers: [Text], whole: Span, width: Size) -> Lis
 
 pub fn supply(supplied: FrameSet, whole: Span, width: Size) -> List<Run> {
   List.filled_by(width, column => {
-    if supplied.overlaps(frames_at(whole, width, column)) {
-      supplied_cell()
-    } else {
-      Run { text: " " }
-    }
+    if supplied.overlaps(frames_at(whole, width, column)) { supplied_cell() } else { blank_cell() }
   })
 }
 

@@ -7,9 +7,9 @@ const twenty = Span { first: 1, last: 20 }
 
 fn plain(runs: [Run]) -> Text { runs.map(run => run.text).join("") }
 
-fn drawn(layers: List<Text>, width: Size) -> Text {
+fn drawn(layers: List<Text>, width: Size, need: Need = Need.of_span(twenty)) -> Text {
   folded = catalog.fold(samples.overnight(), _ => shots.Choices {})
-  plain(faults(folded.shots[0].versions[0], layers, twenty, width))
+  plain(faults(folded.shots[0].versions[0], Map.of(layers, layer => (layer, need)), twenty, width))
 }
 
 test "each fault has a mark of its own" {
@@ -19,6 +19,18 @@ test "each fault has a mark of its own" {
 }
 
 test "a crowded cell shows its worst fault" { expect drawn(["beauty", "depth"], 2) == "×▂" }
+
+test "a cell with no needed frame is blank, and only needed frames mark a crowded one" {
+  need = Need { frames: Frozen.of(FrameSet.of([1, 3, 5, 11, 18])) }
+  expect drawn(["beauty", "depth"], 20, need) == "▇ ▇ ×     ▇      ▒  "
+  expect drawn(["depth"], 2, need) == "▇▒"
+}
+
+test "a hold's state fills its strip" {
+  (frame, strip) = each((1, "▇▇▇"), (99, "×××"), (10, "000"), (15, "▂▂▂"), (18, "▒▒▒"))
+  hold = Need { frames: Frozen.of(FrameSet.of([frame])), is_hold: true }
+  expect drawn(["depth"], 3, hold) == strip
+}
 
 type Mark = absent | empty | tiny | early | whole
 type Marks = List<(Mark, Mark)> where 1 <= it.size <= 40
@@ -44,7 +56,8 @@ test "every cell shows the worst of its frames in any layer" (marks: Marks, extr
   ])
   version = Version { number: numbering.VersionNumber {}, label: "", layers }
   (whole, width) = (Span { first: 0, last: marks.size - 1 }, Int(extra) % 50 + 1)
-  for column, run in faults(version, layers.keys(), whole, width) {
+  needs = Map.of(layers.keys(), layer => (layer, Need.of_span(whole)))
+  for column, run in faults(version, needs, whole, width) {
     span = frames_at(whole, width, column)
     worst = marks[span.first..span.last + 1].map(((a, b)) => min(Int(a), Int(b))).min()
     expect run.text == ["×", "0", "▂", "▒", "▇"][worst else panic("a cell has a frame")]

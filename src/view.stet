@@ -3,10 +3,11 @@ import unicode
 import extra/term_ui as ui
 import extra/tui { Run, Style }
 import ./app { App, Filter, row_at, row_count }
-import ./ranges { FrameSet, Span }
+import ./ranges { FrameSet }
 import ./reports { Report }
+import ./requirements { Requirement }
 import ./sequence { Fault }
-import ./shots { Requirement, Shot, Supply, Version, has_every_frame }
+import ./shots { Shot, Supply, Version, has_every_frame }
 import ./strips
 
 part shot_list, shot_detail, report_page

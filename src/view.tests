@@ -193,7 +193,7 @@ test "a shot of one frame doesn't pass as finished" {
 }
 
 test "a shot that's given a range of one frame is finished" {
-  range = Span { first: 1001, last: 1001 }
+  range = ranges.Span { first: 1001, last: 1001 }
   var app = App.new(samples.listing_of(["sh060_v1.1001.exr"]), Settings { range })
   expect type_into(edit app, []).contains("sh060 1001 v1 v1 complete")
   expect type_into(edit app, ["!"]).contains("No shot passes the filter.")
