@@ -30,11 +30,16 @@ pub Span is Shown, FromText {
 
   // Reads what `text` writes, such as "7", "1-100" or "-5--1".
   fn read(text: Str) -> Span? {
-    (from, to) = cut_range(text)
-    first = try Frame.of(try from.to_int())
-    last = try Frame.of(try to.to_int())
+    (first, last) = try read_ends(text)
     if first <= last { Span { first, last } } else { none }
   }
+}
+
+pub fn read_frame(text: [u8]) -> Frame? { Frame.of(try text.to_int()) }
+
+fn read_ends(text: [u8]) -> (Frame, Frame)? {
+  (from, to) = cut_range(text)
+  (try read_frame(from), try read_frame(to))
 }
 
 // A dash at the very start is a minus sign.
@@ -191,6 +196,43 @@ pub data Stride { span: Span, step: Int = 1 } where step >= 1
 
 pub spec fn Stride.has(self, frame: Int) -> Bool {
   @span.first <= frame <= @span.last and (frame - @span.first) % @step == 0
+}
+
+pub fn Stride.count(self) -> Int { (@span.last - @span.first) / @step + 1 }
+
+// With a step over 1, this has a span for each frame.
+pub fn Stride.spans(self) -> List<Span> {
+  claim every frame: Int { covers(result, frame) == @has(frame) }
+
+  if @step == 1 { return [@span] }
+  List.filled_by(@count(), at => {
+    frame = @span.first + at * @step
+    Span { first: frame, last: frame }
+  })
+}
+
+pub table BadRange | reason: Str {
+  malformed        | "must be such as 1001-1100,1104 or 1001-1100x2 or hold 1001"
+  backward         | "run backward"
+  zero_step        | "have a step of 0"
+}
+
+// Reads what `text` writes, such as "7", "1-100" or "1-100x2".
+pub fn Stride.read(text: Str) -> Stride {
+  claim if succeeds {
+    every frame: Int { result.has(frame) == range_names(text, frame) }
+  }
+
+  (range, digits) = text.cut('x')
+  (first, last) = read_ends(range) else fail BadRange.malformed
+  if first > last { fail BadRange.backward }
+  span = Span { first, last }
+  written = digits else return Stride { span }
+
+  step = written.to_int() else fail BadRange.malformed
+  if step == 0 { fail BadRange.zero_step }
+  if step < 0 or read_frame(range) is not none { fail BadRange.malformed }
+  Stride { span, step }
 }
 
 fn Stride.text(self) -> Text {

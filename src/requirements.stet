@@ -1,10 +1,55 @@
 // The frames that each of a shot's layers needs, and those that the shot has as a result.
-import ./ranges { FrameSet, Span }
+import ./ranges { BadRange, FrameSet, Span, Stride, range_names }
 
 // What one layer has to have. A hold is a frame that's shown throughout the shot.
 pub data Need { frames: Frozen<FrameSet>, is_hold: Bool = false } where frames.spans.size > 0
 
 pub fn Need.of_span(span: Span) -> Need { Need { frames: Frozen.of(FrameSet.of_span(span)) } }
+
+// A stepped frame takes memory, where a plain range of any length doesn't.
+const max_stepped_frames = 100_000
+
+pub type BadFrames = blank | too_many | range(BadRange)
+
+pub fn BadFrames.reason(self) -> Text {
+  match self {
+    :blank => "the frames are blank"
+    :too_many => "there are over {max_stepped_frames.with_commas()} stepped frames"
+    :range(bad) => "the frames {bad.reason}"
+  }
+}
+
+// Reads a sheet's frames, such as "1-6x2,9" or "hold 1001".
+pub fn Need.read(text: Str) -> Need {
+  claim if succeeds {
+    result.is_hold == text.starts_with("hold ") and every frame: Int {
+      result.frames.has(frame)
+        == if result.is_hold {
+          parsed_int(text.bytes[5..].trim()) == frame
+        } else {
+          any range in text.parts(',') { range_names(range.trim(), frame) }
+        }
+    }
+  }
+
+  if text.is_empty() { fail BadFrames.blank }
+  if text.strip_prefix("hold ") is some(number) {
+    frame = ranges.read_frame(number.trim()) else fail BadFrames.range(:malformed)
+    return Need { frames: Frozen.of(FrameSet.of([frame])), is_hold: true }
+  }
+
+  var spans = List<Span>(), stepped = 0
+  for range in text.split(',') {
+    stride = Stride.read(range.trim()) catch e { fail BadFrames.range(e) }
+    if has_step(range) { stepped += stride.count() }
+    if stepped > max_stepped_frames { fail BadFrames.too_many }
+    spans += stride.spans()
+  }
+
+  Need { frames: Frozen.of(FrameSet.of_spans(spans)) }
+}
+
+pub fn has_step(frames: Str) -> Bool { frames.has('x') }
 
 pub type Requirement {
   pub readonly layers: Map<Text, Need>,
