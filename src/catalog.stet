@@ -5,7 +5,8 @@ import ./patterns { Pattern }
 import ./repeats { Named, Repeats, can_stand_for }
 import ./scan { File, LeftOut, Listing }
 import ./sequence { Sequence }
-import ./shots { Choices, Shot, Version }
+import ./sheet { Plan, Sheet }
+import ./shots { Choices, Shot, Version, unstarted_version }
 import ./suspects { FrameFile }
 
 part catalog_rules, proofs/catalog
@@ -34,6 +35,7 @@ data Found { identity: Identity, sequence: Sequence }
 pub fn fold(
   listing: Listing,
   pattern: Pattern? = none,
+  plans: Sheet = Map(),
   choices_for: fn(Str) -> Choices,
 ) -> Catalog {
   // A file whose name can be read is in exactly one sequence. Any other is named as left out.
@@ -59,6 +61,13 @@ pub fn fold(
     }
   }
 
+  // Every shot on the sheet is listed, even with no file, and each shot has its own rows.
+  claim every name, _ in plans {
+    any shot in result.shots { shot.name == name }
+  }
+
+  claim every shot in result.shots { has_own_plan(shot, plans) }
+
   (by_identity, skipped) = gather(listing, pattern)
   sequences = make_sequences(by_identity)
   prove every found in sequences {
@@ -68,7 +77,7 @@ pub fn fold(
   }
 
   Catalog {
-    shots: make_shots(sequences, choices_for),
+    shots: make_shots(sequences, plans, choices_for),
     frame_count: sequences.sum(found => found.sequence.files.size),
     sequence_count: sequences.size,
     skipped,
@@ -130,12 +139,22 @@ fn make_sequences(by_identity: Groups) -> List<Found> {
   sequences
 }
 
-fn make_shots(sequences: [Found], choices_for: fn(Str) -> Choices) -> List<Frozen<Shot>> {
+fn make_shots(
+  sequences: [Found],
+  plans: Sheet,
+  choices_for: fn(Str) -> Choices,
+) -> List<Frozen<Shot>> {
   claim every at: Int { times_held(result, at) == times_in_found(sequences, at) }
 
   claim every shot in result {
     every version in shot.versions { is_made_of(version, shot.name, sequences) }
   }
+
+  claim every name, _ in plans {
+    any shot in result { shot.name == name }
+  }
+
+  claim every shot in result { has_own_plan(shot, plans) }
 
   repeated = Repeats.of(
     sequences.map(found => Named { name: found.identity.shot, version: found.identity.version }),
@@ -150,13 +169,19 @@ fn make_shots(sequences: [Found], choices_for: fn(Str) -> Choices) -> List<Froze
       every version in shot.versions { is_made_of(version, shot.name, sequences) }
     }
 
-    made = make_shot(name, members, choices_for(name))
+    made = make_shot(name, members, choices_for(name), plans.get(name))
     prove every member in members {
       any found in sequences { identical(found, member) }
     }
 
     prove every version in made.versions { is_made_of(version, made.name, sequences) }
     shots.push(Frozen.of(made))
+  }
+
+  for name, plan in plans {
+    if not by_name.has(name) {
+      shots.push(Frozen.of(make_shot(name, [], choices_for(name), plan)))
+    }
   }
 
   prove every at: Int { times_held(shots, at) == times_in_found(sequences, at) }
@@ -282,21 +307,24 @@ fn widest(paddings: [Int], digits: Int) -> Int {
   paddings.filter(width => width <= digits).max() else 1
 }
 
-fn make_shot(name: Str, sequences: [Found], choices: Choices) -> Shot {
+fn make_shot(name: Str, sequences: [Found], choices: Choices, plan: Plan?) -> Shot {
   proved require every found in sequences { can_stand_for(name, found.identity.shot, unnamed_shot) }
   claim every at: Int {
     times_in_versions(result.versions, at) == times_in_found(sequences, at)
   }
 
-  claim result.name == name
+  claim result.name == name and identical(result.plan, plan)
   claim every version in result.versions { is_made_of(version, name, sequences) }
 
-  versions = make_versions(sequences)
+  var versions = make_versions(sequences)
+  if plan is some(rows) and unstarted_version(versions, rows) is some(version) {
+    versions.push(version)
+  }
 
   // If only excused layers are left since an earlier scan, they're required again.
-  Shot.of(name, versions, choices)
-    else Shot.of(name, versions, Choices { range: choices.range })
-    else panic("a shot has a sequence")
+  Shot.of(name, versions, choices, plan)
+    else Shot.of(name, versions, Choices { range: choices.range }, plan)
+    else panic("a shot has a sequence or a row")
 }
 
 fn make_versions(sequences: [Found]) -> List<Version> {

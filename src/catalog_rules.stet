@@ -77,3 +77,8 @@ spec fn left_out(skipped: [LeftOut], files: [File], pattern: Pattern?) -> [Text]
 fn name_of(path: Str, pattern: Pattern?) -> Name? {
   read_name(path, pattern) catch _ { return none }
 }
+
+spec fn has_own_plan(shot: Shot, plans: Sheet) -> Bool {
+  plan = shot.plan else return not plans.has(shot.name)
+  plans.get(shot.name) is some(listed) and identical(plan, listed)
+}

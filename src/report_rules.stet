@@ -42,6 +42,21 @@ spec fn asks_for_all(
   }
 }
 
+spec fn accounts_for_sheet(rows: [List<Text>], shot: Shot, version: Version) -> Bool {
+  plan = shot.plan else return true
+  every layer: Text {
+    if asked_of(plan, shot.versions, layer) is some(need) and not shot.choices.excused.has(layer) {
+      every frame: Int {
+        if need.frames.has(frame) and not version.is_filled(layer, frame) {
+          any row in rows {
+            is_about(row, shot, version, layer) and expands_to(row[3], frame)
+          }
+        }
+      }
+    }
+  }
+}
+
 spec fn is_render_row(row: [Text], shot: Shot, version: Version, with_suspects: Bool) -> Bool {
   any layer, need in shot.required.layers {
     is_about(row, shot, version, layer) and row[3].size > 0 and every frame: Int {

@@ -3,7 +3,7 @@ import printf
 import ./catalog { Catalog }
 import ./ranges { FrameSet, expands_to }
 import ./sequence { has_nonempty_file, is_suspect }
-import ./shots { Shot, Version, has_frame, no_version }
+import ./shots { Shot, Version, asked_of, has_frame, no_version }
 
 part report_rules, proofs/reports
 
@@ -66,6 +66,11 @@ pub fn to_render(shots: [Frozen<Shot>], version: Size, with_suspects: Bool) -> R
       and asks_for_all(result.rows, shot, chosen, with_suspects)
   }
 
+  // Whatever the sheet asks of a layer that isn't excused is a nonempty file, or is in a row.
+  claim every shot in shots {
+    shot.versions.get(version) is some(chosen) and accounts_for_sheet(result.rows, shot, chosen)
+  }
+
   // Every row has just the frames that its layer needs.
   claim every row in result.rows {
     any shot in shots {
@@ -93,14 +98,20 @@ fn rows_to_render(shot: Shot, version: Version, with_suspects: Bool) -> List<Lis
 
   var rows = List<List<Text>>()
   for layer, need in shot.required.layers {
-    frames = ranges_to_render(version, layer, need.frames, with_suspects)
+    frames = ranges_to_render(shot, version, layer, need.frames, with_suspects)
     if not frames.is_empty() { rows.push([shot.name, version.label, layer, frames]) }
   }
 
   rows
 }
 
-fn ranges_to_render(version: Version, layer: Str, required: FrameSet, with_suspects: Bool) -> Text {
+fn ranges_to_render(
+  shot: Shot,
+  version: Version,
+  layer: Str,
+  required: FrameSet,
+  with_suspects: Bool,
+) -> Text {
   // Rendering what's printed leaves no hole.
   claim every frame: Int {
     if is_gap(version, layer, required, frame) { expands_to(result, frame) }
@@ -116,10 +127,10 @@ fn ranges_to_render(version: Version, layer: Str, required: FrameSet, with_suspe
   }
 
   if with_suspects and version.layers.get(layer) is some(found) {
-    return found.gaps_and_suspects(required).text()
+    return shot.ranges(found.gaps_and_suspects(required))
   }
 
-  version.gaps(layer, required).text()
+  shot.ranges(version.gaps(layer, required))
 }
 
 pub fn newest_complete(shots: [Frozen<Shot>]) -> Report {
@@ -129,7 +140,7 @@ pub fn newest_complete(shots: [Frozen<Shot>]) -> Report {
   var rows = List<List<Text>>()
   for shot in shots {
     label = shot.newest_complete().map(at => shot.versions[at].label) else no_version
-    rows.push([shot.name, label, shot.required.frames.text()])
+    rows.push([shot.name, label, shot.ranges(shot.required.frames)])
   }
 
   Report { title: "Newest complete version", rows, warning: one_frame_warning(shots) }
@@ -171,12 +182,12 @@ fn stretch_rows(shot: Shot) -> List<List<Text>> {
     }
 
     if not frames.is_empty() {
-      rows.push([shot.name, shot.versions[at].label, frames.text()])
+      rows.push([shot.name, shot.versions[at].label, shot.ranges(frames)])
     }
   }
 
   if not supply.unsupplied.is_empty() {
-    rows.push([shot.name, no_version, supply.unsupplied.text()])
+    rows.push([shot.name, no_version, shot.ranges(supply.unsupplied)])
   }
 
   rows

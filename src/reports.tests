@@ -1,6 +1,7 @@
 import ./patterns { Pattern }
 import ./samples
 import ./scan
+import ./sheet
 
 fn shots_in(listing: scan.Listing, pattern: Str? = none) -> List<Frozen<Shot>> {
   given = pattern.map(text => Pattern.read(text) else panic("not a pattern"))
@@ -101,6 +102,70 @@ test "two shots in folders that differ only in their version stay apart" {
     samples.sequences(["render_v1/sh010_v1.#.exr"], without_1004: ["render_v2/sh020_v2.#.exr"])
   expect newest_complete(shots_in(listing)).lines()
     == ["render_v1/sh010 v1 1001-1010", "render_v2/sh020 none 1001-1010"]
+}
+
+fn on_sheet(listing: scan.Listing, text: Str) -> List<Frozen<Shot>> {
+  catalog.fold(listing, none, sheet.parse(text), _ => shots.Choices {}).shots
+}
+
+fn gap_lines(all: [Frozen<Shot>]) -> List<Text> { to_render(all, 0, with_suspects: false).lines() }
+
+test "the sheet shows a render that died or never started, and no gap for a trim" {
+  all = on_sheet(samples.short_night(), samples.short_night_sheet)
+  expect gap_lines(all) == ["sh010 v1 main 1006-1010", "sh030 - main 1001-1004"]
+  expect newest_complete(all).lines()
+    == ["sh010 none 1001-1010", "sh020 v2 1003-1008", "sh030 none 1001-1004", "sh090 v1 1001-1010"]
+}
+
+test "each layer needs its own row's frames, and a blank one stands for the rest" {
+  listing = samples.sequences(["sh010_beauty_v1.#.exr"], without_1004: ["sh010_depth_v1.#.exr"])
+  text = "shot,layer,frames\nsh010,beauty,1001-1010\nsh010,matte,\"1001-1003,1008\""
+  expect gap_lines(on_sheet(listing, text)) == ["sh010 v1 matte 1001-1003,1008"]
+  expect stretches(on_sheet(listing, text)).lines()
+    == ["sh010 v1 1004-1007,1009-1010", "sh010 none 1001-1003,1008"]
+  expect gap_lines(on_sheet(listing, text.replace("beauty", "")))
+    == ["sh010 v1 depth 1004", "sh010 v1 matte 1001-1003,1008"]
+}
+
+test "a blank layer stands for nothing if main and all the others are named" {
+  all = on_sheet(scan.Listing {}, "shot,layer,frames\na,,1-9\na,main,1-2")
+  expect gap_lines(all) == ["a - main 1-2"]
+}
+
+test "only a shot whose rows use a step prints one, and frames between steps don't count" {
+  all = on_sheet(samples.on_twos(), samples.on_twos_sheet)
+  expect to_render(all, 0, with_suspects: each(false, true)).lines() == [
+    "sh010 v1 main 1003-1007x2,1013,1017-1021x2",
+    "sh020 - main -9--1x4,3-4",
+    "sh030 - main 1,3,5",
+  ]
+  expect newest_complete(all).lines()[0] == "sh010 none 1001-1021x2"
+}
+
+test "a version without its hold supplies nothing" {
+  all = on_sheet(samples.held_background(), samples.held_background_sheet)
+  expect gap_lines(all) == ["sh010 v3 bg 1"]
+  expect newest_complete(all).lines() == ["sh010 v1 1001-1010"]
+  expect stretches(all).lines() == ["sh010 v2 1001-1003,1005-1010", "sh010 v1 1004"]
+
+  alone = on_sheet(samples.listing_of(["sh010_bg_v1.0001.exr"]), samples.held_background_sheet)
+  expect gap_lines(alone) == ["sh010 v1 main 1001-1010"]
+}
+
+test "a due version with no file is listed as it's written, in its place by number" {
+  listing = samples.sequences(["sh010_v003.#.exr", "sh020_v004.#.exr"])
+  all = on_sheet(listing, "shot,frames,version\nsh010,1001-1010,v4\nsh020,1001-1010,v4")
+  expect gap_lines(all) == ["sh010 v4 main 1001-1010"]
+  expect newest_complete(all).lines() == ["sh010 v003 1001-1010", "sh020 v004 1001-1010"]
+
+  others = on_sheet(listing, "shot,frames,version\nsh010,1001-1010,V02\nsh030,1,v7")
+  expect others.map(shot => shot.versions.map(version => version.label).join(" "))
+    == ["v003 V02", "v004", "v7"]
+}
+
+test "a huge range on the sheet is as cheap as any" {
+  expect gap_lines(on_sheet(scan.Listing {}, "shot,frames\nsh010,1-999999999999"))
+    == ["sh010 - main 1-999999999999"]
 }
 
 // The rest compares the whole way from names to reports with a model that looks at one file at a

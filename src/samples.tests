@@ -51,3 +51,39 @@ pub fn overnight() -> Listing {
 
   listing
 }
+
+// sh010 died halfway, sh020 was trimmed in its v2, sh030 never started, and sh090 isn't on the
+// sheet.
+pub fn short_night() -> Listing {
+  var listing = sequences(["sh020_v1.#.exr", "sh090_v1.#.exr"])
+  for frame in 1001..=1005 { listing.files += listing_of(["sh010_v1.{frame}.exr"]).files }
+  for frame in 1003..=1008 { listing.files += listing_of(["sh020_v2.{frame}.exr"]).files }
+  listing
+}
+
+pub const short_night_sheet = "shot,frames\nsh010,1001-1010\nsh030,1001-1004\nsh020,1003-1008\n"
+
+fn sized(path: Str, size: Int) -> File { File { path, size, modified: Moment.epoch() } }
+
+// The empty 1002 and the small 1010 are between sh010's steps.
+pub fn on_twos() -> Listing {
+  sizes = [(1001, 1000), (1002, 0), (1009, 1000), (1010, 10), (1011, 1000), (1015, 1000)]
+  Listing { files: sizes.map(((frame, size)) => sized("sh010_v1.{frame}.exr", size)) }
+}
+
+pub const on_twos_sheet = "shot,frames\nsh010,1001-1022x2\nsh020,\"3-4,-9-3x4\"\nsh030,\"1,3,5\"\n"
+
+// v2's beauty lacks 1004, and v3's held background is empty.
+pub fn held_background() -> Listing {
+  var listing = sequences(
+    [
+      "sh010_beauty_v1.#.exr", "sh010_beauty_v3.#.exr", "sh010_bg_v1.0001.exr",
+      "sh010_bg_v2.0001.exr",
+    ],
+    without_1004: ["sh010_beauty_v2.#.exr"],
+  )
+  listing.files.push(sized("sh010_bg_v3.0001.exr", 0))
+  listing
+}
+
+pub const held_background_sheet = "shot,layer,frames\nsh010,,1001-1010\nsh010,bg,hold 1\n"

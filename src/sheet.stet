@@ -15,6 +15,9 @@ pub data Plan {
   uses_step: Bool = false,
 }
 
+// `layer` has to be one of the shot's.
+pub fn Plan.need_of(self, layer: Str) -> Need? { @named.get(layer) else @others }
+
 // The keys are the shots' names.
 pub type Sheet = Map<Text, Plan>
 

@@ -1,23 +1,29 @@
 // A shot's versions: what they need to be complete, and which can supply each frame.
+import ./naming { main_layer }
 import ./numbering { VersionNumber }
 import ./ranges { FrameSet, Span }
 import ./requirements { Need, Requirement }
 import ./sequence { Fault, Sequence, has_file, has_nonempty_file }
+import ./sheet { Plan }
 
+// One that never started has no layers.
 pub data Version { number: VersionNumber, label: Text, layers: Map<Text, Sequence> }
 
 // Stands in for a label, where no version will do.
 pub const no_version = "none"
 
-// What the user has said about a shot. Without a range, one is guessed from the files.
+// What the user has said about a shot. Without a range, one is guessed from the files. The sheet
+// outranks both.
 pub data Choices { range: Span? = none, excused: Set<Text> = Set() }
 
 pub type Shot {
   pub readonly name: Text,
   pub readonly versions: List<Version>,
-  // Every layer that any version has, whether or not it's excused.
+  // Every layer that any version has or the sheet asks for, whether or not it's required.
   pub readonly layers: List<Text>,
   pub readonly choices: Choices,
+  // The sheet's rows, if the shot is on it.
+  pub readonly plan: Plan?,
   pub readonly required: Requirement,
 }
   // The newest version comes first.
@@ -25,26 +31,68 @@ pub type Shot {
     every j in i + 1..@versions.size { not (@versions[i].number < @versions[j].number) }
   }
 
-  // A layer that one version has is asked of them all, unless the user has excused it.
-  claim every version in @versions {
-    every layer, _ in version.layers { @choices.excused.has(layer) or @required.layers.has(layer) }
-  }
-
-  // No other layer is asked for.
-  claim every layer, _ in @required.layers {
-    not @choices.excused.has(layer) and any version in @versions { version.layers.has(layer) }
-  }
-
-  // Each layer needs the whole range.
-  claim every _, need in @required.layers {
-    not need.is_hold and every frame: Int { need.frames.has(frame) == @required.extent.has(frame) }
-  }
-
-  claim if @choices.range is some(range) {
-    @required.extent == range
+  claim if @plan is some(plan) {
+    lists_due(@versions, plan) and follows_plan(@required, plan, @versions, @choices.excused)
   } else {
-    is_full_range(@versions, @choices.excused, @required.extent)
+    follows_files(@required, @versions, @choices)
   }
+
+pub spec fn lists_due(versions: [Version], plan: Plan) -> Bool {
+  due = plan.due else return true
+  any version in versions { version.number == due.number }
+}
+
+spec fn has_layer(versions: [Version], layer: Text) -> Bool {
+  any version in versions { version.layers.has(layer) }
+}
+
+spec fn names_every_layer(plan: Plan, versions: [Version]) -> Bool {
+  every version in versions {
+    every layer, _ in version.layers { plan.named.has(layer) }
+  }
+}
+
+// What the sheet asks of a layer. A blank one stands for each that has files and that no row names,
+// or failing that, for main.
+pub spec fn asked_of(plan: Plan, versions: [Version], layer: Text) -> Need? {
+  if plan.named.get(layer) is some(need) { return need }
+  is_meant = has_layer(versions, layer) or (layer == "main" and names_every_layer(plan, versions))
+  if is_meant { plan.others } else { none }
+}
+
+// Just what the sheet asks is required, unless the user has excused it.
+spec fn follows_plan(
+  required: Requirement,
+  plan: Plan,
+  versions: [Version],
+  excused: Set<Text>,
+) -> Bool {
+  every layer: Text {
+    if excused.has(layer) {
+      not required.layers.has(layer)
+    } else {
+      required.layers.get(layer) == asked_of(plan, versions, layer)
+    }
+  }
+}
+
+// A layer that one version has is asked of them all, unless the user has excused it, and no other
+// is. Each needs the whole range.
+spec fn follows_files(required: Requirement, versions: [Version], choices: Choices) -> Bool {
+  has_range = if choices.range is some(range) {
+    required.extent == range
+  } else {
+    is_full_range(versions, choices.excused, required.extent)
+  }
+
+  has_range
+    and every layer: Text {
+      required.layers.has(layer) == (has_layer(versions, layer) and not choices.excused.has(layer))
+    }
+    and every _, need in required.layers {
+      not need.is_hold and every frame: Int { need.frames.has(frame) == required.extent.has(frame) }
+    }
+}
 
 // The range holds every file of a layer that isn't excused, and has such a file at each end.
 spec fn is_full_range(versions: [Version], excused: Set<Text>, range: Span) -> Bool {
@@ -61,29 +109,82 @@ spec fn is_rendered(versions: [Version], excused: Set<Text>, frame: Int) -> Bool
   }
 }
 
-// Returns none if that leaves no layer to require, since any version would then be complete.
-pub fn Shot.of(name: Str, found: [Version], take choices: Choices) -> Shot? {
-  claim if result is some(shot) {
-    shot.name == name and is_permutation(shot.versions, found) and identical(shot.choices, choices)
+// The version with no file that the sheet adds to those `found`, if it calls for one.
+pub fn unstarted_version(found: [Version], plan: Plan) -> Version? {
+  due = plan.due else {
+    if not found.is_empty() { return none }
+    return Version { number: VersionNumber {}, label: "-", layers: Map() }
   }
 
-  claim (result is none) == every version in found {
-    every layer, _ in version.layers { choices.excused.has(layer) }
+  if found.any(version => version.number == due.number) { return none }
+  Version { number: due.number, label: due.label, layers: Map() }
+}
+
+// Returns none if that leaves no layer to require, since any version would then be complete.
+pub fn Shot.of(
+  name: Str,
+  found: [Version],
+  take choices: Choices,
+  take plan: Plan? = none,
+) -> Shot? {
+  proved require if plan is some(rows) { lists_due(found, rows) }
+  claim if result is some(shot) {
+    shot.name == name
+      and is_permutation(shot.versions, found)
+      and identical(shot.choices, choices)
+      and identical(shot.plan, plan)
   }
+
+  claim (result is none)
+    == if plan is some(rows) {
+      every layer: Text {
+        asked_of(rows, found, layer) is none or choices.excused.has(layer)
+      }
+    } else {
+      every version in found {
+        every layer, _ in version.layers { choices.excused.has(layer) }
+      }
+    }
 
   versions = newest_first(found)
-  layers = layer_names(versions)
-  required_layers = layers.filter(layer => not choices.excused.has(layer))
-  if required_layers.is_empty() { return none }
-
-  need = Need.of_span(choices.range else guess_range(versions, choices.excused))
-  Shot {
-    name,
-    versions,
-    layers,
-    choices,
-    required: Requirement.of(Map.of(required_layers, layer => (layer, need))),
+  layers = layer_names(versions, plan)
+  kept = layers.filter(layer => not choices.excused.has(layer))
+  required = try if plan is some(rows) {
+    require_plan(kept, rows)
+  } else {
+    require_range(kept, versions, choices)
   }
+
+  Shot { name, versions, layers, choices, plan, required }
+}
+
+fn require_plan(layers: [Text], plan: Plan) -> Requirement? {
+  var needs = Map<Text, Need>()
+  for layer in layers {
+    if plan.need_of(layer) is some(need) { needs[layer] = need }
+  }
+
+  if needs.is_empty() { none } else { Requirement.of(needs) }
+}
+
+fn require_range(layers: [Text], versions: [Version], choices: Choices) -> Requirement? {
+  if layers.is_empty() { return none }
+  need = Need.of_span(choices.range else guess_range(versions, choices.excused))
+  Requirement.of(Map.of(layers, layer => (layer, need)))
+}
+
+// The frames that one of `layers` needs, or would if it weren't excused. Returns none if the shot
+// is on the sheet and the layer isn't.
+pub fn Shot.frames_of(self, layer: Str) -> FrameSet? {
+  plan = @plan else return @required.frames
+  (try plan.need_of(layer)).frames.value
+}
+
+// Writes some of the shot's frames, with steps only if its rows use one.
+pub fn Shot.ranges(self, frames: FrameSet) -> Text {
+  claim every frame: Int { ranges.expands_to(result, frame) == frames.has(frame) }
+
+  frames.text(with_steps: @plan is some(plan) and plan.uses_step)
 }
 
 fn newest_first(versions: [Version]) -> List<Version> {
@@ -95,27 +196,38 @@ fn newest_first(versions: [Version]) -> List<Version> {
   versions.sorted_by(version => version.number).reversed()
 }
 
-fn layer_names(versions: [Version]) -> List<Text> {
-  claim every version in versions {
-    every layer, _ in version.layers { result.has(layer) }
+fn layer_names(versions: [Version], plan: Plan?) -> List<Text> {
+  claim every layer: Text {
+    result.has(layer)
+      == (has_layer(versions, layer)
+        or (plan is some(rows) and asked_of(rows, versions, layer) is not none))
   }
 
-  claim every layer in result {
-    any version in versions { version.layers.has(layer) }
-  }
-
-  var names = Set<Text>()
-  for at, version in versions {
-    invariant every done in versions[..at] {
-      every layer, _ in done.layers { names.has(layer) }
+  var names = rendered_layers(versions)
+  if plan is some(rows) {
+    if rows.others is not none and names.all(layer => rows.named.has(layer)) {
+      names.add(main_layer)
     }
 
-    for layer, _ in version.layers { names.add(layer) }
+    names.extend(rows.named.keys())
   }
 
   var sorted = names.keys()
   sorted.sort_by(layer => numbering.natural_key(layer))
   sorted
+}
+
+fn rendered_layers(versions: [Version]) -> Set<Text> {
+  claim every layer: Text { result.has(layer) == has_layer(versions, layer) }
+
+  var names = Set<Text>()
+  for at, version in versions {
+    invariant every layer: Text { names.has(layer) == has_layer(versions[..at], layer) }
+
+    for layer, _ in version.layers { names.add(layer) }
+  }
+
+  names
 }
 
 fn guess_range(versions: [Version], excused: Set<Text>) -> Span {
@@ -256,15 +368,20 @@ pub fn Version.suspect_count(self, required: Requirement) -> Int {
   count
 }
 
+pub fn Shot.is_guessed(self) -> Bool { @plan is none and @choices.range is none }
+
 // Its range was guessed, and is a single frame. Its render may have died, or its names be misread.
 pub fn Shot.has_one_frame_only(self) -> Bool {
-  @choices.range is none and @required.extent.first == @required.extent.last
+  @is_guessed() and @required.extent.first == @required.extent.last
 }
 
 // Its range is in doubt, or its newest version is incomplete or has suspect files.
 pub fn Shot.is_troubled(self) -> Bool {
-  claim result or has_every_frame(@versions[0], @required)
-  claim result or @choices.range is not none or @required.extent.first < @required.extent.last
+  claim result or (has_every_frame(@versions[0], @required) and @versions[0].layers.size > 0)
+  claim result
+    or @plan is not none
+    or @choices.range is not none
+    or @required.extent.first < @required.extent.last
 
   newest = @versions[0]
   @has_one_frame_only() or not newest.is_complete(@required) or newest.suspect_count(@required) > 0
