@@ -5,17 +5,20 @@ import ./patterns { Pattern }
 import ./ranges { Span }
 import ./reports { Report }
 import ./scan { Listing }
+import ./sheet { Sheet }
 import ./shots { Choices, Shot }
 
 // A shot passes if each word is in its name, or in one of its versions' or layers'.
 pub data Filter { words: Text = "", only_troubled: Bool = false }
 
-// These come from the command line, and hold for every shot.
+// These come from the command line, and hold for every shot. The sheet outranks the range.
 pub data Settings { range: Span? = none, pattern: Pattern? = none }
 
 // The state is copied at every key, so what's large in it is Frozen.
 pub type App {
   settings: Settings,
+  listing: Frozen<Listing>,
+  pub readonly sheet: Frozen<Sheet>? = none,
   pub readonly catalog: Frozen<Catalog>,
   pub readonly filter: Filter = Filter {},
   // The positions in the catalog of the shots that pass the filter.
@@ -36,19 +39,29 @@ pub type App {
   pub output_warning: Text? = none,
 }
 
-pub fn App.new(listing: Listing, take settings: Settings = Settings {}) -> App {
-  var app = App { settings, catalog: Frozen.of(Catalog {}) }
-  app.load(listing)
+pub fn App.new(
+  take listing: Listing,
+  take settings: Settings = Settings {},
+  take sheet: Sheet? = none,
+) -> App {
+  var app = App { settings, listing: Frozen.of(Listing {}), catalog: Frozen.of(Catalog {}) }
+  app.load(listing, sheet)
   app
 }
 
-// Takes in a new scan. The filter, the selection and each shot's choices are kept.
-pub fn App.load(edit self, listing: Listing) {
+// Takes in a new scan and a new sheet. Where either is none, the earlier one stays. The filter, the
+// selection and each shot's choices are kept.
+pub fn App.load(edit self, take listing: Listing?, take sheet: Sheet? = none) {
+  if listing is none and sheet is none { return }
+  if take listing is some(scanned) { @listing = Frozen.of(scanned) }
+  if take sheet is some(plans) { @sheet = Frozen.of(plans) }
+
   before = @selected_shot()
   chosen = Map.of(@catalog.shots, shot => (shot.name, shot.choices))
   usual = Choices { range: @settings.range }
+  plans = @sheet else Frozen.of<Sheet>(Map())
   @catalog =
-    Frozen.of(catalog.fold(listing, @settings.pattern, name => chosen.get(name) else usual))
+    Frozen.of(catalog.fold(@listing, @settings.pattern, plans, name => chosen.get(name) else usual))
   @apply_filter(before)
 
   @is_open = @is_open and @selected_shot()?.name == before?.name
@@ -87,6 +100,15 @@ pub fn App.version_in_view(self) -> Size {
 
 pub fn App.show(edit self, take report: Report) { @report = Frozen.of(report) }
 
+pub fn App.ask_for_range(edit self) {
+  shot = @open_shot() else panic("only an open shot asks for a range")
+  if shot.plan is none {
+    @typed_range = ""
+  } else {
+    @notice = "To change this shot's frames, edit the sheet and press r."
+  }
+}
+
 // Sets the open shot's required frames. A blank range goes back to the guess.
 pub fn App.enter_range(edit self, typed: Str) {
   shot = @open_shot() else panic("only an open shot asks for a range")
@@ -108,6 +130,11 @@ pub fn App.toggle_layer(edit self) {
     return
   }
 
+  if shot.frames_of(layer) is none {
+    @notice = "To require this layer, edit the sheet and press r."
+    return
+  }
+
   var choices = shot.choices
   if choices.excused.has(layer) {
     choices.excused.swap_remove(layer)
@@ -119,7 +146,7 @@ pub fn App.toggle_layer(edit self) {
 }
 
 fn App.choose(edit self, shot: Shot, take choices: Choices) {
-  changed = Shot.of(shot.name, shot.versions, choices) else {
+  changed = Shot.of(shot.name, shot.versions, choices, shot.plan) else {
     @notice = "At least one layer has to be required."
     return
   }

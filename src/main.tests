@@ -169,3 +169,98 @@ test "--range ends the warning, even if it's of one frame" {
   Stdin.after(1s, "n\r")
   expect main() == 0 and Stdout.out.ends_with("sh060\tv1\t1001\n") and Log.lines.is_empty()
 }
+
+fn use_sheet(text: Str, file: Str = "sheet.csv") {
+  for render in samples.short_night().files { Fs.write_file("night/{render.path}", "pixels") }
+  Fs.write_file(file, text)
+  Env.arguments = ["night", "--sheet", file]
+}
+
+test "--sheet reveals what died or never started, and no file is changed" {
+  run_as_written()
+  use_sheet(samples.short_night_sheet)
+  before = copy Fs.files
+  Stdin.after(1s, "p\r")
+  expect main() == 0 and Log.lines.is_empty() and Fs.files == before
+  expect Stdout.out.ends_with("sh010\tv1\tmain\t1006-1010\nsh030\t-\tmain\t1001-1004\n")
+}
+
+test "a bad row is refused before any screen" {
+  row = each(
+    "sh010,beauty,11-20,",
+    "sh010,depth,1-10,v3",
+    ",depth,1-10,",
+    "sh020,,,",
+    "sh020,,1-10x0,",
+    "sh020,,hold 1-2,",
+    "sh020,,1-200001x2,",
+    "sh020,,1-10,final",
+  )
+  use_sheet("shot,layer,frames,version\nsh010,beauty,1-10,v2\n{row}\n")
+  expect main() == 1 and Stdout.out.is_empty() and Log.lines[0].contains("row 3: ")
+}
+
+test "a sheet that's missing, a folder or not text is refused" {
+  Fs.files["latin.csv"] = concat(["shot,frames\ncaf", [0xe9], ",1"])
+  Env.arguments = ["renders", "--sheet", each("nowhere.csv", "renders", "latin.csv")]
+  expect main() == 1 and Stdout.out.is_empty() and Log.lines[0].contains("can't be read")
+}
+
+test "a good sheet with an image's name is refused" {
+  use_sheet(samples.short_night_sheet, "sh010_v1.1001.EXR")
+  expect main() == 1 and Stdout.out.is_empty() and Log.lines[0].contains("image's extension")
+}
+
+// Runs main, and calls `change` after 1 s with 0, after 3 s with 1, and so on.
+fn run_with_changes<E>(count: Size, change: fn(Size) fails E) {
+  tasks.all(
+    () => { expect main() == 0 },
+    () => for at in 0..count {
+      _ = tasks.sleep(if at == 0 { 1s } else { 2s })
+      change(at)
+    },
+  )
+}
+
+test "r rereads the sheet, and keeps the earlier one if that fails" {
+  run_as_written()
+  use_sheet(samples.short_night_sheet)
+  Stdin.after(2s, "r")
+  Stdin.after(4s, "r")
+  Stdin.after(6s, "n\r")
+  run_with_changes(3, at => {
+    screen = last_screen().words().list().join(" ")
+    expect screen.contains("sh010 1001-1005 v1 v1 complete") == (at > 0)
+    expect screen.contains("row 2: the frames run backward") == (at == 2)
+    frames = if at == 0 { "1001-1005" } else { "1005-1001" }
+    Fs.write_file("sheet.csv", samples.short_night_sheet.replace("1001-1010", frames))
+  })
+
+  expect Stdout.out.contains("sh010\tv1\t1001-1005\n")
+}
+
+test "a bad sheet doesn't stop r from scanning" {
+  run_as_written()
+  use_sheet("shot,frames\nsh010,1001-1007\nsh020,1003-1008")
+  Stdin.after(2s, "rp\r")
+  run_with_changes(1, _ => {
+    Fs.write_file("sheet.csv", "")
+    Fs.write_file("night/sh010_v1.1006.exr", "pixels")
+  })
+
+  expect Stdout.out.ends_with("sh010\tv1\tmain\t1007\n")
+}
+
+test "a failed scan doesn't stop r from rereading the sheet" {
+  run_as_written()
+  use_sheet("shot,frames\nsh010,1001-1007\nsh020,1003-1008")
+  Stdin.after(2s, "r")
+  Stdin.after(3s, "p\r")
+  run_with_changes(1, _ => {
+    Fs.write_file("sheet.csv", "shot,frames\nsh010,1001-1008\nsh020,1003-1008")
+    file_details.chmod("night", 0)
+  })
+
+  expect Stdout.out.contains("still the earlier scan")
+  expect Stdout.out.ends_with("sh010\tv1\tmain\t1006-1008\n")
+}

@@ -62,6 +62,10 @@ data Word { gap: Text, text: Text, is_after_version: Bool = false, is_layer: Boo
 // A folder's name, or the file's without its frame number.
 data Level { words: List<Word>, version: (VersionNumber, Text)? }
 
+pub fn is_image(path: Str) -> Bool {
+  path.cut_last('.').1 is some(extension) and image_extensions.has(extension.lower_ascii())
+}
+
 // Returns an image's path without its extension, and that extension.
 pub fn cut_extension(path: Str) -> (Str, Str) {
   (rest, some(extension)) = path.cut_last('.') else fail NotAFrame.not_an_image

@@ -53,7 +53,7 @@ pub fn has_step(frames: Str) -> Bool { frames.has('x') }
 
 pub type Requirement {
   pub readonly layers: Map<Text, Need>,
-  pub readonly frames: FrameSet,
+  pub readonly frames: Frozen<FrameSet>,
   pub readonly extent: Span,
 }
   claim @layers.size > 0
@@ -80,8 +80,17 @@ pub fn Requirement.of(take layers: Map<Text, Need>) -> Requirement {
   claim identical(result.layers, layers)
 
   is_still = layers.all((_, need) => need.is_hold)
-  counted = layers.values().filter(need => is_still or not need.is_hold)
-  frames = FrameSet.of_spans(counted.flat_map(need => copy need.frames.spans))
+  frames = all_frames(layers.values().filter(need => is_still or not need.is_hold))
   extent = frames.extent() else panic("a layer needs a frame")
   Requirement { layers, frames, extent }
+}
+
+fn all_frames(needs: [Need]) -> Frozen<FrameSet> {
+  claim every frame: Int {
+    result.has(frame) == any need in needs { need.frames.has(frame) }
+  }
+
+  // Most shots' layers need the same frames, and stepped ones are worth sharing.
+  if needs.all(need => need.frames == needs[0].frames) { return needs[0].frames }
+  Frozen.of(FrameSet.of_spans(needs.flat_map(need => copy need.frames.spans)))
 }

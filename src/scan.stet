@@ -1,4 +1,4 @@
-// Lists the names, sizes and dates below a folder. No other module touches the disk.
+// Lists the names, sizes and dates below a folder. It opens no file.
 import io
 
 // `path` starts below the folder that was scanned.

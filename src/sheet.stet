@@ -1,6 +1,8 @@
 // The shot sheet, which says what was meant to be rendered.
 import csv
+import io
 import unicode
+import ./naming
 import ./numbering { VersionNumber }
 import ./requirements { Need }
 
@@ -33,6 +35,13 @@ data Record { number: Int, fields: List<Text> }
 data Columns { count: Size, shot: Size, frames: Size, layer: Size?, version: Size? }
 
 data Row { number: Int, shot: Text, layer: Text?, need: Need, due: Due?, uses_step: Bool }
+
+pub fn read(file: Path) -> Sheet {
+  // A slip on the command line mustn't open a render.
+  if naming.is_image(file.display()) { fail Refusal { reason: "it has an image's extension" } }
+  text = io.read_text(file) catch e { fail Refusal { reason: "it can't be read: {e.reason}" } }
+  parse(text)
+}
 
 pub fn parse(text: Str) -> Sheet {
   records = nonblank_records(text)

@@ -1,7 +1,6 @@
 // The first screen: a row for each shot, about its newest version.
 part of view
 
-const range_width = 10
 const min_width = 8
 const verdict_width = 15
 
@@ -20,6 +19,9 @@ fn shot_list(edit app: App) {
     longest_label =
       app.catalog.shots.filter_map(shot => shot.versions.last()?.label.size).max() else 0
     label_width = max(longest_label, min_width)
+
+    // There's room for 1001-1100, or with a sheet, for 1001-1100x2 or 1001-1003,1008.
+    range_width = if app.sheet is none { 10 } else { 14 }
     ui.row(gap: 1, style: muted, () => {
       ui.label("Shot", width: :fixed(name_width))
       ui.label("Frames", width: :fixed(range_width))
@@ -38,7 +40,7 @@ fn shot_list(edit app: App) {
     }
 
     app.selected = ui.list("shots", app.shown.size, app.selected, takes_focus: false, row => {
-      shot_row(app.shot_at(row), row == app.selected, name_width, label_width)
+      shot_row(app, row, name_width, range_width, label_width)
     })
   })
 }
@@ -83,15 +85,20 @@ fn filter_line(edit app: App) {
   if filter != app.filter { app.set_filter(filter) }
 }
 
-fn shot_row(shot: Shot, is_selected: Bool, name_width: Size, label_width: Size) {
+fn shot_row(app: App, row: Size, name_width: Size, range_width: Size, label_width: Size) {
+  shot = app.shot_at(row)
   newest = shot.versions[0]
   ui.row(gap: 1, () => {
     // Shots in one folder differ at the ends of their names.
-    row_name(unicode.truncate_start(shot.name, name_width), is_selected, name_width)
-    ui.label(shot.required.frames.text(), width: :fixed(range_width))
+    row_name(unicode.truncate_start(shot.name, name_width), row == app.selected, name_width)
+    ui.label(shot.ranges(shot.required.frames), width: :fixed(range_width))
     ui.styled_text([newest_complete(shot)], wraps: false, width: :fixed(label_width))
     ui.label(newest.label, width: :fixed(label_width))
-    ui.styled_text([newest_verdict(shot)], wraps: false, width: :fixed(verdict_width))
+    ui.styled_text(
+      [newest_verdict(shot, has_sheet: app.sheet is not none)],
+      wraps: false,
+      width: :fixed(verdict_width),
+    )
     ui.canvas(height: :fixed(1), (edit frame) => {
       frame.put_row(
         0,
@@ -102,18 +109,22 @@ fn shot_row(shot: Shot, is_selected: Bool, name_width: Size, label_width: Size) 
   })
 }
 
-fn newest_verdict(shot: Shot) -> Run {
+fn newest_verdict(shot: Shot, has_sheet: Bool) -> Run {
   claim if result.text == "complete" {
     has_every_frame(shot.versions[0], shot.required)
-      and (shot.choices.range is not none or shot.required.extent.first < shot.required.extent.last)
+      and (shot.plan is not none or not has_sheet)
+      and (shot.plan is not none
+        or shot.choices.range is not none
+        or shot.required.extent.first < shot.required.extent.last)
   }
 
-  claim result.text.ends_with(" to render") == not has_every_frame(shot.versions[0], shot.required)
+  claim (result.text == "not started") == (shot.versions[0].layers.size == 0)
+  claim (result.text.ends_with(" to render") or result.text == "not started")
+    == not has_every_frame(shot.versions[0], shot.required)
 
+  if shot.versions[0].layers.is_empty() { return Run { text: "not started", style: bad } }
   usual = verdict(shot.versions[0], shot.required)
-  if usual.text == "complete" and shot.has_one_frame_only() {
-    return Run { text: "one frame only", style: doubtful }
-  }
-
-  usual
+  if usual.text != "complete" { return usual }
+  if shot.has_one_frame_only() { return Run { text: "one frame only", style: doubtful } }
+  if has_sheet and shot.plan is none { Run { text: off_sheet, style: doubtful } } else { usual }
 }

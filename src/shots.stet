@@ -175,9 +175,9 @@ fn require_range(layers: [Text], versions: [Version], choices: Choices) -> Requi
 
 // The frames that one of `layers` needs, or would if it weren't excused. Returns none if the shot
 // is on the sheet and the layer isn't.
-pub fn Shot.frames_of(self, layer: Str) -> FrameSet? {
+pub fn Shot.frames_of(self, layer: Str) -> Frozen<FrameSet>? {
   plan = @plan else return @required.frames
-  (try plan.need_of(layer)).frames.value
+  (try plan.need_of(layer)).frames
 }
 
 // Writes some of the shot's frames, with steps only if its rows use one.
@@ -404,7 +404,7 @@ pub fn Shot.supply(self) -> Supply {
     result.unsupplied.has(frame) == @is_unsupplied_by(@versions.size, frame)
   }
 
-  var by_version = List<FrameSet>(), unsupplied = copy @required.frames
+  var by_version = List<FrameSet>(), unsupplied = copy @required.frames.value
   for done, version in @versions {
     invariant by_version.size == done
 

@@ -24,6 +24,8 @@ const good = Style { color: :green }
 const doubtful = Style { color: :yellow }
 const bad = Style { color: :red }
 
+const off_sheet = "not on sheet"
+
 // This runs again after every key, so the state only changes inside a handler.
 pub fn show(edit app: App) {
   ui.intercept_keys(_ => {

@@ -1,6 +1,8 @@
 // A Session runs the view with no terminal.
 import ./app { Settings }
 import ./samples
+import ./scan { Listing }
+import ./sheet
 
 const down = "\x1b[B"
 const escape = "\x1b"
@@ -197,4 +199,108 @@ test "a shot that's given a range of one frame is finished" {
   var app = App.new(samples.listing_of(["sh060_v1.1001.exr"]), Settings { range })
   expect type_into(edit app, []).contains("sh060 1001 v1 v1 complete")
   expect type_into(edit app, ["!"]).contains("No shot passes the filter.")
+}
+
+fn with_sheet(listing: Listing, text: Str, range: ranges.Span? = none) -> App {
+  App.new(listing, Settings { range }, sheet.parse(text))
+}
+
+fn screen_of(take app: App, groups: [Str]) -> Text { type_into(edit app, groups) }
+
+fn printed_by(take app: App, groups: [Str]) -> Text {
+  _ = type_into(edit app, groups)
+  app.output
+}
+
+fn troubled_in(take app: App) -> List<Text> {
+  _ = type_into(edit app, ["!"])
+  app.shots_in_view().map(shot => shot.name)
+}
+
+test "the list says how each shot stands against the sheet" {
+  app = with_sheet(samples.short_night(), samples.short_night_sheet)
+  screen = screen_of(app, [])
+  expect screen.contains("sh010 1001-1010 none v1 5 to render")
+  expect screen.contains("sh020 1003-1008 v2 v2 complete")
+  expect screen.contains("sh030 1001-1004 none - not started ×××")
+  expect screen.contains("sh090 1001-1010 v1 v1 not on sheet")
+  expect troubled_in(app) == ["sh010", "sh030"]
+}
+
+test "a due version with no file isn't started, though an older one is complete" {
+  listing = samples.sequences(["sh010_v003.#.exr", "sh020_v004.#.exr"])
+  app = with_sheet(listing, "shot,frames,version\nsh010,1001-1010,v4\nsh020,1001-1010,v4")
+  expect screen_of(app, []).contains("sh010 1001-1010 v003 v4 not started")
+  expect screen_of(app, ["\r"]).contains("v4 10 to render\nmain 10 to render ×××")
+  expect troubled_in(app) == ["sh010"]
+}
+
+test "a shot of one frame is only in doubt while it's off the sheet" {
+  app = with_sheet(samples.single_frames(), "shot,frames\nsh060,1001")
+  expect screen_of(app, []).contains("sh050 2 v1 v1 one frame only")
+  expect screen_of(app, []).contains("sh060 1001 v1 v1 complete")
+  expect troubled_in(app) == ["sh050"]
+}
+
+test "the sheet outranks --range" {
+  range = ranges.Span { first: 1001, last: 1012 }
+  expect printed_by(with_sheet(samples.short_night(), samples.short_night_sheet, range), ["p\r"])
+    == "sh010\tv1\tmain\t1006-1010\nsh030\t-\tmain\t1001-1004\nsh090\tv1\tmain\t1011-1012\n"
+}
+
+test "f only says to edit the sheet, and an earlier f holds again once the shot has left it" {
+  var app = with_sheet(samples.short_night(), "shot,frames")
+  _ = type_into(edit app, ["\rf1001-1002\r"])
+  app.load(none, sheet.parse(samples.short_night_sheet))
+  screen = type_into(edit app, ["f"])
+  expect screen.contains("Frames 1001-1010, from the sheet") and screen.contains("edit the sheet")
+  expect not app.is_typing()
+
+  app.load(none, sheet.parse("shot,frames"))
+  expect screen_of(app, []).contains("Frames 1001-1002, as given")
+}
+
+test "x excuses and restores the sheet's layers, and no others" {
+  listing = samples.sequences(["sh010_beauty_v1.#.exr"], without_1004: ["sh010_depth_v1.#.exr"])
+  app = with_sheet(
+    listing,
+    "shot,layer,frames\nsh010,beauty,1001-1010\nsh010,matte,\"1001-1003,1008\"",
+  )
+  on_depth = screen_of(app, ["\r", down, down, "x"])
+  expect on_depth.contains("depth not on sheet\n") and on_depth.contains("edit the sheet")
+  expect not on_depth.contains("missing: 1004")
+
+  expect screen_of(app, ["\r", down, down, down, "x"]).contains("matte excused")
+  expect printed_by(app, ["\r", down, down, down, "xn\r"]) == "sh010\tv1\t1001-1010\n"
+  expect printed_by(app, ["\r", down, down, down, "xxp\r"]) == "sh010\tv1\tmatte\t1001-1003,1008\n"
+  expect screen_of(app, ["\r", down, "x", down, down, "x"]).contains("At least one layer")
+}
+
+test "an excused layer is required again if it's the last one left on the sheet" {
+  var app = with_sheet(Listing {}, "shot,layer,frames\na,bg,1\na,fg,2")
+  _ = type_into(edit app, ["\r", down, "x"])
+  app.load(none, sheet.parse("shot,layer,frames\na,bg,1\na,fg,3"))
+  expect printed_by(app, ["p\r"]) == "a\t-\tfg\t3\n"
+  app.load(none, sheet.parse("shot,layer,frames\na,bg,1"))
+  expect printed_by(app, ["p\r"]) == "a\t-\tbg\t1\n"
+}
+
+test "the screen prints steps as the reports do" {
+  app = with_sheet(samples.on_twos(), samples.on_twos_sheet)
+  expect screen_of(app, []).contains("sh010 1001-1021x2 none v1 7 to render")
+  expect screen_of(app, ["\r"]).contains("Frames 1001-1021x2, from the sheet")
+  expect screen_of(app, ["\r"]).contains("No version can supply 1003-1007x2,1013,1017-1021x2")
+  expect screen_of(app, ["\r", down]).contains("7 missing: 1003-1007x2,1013,1017-1021x2\n\n")
+}
+
+test "a long list of frames leaves room for an open shot's rows" {
+  app = with_sheet(Listing {}, "shot,frames\na,\"1-4000x4,2-4000x4\"")
+  expect screen_of(app, ["\r"]).contains("…, from the sheet")
+  expect screen_of(app, ["\r"]).contains("main 2,000 to render")
+}
+
+test "a missing hold is one frame to render, and is the shot's only frame once it's alone" {
+  app = with_sheet(samples.held_background(), samples.held_background_sheet)
+  expect screen_of(app, []).contains("sh010 1001-1010 v1 v3 1 to render {"0".repeat(19)}\n")
+  expect printed_by(app, ["\r", down, "xn\r"]) == "sh010\tv2\t1\n"
 }
