@@ -6,7 +6,7 @@ import ./view
 
 type Number = Int where 9 <= it <= 10
 type FrameNumber = Int where 8 <= it <= 12
-type Pass = fog | trees
+type Pass = fog | main | trees
 type Condition = good | empty | tiny | early
 type Layout = flat | lone_v | nested | patterned
 type RangeEnd = Int where 7 <= it <= 13
@@ -23,16 +23,27 @@ data Rendered {
 // A part that's none stands for them all.
 data Removal { version: Number?, layer: Pass?, frame: FrameNumber? }
 
+type DueNumber = Int where 8 <= it <= 11
+type StepSize = Int where 1 <= it <= 3
+type Asked = plain(Range) | stepped(Range, StepSize) | with_stray(Range, RangeEnd) | hold(RangeEnd)
+data SheetRow { shot: Number, layer: Pass?, frames: Asked, due: DueNumber? }
+
 type Step =
   | write(Rendered)
   | remove(Number, Removal)
   | keep_only(Number, FrameNumber)
   | set_range(Number, Range?)
   | toggle(Number, Pass)
+  | edit_sheet(List<SheetRow>)
 
 type Steps = List<Step> where it.size <= 8
 
-data Model { files: List<Rendered>, ranges: Map<Int, Range>, excused: Set<(Int, Pass)> }
+data Model {
+  files: List<Rendered>,
+  ranges: Map<Int, Range>,
+  excused: Set<(Int, Pass)>,
+  sheet: List<SheetRow>? = none,
+}
 
 const numbers: List<Number> = [9, 10]
 
@@ -41,7 +52,7 @@ fn Model.whole(range: Range?) -> Model {
   for shot in numbers {
     if range is some(given) { model.ranges[shot] = given }
     for version in numbers {
-      for layer in Pass.all {
+      for layer in [Pass.fog, :trees] {
         for frame in 8..=12 {
           model.write(Rendered { shot, version, layer, frame, condition: :good })
         }
@@ -57,28 +68,102 @@ fn Model.write(edit self, file: Rendered) {
   @files.push(file)
 }
 
-fn Model.versions(self, shot: Int) -> List<Number> {
-  numbers.filter(n => @files.any(file => file.shot == shot and file.version == n)).reversed()
+fn Asked.has(self, frame: Int) -> Bool {
+  match self {
+    :plain(range) => range.first <= frame <= range.last
+    :stepped(range, step) =>
+      range.first <= frame <= range.last and (frame - range.first) % step == 0
+    :with_stray(range, stray) => range.first <= frame <= range.last or frame == stray
+    :hold(held) => frame == held
+  }
 }
 
-fn Model.layers(self, shot: Int) -> List<Pass> {
+fn SheetRow.csv(self) -> Text {
+  frames = match @frames {
+    :plain(range) => "{range.first}-{range.last}"
+    :stepped(range, step) => "{range.first}-{range.last}x{step}"
+    :with_stray(range, stray) => "\"{range.first}-{range.last},{stray}\""
+    :hold(held) => "hold {held}"
+  }
+
+  "sh{@shot},{@layer?.name else ""},{frames},{@due.map(due => "v0{due}") else ""}\n"
+}
+
+// Rows that would be refused beside an earlier one are left out.
+fn Model.write_sheet(edit self, rows: [SheetRow]) -> Sheet {
+  var kept = List<SheetRow>()
+  for row in rows {
+    clashes = kept.filter(other => other.shot == row.shot).any(other => {
+      other.layer == row.layer
+        or (row.due is not none and other.due is not none and other.due != row.due)
+    })
+
+    if not clashes { kept.push(row) }
+  }
+
+  @sheet = kept
+  sheet.parse("shot,layer,frames,version\n" + kept.map(row => row.csv()).join(""))
+}
+
+fn Model.rows(self, shot: Int) -> List<SheetRow> {
+  (@sheet else []).filter(row => row.shot == shot)
+}
+
+fn Model.is_started(self, shot: Int, version: Int) -> Bool {
+  @files.any(file => file.shot == shot and file.version == version)
+}
+
+// 0 stands for the version "-".
+fn Model.versions(self, shot: Int) -> List<Int> {
+  listed = [11, 10, 9, 8].filter(
+    n => @is_started(shot, n) or @rows(shot).any(row => row.due is some(due) and due == n)
+  )
+  if listed.is_empty() { [0] } else { listed }
+}
+
+fn Model.rendered_layers(self, shot: Int) -> List<Pass> {
   Pass.all.filter(layer => @files.any(file => file.shot == shot and file.layer == layer))
 }
 
+fn Model.asked(self, shot: Int, layer: Pass) -> Asked? {
+  rows = @rows(shot)
+  if rows.first_where(row => row.layer == layer) is some(named) { return named.frames }
+  blank = try rows.first_where(row => row.layer is none)
+  unnamed = @rendered_layers(shot).filter(other => rows.all(row => row.layer != other))
+  if unnamed.has(layer) or (unnamed.is_empty() and layer is :main) { blank.frames } else { none }
+}
+
+fn Model.layers(self, shot: Int) -> List<Pass> {
+  rendered = @rendered_layers(shot)
+  Pass.all.filter(layer => rendered.has(layer) or @asked(shot, layer) is not none)
+}
+
+fn Model.is_off_sheet(self, shot: Int, layer: Pass) -> Bool {
+  not @rows(shot).is_empty() and @asked(shot, layer) is none
+}
+
 fn Model.required_layers(self, shot: Int) -> List<Pass> {
-  @layers(shot).filter(layer => not @excused.has((shot, layer)))
+  @layers(shot).filter(layer => not @excused.has((shot, layer)) and not @is_off_sheet(shot, layer))
+}
+
+fn frames_where(keep: fn(Int) -> Bool) -> List<Int> { List.filled_by(20, n => Int(n)).filter(keep) }
+
+fn Model.needed(self, shot: Int, layer: Pass) -> List<Int> {
+  if @asked(shot, layer) is some(asked) { return frames_where(n => asked.has(n)) }
+  if @ranges.get(shot) is some(given) { return frames_where(n => given.first <= n <= given.last) }
+  seen = @files.filter(file => file.shot == shot and not @excused.has((shot, file.layer)))
+  frames_where(n => seen.any(file => file.frame <= n) and seen.any(file => file.frame >= n))
 }
 
 fn Model.required_frames(self, shot: Int) -> List<Int> {
-  seen = @files.filter(file => file.shot == shot and not @excused.has((shot, file.layer)))
-  List.filled_by(20, n => Int(n)).filter(n => {
-    if @ranges.get(shot) is some(given) { return given.first <= n <= given.last }
-    seen.any(file => file.frame <= n) and seen.any(file => file.frame >= n)
-  })
+  layers = @required_layers(shot)
+  moving = layers.filter(layer => @asked(shot, layer) is not some(:hold(_)))
+  needed = (if moving.is_empty() { layers } else { moving }).flat_map(layer => @needed(shot, layer))
+  frames_where(n => needed.has(n))
 }
 
 fn Model.has_one_frame(self, shot: Int) -> Bool {
-  not @ranges.has(shot) and @required_frames(shot).size == 1
+  @rows(shot).is_empty() and not @ranges.has(shot) and @required_frames(shot).size == 1
 }
 
 fn Model.nonempty(self, shot: Int, version: Int, layer: Pass) -> List<Rendered> {
@@ -88,9 +173,26 @@ fn Model.nonempty(self, shot: Int, version: Int, layer: Pass) -> List<Rendered> 
     .sorted_by(file => file.frame)
 }
 
+// `frame` is one of the shot's.
 fn Model.has(self, shot: Int, version: Int, frame: Int) -> Bool {
-  @required_layers(shot)
-    .all(layer => @nonempty(shot, version, layer).any(file => file.frame == frame))
+  @required_layers(shot).all(layer => {
+    wanted: Int = match @asked(shot, layer) {
+      some(:hold(held)) => held
+      some(asked) if not asked.has(frame) => return true
+      else => frame
+    }
+
+    @nonempty(shot, version, layer).any(file => file.frame == wanted)
+  })
+}
+
+fn Model.to_render(self, shot: Int, version: Int, layer: Pass, with_suspects: Bool) -> List<Int> {
+  files = @nonempty(shot, version, layer)
+  @needed(shot, layer).filter(frame => needs_render(files, frame, with_suspects))
+}
+
+fn Model.gap_count(self, shot: Int, version: Int) -> Int {
+  Set.of(@required_layers(shot).flat_map(layer => @to_render(shot, version, layer, false))).size
 }
 
 fn needs_render(files: [Rendered], frame: Int, with_suspects: Bool) -> Bool {
@@ -104,47 +206,60 @@ fn needs_render(files: [Rendered], frame: Int, with_suspects: Bool) -> Bool {
   }
 }
 
-fn compact(frames: [Int]) -> Text {
-  firsts = frames.filter(frame => not frames.has(frame - 1))
-  lasts = frames.filter(frame => not frames.has(frame + 1))
-  List
-    .filled_by(firsts.size, at => {
-      if firsts[at] == lasts[at] { "{firsts[at]}" } else { "{firsts[at]}-{lasts[at]}" }
-    })
-    .join(",")
-}
+fn compact(frames: [Int], with_steps: Bool) -> Text {
+  lone = frames.filter(frame => not frames.has(frame - 1) and not frames.has(frame + 1))
+  var parts = List<Text>(), at = 0
+  while at < frames.size {
+    (first, step) = (frames[at], (frames.get(at + 1) else frames[at]) - frames[at])
+    var end = at
+    while frames.get(end + 1) == frames[end] + step and (step == 1 or lone.has(frames[end + 1])) {
+      end += 1
+    }
 
-fn line(shot: Int, fields: Str, frames: [Int]) -> Text {
-  if frames.is_empty() { "" } else { "sh{shot}\t{fields}\t{compact(frames)}\n" }
-}
-
-fn label(version: Number?, layout: Layout) -> Text {
-  number = version else return "none"
-  if layout is :lone_v { "v_{number.zero_pad(4)}" } else { "v{number}" }
-}
-
-fn Model.report(self, key: Str, shot: Int, version: Number, layout: Layout) -> Text {
-  (frames, versions) = (@required_frames(shot), @versions(shot))
-  if key == "n" {
-    complete = versions.first_where(n => frames.all(frame => @has(shot, n, frame)))
-    return line(shot, label(complete, layout), frames)
+    if step > 1 and (not with_steps or end - at < 2) { end = at }
+    suffix = if step > 1 { "x{step}" } else { "" }
+    parts.push(if end == at { "{first}" } else { "{first}-{frames[end]}{suffix}" })
+    at = end + 1
   }
 
-  if key == "s" {
-    return (versions.map(n => some(n)) + [none])
-      .map(supplier => {
-        supplied =
-          frames.filter(frame => versions.first_where(n => @has(shot, n, frame)) == supplier)
-        line(shot, label(supplier, layout), supplied)
+  parts.join(",")
+}
+
+fn Model.line(self, shot: Int, fields: Str, frames: [Int]) -> Text {
+  with_steps = @rows(shot).any(row => row.frames is :stepped(_, _))
+  if frames.is_empty() { "" } else { "sh{shot}\t{fields}\t{compact(frames, with_steps)}\n" }
+}
+
+fn label(version: Int, layout: Layout) -> Text {
+  if layout is :lone_v { "v_{version.zero_pad(4)}" } else { "v{version}" }
+}
+
+fn Model.label(self, shot: Int, version: Int?, layout: Layout) -> Text {
+  number = version else return "none"
+  if @is_started(shot, number) { return label(number, layout) }
+  if number == 0 { "-" } else { "v0{number}" }
+}
+
+fn Model.report(self, key: Str, shot: Int, version: Int, layout: Layout) -> Text {
+  if key == "p" or key == "P" {
+    return @required_layers(shot)
+      .map(layer => {
+        again = @to_render(shot, version, layer, with_suspects: key == "P")
+        @line(shot, "{@label(shot, version, layout)}\t{layer.name}", again)
       })
       .join("")
   }
 
-  @required_layers(shot)
-    .map(layer => {
-      files = @nonempty(shot, version, layer)
-      again = frames.filter(frame => needs_render(files, frame, with_suspects: key == "P"))
-      line(shot, "{label(version, layout)}\t{layer.name}", again)
+  (frames, versions) = (@required_frames(shot), @versions(shot))
+  if key == "n" {
+    complete = versions.first_where(n => frames.all(frame => @has(shot, n, frame)))
+    return @line(shot, @label(shot, complete, layout), frames)
+  }
+
+  (versions.map(n => some(n)) + [none])
+    .map(supplier => {
+      supplied = frames.filter(frame => versions.first_where(n => @has(shot, n, frame)) == supplier)
+      @line(shot, @label(shot, supplier, layout), supplied)
     })
     .join("")
 }
@@ -208,6 +323,7 @@ fn take_step(edit app: App, edit model: Model, step: Step, layout: Layout) {
     :set_range(shot, range) => {
       typed = range.map(given => "{given.first}-{given.last}") else ""
       _ = type_into(edit app, keys_to_open(shot, 0) + ["f{typed}\r", escape, escape])
+      if not model.rows(shot).is_empty() { return }
       if range is some(given) {
         model.ranges[shot] = given
       } else {
@@ -217,12 +333,14 @@ fn take_step(edit app: App, edit model: Model, step: Step, layout: Layout) {
     :toggle(shot, layer) => {
       row = model.layers(shot).find(layer) else return
       _ = type_into(edit app, keys_to_open(shot, row + 1) + ["x", escape, escape])
+      if model.is_off_sheet(shot, layer) { return }
       if model.excused.has((shot, layer)) {
         model.excused.swap_remove((shot, layer))
       } else if model.required_layers(shot).size > 1 {
         model.excused.add((shot, layer))
       }
     }
+    :edit_sheet(rows) => if model.sheet is not none { app.load(none, model.write_sheet(rows)) }
   }
 
   if step is :write(_) | :remove(_, _) | :keep_only(_, _) { app.load(model.listing(layout)) }
@@ -247,6 +365,17 @@ test "the program agrees with a plain model" (
   compare_with_model(damaged, steps, layout, range)
 }
 
+test "with a sheet, the program agrees with the model" (
+  rows: List<SheetRow>,
+  damaged: List<Rendered>,
+  steps: Steps,
+  layout: Layout,
+  range: Range?,
+) {
+  set_time_limit(120s)
+  compare_with_model(damaged, steps, layout, range, rows)
+}
+
 test "a shot that's down to one frame agrees with the model" {
   set_time_limit(120s)
   last = Rendered { shot: 9, version: 10, layer: :fog, frame: 8, condition: each(:good, :empty) }
@@ -265,18 +394,26 @@ test "a shot that's down to one frame agrees with the model" {
   compare_with_model([last], steps, :flat, each(none, some(one_frame)))
 }
 
-fn compare_with_model(damaged: [Rendered], steps: [Step], layout: Layout, range: Range?) {
+fn compare_with_model(
+  damaged: [Rendered],
+  steps: [Step],
+  layout: Layout,
+  range: Range?,
+  rows: List<SheetRow>? = none,
+) {
   var model = Model.whole(range)
   for file in damaged { model.write(file) }
-  var app = App.new(model.listing(layout), Settings {
+  settings = Settings {
     range: range.map(given => Span { first: given.first, last: given.last }),
     pattern: if layout is :patterned {
       Pattern.read(`{layer}/{shot}.{frame}.{version}`)
     } else {
       none
     },
-  })
+  }
 
+  plans = rows.map(given => model.write_sheet(given))
+  var app = App.new(model.listing(layout), settings, plans)
   for step in steps {
     take_step(edit app, edit model, step, layout)
     model.forget_lost_choices(range)
@@ -301,17 +438,22 @@ fn compare_with_model(damaged: [Rendered], steps: [Step], layout: Layout, range:
     expect problems.contains("sh{shot}") == (not is_clean or model.has_one_frame(shot))
 
     var alone = copy app
-    expect type_into(edit alone, ["/sh{shot}\r"]).contains("one frame only")
-      == (is_clean and model.has_one_frame(shot))
+    list = type_into(edit alone, ["/sh{shot}\r"])
+    is_unlisted = model.sheet is not none and model.rows(shot).is_empty()
+    expect list.contains("one frame only") == (is_clean and model.has_one_frame(shot))
+    expect list.contains("not on sheet")
+      == (is_clean and is_unlisted and not model.has_one_frame(shot))
+    expect list.contains("not started") == not model.is_started(shot, model.versions(shot)[0])
 
     for at, version in model.versions(shot) {
       var opened = copy app
       screen = type_into(edit opened, keys_to_open(shot, at * (model.layers(shot).size + 1)))
-      gaps = model.required_frames(shot).count(frame => not model.has(shot, version, frame))
+      (name, gaps) = (model.label(shot, version, layout), model.gap_count(shot, version))
       again = model.report("P", shot, version, layout)
-      expect screen.contains("{label(version, layout)} {gaps} to render") == (gaps > 0)
-      expect screen.contains("{label(version, layout)} complete") == again.is_empty()
+      expect screen.contains("{name} {gaps} to render") == (gaps > 0)
+      expect screen.contains("{name} complete") == again.is_empty()
       expect screen.contains("--pattern") == model.has_one_frame(shot)
+      expect screen.contains("from the sheet") == not model.rows(shot).is_empty()
       expect printed_by(opened, "P") == again
     }
   }
