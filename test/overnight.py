@@ -1,5 +1,6 @@
 #!/usr/bin/env python3
 """Types into the built program, $PROGRAM, over forty thousand files, and checks what it prints."""
+import csv
 import fcntl
 import os
 import pty
@@ -34,13 +35,13 @@ def read_screen(keyboard):
         return b""
 
 
-def printed_after(keys):
+def printed_after(keys, arguments, once_open):
     """Runs the program with its screen on a terminal and its output in a file."""
     keyboard, terminal = pty.openpty()
     fcntl.ioctl(terminal, termios.TIOCSWINSZ, struct.pack("4H", 24, 80, 0, 0))
     with open("report.txt", "w") as report:
         program = subprocess.Popen(
-            [os.environ["PROGRAM"], "renders"],
+            [os.environ["PROGRAM"], *arguments],
             stdin=terminal,
             stdout=report,
             start_new_session=True,
@@ -54,6 +55,7 @@ def printed_after(keys):
             drawn = read_screen(keyboard)
             assert drawn, f"the program ended after drawing {screen}"
             screen += drawn
+        once_open()
         os.write(keyboard, keys)
         while read_screen(keyboard):
             pass
@@ -66,9 +68,16 @@ def printed_after(keys):
         return [line.rstrip("\n").split("\t") for line in report]
 
 
-def check(keys, expected):
-    printed = printed_after(keys)
+def check(keys, expected, arguments=("renders",), once_open=lambda: None):
+    printed = printed_after(keys, arguments, once_open)
     assert printed == expected, f"{keys} printed {printed}"
+
+
+def save_sheet(rows):
+    """Saves as a spreadsheet does, by renaming a new file over the old one."""
+    with open("new.csv", "w", encoding="utf-8-sig", newline="") as file:
+        csv.writer(file).writerows([["Shot", "Layer", "Frames"], *rows])
+    os.replace("new.csv", "sheet.csv")
 
 
 render()
@@ -87,3 +96,17 @@ check(b"/sh020\r\rs\r", [
     ["sh020", "v009", "1001,1050-1052,1100,1200"],
 ])
 check(b"q", [])
+
+# Of these 500 rows on twos, 400 never started.
+unstarted = [f"sh{number}" for number in range(300, 400)]
+save_sheet([shot, layer, "1001-1399x2"] for shot in SHOTS + unstarted for layer in LAYERS)
+gaps = [[shot, "v010", layer, "1201-1399x2"] for shot in SHOTS for layer in LAYERS]
+gaps[4] = ["sh020", "v010", "beauty", "1001,1051,1201-1399x2"]
+gaps += [[shot, "-", layer, "1001-1399x2"] for shot in unstarted for layer in LAYERS]
+check(b"p\r", gaps, ["renders", "--sheet", "sheet.csv"])
+
+# The largest ranges come in a sheet that's saved while the program runs.
+os.mkdir("empty")
+largest = [["sh010", "", "1-999999999999"], ["sh020", "", "1-199999x2"]]
+gaps = [[shot, "-", "main", frames] for shot, _, frames in largest]
+check(b"rp\r", gaps, ["empty", "--sheet", "sheet.csv"], lambda: save_sheet(largest))
