@@ -165,6 +165,7 @@ fn make_shots(
   proof grouping_keeps_files(sequences, found => repeated.shorten(found.identity.shot), by_name)
   var shots = List<Frozen<Shot>>()
   for name, members in by_name {
+    invariant every shot in shots { has_own_plan(shot, plans) }
     invariant every shot in shots {
       every version in shot.versions { is_made_of(version, shot.name, sequences) }
     }
@@ -179,12 +180,22 @@ fn make_shots(
   }
 
   for name, plan in plans {
+    invariant every listed, _ in plans {
+      (_rest.has(listed) and not by_name.has(listed)) or any shot in shots { shot.name == listed }
+    }
+
+    invariant every shot in shots { has_own_plan(shot, plans) }
+
     if not by_name.has(name) {
       shots.push(Frozen.of(make_shot(name, [], choices_for(name), plan)))
     }
   }
 
   prove every at: Int { times_held(shots, at) == times_in_found(sequences, at) }
+  prove every name, _ in plans {
+    any shot in shots { shot.name == name }
+  }
+
   shots.sort_by(shot => numbering.natural_key(shot.name))
   shots
 }

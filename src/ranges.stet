@@ -205,10 +205,18 @@ pub fn Stride.spans(self) -> List<Span> {
   claim every frame: Int { covers(result, frame) == @has(frame) }
 
   if @step == 1 { return [@span] }
-  List.filled_by(@count(), at => {
+  spans = List.filled_by(@count(), at => {
     frame = @span.first + at * @step
     Span { first: frame, last: frame }
   })
+
+  prove every frame: Int {
+    if @has(frame) {
+      spans.get((frame - @span.first) / @step) is some(span) and span.first == frame
+    }
+  }
+
+  spans
 }
 
 pub table BadRange | reason: Str {

@@ -1,5 +1,5 @@
 // The frames that each of a shot's layers needs, and those that the shot has as a result.
-import ./ranges { BadRange, FrameSet, Span, Stride, range_names }
+import ./ranges { BadRange, FrameSet, Span, Stride, covers, range_names }
 
 // What one layer has to have. A hold is a frame that's shown throughout the shot.
 pub data Need { frames: Frozen<FrameSet>, is_hold: Bool = false } where frames.spans.size > 0
@@ -39,7 +39,12 @@ pub fn Need.read(text: Str) -> Need {
   }
 
   var spans = List<Span>(), stepped = 0
-  for range in text.split(',') {
+  parts = text.split(',').list()
+  for at, range in parts {
+    invariant every frame: Int {
+      covers(spans, frame) == any done in 0..at { range_names(text.parts(',')[done].trim(), frame) }
+    }
+
     stride = Stride.read(range.trim()) catch e { fail BadFrames.range(e) }
     if has_step(range) { stepped += stride.count() }
     if stepped > max_stepped_frames { fail BadFrames.too_many }

@@ -148,6 +148,12 @@ pub fn Shot.of(
 
   versions = newest_first(found)
   layers = layer_names(versions, plan)
+  prove if plan is some(rows) {
+    every layer: Text {
+      asked_of(rows, versions, layer) == asked_of(rows, found, layer)
+    }
+  }
+
   kept = layers.filter(layer => not choices.excused.has(layer))
   required = try if plan is some(rows) {
     require_plan(kept, rows)
@@ -155,10 +161,23 @@ pub fn Shot.of(
     require_range(kept, versions, choices)
   }
 
+  spec first = required.layers.keys()[0]
+  prove required.layers.has(first) and kept.has(first)
+  prove not choices.excused.has(first)
+    and if plan is some(rows) {
+      asked_of(rows, found, first) is not none
+    } else {
+      has_layer(found, first)
+    }
+
   Shot { name, versions, layers, choices, plan, required }
 }
 
 fn require_plan(layers: [Text], plan: Plan) -> Requirement? {
+  claim every layer: Text {
+    result?.layers.get(layer) == if layers.has(layer) { plan.need_of(layer) } else { none }
+  }
+
   var needs = Map<Text, Need>()
   for layer in layers {
     if plan.need_of(layer) is some(need) { needs[layer] = need }
@@ -168,6 +187,13 @@ fn require_plan(layers: [Text], plan: Plan) -> Requirement? {
 }
 
 fn require_range(layers: [Text], versions: [Version], choices: Choices) -> Requirement? {
+  proved require every layer: Text {
+    layers.has(layer) == (has_layer(versions, layer) and not choices.excused.has(layer))
+  }
+
+  claim (result is none) == layers.is_empty()
+  claim if result is some(required) { follows_files(required, versions, choices) }
+
   if layers.is_empty() { return none }
   need = Need.of_span(choices.range else guess_range(versions, choices.excused))
   Requirement.of(Map.of(layers, layer => (layer, need)))
@@ -283,6 +309,13 @@ pub spec fn has_every_frame(version: Version, required: Requirement) -> Bool {
   every layer, need in required.layers { version.meets(layer, need) }
 }
 
+// So `n` and `s` can't disagree.
+pub proof fn complete_version_supplies_all(version: Version, required: Requirement) {
+  claim has_every_frame(version, required) == every frame: Int {
+    if required.frames.has(frame) { has_frame(version, required, frame) }
+  }
+}
+
 // Those of `frames` for which a layer has no file, or an empty one.
 pub fn Version.gaps(self, layer: Str, frames: FrameSet) -> FrameSet {
   claim every frame: Int {
@@ -353,7 +386,16 @@ pub fn Version.gap_count(self, required: Requirement) -> Int {
   claim (result == 0) == has_every_frame(self, required)
 
   var gaps = List<Span>()
-  for layer, need in required.layers { gaps += @gaps(layer, need.frames).spans }
+  for layer, need in required.layers {
+    invariant gaps.is_empty()
+      == every done, needed in required.layers { _rest.has(done) or @meets(done, needed) }
+
+    more = @gaps(layer, need.frames)
+    prove more.is_empty() == @meets(layer, need)
+    gaps += more.spans
+  }
+
+  prove if gaps.size > 0 { ranges.covers(gaps, gaps[0].first) }
   FrameSet.of_spans(gaps).count()
 }
 
