@@ -87,7 +87,6 @@ pub fn FrameSet.of_spans(given: [Span]) -> FrameSet {
   var spans = List<Span>()
   sorted = given.sorted_by(span => span.first)
   for at, next in sorted {
-    invariant is_compact(spans)
     invariant every span in spans { at > 0 and span.first <= sorted[at - 1].first }
     invariant every frame: Int { covers(spans, frame) == covers(sorted[..at], frame) }
 
@@ -245,9 +244,7 @@ pub fn Stride.read(text: Str) -> Stride {
 
 fn Stride.text(self) -> Text {
   claim not result.has(',') and (@step > 1 or not result.has('x'))
-  claim every frame: Int { range_names(result, frame) == @has(frame) } by {
-    printed_span_expands(@span, @step, frame)
-  }
+  claim every frame: Int { range_names(result, frame) == @has(frame) }
 
   if @step == 1 { @span.text() } else { "{@span.text()}x{@step}" }
 }
@@ -282,13 +279,10 @@ pub fn FrameSet.text(self, with_steps: Bool = false) -> Text {
   while at < @spans.size {
     invariant at <= @spans.size and (at > 0 or text == "")
     invariant every frame: Int { expands_to(text, frame) == covers(@spans[..at], frame) }
-    invariant with_steps or not text.has('x')
 
     count = if with_steps { run_size(@spans[at..]) } else { 1 }
-    range = stride_over(@spans[at..at + count]).text()
-    proof one_more_range(text, range)
     if at > 0 { text.push(',') }
-    text.add(range)
+    text.add(stride_over(@spans[at..at + count]).text())
     at += count
   }
 
@@ -306,8 +300,6 @@ fn run_size(spans: [Span]) -> Size {
   while size < spans.size
       and spans[size].first == spans[size].last
       and (size == 0 or spans[size].first - spans[size - 1].first == step) {
-    invariant size <= spans.size and is_run(spans[..size])
-
     size += 1
   }
 

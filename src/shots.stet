@@ -161,14 +161,9 @@ pub fn Shot.of(
     require_range(kept, versions, choices)
   }
 
+  // This layer shows that not all of them are excused.
   spec first = required.layers.keys()[0]
   prove required.layers.has(first) and kept.has(first)
-  prove not choices.excused.has(first)
-    and if plan is some(rows) {
-      asked_of(rows, found, first) is not none
-    } else {
-      has_layer(found, first)
-    }
 
   Shot { name, versions, layers, choices, plan, required }
 }

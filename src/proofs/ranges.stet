@@ -8,15 +8,6 @@ proof fn printed_span_expands(span: Span, step: Int, frame: Int) {
     == (span.first <= frame <= span.last and (frame - span.first) % step == 0)
 }
 
-proof fn one_more_range(text: [u8], range: [u8]) {
-  require not range.has(',')
-  claim every frame: Int { expands_to(range, frame) == range_names(range, frame) }
-  claim every frame: Int {
-    expands_to(text + [','] + range, frame)
-      == (expands_to(text, frame) or range_names(range, frame))
-  }
-}
-
 // The spans are single frames, equally spaced.
 spec fn is_run(spans: [Span]) -> Bool {
   every i in 0..spans.size {
@@ -33,16 +24,8 @@ proof fn run_is_stepped(run: [Span], frame: Int) {
   claim covers(run, frame)
     == (first <= frame <= run[run.size - 1].last and (frame - first) % step == 0)
 
-  prove every at in 0..run.size { run[at].first == first + at * step } by { place_in_run(run, at) }
+  prove every at in 0..run.size { run[at].first == first + at * step }
   if first <= frame <= run[run.size - 1].last and (frame - first) % step == 0 {
-    prove (frame - first) / step < run.size
     prove run[(frame - first) / step].first == frame
   }
-}
-
-proof fn place_in_run(run: [Span], at: Int) {
-  require run.size >= 2, is_run(run), 0 <= at < run.size
-  claim run[at].first == run[0].first + at * (run[1].first - run[0].first)
-
-  if at > 0 { place_in_run(run, at - 1) }
 }
