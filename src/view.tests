@@ -304,3 +304,10 @@ test "a missing hold is one frame to render, and is the shot's only frame once i
   expect screen_of(app, []).contains("sh010 1001-1010 v1 v3 1 to render {"0".repeat(19)}\n")
   expect printed_by(app, ["\r", down, "xn\r"]) == "sh010\tv2\t1\n"
 }
+
+test "in an open shot, a layer on twos has blanks in its strip, and a hold has none" {
+  listing = samples.listing_of(["a_bg_v1.0099.exr", "a_fg_v1.0001.exr", "a_fg_v1.0002.exr"])
+  screen = screen_of(with_sheet(listing, "shot,layer,frames\na,bg,hold 99\na,fg,1-3x2"), ["\r"])
+  expect screen.contains("bg complete {"▇".repeat(45)}\n")
+  expect screen.contains("fg 1 to render {"▇".repeat(15)} {"×".repeat(15)}\n")
+}
