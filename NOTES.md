@@ -1,5 +1,13 @@
 # Notes
 
+## Open questions
+- Which row gets the files if two spell the same shot, as `a,b_c` and `a_b,c` do? For now it's the one
+  with the longer shot, wherever it is on the sheet. The other's frames are missing.
+- Should a shot with rows of its own keep its `main`? For now `intro,logo` takes it even if `intro_logo`
+  is on the sheet too, where it's then missing.
+- Which sequence does a row mean if a version has both `intro_v1_logo` and `intro_logo_v1`? For now the
+  first stays `logo`, since it fits no row and has to be read as before. The second is its twin.
+
 ## Rules that must always hold
 1. A printed range, stepped or not, expands to exactly the frames that it stands for.
 2. A version number is never taken for a frame number, if the name tells them apart.
@@ -10,7 +18,8 @@
 7. My renders are never opened or changed. Only the sheet is opened, and no file is changed.
 8. A shot with a guessed range of one frame is always among those with problems.
 9. A warning or an old mark never changes which version is complete, or the rows of `p`.
-10. Shots whose names differ in more than versions and their separators are never joined.
+10. Shots whose names differ in more than versions and their separators are never joined, except
+    that a row of the sheet takes the layer `main` of a shot that it spells.
 11. Whatever the sheet asks of a layer that I haven't excused is either a nonempty file of the shot's
     newest version or in `p`, even if that shot, version or layer never started.
 
@@ -37,7 +46,7 @@ Names
   it always equals the files' own. With just one version, it stays unless the shorter name is in use.
 - A shot's name ends at a code such as `sh010` or `shot_20`, or else at the version or at a usual
   pass such as `beauty` (see src/naming.stet). The rest is the layer, or "main". So `intro_trees_v1`
-  is a shot of its own, unless `--pattern` says otherwise.
+  is a shot of its own, unless `--pattern` or a row of the sheet says otherwise.
 - In a pattern, each field takes as much as it can, from the left, but never the frame's minus sign.
   Files that don't match are left out.
 - The folders above a pattern are compared with `{shot}` and `{layer}` exactly, capitals included.
@@ -79,6 +88,12 @@ The sheet
 - `x1` is a step like any other. The limit of 100,000 adds up a row's stepped ranges as they're written.
 - A version has its label, as in a name: `v4`, `V004`, `ver 4` or `v4.1b`, but not `4`. One row's is
   due for the whole shot, and the first spelling is the one listed.
+- Without `--pattern`, a row spells each shot whose name is the row's shot, one of `_-./` or a space, and
+  the row's layer. It takes that shot's `main`, with any twins such as `main.jpg`, as its own layer.
+- The names that a row has to spell are those with no sheet, once repeated versions are cut. So files
+  move only once, and no version is cut from the row's layer.
+- Files that a row takes never rename a layer or relabel a version that the shot already had. If they
+  have a twin in any version, they're named by format or path in every version.
 - A due version takes its place by its number. If the files have a higher one, that's still the newest.
 - `not started` means no file at all in the newest version, not even an empty one or another layer's.
 - A lone frame has neither neighbor in the printed set. Runs are found upward, each as long as
