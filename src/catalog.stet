@@ -31,6 +31,9 @@ type Groups = Map<Identity, List<SpelledFile>>
 
 data Found { identity: Identity, sequence: Sequence }
 
+// A sequence with the shot and the layer that it goes under. Twins still share their layer's name.
+data Placed { found: Found, shot: Text, layer: Text }
+
 // `choices_for` takes a shot's name.
 pub fn fold(
   listing: Listing,
@@ -53,9 +56,10 @@ pub fn fold(
       every layer, held in version.layers {
         any identity: Identity {
           is_one_sequence(held.files, identity, listing.files, pattern)
-            and can_stand_for(shot.name, identity.shot, unnamed_shot)
             and version.number == identity.version
-            and is_named_after(layer, identity)
+            and any name: Text {
+              is_named_after(layer, name) and is_own_place(shot.name, name, identity)
+            }
         }
       }
     }
@@ -77,7 +81,7 @@ pub fn fold(
   }
 
   Catalog {
-    shots: make_shots(sequences, plans, choices_for),
+    shots: make_shots(place(sequences), plans, choices_for),
     frame_count: sequences.sum(found => found.sequence.files.size),
     sequence_count: sequences.size,
     skipped,
@@ -139,12 +143,37 @@ fn make_sequences(by_identity: Groups) -> List<Found> {
   sequences
 }
 
+// Cuts the repeated versions from the names of the shots, and then from those of each shot's
+// layers.
+fn place(sequences: [Found]) -> List<Placed> {
+  claim every at: Int { times_placed(result, at) == times_in_found(sequences, at) }
+  claim every placed in result {
+    is_own_place(placed.shot, placed.layer, placed.found.identity)
+      and any found in sequences { identical(found, placed.found) }
+  }
+
+  identities = sequences.map(found => found.identity)
+  in_shots =
+    Repeats.of(identities.map(one => Named { name: one.shot, version: one.version }), unnamed_shot)
+  var in_layers = Map<Text, Repeats>()
+  for shot, members in identities.group_by(one => in_shots.shorten(one.shot)) {
+    in_layers[shot] =
+      Repeats.of(members.map(one => Named { name: one.layer, version: one.version }), main_layer)
+  }
+
+  sequences.map(found => {
+    shot = in_shots.shorten(found.identity.shot)
+    repeated = in_layers.get(shot) else panic("every shot was grouped")
+    Placed { found, shot, layer: repeated.shorten(found.identity.layer) }
+  })
+}
+
 fn make_shots(
-  sequences: [Found],
+  sequences: [Placed],
   plans: Sheet,
   choices_for: fn(Str) -> Choices,
 ) -> List<Frozen<Shot>> {
-  claim every at: Int { times_held(result, at) == times_in_found(sequences, at) }
+  claim every at: Int { times_held(result, at) == times_placed(sequences, at) }
 
   claim every shot in result {
     every version in shot.versions { is_made_of(version, shot.name, sequences) }
@@ -156,13 +185,8 @@ fn make_shots(
 
   claim every shot in result { has_own_plan(shot, plans) }
 
-  repeated = Repeats.of(
-    sequences.map(found => Named { name: found.identity.shot, version: found.identity.version }),
-    unnamed_shot,
-  )
-
-  by_name = sequences.group_by(found => repeated.shorten(found.identity.shot))
-  proof grouping_keeps_files(sequences, found => repeated.shorten(found.identity.shot), by_name)
+  by_name = sequences.group_by(placed => placed.shot)
+  proof grouping_keeps_files(sequences, placed => placed.shot, by_name)
   var shots = List<Frozen<Shot>>()
   for name, members in by_name {
     invariant every shot in shots { has_own_plan(shot, plans) }
@@ -172,7 +196,7 @@ fn make_shots(
 
     made = make_shot(name, members, choices_for(name), plans.get(name))
     prove every member in members {
-      any found in sequences { identical(found, member) }
+      any placed in sequences { identical(placed, member) }
     }
 
     prove every version in made.versions { is_made_of(version, made.name, sequences) }
@@ -191,7 +215,7 @@ fn make_shots(
     }
   }
 
-  prove every at: Int { times_held(shots, at) == times_in_found(sequences, at) }
+  prove every at: Int { times_held(shots, at) == times_placed(sequences, at) }
   prove every name, _ in plans {
     any shot in shots { shot.name == name }
   }
@@ -318,10 +342,10 @@ fn widest(paddings: [Int], digits: Int) -> Int {
   paddings.filter(width => width <= digits).max() else 1
 }
 
-fn make_shot(name: Str, sequences: [Found], choices: Choices, plan: Plan?) -> Shot {
-  proved require every found in sequences { can_stand_for(name, found.identity.shot, unnamed_shot) }
+fn make_shot(name: Str, sequences: [Placed], choices: Choices, plan: Plan?) -> Shot {
+  proved require every placed in sequences { placed.shot == name }
   claim every at: Int {
-    times_in_versions(result.versions, at) == times_in_found(sequences, at)
+    times_in_versions(result.versions, at) == times_placed(sequences, at)
   }
 
   claim result.name == name and identical(result.plan, plan)
@@ -338,28 +362,21 @@ fn make_shot(name: Str, sequences: [Found], choices: Choices, plan: Plan?) -> Sh
     else panic("a shot has a sequence or a row")
 }
 
-fn make_versions(sequences: [Found]) -> List<Version> {
-  claim every at: Int {
-    times_in_versions(result, at) == times_in_found(sequences, at)
-  }
+fn make_versions(sequences: [Placed]) -> List<Version> {
+  claim every at: Int { times_in_versions(result, at) == times_placed(sequences, at) }
 
   claim every version in result {
     every layer, held in version.layers {
-      any found in sequences {
-        is_layer(found, layer, held) and found.identity.version == version.number
+      any placed in sequences {
+        is_layer(placed, layer, held) and placed.found.identity.version == version.number
       }
     }
   }
 
-  by_version = sequences.group_by(found => found.identity.version)
-  repeated = Repeats.of(
-    sequences.map(found => Named { name: found.identity.layer, version: found.identity.version }),
-    main_layer,
-  )
-
-  contested = contested_names(by_version, repeated)
-  proof grouping_keeps_files(sequences, found => found.identity.version, by_version)
-  by_version.map((_, members) => make_version(members, repeated, contested))
+  by_version = sequences.group_by(placed => placed.found.identity.version)
+  contested = contested_names(by_version)
+  proof grouping_keeps_files(sequences, placed => placed.found.identity.version, by_version)
+  by_version.map((_, members) => make_version(members, contested))
 }
 
 // What can follow a layer's name, from the least telling to the most. These are the same in every
@@ -377,12 +394,11 @@ fn Found.suffixes(self) -> List<Text> {
 }
 
 // The names that would fit two sequences of one version.
-fn contested_names(by_version: Map<VersionNumber, List<Found>>, repeated: Repeats) -> Set<Text> {
+fn contested_names(by_version: Map<VersionNumber, List<Placed>>) -> Set<Text> {
   var contested = Set<Text>()
   for _, members in by_version {
     var seen = Set<Text>()
-    for found in members {
-      layer = repeated.shorten(found.identity.layer)
+    for Placed { found, layer, .. } in members {
       for suffix in found.suffixes() {
         name = layer + suffix
         if seen.has(name) { contested.add(name) } else { seen.add(name) }
@@ -394,32 +410,30 @@ fn contested_names(by_version: Map<VersionNumber, List<Found>>, repeated: Repeat
 }
 
 // Each sequence gets a layer of its own, even if several have the same name.
-fn make_version(sequences: [Found], repeated: Repeats, contested: Set<Text>) -> Version {
-  proved require repeated.stand_in == main_layer
+fn make_version(sequences: [Placed], contested: Set<Text>) -> Version {
   claim every at: Int {
-    times_in_layers(result.layers, at) == times_in_found(sequences, at)
+    times_in_layers(result.layers, at) == times_placed(sequences, at)
   }
 
   claim every layer, held in result.layers {
-    any found in sequences { is_layer(found, layer, held) }
+    any placed in sequences { is_layer(placed, layer, held) }
   }
 
   claim sequences.size > 0
-    and result.number == sequences[0].identity.version
-    and result.label == sequences[0].identity.version_label
+    and result.number == sequences[0].found.identity.version
+    and result.label == sequences[0].found.identity.version_label
 
   var layers = Map<Text, Sequence>()
-  for found in sequences {
-    name = repeated.shorten(found.identity.layer)
+  for Placed { found, layer: name, .. } in sequences {
     suffixes = found.suffixes()
     suffix = suffixes.first_where(tried => not contested.has(name + tried))
     var layer = name + (suffix else "~{found.sequence.path}")
     while layers.has(layer) { layer.push('~') }
 
-    proof begins_with_name(layer, name, found.identity)
+    proof begins_with_name(layer, name)
     layers[layer] = found.sequence
   }
 
-  first = sequences[0].identity
+  first = sequences[0].found.identity
   Version { number: first.version, label: first.version_label, layers }
 }

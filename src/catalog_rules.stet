@@ -60,13 +60,16 @@ spec fn is_one_sequence(
   }
 }
 
-// A twin's name goes on after that of its layer, and a repeated version is cut out of it.
-spec fn is_named_after(layer: Str, identity: Identity) -> Bool {
+// A twin's name goes on after that of its layer.
+spec fn is_named_after(layer: Str, name: Str) -> Bool {
   opaque
-  any end in 0..=layer.size {
-    can_stand_for(layer.bytes[..end], identity.layer, main_layer)
-      and (end == layer.size or layer[end] is '.' | '~')
-  }
+  layer.starts_with(name) and (layer.size == name.size or layer[name.size] is '.' | '~')
+}
+
+// These are the shot and the layer that were read, with nothing cut but versions.
+spec fn is_own_place(shot: Str, layer: Str, identity: Identity) -> Bool {
+  can_stand_for(shot, identity.shot, unnamed_shot)
+    and can_stand_for(layer, identity.layer, main_layer)
 }
 
 spec fn left_out(skipped: [LeftOut], files: [File], pattern: Pattern?) -> [Text] {

@@ -13,37 +13,45 @@ spec fn times_in_found(sequences: [Found], at: Int) -> Int {
   sequences.sum(found => times_in(found.sequence.files, at))
 }
 
+spec fn times_placed(sequences: [Placed], at: Int) -> Int {
+  sequences.sum(placed => times_in(placed.found.sequence.files, at))
+}
+
 proof fn grouping_keeps_files<K: Key>(
-  sequences: [Found],
-  key: fn(Found) -> K,
-  groups: Map<K, List<Found>>,
+  sequences: [Placed],
+  key: fn(Placed) -> K,
+  groups: Map<K, List<Placed>>,
 ) {
-  require every found in sequences { groups.has(key(found)) }
+  require every placed in sequences { groups.has(key(placed)) }
   require every name, group in groups {
-    identical(group, sequences.filter(found => key(found) == name))
+    identical(group, sequences.filter(placed => key(placed) == name))
   }
 
   claim every at: Int {
-    groups.entry_list().sum(group => times_in_found(group.value, at))
-      == times_in_found(sequences, at)
+    groups.entry_list().sum(group => times_placed(group.value, at)) == times_placed(sequences, at)
   } by {
     keys_cover_files(sequences, key, groups.entry_list(), at)
   }
 }
 
-spec fn times_with_key<K: Key>(sequences: [Found], key: fn(Found) -> K, wanted: K, at: Int) -> Int {
-  times_in_found(sequences.filter(found => key(found) == wanted), at)
+spec fn times_with_key<K: Key>(
+  sequences: [Placed],
+  key: fn(Placed) -> K,
+  wanted: K,
+  at: Int,
+) -> Int {
+  times_placed(sequences.filter(placed => key(placed) == wanted), at)
 }
 
 proof fn keys_cover_files<K: Key>(
-  sequences: [Found],
-  key: fn(Found) -> K,
-  groups: [MapEntry<K, List<Found>>],
+  sequences: [Placed],
+  key: fn(Placed) -> K,
+  groups: [MapEntry<K, List<Placed>>],
   at: Int,
 ) {
-  require every found in sequences { groups.count(group => key(found) == group.key) == 1 }
+  require every placed in sequences { groups.count(group => key(placed) == group.key) == 1 }
   claim groups.sum(group => times_with_key(sequences, key, group.key, at))
-    == times_in_found(sequences, at)
+    == times_placed(sequences, at)
 
   if sequences.last() is some(last) {
     before = sequences[..sequences.size - 1]
@@ -54,7 +62,7 @@ proof fn keys_cover_files<K: Key>(
       group => times_with_key(before, key, group.key, at),
       group => times_with_key(sequences, key, group.key, at),
       group => key(last) == group.key,
-      times_in(last.sequence.files, at),
+      times_in(last.found.sequence.files, at),
     )
   }
 }
@@ -101,22 +109,21 @@ proof fn drawn_is_one_sequence(found: Found, groups: Groups, listed: [File], pat
   claim is_one_sequence(found.sequence.files, found.identity, listed, pattern)
 }
 
-proof fn begins_with_name(layer: Str, name: Str, identity: Identity) {
-  require can_stand_for(name, identity.layer, main_layer), layer.starts_with(name)
-  require layer.size == name.size or layer[name.size] is '.' | '~'
-  claim is_named_after(layer, identity)
+proof fn begins_with_name(layer: Str, name: Str) {
+  require layer.starts_with(name), layer.size == name.size or layer[name.size] is '.' | '~'
+  claim is_named_after(layer, name)
 }
 
-spec fn is_layer(found: Found, layer: Str, held: Sequence) -> Bool {
-  identical(found.sequence, held) and is_named_after(layer, found.identity)
+spec fn is_layer(placed: Placed, layer: Str, held: Sequence) -> Bool {
+  identical(placed.found.sequence, held) and is_named_after(layer, placed.layer)
 }
 
-spec fn is_made_of(version: Version, shot: Str, sequences: [Found]) -> Bool {
+spec fn is_made_of(version: Version, shot: Str, sequences: [Placed]) -> Bool {
   every layer, held in version.layers {
-    any found in sequences {
-      is_layer(found, layer, held)
-        and found.identity.version == version.number
-        and can_stand_for(shot, found.identity.shot, unnamed_shot)
+    any placed in sequences {
+      is_layer(placed, layer, held)
+        and placed.found.identity.version == version.number
+        and placed.shot == shot
     }
   }
 }
