@@ -23,6 +23,37 @@ pub fn Plan.need_of(self, layer: Str) -> Need? { @named.get(layer) else @others 
 // The keys are the shots' names.
 pub type Sheet = Map<Text, Plan>
 
+// The sheet has a row for this shot and layer, and `name` is the two with one character between.
+pub spec fn row_spells(plans: Sheet, shot: Str, layer: Str, name: Str) -> Bool {
+  plans.get(shot) is some(plan)
+    and plan.named.has(layer)
+    and name.size == shot.size + 1 + layer.size
+    and name.starts_with(shot)
+    and name[shot.size] is '_' | '-' | '.' | ' ' | '/'
+    and name.ends_with(layer)
+}
+
+const joiners = ascii_set("_-. /")
+
+// Returns the shot and the layer of the row that spells `name`, as intro,logo does intro_logo. Of
+// several, it's the one with the longest shot.
+pub fn find_row(plans: Sheet, name: Str) -> (Text, Text)? {
+  claim if result is some((shot, layer)) { row_spells(plans, shot, layer, name) }
+  claim every shot: Text {
+    every layer: Text {
+      if row_spells(plans, shot, layer, name) { result is some(row) and row.0.size >= shot.size }
+    }
+  }
+
+  for at in reverse 0..name.size {
+    if not joiners.has(name[at]) { continue }
+    (shot, layer) = (name[..at], name[at + 1..])
+    if plans.get(shot) is some(plan) and plan.named.has(layer) { return (shot, layer) }
+  }
+
+  none
+}
+
 pub data Refusal { row: Int? = none, reason: Text }
 
 pub fn Refusal.message(self) -> Text {
