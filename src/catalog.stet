@@ -5,7 +5,7 @@ import ./patterns { Pattern }
 import ./repeats { Named, Repeats, can_stand_for }
 import ./scan { File, LeftOut, Listing }
 import ./sequence { Sequence }
-import ./sheet { Plan, Sheet }
+import ./sheet { Plan, Sheet, row_spells }
 import ./shots { Choices, Shot, Version, unstarted_version }
 import ./suspects { FrameFile }
 
@@ -50,7 +50,8 @@ pub fn fold(
   claim result.unreadable == listing.unreadable
 
   // A layer holds one sequence and nothing else, under the shot, version and layer that it names.
-  // Only versions and their separators are cut from those names.
+  // Only versions and their separators are cut from those names. The one exception is the main
+  // layer of a shot that a row spells, which can go under that row if there's no pattern.
   claim every shot in result.shots {
     every version in shot.versions {
       every layer, held in version.layers {
@@ -58,7 +59,9 @@ pub fn fold(
           is_one_sequence(held.files, identity, listing.files, pattern)
             and version.number == identity.version
             and any name: Text {
-              is_named_after(layer, name) and is_own_place(shot.name, name, identity)
+              is_named_after(layer, name)
+                and (is_own_place(shot.name, name, identity)
+                  or (pattern is none and is_rows_place(shot.name, name, identity, plans)))
             }
         }
       }
@@ -80,8 +83,11 @@ pub fn fold(
     drawn_is_one_sequence(found, by_identity, listing.files, pattern)
   }
 
+  var placed = place(sequences)
+  if pattern is none { placed = move_to_rows(placed, plans) }
+
   Catalog {
-    shots: make_shots(place(sequences), plans, choices_for),
+    shots: make_shots(placed, plans, choices_for),
     frame_count: sequences.sum(found => found.sequence.files.size),
     sequence_count: sequences.size,
     skipped,
@@ -165,6 +171,20 @@ fn place(sequences: [Found]) -> List<Placed> {
     shot = in_shots.shorten(found.identity.shot)
     repeated = in_layers.get(shot) else panic("every shot was grouped")
     Placed { found, shot, layer: repeated.shorten(found.identity.layer) }
+  })
+}
+
+// Gives each row the main layer of the shots that it spells.
+fn move_to_rows(sequences: [Placed], plans: Sheet) -> List<Placed> {
+  claim every at: Int { times_placed(result, at) == times_placed(sequences, at) }
+  claim every after in result {
+    any before in sequences { follows_rows(before, after, plans) }
+  }
+
+  sequences.map(placed => {
+    if placed.layer != main_layer { return placed }
+    (shot, layer) = sheet.find_row(plans, placed.shot) else return placed
+    Placed { found: placed.found, shot, layer }
   })
 }
 

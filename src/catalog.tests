@@ -1,8 +1,10 @@
 import ./ranges
 import ./samples { listing_of }
 
-fn layers_of(paths: [Str]) -> List<Text> {
-  fold(listing_of(paths), _ => Choices {}).shots
+// Each of `rows` is a sheet's shot and layer.
+fn layers_of(paths: [Str], rows: [Str] = []) -> List<Text> {
+  plans = sheet.parse("shot,layer,frames\n" + rows.map(row => "{row},1\n").join(""))
+  fold(listing_of(paths), none, plans, _ => Choices {}).shots
     .flat_map(shot => shot.versions.flat_map(version => {
       version.layers.map(
         (layer, found) => "{shot.name} {version.label} {layer} {found.filled.text()}"
@@ -229,4 +231,23 @@ test "every file is in one sequence, or is named as skipped" (names: List<(List<
     is_skipped = catalog.skipped.any(entry => entry.path == file.path)
     expect sizes.count(size => size == file.size) == Int(not is_skipped)
   }
+}
+
+test "a row takes only main from a shot, and only once" {
+  expect layers_of(["a_b_v1.1.exr", "a_b_depth_v1.2.exr", "a_b_main_v1.3.exr"], ["a,b", "a_b,main"])
+    == ["a v1 b 1", "a_b v1 depth 2", "a_b v1 main 3"]
+}
+
+test "a row takes main even from a shot that's on the sheet" {
+  expect layers_of(["a_b_v1.1.exr"], ["a_b,", "a,b"]) == ["a v1 b 1"]
+}
+
+test "a row spells a shot's name once its repeated versions are cut" {
+  expect layers_of(["exr_v1/a_b_v1.1.exr", "exr_v2/a_b_v2.2.exr"], ["exr/a,b"])
+    == ["exr/a v2 b 2", "exr/a v1 b 1"]
+}
+
+test "no version is cut from a row's layer" {
+  expect layers_of(["a_v1_b.1.exr", "a_b_v2_v2.2.exr", "a_b_v2_v3.3.exr"], ["a,b_v2"])
+    == ["a v3 b_v2 3", "a v2 b_v2 2", "a v1 b 1"]
 }

@@ -72,6 +72,24 @@ spec fn is_own_place(shot: Str, layer: Str, identity: Identity) -> Bool {
     and can_stand_for(layer, identity.layer, main_layer)
 }
 
+// The layer that was read is main, and the row for this shot and layer spells the shot that was
+// read.
+spec fn is_rows_place(shot: Str, layer: Str, identity: Identity, plans: Sheet) -> Bool {
+  any spelled: Text {
+    row_spells(plans, shot, layer, spelled) and is_own_place(spelled, main_layer, identity)
+  }
+}
+
+// A main layer goes under a row that spells its shot, if there's one. Any other sequence stays put.
+spec fn follows_rows(before: Placed, after: Placed, plans: Sheet) -> Bool {
+  is_wanted = before.layer == "main" and any shot: Text {
+    any layer: Text { row_spells(plans, shot, layer, before.shot) }
+  }
+
+  if not is_wanted { return identical(after, before) }
+  identical(after.found, before.found) and row_spells(plans, after.shot, after.layer, before.shot)
+}
+
 spec fn left_out(skipped: [LeftOut], files: [File], pattern: Pattern?) -> [Text] {
   skipped.map(entry => entry.path)
     + files.filter(file => name_of(file.path, pattern) is none).map(file => file.path)

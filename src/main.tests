@@ -170,8 +170,8 @@ test "--range ends the warning, even if it's of one frame" {
   expect main() == 0 and Stdout.out.ends_with("sh060\tv1\t1001\n") and Log.lines.is_empty()
 }
 
-fn use_sheet(text: Str, file: Str = "sheet.csv") {
-  for render in samples.short_night().files { Fs.write_file("night/{render.path}", "pixels") }
+fn use_sheet(text: Str, file: Str = "sheet.csv", renders: scan.Listing = samples.short_night()) {
+  for render in renders.files { Fs.write_file("night/{render.path}", "pixels") }
   Fs.write_file(file, text)
   Env.arguments = ["night", "--sheet", file]
 }
@@ -263,4 +263,31 @@ test "a failed scan doesn't stop r from rereading the sheet" {
 
   expect Stdout.out.contains("still the earlier scan")
   expect Stdout.out.ends_with("sh010\tv1\tmain\t1006-1008\n")
+}
+
+test "a row finds a held layer, whose one frame is then no cause for a warning" {
+  run_as_written()
+  renders = samples.sequences(["intro_v1.#.exr", "intro-sky_v1.0001.exr", "intro-sky_v2.0001.exr"])
+  use_sheet("shot,layer,frames\nintro,,1001-1010\nintro,sky,hold 1\n", renders: renders)
+  (keys, printed) = each(("p\r", "intro\tv2\tmain\t1001-1010\n"), ("n\r", "intro\tv1\t1001-1010\n"))
+  Stdin.after(1s, keys)
+  expect main() == 0 and Log.lines.is_empty()
+  expect Stdout.out.ends_with(printed)
+    and Stdout.out.count(byte => byte == '\t') == printed.count("\t")
+}
+
+test "r gives a layer back when its row is deleted, and finds it again when that's restored" {
+  run_as_written()
+  use_sheet(samples.named_logo_sheet, renders: samples.named_logo())
+  Stdin.after(2s, "rn")
+  Stdin.after(3500ms, "\x1b")
+  Stdin.after(4s, "rn\r")
+  run_with_changes(2, at => {
+    screen = last_screen().words().list().join(" ")
+    expect screen.contains("intro v2 1001-1010 intro_logo v1 1001-1010") == (at == 1)
+    deleted = if at == 0 { "intro,logo,1001-1010\n" } else { "" }
+    Fs.write_file("sheet.csv", samples.named_logo_sheet.trim_suffix(deleted))
+  })
+
+  expect Stdout.out.ends_with("intro\tv1\t1001-1010\n") and not Stdout.out.contains("intro_logo\t")
 }

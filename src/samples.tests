@@ -87,3 +87,13 @@ pub fn held_background() -> Listing {
 }
 
 pub const held_background_sheet = "shot,layer,frames\nsh010,,1001-1010\nsh010,bg,hold 1\n"
+
+// By their names alone, the logos are a shot of their own. The newer one lacks 1004.
+pub fn named_logo() -> Listing {
+  sequences(
+    ["intro_beauty_v1.#.exr", "intro_logo_v1.#.exr", "intro_beauty_v2.#.exr"],
+    without_1004: ["intro_logo_v2.#.exr"],
+  )
+}
+
+pub const named_logo_sheet = "shot,layer,frames\nintro,beauty,1001-1010\nintro,logo,1001-1010\n"
