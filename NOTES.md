@@ -93,7 +93,8 @@ The sheet
 - The names that a row has to spell are those with no sheet, once repeated versions are cut. So files
   move only once, and no version is cut from the row's layer.
 - Files that a row takes never rename a layer or relabel a version that the shot already had. If they
-  have a twin in any version, they're named by format or path in every version.
+  have a twin in any version, they're named by format or path in every version. `x` on the row's layer
+  stays with the row, whichever files have that name after a new scan.
 - A due version takes its place by its number. If the files have a higher one, that's still the newest.
 - `not started` means no file at all in the newest version, not even an empty one or another layer's.
 - A lone frame has neither neighbor in the printed set. Runs are found upward, each as long as

@@ -32,7 +32,7 @@ type Groups = Map<Identity, List<SpelledFile>>
 data Found { identity: Identity, sequence: Sequence }
 
 // A sequence with the shot and the layer that it goes under. Twins still share their layer's name.
-data Placed { found: Found, shot: Text, layer: Text }
+data Placed { found: Found, shot: Text, layer: Text, is_moved: Bool = false }
 
 // `choices_for` takes a shot's name.
 pub fn fold(
@@ -174,18 +174,22 @@ fn place(sequences: [Found]) -> List<Placed> {
   })
 }
 
-// Gives each row the main layer of the shots that it spells.
+// Gives each row the main layer of the shots that it spells. Those come last, since a version takes
+// its label from its first sequence.
 fn move_to_rows(sequences: [Placed], plans: Sheet) -> List<Placed> {
   claim every at: Int { times_placed(result, at) == times_placed(sequences, at) }
   claim every after in result {
     any before in sequences { follows_rows(before, after, plans) }
   }
 
-  sequences.map(placed => {
+  var all = sequences.map(placed => {
     if placed.layer != main_layer { return placed }
     (shot, layer) = sheet.find_row(plans, placed.shot) else return placed
-    Placed { found: placed.found, shot, layer }
+    Placed { found: placed.found, shot, layer, is_moved: true }
   })
+
+  all.sort_by(placed => placed.is_moved)
+  all
 }
 
 fn make_shots(
@@ -394,7 +398,7 @@ fn make_versions(sequences: [Placed]) -> List<Version> {
   }
 
   by_version = sequences.group_by(placed => placed.found.identity.version)
-  contested = contested_names(by_version)
+  contested = Contested.of(by_version)
   proof grouping_keeps_files(sequences, placed => placed.found.identity.version, by_version)
   by_version.map((_, members) => make_version(members, contested))
 }
@@ -414,13 +418,31 @@ fn Found.suffixes(self) -> List<Text> {
 }
 
 // The names that would fit two sequences of one version.
-fn contested_names(by_version: Map<VersionNumber, List<Placed>>) -> Set<Text> {
+data Contested { among_all: Set<Text>, among_unmoved: Set<Text> }
+
+fn Contested.of(by_version: Map<VersionNumber, List<Placed>>) -> Contested {
+  Contested {
+    among_all: contested_names(by_version, _ => true),
+    among_unmoved: contested_names(by_version, placed => not placed.is_moved),
+  }
+}
+
+// What a row has moved into a shot never renames a layer that was there already.
+fn Contested.has(self, name: Str, is_moved: Bool) -> Bool {
+  if is_moved { @among_all.has(name) } else { @among_unmoved.has(name) }
+}
+
+fn contested_names(
+  by_version: Map<VersionNumber, List<Placed>>,
+  counts: fn(Placed) -> Bool,
+) -> Set<Text> {
   var contested = Set<Text>()
   for _, members in by_version {
     var seen = Set<Text>()
-    for Placed { found, layer, .. } in members {
-      for suffix in found.suffixes() {
-        name = layer + suffix
+    for placed in members {
+      if not counts(placed) { continue }
+      for suffix in placed.found.suffixes() {
+        name = placed.layer + suffix
         if seen.has(name) { contested.add(name) } else { seen.add(name) }
       }
     }
@@ -430,7 +452,7 @@ fn contested_names(by_version: Map<VersionNumber, List<Placed>>) -> Set<Text> {
 }
 
 // Each sequence gets a layer of its own, even if several have the same name.
-fn make_version(sequences: [Placed], contested: Set<Text>) -> Version {
+fn make_version(sequences: [Placed], contested: Contested) -> Version {
   claim every at: Int {
     times_in_layers(result.layers, at) == times_placed(sequences, at)
   }
@@ -444,9 +466,9 @@ fn make_version(sequences: [Placed], contested: Set<Text>) -> Version {
     and result.label == sequences[0].found.identity.version_label
 
   var layers = Map<Text, Sequence>()
-  for Placed { found, layer: name, .. } in sequences {
+  for Placed { found, layer: name, is_moved, .. } in sequences {
     suffixes = found.suffixes()
-    suffix = suffixes.first_where(tried => not contested.has(name + tried))
+    suffix = suffixes.first_where(tried => not contested.has(name + tried, is_moved))
     var layer = name + (suffix else "~{found.sequence.path}")
     while layers.has(layer) { layer.push('~') }
 
