@@ -8,7 +8,7 @@ type Number = Int where 9 <= it <= 10
 type FrameNumber = Int where 8 <= it <= 12
 type Pass = fog | main | trees
 type Condition = good | empty | tiny | early
-type Layout = flat | lone_v | nested | patterned
+type Layout = flat | lone_v | nested | patterned | uncoded
 type RangeEnd = Int where 7 <= it <= 13
 data Range { first: RangeEnd, last: RangeEnd } where first <= last
 
@@ -39,6 +39,8 @@ type Step =
 type Steps = List<Step> where it.size <= 8
 
 data Model {
+  // What comes before a shot's number.
+  prefix: Text,
   files: List<Rendered>,
   ranges: Map<Int, Range>,
   excused: Set<(Int, Pass)>,
@@ -47,8 +49,9 @@ data Model {
 
 const numbers: List<Number> = [9, 10]
 
-fn Model.whole(range: Range?) -> Model {
-  var model = Model { files: [], ranges: Map(), excused: Set() }
+fn Model.whole(range: Range?, layout: Layout) -> Model {
+  prefix = if layout is :uncoded { "splash" } else { "sh" }
+  var model = Model { prefix, files: [], ranges: Map(), excused: Set() }
   for shot in numbers {
     if range is some(given) { model.ranges[shot] = given }
     for version in numbers {
@@ -78,7 +81,7 @@ fn Asked.has(self, frame: Int) -> Bool {
   }
 }
 
-fn SheetRow.csv(self) -> Text {
+fn SheetRow.csv(self, prefix: Str) -> Text {
   frames = match @frames {
     :plain(range) => "{range.first}-{range.last}"
     :stepped(range, step) => "{range.first}-{range.last}x{step}"
@@ -86,7 +89,7 @@ fn SheetRow.csv(self) -> Text {
     :hold(held) => "hold {held}"
   }
 
-  "sh{@shot},{@layer?.name else ""},{frames},{@due.map(due => "v0{due}") else ""}\n"
+  "{prefix}{@shot},{@layer?.name else ""},{frames},{@due.map(due => "v0{due}") else ""}\n"
 }
 
 // Rows that would be refused beside an earlier one are left out.
@@ -102,7 +105,7 @@ fn Model.write_sheet(edit self, rows: [SheetRow]) -> Sheet {
   }
 
   @sheet = kept
-  sheet.parse("shot,layer,frames,version\n" + kept.map(row => row.csv()).join(""))
+  sheet.parse("shot,layer,frames,version\n" + kept.map(row => row.csv(@prefix)).join(""))
 }
 
 fn Model.rows(self, shot: Int) -> List<SheetRow> {
@@ -227,7 +230,7 @@ fn compact(frames: [Int], with_steps: Bool) -> Text {
 
 fn Model.line(self, shot: Int, fields: Str, frames: [Int]) -> Text {
   with_steps = @rows(shot).any(row => row.frames is :stepped(_, _))
-  if frames.is_empty() { "" } else { "sh{shot}\t{fields}\t{compact(frames, with_steps)}\n" }
+  if frames.is_empty() { "" } else { "{@prefix}{shot}\t{fields}\t{compact(frames, with_steps)}\n" }
 }
 
 fn label(version: Int, layout: Layout) -> Text {
@@ -267,13 +270,18 @@ fn Model.report(self, key: Str, shot: Int, version: Int, layout: Layout) -> Text
 fn Model.listing(self, layout: Layout) -> Listing {
   Listing {
     files: @files.map(file => {
-      (shot, version, layer) = ("sh{file.shot}", label(file.version, layout), file.layer.name)
+      (shot, version, layer) =
+        ("{@prefix}{file.shot}", label(file.version, layout), file.layer.name)
+      has_row = @rows(file.shot).any(row => row.layer == file.layer)
       scan.File {
         path: match layout {
           :flat => "{shot}_{layer}_{version}_{file.frame}.png"
           :lone_v => "{shot}_{layer}_{file.frame.zero_pad(4)}_{version}.png"
           :nested => "{shot}/{version}/{layer}/{file.frame.zero_pad(4)}.png"
           :patterned => "{layer}/{shot}.{file.frame}.{file.version}.png"
+          // With no code to end the shot's name, only a row can tell that this is a layer.
+          :uncoded if has_row => "{shot}_{layer}_{version}.{file.frame}.png"
+          :uncoded => "{shot}_{version}_{layer}.{file.frame}.png"
         },
         size: match file.condition {
           :empty => 0
@@ -340,7 +348,10 @@ fn take_step(edit app: App, edit model: Model, step: Step, layout: Layout) {
         model.excused.add((shot, layer))
       }
     }
-    :edit_sheet(rows) => if model.sheet is not none { app.load(none, model.write_sheet(rows)) }
+    :edit_sheet(rows) => if model.sheet is not none {
+      plans = model.write_sheet(rows)
+      app.load(if layout is :uncoded { some(model.listing(layout)) } else { none }, plans)
+    }
   }
 
   if step is :write(_) | :remove(_, _) | :keep_only(_, _) { app.load(model.listing(layout)) }
@@ -376,6 +387,15 @@ test "with a sheet, the program agrees with the model" (
   compare_with_model(damaged, steps, layout, range, rows)
 }
 
+test "layers that only their rows can find agree with the model" (
+  rows: List<SheetRow>,
+  damaged: List<Rendered>,
+  steps: Steps,
+) {
+  set_time_limit(120s)
+  compare_with_model(damaged, steps, :uncoded, none, rows)
+}
+
 test "a shot that's down to one frame agrees with the model" {
   set_time_limit(120s)
   last = Rendered { shot: 9, version: 10, layer: :fog, frame: 8, condition: each(:good, :empty) }
@@ -401,7 +421,7 @@ fn compare_with_model(
   range: Range?,
   rows: List<SheetRow>? = none,
 ) {
-  var model = Model.whole(range)
+  var model = Model.whole(range, layout)
   for file in damaged { model.write(file) }
   settings = Settings {
     range: range.map(given => Span { first: given.first, last: given.last }),

@@ -110,3 +110,15 @@ os.mkdir("empty")
 largest = [["sh010", "", "1-999999999999"], ["sh020", "", "1-199999x2"]]
 gaps = [[shot, "-", "main", frames] for shot, _, frames in largest]
 check(b"rp\r", gaps, ["empty", "--sheet", "sheet.csv"], lambda: save_sheet(largest))
+
+# Only their rows can tell that these 500 names are layers. The sheet is saved while the program runs.
+os.mkdir("named")
+named = [(f"title {number}", f"logo {part}") for number in range(100) for part in "abcde"]
+for shot, layer in named:
+    for frame in range(1001, 1081):
+        with open(f"named/{shot}_{layer}_v2.{frame}.exr", "wb") as file:
+            file.truncate(50_000)
+os.remove("named/title 7_logo c_v2.1004.exr")
+rows = [[shot, layer, "1001-1080"] for shot, layer in named]
+gaps = [["title 7", "v2", "logo c", "1004"]]
+check(b"rp\r", gaps, ["named", "--sheet", "sheet.csv"], lambda: save_sheet(rows))
