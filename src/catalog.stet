@@ -51,7 +51,7 @@ pub fn fold(
 
   // A layer holds one sequence and nothing else, under the shot, version and layer that it names.
   // Only versions and their separators are cut from those names. The one exception is the main
-  // layer of a shot that a row spells, which can go under that row if there's no pattern.
+  // layer of a shot that a row spells, which goes under such a row if there's no pattern.
   claim every shot in result.shots {
     every version in shot.versions {
       every layer, held in version.layers {
@@ -60,8 +60,7 @@ pub fn fold(
             and version.number == identity.version
             and any name: Text {
               is_named_after(layer, name)
-                and (is_own_place(shot.name, name, identity)
-                  or (pattern is none and is_rows_place(shot.name, name, identity, plans)))
+                and is_right_place(shot.name, name, identity, pattern, plans)
             }
         }
       }
@@ -163,6 +162,8 @@ fn place(sequences: [Found]) -> List<Placed> {
     Repeats.of(identities.map(one => Named { name: one.shot, version: one.version }), unnamed_shot)
   var in_layers = Map<Text, Repeats>()
   for shot, members in identities.group_by(one => in_shots.shorten(one.shot)) {
+    invariant every _, repeated in in_layers { repeated.stand_in == main_layer }
+
     in_layers[shot] =
       Repeats.of(members.map(one => Named { name: one.layer, version: one.version }), main_layer)
   }
