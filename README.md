@@ -57,6 +57,7 @@ CSV, with commas, in UTF-8.
     sh010,bg,hold 1001,,
     sh020,beauty,1001-1099x2,,on twos
     sh030,,"1001-1040,1060-1080",,trimmed
+    intro,logo,1001-1010,,finds intro_logo_v2.1001.exr
 
 Row 1 names the columns, in any order and capitals. Other columns, blank rows and spaces around
 fields are ignored.
@@ -67,6 +68,12 @@ fields are ignored.
 | `frames` | Frames and ranges joined by commas, where `1-6x2` is 1, 3 and 5. Or a hold, such as `hold 1001`: one frame that's shown throughout the shot. |
 | `layer`, optional | The layer that needs those frames, even if it has no file. A blank stands for each of the shot's layers that no row names, or failing that, for `main` if no row names it. Any other layer says `not on sheet`, and isn't required. |
 | `version`, optional | The version that's due, such as `v4`. If the shot has none of that number, it's listed with everything missing. |
+
+By its name alone, `intro_logo_v2.1001.exr` is the layer `main` of a shot `intro_logo`. The row for
+`intro` and `logo` makes it that layer of `intro`, in v2. A row finds the `main` of each shot that's
+spelled exactly as its own shot, then one `_`, `-`, `.`, space or `/`, then its layer. Any other layer,
+such as the `depth` of `intro_logo_depth_v2`, stays where it is. A row with a blank layer finds nothing
+in this way, and nor does any row under `--pattern`.
 
 Where the newest version has no file, the list says `not started`, and `!` lists the shot. A shot off
 the sheet is judged by its files, but the list says `not on sheet` in place of `complete`.
@@ -102,6 +109,7 @@ Names, sizes and dates can't settle everything.
 | An overwrite that died after its first frame looks like a repair, so nothing is marked as old. | Check the render's log. |
 | Repairing a layer's two lowest frames looks like an overwrite that died, so the rest are marked as old. | The version is still complete. Use `p`, which leaves old frames out. |
 | A row for `beauty` doesn't match twins such as `beauty.exr` and `beauty.jpg`, so all its frames are missing. | Write the name that the open shot shows. |
+| If `intro,logo` finds twins, they're named as `logo.exr` and `logo.jpg` are, and `logo` is missing. A row for `logo.exr` doesn't find them by itself. | Move the spare ones out of FOLDER. Or keep the row, add one for `logo.exr`, and excuse `logo`. |
 | Only FILE's own name is checked for an image's extension. A link is followed. | Don't give a link to a render as the sheet. |
 | The list and an open shot's heading cut a long list of frames short, with `…`. | Press `n`, which has them all. |
 
@@ -130,10 +138,14 @@ These hold for every call that returns. Each ends with where its proof stops.
   version's layer holds one sequence: its paths differ only in their frames, and those of one sign
   are padded alike. It's under the shot and the layer that were read, and nothing but versions and
   their separators is cut from those names, as in `render_v3/intro_v3`. So shots whose names differ in
-  more are never joined. A name with nothing left is `.` or "main", and a layer's may go on after a
-  `.` or a `~`, to tell twins apart. Which versions are cut, that files which belong together aren't
-  split up, which negative frames go with which others, and matching a layer from one version or scan
-  to the next are only tested.
+  more are never joined, except by a row, as below. A name with nothing left is `.` or "main", and a
+  layer's may go on after a `.` or a `~`, to tell twins apart. Which versions are cut, that files which
+  belong together aren't split up, which negative frames go with which others, and matching a layer
+  from one version or scan to the next are only tested.
+- **Layers that a row finds.** With no pattern, the `main` of a shot that a row spells goes under the
+  shot and the layer of such a row, and keeps its version. Nothing else is moved, and under a pattern
+  nothing is. Which row gets it if two spell the shot, which twin keeps the plain name, and that the
+  files which aren't moved have exactly the names they'd have with no sheet are only tested.
 - **What's required.** Off the sheet, that's each layer of any of the shot's versions, unless it's
   excused. A given range is used as it is, and a guessed one runs exactly from the lowest to the highest
   file of those layers. That `--range`, `f` and `x` reach the right shot is only tested.
@@ -166,8 +178,9 @@ These hold for every call that returns. Each ends with where its proof stops.
 
 ## What's tested
 Beside the examples, a plain model of two shots is compared with the screen and the printed reports,
-through real keys, given ranges, excused layers, new scans, a pattern and changing sheets. A script
-types into the built program over forty thousand files, with and without a sheet of 500 rows.
+through real keys, given ranges, excused layers, new scans, a pattern, changing sheets and layers that
+only a row can find. A script types into the built program over forty thousand files, with and without
+a sheet of 500 rows, and over as many again whose 500 layers are all found by their rows.
 
 ## What's checked as it runs
 It isn't proved that the program never panics. Indexes, arithmetic and the order of a range's ends
