@@ -83,7 +83,7 @@ pub fn fold(
   }
 
   var placed = place(sequences)
-  if pattern is none { placed = move_to_rows(placed, plans) }
+  if pattern is none and not plans.is_empty() { placed = move_to_rows(placed, plans) }
 
   Catalog {
     shots: make_shots(placed, plans, choices_for),
