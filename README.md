@@ -114,67 +114,74 @@ Names, sizes and dates can't settle everything.
 | The list and an open shot's heading cut a long list of frames short, with `…`. | Press `n`, which has them all. |
 
 ## What's proved
-These hold for every call that returns. Each ends with where its proof stops.
+These hold for every call that returns. Two gaps are shared by them all:
+
+- **Which shot, version and layer a name stands for is only tested**, and so is finding its frame at
+  all. The rules start from what was read. So a misread name can still join two shots, or make a
+  version look complete. Limits and REVIEWS.md have the known cases.
+- **The keys and the screen are only tested.** That covers which shots and version a key acts on, that
+  `--range`, `f`, `x` and `r` take effect as they should, the counts, strips and warnings, drawing each
+  word in its place, and writing a report out.
+
+Each rule ends with anything else that its proof leaves out.
 
 - **The scan.** The program changes no file. Only the sheet's reader opens one, and never under a
-  name with an image's extension. The rest only lists folders and looks up sizes and dates. Each plain
-  file that it finds is listed with its own size and date, or named as hidden. That the reader is given
-  FILE, which extensions are images', what's hidden, a link's size and folders that can't be read are
-  only tested.
-- **Guessed names.** The frame is never a number straight after the word `v`, or one after `ver` or
-  `version` and any separators. Nor is it one after `v` and a separator, unless that has four digits
-  or more, and one of these holds: the name ends as `motion_v.0012` does, the number ends a name below
-  a folder such as `v2`, or no other unlabeled number is a word by itself. The 2 of `1.2`, a repeat of
-  a folder's name and a number before a labeled version don't count as one. The proof covers only a
-  version's first number, and the 2 of `v1.2` can be taken for the frame (see Limits). Cutting the
-  name from its path, choosing among its other numbers, finding a frame at all, and reading the shot,
-  version and layer are only tested.
-- **Patterns.** The frame and the version's label come from where `{frame}` and `{version}` lie when
-  the pattern is laid over the path. The frame is never straight after `v`, or after `ver` or
-  `version`, unless the pattern spells that out. Reading the pattern, finding a fit, choosing
-  among several, as after `v_` or at a minus sign, and naming the shot by its folders are only tested.
-- **Sequences.** A listed file whose name can be read is in exactly one sequence, with its own
-  frame, size and date, under the version that was read. Any other is among those left out. A
-  version's layer holds one sequence: its paths differ only in their frames, and those of one sign
-  are padded alike. It's under the shot and the layer that were read, and nothing but versions and
-  their separators is cut from those names, as in `render_v3/intro_v3`. So shots whose names differ in
-  more are never joined, except by a row, as below. A name with nothing left is `.` or "main", and a
-  layer's may go on after a `.` or a `~`, to tell twins apart. Which versions are cut, that files which
-  belong together aren't split up, which negative frames go with which others, and matching a layer
-  from one version or scan to the next are only tested.
-- **Layers that a row finds.** With no pattern, the `main` of a shot that a row spells goes under the
-  shot and the layer of such a row, and keeps its version. Nothing else is moved, and under a pattern
-  nothing is. Which row gets it if two spell the shot, which twin keeps the plain name, and that the
-  files which aren't moved have exactly the names they'd have with no sheet are only tested.
-- **What's required.** Off the sheet, that's each layer of any of the shot's versions, unless it's
-  excused. A given range is used as it is, and a guessed one runs exactly from the lowest to the highest
-  file of those layers. That `--range`, `f` and `x` reach the right shot is only tested.
-- **The sheet.** A `frames` field that's accepted stands for exactly the frames that it spells, and no
-  row that was read is lost or overruled by a later one. Every shot on the sheet is among the shots, with
-  a version of its due number. Its layers need exactly what the sheet asks, unless they're excused, and
-  each such frame is a nonempty file of the version that's reported on, or is in `p`. The list's word
-  is "not started" exactly when the newest version has no file, and such a shot counts as having
-  problems. Cutting the CSV into rows and fields, reading a version, what's refused, that nothing is
-  added to the rows, the labels of versions with no file, "not on sheet", and that the latest good sheet
-  is the one in use are only tested.
-- **Complete.** A version is complete exactly when every required layer has a nonempty file for
-  every frame that it needs. The screen's word is "complete" only then, and otherwise "to render" or
-  "not started". The counts, "suspect", and drawing each word beside the right version are only tested.
-- **One frame.** A shot whose guessed range is one frame counts as having problems, and the list's
-  word for it is never "complete". That `!` lists those shots, the advice in an open shot and the
-  reports' warning are only tested.
+  name with an image's extension. Each plain file that the scan finds is listed with its own size and
+  date, or named as hidden. Only tested: that the reader is given FILE, which extensions are images',
+  what's hidden, a link's size, and folders that can't be read.
+- **Guessed frames.** A version's number, as in `v3`, `ver 3` or `version_3`, is never taken for the
+  frame. Nor is a number after `v` and a separator, as in `v_3`, with one exception. If it has four
+  digits or more, it can be the frame:
+  - in a name that ends as `motion_v.0012` does;
+  - at the end of a name below a folder such as `v2`;
+  - or if no other unlabeled number is a word by itself. The 2 of `1.2`, a repeat of a folder's name
+    and a number before a labeled version don't count.
+
+  This covers only a version's first number, so the 2 of `v1.2` can be taken for the frame. Only tested:
+  cutting the name from its path, and choosing among its other numbers.
+- **Patterns.** The frame and the version's label come from where the pattern has `{frame}` and
+  `{version}`. A number as in `v3`, `ver 3` or `version_3` is never the frame, unless the pattern spells
+  out that label. Only tested: reading the pattern, and choosing among several ways that it fits.
+- **Sequences.** Each listed file is either among those left out, or in exactly one sequence, with its
+  own frame, size and date. A version's layer holds one sequence: its paths differ only in their frames,
+  and frames of one sign are padded alike. Only tested: that files which belong together aren't split
+  up, and which negative frames go with which others.
+- **Grouping.** A sequence goes under the shot, version and layer that were read, unless a row finds it.
+  Nothing is then cut from those names but versions and their separators, as in `render_v3/intro_v3`.
+  A layer's name may get an ending after `.` or `~`. Only tested: which versions are cut, the label
+  that a version is shown with, and that only twins get an ending. So it's only tested that a layer
+  matches its row on the sheet, or itself in another version or scan.
+- **Layers that a row finds.** With no pattern, the `main` of a shot that a row spells goes under that
+  row's shot, is named after the row's layer, and keeps its version. Nothing else is moved, and under a
+  pattern nothing is. Only tested: that it gets no ending and so counts for the row, which row gets it
+  if two spell the shot, and that other files have exactly the names they'd have with no sheet.
+- **What's required.** Off the sheet, each layer of any of the shot's versions is required, unless it's
+  excused. A given range is used as it is. A guessed one runs from the lowest to the highest file of
+  those layers.
+- **The sheet.** A `frames` field that's accepted stands for exactly the frames that it spells. No row
+  that was read is lost, or overruled by a later one. Every shot on the sheet is among the shots, with
+  the version that's due. Its layers need exactly what the sheet asks, unless they're excused. Each such
+  frame is either a nonempty file of the version that's reported on, or in `p`. Only tested: reading the
+  CSV's rows, columns and versions, what's refused, and that nothing is added to the rows.
+- **Complete.** A version is complete exactly when every required layer has a nonempty file for every
+  frame that it needs. An incomplete one says "to render" or "not started", and never "complete".
+- **Problems.** A shot counts as having problems if its newest version is incomplete or has no file, or
+  if its guessed range is one frame. The list never calls such a shot "complete", and says "not started"
+  exactly when the newest version has no file. Only tested: the words "suspect", "one frame only" and
+  "not on sheet".
 - **Faults.** A sequence's missing, empty, small and old frames are exactly those that NOTES.md
-  defines. No file is suspect unless another is over twice its size, or over an hour newer. The
-  strips that show them are only tested.
-- **Reports.** A printed range, stepped or not, expands to exactly the frames that it stands for. `p`
-  has a row for each required layer with a gap, holding exactly its gaps, and `P` adds exactly the
-  suspects among the frames that it needs. `n` has the label of each shot's newest complete version,
-  or "none". `s` has each of the shot's frames, and only under the label of the newest version that has
-  every required hold and that frame in each layer that needs it, or "none". `o` has all that was left
-  out. Cutting the printed text at line breaks and tabs gives back those rows, apart from a field with
-  a character that's unsafe to print. That v10 is newer than v2b, which shots and frames are printed
-  with a step, which shots and version a key reports on, the report's page and writing it out are only
-  tested.
+  defines. No file is suspect unless another is over twice its size, or over an hour newer.
+- **Reports.** A printed range, stepped or not, expands to exactly the frames that it stands for.
+  - `p` has exactly the gaps of each required layer. `P` adds exactly the suspects among the frames that
+    the layer needs.
+  - `n` has each shot's newest complete version, or "none".
+  - `s` has each of the shot's frames under the newest version that can supply it, or "none". A version
+    can if it has every required hold, and that frame in each layer that needs it.
+  - `o` has all that was left out.
+  - Cutting the printed text at line breaks and tabs gives back the rows, apart from a field with a
+    character that's unsafe to print.
+
+  Only tested: that v10 is newer than v2b, and which frames are printed with a step.
 
 ## What's tested
 Beside the examples, a plain model of two shots is compared with the screen and the printed reports,
