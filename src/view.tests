@@ -366,3 +366,33 @@ test "no layer is found without a sheet, or with a pattern" {
   expect printed_by(app, ["n\r"])
     == "intro\tnone\t1001-1010\nintro_beauty\tv2\t1001-1010\nintro_logo\tv1\t1001-1010\n"
 }
+
+// The rows that `key` prints, with spaces for tabs.
+fn report_of(take app: App, key: Str) -> List<Text> {
+  printed_by(app, ["{key}\r"]).lines().map(line => line.replace("\t", " "))
+}
+
+test "a size or a rate after a version's dot is a layer" {
+  (whole, short) =
+    each(("1920x1080", "1080x1080"), ("4K", "2k"), ("1080p", "720p"), ("30fps", "25fps"))
+  app = App.new(samples.sequences(["intro_v01.{whole}.#.exr"], without_1004: [
+    "intro_v01.{short}.#.exr",
+  ]))
+  expect report_of(app, "p") == ["intro v01 {short} 1004"]
+  expect report_of(app, "n") == ["intro none 1001-1010"]
+}
+
+test "two whole sizes make one complete version" {
+  app = App.new(samples.sequences(["intro_v01.1920x1080.#.exr", "intro_v01.3840x2160.#.exr"]))
+  expect report_of(app, "p").is_empty()
+  expect report_of(app, "n") == ["intro v01 1001-1010"]
+}
+
+test "a version keeps its own dots and letter before a size" {
+  app = App.new(samples.sequences(["intro_v1.2.4k.#.exr", "outro_v2.#.exr"], without_1004: [
+    "intro_v1.10b.4k.#.exr", "outro_v2k.#.exr",
+  ]))
+
+  expect report_of(app, "p") == ["intro v1.10b 4k 1004", "outro v2k main 1004"]
+  expect report_of(app, "n") == ["intro v1.2 1001-1010", "outro v2 1001-1010"]
+}
