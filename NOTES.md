@@ -33,6 +33,9 @@ Names
 - A frame has up to 18 digits, and is negative after `.-` or `_-`. A plus sign is no part of it.
 - A version is a number after `v`, `ver` or `version`. They rise as v2, v2b, v2.1, v10, whatever the
   files' dates. Files with none are the oldest version, "unversioned".
+- A size or a rate after a version's dot is read as if after `_` in a folder's name too, so the shot in
+  `promo_v2.4k/intro_v7` is `promo_v2_4k/intro`. In `a_v1.4k.1001.light_01`, the frame is still 1001.
+  A pattern's `{version}` and the sheet's take `v1.4k` whole.
 - After `v` and one separator, a number is a version too. It's the frame only if it has four digits
   or more, and either no other number could be, or the name ends as `motion_v.0012` does. One before
   a labeled version, as in `abc_0010_v3_motion_v_0012`, doesn't count as another.

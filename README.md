@@ -30,8 +30,12 @@ If that's a single frame, its render may have died or its names been misread. Th
 shots, on their page and on standard error. A range from `--range` or `f` ends the warning.
 
 Without `--pattern`, names are guessed, which suits layouts such as `sh010/v003/trees/1001.exr`,
-`sh010_trees_v003.1001.exr` and `intro_v2_depth_0007.png`. A pattern is matched against the end of
-each path. It needs `{frame}`, and may have `{shot}`, `{version}`, `{layer}`, `*` and slashes.
+`sh010_trees_v003.1001.exr` and `intro_v2_depth_0007.png`. A size or a rate after a version's dot is
+read as if `_` stood for that dot, so `intro_v01.1920x1080` is a layer of v01. That's a word of digits
+and then `x` and digits, `k`, `p` or `fps`, in any capitals.
+
+A pattern is matched against the end of each path.
+It needs `{frame}`, and may have `{shot}`, `{version}`, `{layer}`, `*` and slashes.
 The folders above the match begin the shot's name, as in `ep1/sh010`. They stop before the first that
 contains the `{shot}`, is the `{layer}`, or is only a version, such as `v003`. With no `{shot}` they're
 the whole name, or else it's `.`. To leave out a folder such as `take2` or a date, match it with `*/`.
@@ -100,6 +104,7 @@ Names, sizes and dates can't settle everything.
 | A layer that any version has is required of them all. | Excuse it with `x`, or name the others on a sheet. |
 | Each name is read alone, and some read both ways. The last number is the frame in `intro_0001_v1.2`, `intro_0001_fog_v.0003` and the still `intro_v_0003`, but the version in `shot_0010_motion_v_0012`. | Give `--pattern`. |
 | Below a folder such as `v003`, four or more digits that end a name after `v_` are the frame, even in `v003/intro_1001_v_0003`. | Give `--pattern '{shot}_{frame}_v_{version}'`. |
+| Without a pattern, `v1.2k` and `v1.2p` are always v1 with a size. Any other number after the dot is part of the version, so `v1.1080i` is a version, and `v1.29.97fps` is v1.29. | Give `--pattern`, or put `_` before the size or the rate. |
 | A project's folder gives the version in `promo_v2/promo_intro_v7` and `v8_engine/intro_v7`. | Scan from inside that folder. |
 | Under a pattern, the folders past a stop don't tell shots apart, so `v1/ep1/sh010_v1` and `v2/ep2/sh010_v2` are one shot. | Spell out the folder, as in `ep1/{shot}_v{version}.{frame}`. |
 | A note after the version, as in `intro_v2_final`, is a layer. | Excuse a layer with `x`, or pass over the note with a pattern's `*`. |

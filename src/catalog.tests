@@ -367,3 +367,13 @@ test "twins with a size have the same names in every version" {
   expect layers_of(["a_v1.4k.1.exr", "a_v1_4k.2.exr", "a_v2.4k.3.exr"])
     == ["a v2 4k~a_v*.4k.*.exr 3", "a v1 4k~a_v*.4k.*.exr 1", "a v1 4k~a_v*_4k.*.exr 2"]
 }
+
+test "under a pattern, a version can end as a size does" {
+  paths: List<Str> = [
+    "v1.4k/a_v1.4k.1.exr", "v1.4k/a_v1.4k.01.exr", "v2.4k/a_v2.4k.1.exr", "v2.4k/a_v2.4k.01.exr",
+  ]
+
+  shots = fold(listing_of(paths), Pattern.read(`{shot}_v{version}.{frame}`), _ => Choices {}).shots
+  expect shots.map(shot => (shot.name, shot.versions[0].label, shot.layers.size))
+    == [("a", "v2.4k", 2)]
+}

@@ -84,8 +84,8 @@ pub fn guess(path: Str) -> Name {
   stem = folders.pop() else panic("a split has at least one part")
   mark = numbering.find_frame(stem, folders) else fail NotAFrame.unnumbered
 
-  var names = folders.map(folder => "{folder}")
-  names.push(without_frame(stem, mark))
+  var names = folders.map(folder => numbering.with_sizes_apart(folder))
+  names.push(numbering.with_sizes_apart(without_frame(stem, mark)))
   var levels = names.map(name => read_level(name))
   versioned = version_level(levels)
   (version, version_label) = level_version(levels, versioned) else (VersionNumber {}, unversioned)

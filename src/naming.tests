@@ -94,3 +94,16 @@ test "a path is its head, its frame and its tail" (choices: List<u8>) {
   expect path.strip_prefix(identity.head)?.strip_suffix(identity.tail)?.to_int() == frame
   expect not identity.shot.is_empty() and not identity.layer.is_empty()
 }
+
+test "only a whole word is a size or a rate" {
+  version = each("v1.4", "v1.4b", "v1.4x", "v4k", "v_1080p")
+  expect read("a_{version}.0001.exr") == "a | {version} | main | 1"
+  expect read("a_v1.4kg.0001.exr") == "a | v1.4 | kg | 1"
+  expect read("a_v1.16x9b.0001.exr") == "a | v1.16 | x9b | 1"
+  expect read("a_v1.29.97fps.0001.exr") == "a | v1.29 | 97fps | 1"
+  expect read("a_1.4k_v2_b.4k.0001.exr") == "a_1.4k | v2 | b.4k | 1"
+}
+
+test "a frame that's pointed out stays so after 4k" {
+  expect read("a_v1.4k.1001.light_01.exr") == "a | v1 | 4k_light_01 | 1001"
+}

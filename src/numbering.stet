@@ -17,6 +17,7 @@ data Digits { start: Size, end: Size }
 
 pub const separators = ascii_set("._- ")
 const decimal_digits = ascii_set("0123456789")
+const word_bytes = ascii_set_where(byte => byte.is_letter() or byte.is_digit())
 
 // Frames are nearly always padded to at least this, and versions nearly never.
 const usual_frame_digits = 4
@@ -214,7 +215,9 @@ fn is_settled_by_folder(stem: Str, run: Digits, folders: [Str]) -> Bool {
 fn is_plain_version(folder: Str) -> Bool {
   claim if result { is_joined_version(folder) }
 
-  only_version(folder) is not none and folder[digit_runs(folder)[0].start - 1].is_letter()
+  only_version(folder) is not none
+    and folder[digit_runs(folder)[0].start - 1].is_letter()
+    and with_sizes_apart(folder) == folder
 }
 
 // This number could be the frame, and leave one after a lone v to be the version. That isn't so for
@@ -295,14 +298,50 @@ fn version_end(name: Str, run: Digits) -> Size {
   end
 }
 
+// Puts an underscore for each dot between a version and a size or a rate, as in v01.1920x1080.
+pub fn with_sizes_apart(name: Str) -> Text {
+  var apart = "", done = 0
+  for run in digit_runs(name) {
+    if has_label(name, run) and dot_before_size(name, run) is some(dot) {
+      apart.add(name[done..dot] + "_")
+      done = dot + 1
+    }
+  }
+
+  apart + name[done..]
+}
+
+fn has_label(name: Str, run: Digits) -> Bool {
+  label_start(name, run.start) is not none or is_after_lone_v(name, run.start)
+}
+
+// `run` is a version's first number.
+fn dot_before_size(name: Str, run: Digits) -> Size? {
+  for at in run.end..=version_end(name, run) {
+    if name.get(at) == '.' and starts_with_size(name[at + 1..]) { return at }
+  }
+
+  none
+}
+
+// The first word is such as 1920x1080, 4k, 720p or 25fps.
+fn starts_with_size(text: [u8]) -> Bool {
+  start = text.skip(0, decimal_digits)
+  unit = text[start..text.skip(start, word_bytes)].lower_ascii()
+  start > 0 and match unit {
+    "k" | "p" | "fps" => true
+    else => unit.size > 1 and unit[0] == 'x' and unit.skip(1, decimal_digits) == unit.size
+  }
+}
+
 // Puts a * for this version's number, wherever it follows a usual label or the letters `prefix`.
+// Only a pattern gives a prefix, and under one a size can be part of the number.
 pub fn hide_version(name: Str, number: VersionNumber, prefix: Text?) -> Text {
   var hidden = "", done = 0
   for run in digit_runs(name) {
-    end = version_end(name, run)
-    is_labeled = label_start(name, run.start) is not none
-      or is_after_lone_v(name, run.start)
-      or prefix == letters_before(name, run.start)
+    dot = if prefix is none { dot_before_size(name, run) } else { none }
+    end = dot else version_end(name, run)
+    is_labeled = has_label(name, run) or prefix == letters_before(name, run.start)
     if is_labeled and done <= run.start and VersionNumber.read(name[run.start..end]) == number {
       hidden.add(name[done..run.start] + "*")
       done = end
