@@ -396,3 +396,19 @@ test "a version keeps its own dots and letter before a size" {
   expect report_of(app, "p") == ["intro v1.10b 4k 1004", "outro v2k main 1004"]
   expect report_of(app, "n") == ["intro v1.2 1001-1010", "outro v2 1001-1010"]
 }
+
+fn under_pattern(listing: Listing, pattern: Str) -> App {
+  App.new(listing, Settings { pattern: Pattern.read(pattern) })
+}
+
+test "a final .* stands for the extension if it can, and otherwise for more" {
+  versions = samples.sequences(without_1004: [
+    "intro_v1.1.#.exr", "intro_v1.2.#.exr", "outro_v1.#.final.exr",
+  ])
+  expect report_of(under_pattern(versions, `{shot}_v{version}.{frame}.*`), "p")
+    == ["intro v1.2 main 1004", "outro v1 main 1004"]
+
+  numbered = samples.sequences(without_1004: ["intro.01.#.exr", "intro.02.#.exr"])
+  expect report_of(under_pattern(numbered, `{shot}.{frame}.*`), "p")
+    == ["intro.01 unversioned main 1004", "intro.02 unversioned main 1004"]
+}
