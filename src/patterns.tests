@@ -95,3 +95,25 @@ test "a long pattern fits a name that was written from it, and refuses another" 
   expect applied(pattern + `.{frame}`, "{name}.12.exr").ends_with("| 12")
   expect applied(pattern + `.{frame}`, "{name}_12.exr") fails :unmatched
 }
+
+test "a name that was written from a pattern reads back, however the pattern ends" (
+  shot_parts: List<u8>,
+  version_parts: List<u8>,
+  major: u16,
+  frame: i16,
+) {
+  shot = "intro" + shot_parts.first_items(3).map(n => ".{n}").join("")
+  version = "{major}" + version_parts.first_items(3).map(n => ".{n}").join("")
+  for (pattern, stem, label) in [
+    (`{shot}_v{version}.{frame}`, "{shot}_v{version}.{frame}", "v{version}"),
+    (`{shot}.{frame}`, "{shot}.{frame}", "unversioned"),
+    (`{shot}_{frame}_v{version}`, "{shot}_{frame}_v{version}", "v{version}"),
+    (`v{version}/{shot}.{frame}`, "v{version}/{shot}.{frame}", "v{version}"),
+  ] {
+    for extension in [".exr", ".JP2"] {
+      for ending in ["", extension, ".*"] {
+        expect applied(pattern + ending, stem + extension) == "{shot} | {label} | main | {frame}"
+      }
+    }
+  }
+}
