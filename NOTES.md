@@ -57,6 +57,8 @@ Names
 - `{frame}` never takes a labeled version, unless the pattern spells out the label, as in `_v{frame}`.
   It takes a number after `v` and a separator only if the pattern fits in no other way. After a
   `*`, it can take the 2 of `v1.2`.
+- A final `.*` takes a version along with the extension, if the name shows that the frame is before it, as
+  in `a.1001.v1.2` or `a.1001.v.0003` under `{shot}.{frame}.*`.
 - Sequences that differ in folder, spelling, format or padding are separate layers. If a version has
   such twins, every version names them by format or else by path, as in `beauty.jpg` or
   `beauty~proxy/a_v*.*.exr`. Either `-001` or `-0001` can go with `0000`, but not both.

@@ -34,8 +34,9 @@ Without `--pattern`, names are guessed, which suits layouts such as `sh010/v003/
 read as if `_` stood for that dot, so `intro_v01.1920x1080` is a layer of v01. That's a word of digits
 and then `x` and digits, `k`, `p` or `fps`, in any capitals.
 
-A pattern is matched against the end of each path.
-It needs `{frame}`, and may have `{shot}`, `{version}`, `{layer}`, `*` and slashes.
+A pattern is matched against the end of each path. A final `.*` stands for just the file's extension
+if the name fits that way, and otherwise for more, as in `.final.exr`.
+A pattern needs `{frame}`, and may have `{shot}`, `{version}`, `{layer}`, `*` and slashes.
 The folders above the match begin the shot's name, as in `ep1/sh010`. They stop before the first that
 contains the `{shot}`, is the `{layer}`, or is only a version, such as `v003`. With no `{shot}` they're
 the whole name, or else it's `.`. To leave out a folder such as `take2` or a date, match it with `*/`.
@@ -107,6 +108,7 @@ Names, sizes and dates can't settle everything.
 | Without a pattern, `v1.2k` and `v1.2p` are always v1 with a size. Any other number after the dot is part of the version, so `v1.1080i` is a version, and `v1.29.97fps` is v1.29. | Give `--pattern`, or put `_` before the size or the rate. |
 | A project's folder gives the version in `promo_v2/promo_intro_v7` and `v8_engine/intro_v7`. | Scan from inside that folder. |
 | Under a pattern, the folders past a stop don't tell shots apart, so `v1/ep1/sh010_v1` and `v2/ep2/sh010_v2` are one shot. | Spell out the folder, as in `ep1/{shot}_v{version}.{frame}`. |
+| A final `.*` doesn't pass over a number after the frame, if the name fits without that. Under `{shot}_v{version}.{frame}.*`, `intro_v1.1001.2.exr` is frame 2 of v1.1001. | End the pattern with `.*.exr`. |
 | A note after the version, as in `intro_v2_final`, is a layer. | Excuse a layer with `x`, or pass over the note with a pattern's `*`. |
 | Files that are left out, such as `motion_v.012` or a link to a folder, make no version incomplete. | Look at `o`. Give `--pattern`, or scan the linked folder. |
 | A preview can be a version: a v2 of JPEGs is complete after a v1 of EXRs. | End a pattern with `.exr`. |

@@ -159,6 +159,20 @@ pub fn find_frame(stem: Str, folders: [Str]) -> FrameMark? {
   FrameMark { start, end: run.end, frame: try Frame.of(try stem[start..run.end].to_int()) }
 }
 
+// Returns where the frame starts in a path with no extension, if the number at `at` is in a version
+// after it, like the 2 of a.1001.v1.2 or the 0003 of a_1001_v_0003.
+pub fn frame_before_version(path: Str, at: Size) -> Size? {
+  var folders = path.split('/').list()
+  stem = folders.pop() else panic("a split has at least one part")
+  stem_start = path.size - stem.size
+  run = try digit_runs(stem).first_where(digits => stem_start + digits.start == at)
+  if not is_after_lone_v(stem, run.start) and not continues_version(stem, run) { return none }
+
+  version = try find_versions(stem).first_where(mark => mark.start < run.start < mark.end)
+  frame = try find_frame(stem, folders)
+  if frame.start < version.start { stem_start + frame.start } else { none }
+}
+
 // A dash is a minus sign after a dot or an underscore, or at the start of a name.
 pub fn follows_minus(path: [u8], at: Size) -> Bool {
   at >= 1 and path[at - 1] == '-' and (at == 1 or path[at - 2] is '.' | '_' | '/')

@@ -48,10 +48,10 @@ pub Pattern is Shown, FromText {
 // What was read from a path.
 spec data Reading { frame_start: Int, frame_end: Int, version_label: List<u8> }
 
-// Some stretch of the path fits the pattern.
-spec fn Pattern.matches(self, path: [u8], reading: Reading) -> Bool {
+// Some stretch of the path fits the pieces.
+spec fn matches(pieces: [Piece], path: [u8], reading: Reading) -> Bool {
   any end in 0..=path.size {
-    any start in 0..=end { lies_over(@pieces, path[..end], start, reading) }
+    any start in 0..=end { lies_over(pieces, path[..end], start, reading) }
   }
 }
 
@@ -95,7 +95,7 @@ pub fn Pattern.apply(self, path: Str) -> Name {
 
   // The frame and the version come from where the pattern has them.
   claim if succeeds {
-    @matches(path, Reading {
+    matches(@pieces, path, Reading {
       frame_start: result.identity.head.size,
       frame_end: path.size - result.identity.tail.size,
       version_label: result.identity.version_label.bytes,
@@ -150,25 +150,55 @@ fn Pattern.match_start(self, path: Str) -> Size {
   path.size - names.last_items(@source.count("/") + 1).join("/").size
 }
 
-// `rest` is the path without its extension.
+// `rest` is the path without its extension. A final .* stands for just that extension if it can,
+// unless that would make a version the frame, as in a.1001.v1.2 under {shot}.{frame}.*.
 fn Pattern.find_places(self, path: Str, rest: Str) -> Places? {
   proved require rest.bytes.is_prefix_of(path.bytes)
-  claim if result is some(places) { @is_placed(path, places) }
+  claim if result is some(places) { @is_placed(@pieces, path, places) }
+
+  exact = @fit_with_extension(path, rest) else return @fit(@pieces, path, rest)
+  if numbering.frame_before_version(rest, exact[:frame].0) is some(frame_start)
+      and @fit(@pieces, path, rest) is some(loose)
+      and loose[:frame].0 == frame_start {
+    return loose
+  }
+
+  exact
+}
+
+// Fits the pattern with the path's own extension in place of a final .*, if it has one.
+fn Pattern.fit_with_extension(self, path: Str, rest: Str) -> Places? {
+  proved require rest.bytes.is_prefix_of(path.bytes)
+  claim if result is some(places) { @is_placed(@pieces, path, places) }
+
+  if not @pieces.ends_with([:literal('.'), :anything]) { return none }
+  extension = path.bytes[rest.size + 1..].map(byte => Piece.literal(byte))
+  spec ending = extension
+  places = try @fit(@pieces[..@pieces.size - 1] + extension, path, rest)
+  proof star_matches_any_ending(@pieces, ending, path, reading_of(path, places))
+  places
+}
+
+// Tries the path without its extension, and then with it.
+fn Pattern.fit(self, pieces: [Piece], path: Str, rest: Str) -> Places? {
+  proved require rest.bytes.is_prefix_of(path.bytes), frame_count(pieces) == 1
+  claim if result is some(places) { @is_placed(pieces, path, places) }
 
   start = @match_start(rest)
-  places = @lay_over(rest, start) else return @lay_over(path, start)
-  proof is_placed_in_longer_path(self, rest, path, places)
+  places = @lay_over(pieces, rest, start) else return @lay_over(pieces, path, start)
+  proof is_placed_in_longer_path(self, pieces, rest, path, places)
   places
 }
 
 // The frame only follows a lone v, as in motion_v_0012, if the pattern fits in no other way.
-fn Pattern.lay_over(self, path: Str, start: Size) -> Places? {
-  claim if result is some(found) { @is_placed(path, found) }
+fn Pattern.lay_over(self, pieces: [Piece], path: Str, start: Size) -> Places? {
+  proved require frame_count(pieces) == 1
+  claim if result is some(found) { @is_placed(pieces, path, found) }
 
-  if @labels_frame() { return place_all(@pieces, path, start, :any_label) }
-  places = try place_all(@pieces, path, start, :lone_v)
+  if @labels_frame() { return place_all(pieces, path, start, :any_label) }
+  places = try place_all(pieces, path, start, :lone_v)
   if is_tolerated(path, places[:frame].0, :no_label) { return places }
-  place_all(@pieces, path, start, :no_label) else places
+  place_all(pieces, path, start, :no_label) else places
 }
 
 fn place_all(pieces: [Piece], path: Str, start: Size, tolerance: Tolerance) -> Places? {

@@ -117,3 +117,16 @@ test "a name that was written from a pattern reads back, however the pattern end
     }
   }
 }
+
+test "a final .* stands for more than the extension, sooner than make a version the frame" {
+  version = each("v1.2", "v.0003", "v.3")
+  expect applied(`{shot}.{frame}.*`, "x/a.1001.{version}.exr") == "x/a | unversioned | main | 1001"
+  expect applied(`{shot}_{frame}.*`, "a_1001.v_0003.exr") == "a | unversioned | main | 1001"
+}
+
+test "any other number before the extension is the frame" {
+  expect applied(`{shot}.{frame}.*`, "a.1001.2.exr") == "a.1001 | unversioned | main | 2"
+  expect applied(`{shot}.{frame}.*`, "a.01.motion_v.1001.exr").ends_with("| 1001")
+  expect applied(`{shot}_v{version}.{frame}.*`, "a.101_v1.2.12.exr") == "a.101 | v1.2 | main | 12"
+  expect applied(`{shot}_v{version}.{frame}.*`, "a.100_v0.100.0.exr") == "a.100 | v0.100 | main | 0"
+}
