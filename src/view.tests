@@ -412,3 +412,17 @@ test "a final .* stands for the extension if it can, and otherwise for more" {
   expect report_of(under_pattern(numbered, `{shot}.{frame}.*`), "p")
     == ["intro.01 unversioned main 1004", "intro.02 unversioned main 1004"]
 }
+
+test "an excuse ends for good once the shot has no layer of that name" {
+  (beauty, preview, depth) =
+    ("sh010_beauty_v1.#.exr", "sh010_depth_v1.#.jpg", "sh010_depth_v1.#.exr")
+  var app = App.new(samples.sequences([beauty, preview]))
+  _ = type_into(edit app, ["\r", down, down, "x"])
+  app.load(samples.sequences([beauty, preview]))
+  expect screen_of(app, []).contains("depth excused")
+
+  app.load(samples.sequences([beauty, preview], without_1004: [depth]))
+  expect report_of(app, "p") == ["sh010 v1 depth.exr 1004"]
+  app.load(samples.sequences([beauty], without_1004: [depth]))
+  expect report_of(app, "p") == ["sh010 v1 depth 1004"]
+}
