@@ -357,8 +357,10 @@ fn take_step(edit app: App, edit model: Model, step: Step, layout: Layout) {
   if step is :write(_) | :remove(_, _) | :keep_only(_, _) { app.load(model.listing(layout)) }
 }
 
-// A shot that's gone loses its choices, and one with only excused layers left requires them again.
+// A shot or a layer that's gone loses its choices, and a shot with only excused layers left
+// requires them again.
 fn Model.forget_lost_choices(edit self, usual: Range?) {
+  @excused = Set.of(@excused.keys().filter(((shot, layer)) => @layers(shot).has(layer)))
   for shot in numbers {
     if @required_layers(shot).is_empty() { @excused.retain(((other, _)) => other != shot) }
     if not @layers(shot).is_empty() { continue }
@@ -412,6 +414,21 @@ test "a shot that's down to one frame agrees with the model" {
 
   steps = [Step.keep_only(9, 8)] + endings[each(0..endings.size)]
   compare_with_model([last], steps, :flat, each(none, some(one_frame)))
+}
+
+test "an excused layer that leaves the files or the sheet and comes back agrees with the model" {
+  set_time_limit(120s)
+  trees = SheetRow { shot: 9, layer: :trees, frames: :hold(8), due: none }
+  sheets: List<List<SheetRow>> = [[trees], [trees, SheetRow { ..trees, layer: :fog }]]
+  steps: List<Step> = [
+    :toggle(9, :fog),
+    :remove(9, Removal { version: each(none, some(9)), layer: :fog, frame: none }),
+    :edit_sheet(sheets[each(0, 1)]),
+    :write(Rendered { shot: 9, version: 10, layer: :fog, frame: 8, condition: :empty }),
+    :edit_sheet([SheetRow { ..trees, layer: none }]),
+  ]
+
+  compare_with_model([], steps, :flat, none, sheets.get(each(0..=2)))
 }
 
 fn compare_with_model(

@@ -37,6 +37,14 @@ pub type Shot {
     follows_files(@required, @versions, @choices)
   }
 
+  // No excuse waits for a layer that may come later.
+  claim every layer in @choices.excused { is_layer_of(@versions, @plan, layer) }
+
+// The layer is in the files or on the sheet.
+pub spec fn is_layer_of(versions: [Version], plan: Plan?, layer: Text) -> Bool {
+  has_layer(versions, layer) or (plan is some(rows) and asked_of(rows, versions, layer) is not none)
+}
+
 pub spec fn lists_due(versions: [Version], plan: Plan) -> Bool {
   due = plan.due else return true
   any version in versions { version.number == due.number }
@@ -218,11 +226,7 @@ fn newest_first(versions: [Version]) -> List<Version> {
 }
 
 fn layer_names(versions: [Version], plan: Plan?) -> List<Text> {
-  claim every layer: Text {
-    result.has(layer)
-      == (has_layer(versions, layer)
-        or (plan is some(rows) and asked_of(rows, versions, layer) is not none))
-  }
+  claim every layer: Text { result.has(layer) == is_layer_of(versions, plan, layer) }
 
   var names = rendered_layers(versions)
   if plan is some(rows) {
