@@ -50,6 +50,9 @@ the whole name, or else it's `.`. To leave out a folder such as `take2` or a dat
 | `f` `x` | In a shot: set its required frames, or excuse the selected layer |
 | `o` `r` `?` `q` | List the files left out, scan and read the sheet again, list the keys, quit |
 
+An excuse ends for good at the first scan in which the shot has no layer of that name, in its files or
+on the sheet.
+
 A report covers the open shot, or all that are listed. It's shown first, and Enter then quits and
 prints it, with tabs between the fields: `sh010  v003  beauty  1001,1074-1080`.
 
@@ -103,6 +106,7 @@ Names, sizes and dates can't settle everything.
 |-|-|
 | If every version stops short at the same frame, so does the guessed range. | Give `--range` or `--sheet`, or press `f`. |
 | A layer that any version has is required of them all. | Excuse it with `x`, or name the others on a sheet. |
+| An excuse goes by the layer's name. It passes to new files if they replace the old ones between two scans, or if the sheet names the layer. | Press `x` again. |
 | Each name is read alone, and some read both ways. The last number is the frame in `intro_0001_v1.2`, `intro_0001_fog_v.0003` and the still `intro_v_0003`, but the version in `shot_0010_motion_v_0012`. | Give `--pattern`. |
 | Below a folder such as `v003`, four or more digits that end a name after `v_` are the frame, even in `v003/intro_1001_v_0003`. | Give `--pattern '{shot}_{frame}_v_{version}'`. |
 | Without a pattern, `v1.2k` and `v1.2p` are always v1 with a size. Any other number after the dot is part of the version, so `v1.1080i` is a version, and `v1.29.97fps` is v1.29. | Give `--pattern`, or put `_` before the size or the rate. |
@@ -164,7 +168,7 @@ Each rule ends with anything else that its proof leaves out.
   if two spell the shot, and that other files have exactly the names they'd have with no sheet.
 - **What's required.** Off the sheet, each layer of any of the shot's versions is required, unless it's
   excused. A given range is used as it is. A guessed one runs from the lowest to the highest file of
-  those layers.
+  those layers. A shot holds no excuse for a layer that's in neither its files nor its rows.
 - **The sheet.** A `frames` field that's accepted stands for exactly the frames that it spells. No row
   that was read is lost, or overruled by a later one. Every shot on the sheet is among the shots, with
   the version that's due. Its layers need exactly what the sheet asks, unless they're excused. Each such

@@ -128,19 +128,19 @@ pub fn unstarted_version(found: [Version], plan: Plan) -> Version? {
   Version { number: due.number, label: due.label, layers: Map() }
 }
 
-// Returns none if that leaves no layer to require, since any version would then be complete.
-pub fn Shot.of(
-  name: Str,
-  found: [Version],
-  take choices: Choices,
-  take plan: Plan? = none,
-) -> Shot? {
+// An excuse for a layer that the shot lacks is dropped. Returns none if the others leave no layer
+// to require, since any version would then be complete.
+pub fn Shot.of(name: Str, found: [Version], choices: Choices, take plan: Plan? = none) -> Shot? {
   proved require if plan is some(rows) { lists_due(found, rows) }
   claim if result is some(shot) {
     shot.name == name
       and is_permutation(shot.versions, found)
-      and identical(shot.choices, choices)
       and identical(shot.plan, plan)
+      and shot.choices.range == choices.range
+      and every layer: Text {
+        shot.choices.excused.has(layer)
+          == (choices.excused.has(layer) and is_layer_of(shot.versions, plan, layer))
+      }
   }
 
   claim (result is none)
@@ -162,18 +162,19 @@ pub fn Shot.of(
     }
   }
 
-  kept = layers.filter(layer => not choices.excused.has(layer))
+  current = Choices { ..choices, excused: choices.excused.intersection(Set.of(layers)) }
+  kept = layers.filter(layer => not current.excused.has(layer))
   required = try if plan is some(rows) {
     require_plan(kept, rows)
   } else {
-    require_range(kept, versions, choices)
+    require_range(kept, versions, current)
   }
 
   // This layer shows that not all of them are excused.
   spec first = required.layers.keys()[0]
   prove required.layers.has(first) and kept.has(first)
 
-  Shot { name, versions, layers, choices, plan, required }
+  Shot { name, versions, layers, choices: current, plan, required }
 }
 
 fn require_plan(layers: [Text], plan: Plan) -> Requirement? {
