@@ -426,3 +426,15 @@ test "an excuse ends for good once the shot has no layer of that name" {
   app.load(samples.sequences([beauty], without_1004: [depth]))
   expect report_of(app, "p") == ["sh010 v1 depth 1004"]
 }
+
+test "shots that have their folder's name in different places are two shots" {
+  (first, second) = ("title/title_end_v1.#.exr", "title/end_title_v2.#.exr")
+  app = App.new(samples.sequences([second], without_1004: [first]))
+  expect screen_of(app, []).contains("2 shots")
+  expect report_of(app, "p") == ["title/end v1 main 1004"]
+  expect report_of(App.new(samples.sequences([first], without_1004: [second])), "s") == [
+    "title/end v1 1001-1010",
+    "title/end_title v2 1001-1003,1005-1010",
+    "title/end_title none 1004",
+  ]
+}
