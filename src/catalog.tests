@@ -377,3 +377,26 @@ test "under a pattern, a version can end as a size does" {
   expect shots.map(shot => (shot.name, shot.versions[0].label, shot.layers.size))
     == [("a", "v2.4k", 2)]
 }
+
+type NameWord = title | end | card
+type Words = List<NameWord> where 1 <= it.size <= 4
+
+test "names that are apart in no folder are apart in one that they repeat" (drawn: List<Words>) {
+  all = Set.of(drawn.map(words => words.map(word => word.name).join("_")))
+
+  // In that folder, end is short for title_end.
+  names = all.keys().filter(name => name.contains("title") or not all.has("title_{name}"))
+  for folder in ["", "title/", "Title/", "exr_vN/title/", "title/vN/"] {
+    var paths = List<Text>()
+    for name in names {
+      for _ in 0..2 {
+        paths.push("{folder}{name}_vN.1.exr".replace("N", "{paths.size}"))
+      }
+    }
+
+    // Each name has two versions of its own, which are one layer of one shot.
+    shots = fold(listing_of(paths.map(path => path[..])), _ => Choices {}).shots
+    expect shots.sum(shot => shot.layers.size) == names.size
+    if folder != "title/vN/" { expect shots.size == names.size }
+  }
+}
