@@ -1,6 +1,8 @@
 # Notes
 
 ## Open questions
+- Are `title/end_v1` and `title/title_end_v2` one shot? For now they are, as they always were, since a
+  name so often begins with its folder's. In no folder they're two, so rule 10 could be read to part them.
 - Which row gets the files if two spell the same shot, as `a,b_c` and `a_b,c` do? For now it's the one
   with the longer shot, wherever it is on the sheet. The other's frames are missing.
 - Should a shot with rows of its own keep its `main`? For now `intro,logo` takes it even if `intro_logo`
@@ -50,6 +52,10 @@ Names
 - A shot's name ends at a code such as `sh010` or `shot_20`, or else at the version or at a usual
   pass such as `beauty` (see src/naming.stet). The rest is the layer, or "main". So `intro_trees_v1`
   is a shot of its own, unless `--pattern` or a row of the sheet says otherwise.
+- A folder's name is cut from the names below it. If that would join two shots, one that had it after a
+  word of its own keeps it, as `title/end_title` does beside `title/title_end` or `title/end`. If that
+  name is in use too, it gets a `~`. Layers below a version's folder that differ so are named as twins.
+  A folder's name after a shot's code or version, or a pass's folder, tells nothing apart.
 - In a pattern, each field takes as much as it can, from the left, but never the frame's minus sign.
   Files that don't match are left out.
 - The folders above a pattern are compared with `{shot}` and `{layer}` exactly, capitals included.

@@ -110,6 +110,8 @@ Names, sizes and dates can't settle everything.
 | Each name is read alone, and some read both ways. The last number is the frame in `intro_0001_v1.2`, `intro_0001_fog_v.0003` and the still `intro_v_0003`, but the version in `shot_0010_motion_v_0012`. | Give `--pattern`. |
 | Below a folder such as `v003`, four or more digits that end a name after `v_` are the frame, even in `v003/intro_1001_v_0003`. | Give `--pattern '{shot}_{frame}_v_{version}'`. |
 | Without a pattern, `v1.2k` and `v1.2p` are always v1 with a size. Any other number after the dot is part of the version, so `v1.1080i` is a version, and `v1.29.97fps` is v1.29. | Give `--pattern`, or put `_` before the size or the rate. |
+| A name may begin with its folders' names, or be made of them, so `title/end_v1`, `title/title_end_v2` and `title/end/end_title_v3` are one shot. | Give `--pattern`. |
+| Alone, `title/end_title` is listed as `title/end`. Beside `title/title_end` it's `title/end_title`, and a row for `title/end` goes to the other. | Write the name that the list shows. |
 | A project's folder gives the version in `promo_v2/promo_intro_v7` and `v8_engine/intro_v7`. | Scan from inside that folder. |
 | Under a pattern, the folders past a stop don't tell shots apart, so `v1/ep1/sh010_v1` and `v2/ep2/sh010_v2` are one shot. | Spell out the folder, as in `ep1/{shot}_v{version}.{frame}`. |
 | A final `.*` doesn't pass over a number after the frame, if the name fits without that. Under `{shot}_v{version}.{frame}.*`, `intro_v1.1001.2.exr` is frame 2 of v1.1001. | End the pattern with `.*.exr`. |

@@ -1,11 +1,12 @@
 // Folds a listing's files into sequences, and groups those by shot, version and layer.
-import ./naming { Identity, Name, main_layer, spells, unnamed_shot }
+import ./naming { Identity, Name, main_layer, spells }
 import ./numbering { VersionNumber }
 import ./patterns { Pattern }
 import ./repeats { Named, Repeats, can_stand_for }
 import ./scan { File, LeftOut, Listing }
 import ./sequence { Sequence }
 import ./sheet { Plan, Sheet, row_spells }
+import ./shot_names { ShotNames, can_name }
 import ./shots { Choices, Shot, Version, unstarted_version }
 import ./suspects { FrameFile }
 
@@ -50,8 +51,9 @@ pub fn fold(
   claim result.unreadable == listing.unreadable
 
   // A layer holds one sequence and nothing else, under the shot, version and layer that it names.
-  // Only versions and their separators are cut from those names. The one exception is the main
-  // layer of a shot that a row spells, which goes under such a row if there's no pattern.
+  // Only versions and their separators are cut from those names, and a shot may be named in full.
+  // The one exception is the main layer of a shot that a row spells, which goes under such a row if
+  // there's no pattern.
   claim every shot in result.shots {
     every version in shot.versions {
       every layer, held in version.layers {
@@ -148,8 +150,7 @@ fn make_sequences(by_identity: Groups) -> List<Found> {
   sequences
 }
 
-// Cuts the repeated versions from the names of the shots, and then from those of each shot's
-// layers.
+// Names the shots, and then cuts the repeated versions from the names of each shot's layers.
 fn place(sequences: [Found]) -> List<Placed> {
   claim every at: Int { times_placed(result, at) == times_in_found(sequences, at) }
   claim every placed in result {
@@ -158,10 +159,9 @@ fn place(sequences: [Found]) -> List<Placed> {
   }
 
   identities = sequences.map(found => found.identity)
-  in_shots =
-    Repeats.of(identities.map(one => Named { name: one.shot, version: one.version }), unnamed_shot)
+  names = ShotNames.of(identities)
   var in_layers = Map<Text, Repeats>()
-  for shot, members in identities.group_by(one => in_shots.shorten(one.shot)) {
+  for shot, members in identities.group_by(one => names.listed(one)) {
     invariant every _, repeated in in_layers { repeated.stand_in == main_layer }
 
     in_layers[shot] =
@@ -169,7 +169,7 @@ fn place(sequences: [Found]) -> List<Placed> {
   }
 
   sequences.map(found => {
-    shot = in_shots.shorten(found.identity.shot)
+    shot = names.listed(found.identity)
     repeated = in_layers.get(shot) else panic("every shot was grouped")
     Placed { found, shot, layer: repeated.shorten(found.identity.layer) }
   })
@@ -418,7 +418,7 @@ fn Found.suffixes(self) -> List<Text> {
   suffixes
 }
 
-// The names that would fit two sequences of one version.
+// The names that would fit two sequences of one version, or two layers whose full names differ.
 data Contested { among_all: Set<Text>, among_unmoved: Set<Text> }
 
 fn Contested.of(by_version: Map<VersionNumber, List<Placed>>) -> Contested {
@@ -437,7 +437,7 @@ fn contested_names(
   by_version: Map<VersionNumber, List<Placed>>,
   counts: fn(Placed) -> Bool,
 ) -> Set<Text> {
-  var contested = Set<Text>()
+  var contested = Set<Text>(), full_names = Map<Text, Text?>()
   for _, members in by_version {
     var seen = Set<Text>()
     for placed in members {
@@ -445,6 +445,10 @@ fn contested_names(
       for suffix in placed.found.suffixes() {
         name = placed.layer + suffix
         if seen.has(name) { contested.add(name) } else { seen.add(name) }
+        full = placed.found.identity.full_layer
+        if not placed.is_moved and full_names.get_or_insert(name, full) != full {
+          contested.add(name)
+        }
       }
     }
   }

@@ -400,3 +400,36 @@ test "names that are apart in no folder are apart in one that they repeat" (draw
     if folder != "title/vN/" { expect shots.size == names.size }
   }
 }
+
+test "a shot is named in full only beside one that would have its name" {
+  expect layers_of(["t/end_t_v2.1.exr"]) == ["t/end v2 main 1"]
+  expect layers_of(["t/a_t_b_v1.1.exr", "t/a_b_t_v2.2.exr"])
+    == ["t/a_b_t v2 main 2", "t/a_t_b v1 main 1"]
+  expect layers_of(["t/t_end_v1.1.exr", "t/end_t_v2.2.exr", "t/t_end_t_v3.3.exr"])
+    == ["t/end v1 main 1", "t/end_t v3 main 3", "t/end_t~ v2 main 2"]
+}
+
+test "a shot that's named in full keeps its passes and its own folders" {
+  expect layers_of([
+    "t/t_end_v1.1.exr", "t/end_t_depth_v2.2.exr", "t/end_mask_t_v2.3.exr", "t/end_t/v2/fog/4.exr",
+    "t/end_t/end_t_v2.5.exr",
+  ])
+    == [
+      "t/end v1 main 1", "t/end_t v2 depth 2", "t/end_t v2 mask 3", "t/end_t v2 fog 4",
+      "t/end_t v2 main 5",
+    ]
+}
+
+test "a folder's name beside a code, a pass or a version splits no shot or layer" {
+  (first, second) = each(
+    ("t/t_end_v1", "t/end_v2"),
+    ("t/end_v1", "t/end_v2_t"),
+    ("ep1/ep1_sh010_v1", "ep1/sh010_ep1_v2"),
+    ("sh010/sh010_fog_v1", "sh010/fog_sh010_v2"),
+    ("intro/intro_depth_v1", "intro/depth_intro_v2"),
+    ("depth/intro_v1", "depth/intro_depth_v2"),
+    ("acme/intro/acme_intro_v1", "acme/intro/intro_acme_v2"),
+  )
+  shots = fold(listing_of(["{first}.1.exr"[..], "{second}.1.exr"[..]]), _ => Choices {}).shots
+  expect shots.map(shot => (shot.versions.size, shot.layers.size)) == [(2, 1)]
+}

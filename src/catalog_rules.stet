@@ -68,8 +68,7 @@ spec fn is_named_after(layer: Str, name: Str) -> Bool {
 
 // These are the shot and the layer that were read, with nothing cut but versions.
 spec fn is_own_place(shot: Str, layer: Str, identity: Identity) -> Bool {
-  can_stand_for(shot, identity.shot, unnamed_shot)
-    and can_stand_for(layer, identity.layer, main_layer)
+  can_name(shot, identity) and can_stand_for(layer, identity.layer, main_layer)
 }
 
 // The layer that was read is main, and the row for this shot and layer spells the shot that was

@@ -10,6 +10,10 @@ pub data Identity {
   // The letters before a pattern's {version}, such as "take".
   version_prefix: Text? = none,
   layer: Text,
+  // The shot and the layer again, with any folder's name that was cut from after one of their
+  // words. That's all that tells title/end_title from title/title_end.
+  full_shot: Text? = none,
+  full_layer: Text? = none,
   extension: Text,
   // The path on each side of the frame number.
   head: Text,
@@ -56,8 +60,16 @@ const frame_words: Set<Text> = word_set("f frame image img")
 
 fn word_set(text: Str) -> Set<Text> { Set.of(text.words().map(word => "{word}")) }
 
-// `gap` is the separator before the word.
-data Word { gap: Text, text: Text, is_after_version: Bool = false, is_layer: Bool = false }
+// `gap` is the separator before the word, and `cut` has the folders' names that were cut after it.
+data Word {
+  gap: Text,
+  text: Text,
+  cut: Text = "",
+  is_after_version: Bool = false,
+  is_layer: Bool = false,
+}
+
+fn Word.is_pass(self) -> Bool { layer_words.has(@text.lower_ascii()) }
 
 // A folder's name, or the file's without its frame number.
 data Level { words: List<Word>, version: (VersionNumber, Text)? }
@@ -104,6 +116,8 @@ pub fn guess(path: Str) -> Name {
     version,
     version_label,
     layer: join_words(levels, is_layer: true) else main_layer,
+    full_shot: full_name(levels, is_layer: false),
+    full_layer: full_name(levels, is_layer: true),
     extension,
     head: path[..stem_start + mark.start],
     tail: path[stem_start + mark.end..],
@@ -176,9 +190,21 @@ fn drop_repeats(edit levels: List<Level>) {
   for inner in 1..levels.size {
     for outer in 0..inner {
       phrase = copy levels[outer].words
-      if find_phrase(levels[inner].words, phrase) is some(at) {
-        levels[inner].words.remove_range(at, at + phrase.size)
+      edit words = levels[inner].words
+      at = find_phrase(words, phrase) else continue
+      if at > 0 and not words[at].is_after_version {
+        // intro_depth is just intro in the folder depth.
+        is_pass = phrase.all(word => word.is_pass())
+        cut = words[at..at + phrase.size].map(word => if is_pass {
+          word.cut
+        } else {
+          word.gap + word.text + word.cut
+        })
+
+        words[at - 1].cut += cut.join("")
       }
+
+      words.remove_range(at, at + phrase.size)
     }
   }
 }
@@ -192,23 +218,31 @@ fn find_phrase(words: [Word], phrase: [Word]) -> Size? {
 }
 
 // The layer is what follows the version, and any passes that end a name. A code such as sh010
-// overrules both: it ends the shot's name, wherever it is.
+// overrules both: it ends the shot's name, wherever it is. What was cut after a pass counts as cut
+// before it, and what was cut after a code tells no shots apart.
 fn mark_layer(edit levels: List<Level>, versioned: Size?) {
   for at, edit level in levels {
     is_below_version = versioned is some(above) and above < at
-    last_other = level.words.find_last_where(word => {
-      not word.is_after_version and not layer_words.has(word.text.lower_ascii())
-    })
+    last_other =
+      level.words.find_last_where(word => not word.is_after_version and not word.is_pass())
 
+    var cut = ""
     for place, edit word in level.words {
-      word.is_layer = is_below_version or not (last_other is some(last) and place <= last)
+      is_past_name = not (last_other is some(last) and place <= last)
+      word.is_layer = is_below_version or is_past_name
+      if is_past_name { cut += replace(edit word.cut, "") }
     }
+
+    if last_other is some(last) { level.words[last].cut += cut }
   }
 
   coded = levels.find_last_where(level => find_shot_code(level.words) is not none) else return
   code = find_shot_code(levels[coded].words) else panic("the code was just found")
   for at in coded..levels.size {
-    for place, edit word in levels[at].words { word.is_layer = at > coded or place > code }
+    for place, edit word in levels[at].words {
+      word.is_layer = at > coded or place > code
+      if at > coded or place >= code { word.cut.clear() }
+    }
   }
 }
 
@@ -232,12 +266,21 @@ fn find_shot_code(words: [Word]) -> Size? {
 
 fn starts_with_digit(text: Str) -> Bool { text.get(0) is some(byte) and byte.is_digit() }
 
-fn join_words(levels: [Level], is_layer: Bool) -> Text? {
+// Returns none if nothing was cut from after the name's words.
+fn full_name(levels: [Level], is_layer: Bool) -> Text? {
+  has_cut = levels.any(
+    level => level.words.any(word => word.is_layer == is_layer and not word.cut.is_empty())
+  )
+  if has_cut { join_words(levels, is_layer, with_cuts: true) } else { none }
+}
+
+fn join_words(levels: [Level], is_layer: Bool, with_cuts: Bool = false) -> Text? {
   var joined = ""
   for level in levels {
     for at, word in level.words.filter(word => word.is_layer == is_layer) {
       if at > 0 { joined.add(word.gap) } else if not joined.is_empty() { joined.push('/') }
       joined.add(word.text)
+      if with_cuts { joined.add(word.cut) }
     }
   }
 
