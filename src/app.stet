@@ -57,11 +57,10 @@ pub fn App.load(edit self, take listing: Listing?, take sheet: Sheet? = none) {
   if take sheet is some(plans) { @sheet = Frozen.of(plans) }
 
   before = @selected_shot()
-  chosen = Map.of(@catalog.shots, shot => (shot.name, shot.choices))
-  usual = Choices { range: @settings.range }
   plans = @sheet else Frozen.of<Sheet>(Map())
-  @catalog =
-    Frozen.of(catalog.fold(@listing, @settings.pattern, plans, name => chosen.get(name) else usual))
+  var folded = catalog.fold(@listing, @settings.pattern, plans, @settings.range)
+  folded.keep_choices(@catalog)
+  @catalog = Frozen.of(folded)
   @apply_filter(before)
 
   @is_open = @is_open and @selected_shot()?.name == before?.name

@@ -2,6 +2,7 @@
 import ./naming { Identity, Name, main_layer, spells }
 import ./numbering { VersionNumber }
 import ./patterns { Pattern }
+import ./ranges { Span }
 import ./repeats { Named, Repeats, can_stand_for }
 import ./scan { File, LeftOut, Listing }
 import ./sequence { Sequence }
@@ -14,6 +15,8 @@ part catalog_rules, proofs/catalog
 
 pub data Catalog {
   shots: List<Frozen<Shot>> = [],
+  // The full name of each shot that has files of its own. It stays when the listed one changes.
+  full_names: Map<Text, Text> = Map(),
   frame_count: Int = 0,
   sequence_count: Int = 0,
   skipped: List<LeftOut> = [],
@@ -25,6 +28,22 @@ pub fn Catalog.warning(self) -> Text? {
   "{@unreadable.size.with_noun("path", "paths")} couldn't be read, so frames or layers may be unseen."
 }
 
+// Gives each shot the choices that were made for it before a new scan.
+pub fn Catalog.keep_choices(edit self, earlier: Catalog) {
+  by_name = Map.of(earlier.shots, shot => (shot.name, shot))
+  for edit shot in @shots {
+    before = by_name.get(shot.name) else continue
+
+    // title/end can pass from title/end_title to title/title_end, or back.
+    is_another = earlier.full_names.get(before.name) is some(was)
+      and @full_names.get(shot.name) is some(now)
+      and was != now
+    if not is_another and before.choices != shot.choices {
+      shot = Frozen.of(shot.inheriting(before.choices))
+    }
+  }
+}
+
 // `number` is the frame as the file's name spells it.
 data SpelledFile { number: Text, file: FrameFile }
 
@@ -33,14 +52,20 @@ type Groups = Map<Identity, List<SpelledFile>>
 data Found { identity: Identity, sequence: Sequence }
 
 // A sequence with the shot and the layer that it goes under. Twins still share their layer's name.
-data Placed { found: Found, shot: Text, layer: Text, is_moved: Bool = false }
+data Placed {
+  found: Found,
+  shot: Text,
+  layer: Text,
+  full_shot: Text? = none,
+  is_moved: Bool = false,
+}
 
-// `choices_for` takes a shot's name.
+// `range` is given to every shot.
 pub fn fold(
   listing: Listing,
   pattern: Pattern? = none,
   plans: Sheet = Map(),
-  choices_for: fn(Str) -> Choices,
+  range: Span? = none,
 ) -> Catalog {
   // A file whose name can be read is in exactly one sequence. Any other is named as left out.
   claim every at, file in listing.files {
@@ -88,7 +113,8 @@ pub fn fold(
   if pattern is none and not plans.is_empty() { placed = move_to_rows(placed, plans) }
 
   Catalog {
-    shots: make_shots(placed, plans, choices_for),
+    shots: make_shots(placed, plans, range),
+    full_names: full_names(placed),
     frame_count: sequences.sum(found => found.sequence.files.size),
     sequence_count: sequences.size,
     skipped,
@@ -171,7 +197,12 @@ fn place(sequences: [Found]) -> List<Placed> {
   sequences.map(found => {
     shot = names.listed(found.identity)
     repeated = in_layers.get(shot) else panic("every shot was grouped")
-    Placed { found, shot, layer: repeated.shorten(found.identity.layer) }
+    Placed {
+      found,
+      shot,
+      layer: repeated.shorten(found.identity.layer),
+      full_shot: names.in_full(found.identity),
+    }
   })
 }
 
@@ -193,11 +224,11 @@ fn move_to_rows(sequences: [Placed], plans: Sheet) -> List<Placed> {
   all
 }
 
-fn make_shots(
-  sequences: [Placed],
-  plans: Sheet,
-  choices_for: fn(Str) -> Choices,
-) -> List<Frozen<Shot>> {
+fn full_names(sequences: [Placed]) -> Map<Text, Text> {
+  Map.of_pairs(sequences.filter_map(placed => some((placed.shot, try placed.full_shot))))
+}
+
+fn make_shots(sequences: [Placed], plans: Sheet, range: Span?) -> List<Frozen<Shot>> {
   claim every at: Int { times_held(result, at) == times_placed(sequences, at) }
 
   claim every shot in result {
@@ -219,7 +250,7 @@ fn make_shots(
       every version in shot.versions { is_made_of(version, shot.name, sequences) }
     }
 
-    made = make_shot(name, members, choices_for(name), plans.get(name))
+    made = make_shot(name, members, range, plans.get(name))
     prove every member in members {
       any placed in sequences { identical(placed, member) }
     }
@@ -235,9 +266,7 @@ fn make_shots(
 
     invariant every shot in shots { has_own_plan(shot, plans) }
 
-    if not by_name.has(name) {
-      shots.push(Frozen.of(make_shot(name, [], choices_for(name), plan)))
-    }
+    if not by_name.has(name) { shots.push(Frozen.of(make_shot(name, [], range, plan))) }
   }
 
   prove every at: Int { times_held(shots, at) == times_placed(sequences, at) }
@@ -367,7 +396,7 @@ fn widest(paddings: [Int], digits: Int) -> Int {
   paddings.filter(width => width <= digits).max() else 1
 }
 
-fn make_shot(name: Str, sequences: [Placed], choices: Choices, plan: Plan?) -> Shot {
+fn make_shot(name: Str, sequences: [Placed], range: Span?, plan: Plan?) -> Shot {
   proved require every placed in sequences { placed.shot == name }
   claim every at: Int {
     times_in_versions(result.versions, at) == times_placed(sequences, at)
@@ -381,10 +410,7 @@ fn make_shot(name: Str, sequences: [Placed], choices: Choices, plan: Plan?) -> S
     versions.push(version)
   }
 
-  // If only excused layers are left since an earlier scan, they're required again.
-  Shot.of(name, versions, choices, plan)
-    else Shot.of(name, versions, Choices { range: choices.range }, plan)
-    else panic("a shot has a sequence or a row")
+  Shot.of(name, versions, Choices { range }, plan) else panic("a shot has a sequence or a row")
 }
 
 fn make_versions(sequences: [Placed]) -> List<Version> {
@@ -437,7 +463,7 @@ fn contested_names(
   by_version: Map<VersionNumber, List<Placed>>,
   counts: fn(Placed) -> Bool,
 ) -> Set<Text> {
-  var contested = Set<Text>(), full_names = Map<Text, Text?>()
+  var contested = Set<Text>(), full_layers = Map<Text, Text?>()
   for _, members in by_version {
     var seen = Set<Text>()
     for placed in members {
@@ -446,7 +472,7 @@ fn contested_names(
         name = placed.layer + suffix
         if seen.has(name) { contested.add(name) } else { seen.add(name) }
         full = placed.found.identity.full_layer
-        if not placed.is_moved and full_names.get_or_insert(name, full) != full {
+        if not placed.is_moved and full_layers.get_or_insert(name, full) != full {
           contested.add(name)
         }
       }

@@ -4,12 +4,11 @@ import ./samples { listing_of }
 // Each of `rows` is a sheet's shot and layer.
 fn layers_of(paths: [Str], rows: [Str] = []) -> List<Text> {
   plans = sheet.parse("shot,layer,frames\n" + rows.map(row => "{row},1\n").join(""))
-  fold(listing_of(paths), none, plans, _ => Choices {}).shots
-    .flat_map(shot => shot.versions.flat_map(version => {
-      version.layers.map(
-        (layer, found) => "{shot.name} {version.label} {layer} {found.filled.text()}"
-      )
-    }))
+  fold(listing_of(paths), none, plans).shots.flat_map(shot => shot.versions.flat_map(version => {
+    version.layers.map(
+      (layer, found) => "{shot.name} {version.label} {layer} {found.filled.text()}"
+    )
+  }))
 }
 
 test "files are grouped by shot, version and layer" {
@@ -43,7 +42,7 @@ test "paths that differ only in their version are one layer of one shot" {
   folder = each("", "{shot}_vN/", "{shot}/light_vN/", "{shot}_light_V00N/")
   name = each("{shot}_vN", "{shot}_vN_depth_vN", "trees_v_N", "{shot}_anim_v9_fog_vN")
   paths = [9, 10].map(n => "{top}{folder}{name}.0001.exr".replace("N", "{n}"))
-  shots = fold(listing_of(paths.map(path => path[..])), _ => Choices {}).shots
+  shots = fold(listing_of(paths.map(path => path[..]))).shots
   expect shots.map(found => (found.versions.size, found.layers.size)) == [(2, 1)]
 }
 
@@ -85,7 +84,7 @@ test "under a pattern, only the folders above a shot's own tell it from another"
 
   for (pattern, ending) in layouts {
     paths = [first.path() + ending.replace("N", "1"), second.path() + ending.replace("N", "2")]
-    catalog = fold(listing_of(paths.map(path => path[..])), Pattern.read(pattern), _ => Choices {})
+    catalog = fold(listing_of(paths.map(path => path[..])), Pattern.read(pattern))
     expect Set.of(catalog.shots.map(shot => shot.name))
       == Set.of(["{first.above()}sh010", "{second.above()}sh010"])
   }
@@ -150,10 +149,9 @@ fn named_sources(rendered: Set<(Number, Source)>, is_patterned: Bool) -> List<(T
     modified: Moment.epoch(),
   })
 
-  fold(Listing { files }, pattern, _ => Choices {}).shots
-    .flat_map(shot => shot.versions.flat_map(version => {
-      version.layers.map((layer, found) => (copy layer, found.files[0].size))
-    }))
+  fold(Listing { files }, pattern).shots.flat_map(shot => shot.versions.flat_map(version => {
+    version.layers.map((layer, found) => (copy layer, found.files[0].size))
+  }))
 }
 
 test "a twin's name stands for one source, in every version and every scan" (
@@ -201,13 +199,13 @@ test "one renderer's numbers are one sequence, whether or not the sign takes a d
 }
 
 test "a shot is kept when all its layers were excused" {
-  catalog = fold(listing_of(["a.1.png"]), _ => Choices { excused: Set.of(["main"]) })
-  expect catalog.shots[0].required.layers.keys() == ["main"]
+  shot = fold(listing_of(["a.1.png"])).shots[0]
+  expect shot.inheriting(Choices { excused: Set.of(["main"]) }).required.layers.keys() == ["main"]
 }
 
 test "a shot whose layers are required again keeps its given range" {
   choices = Choices { range: ranges.Span { first: 1, last: 9 }, excused: Set.of(["main"]) }
-  expect fold(listing_of(["a.1.png"]), _ => copy choices).shots[0].required.frames.text() == "1-9"
+  expect fold(listing_of(["a.1.png"])).shots[0].inheriting(choices).required.frames.text() == "1-9"
 }
 
 const pieces: List<Text> = ["sh1", "v2", "v02", "_", ".", "/", "01", "1", "2", "depth", "a"]
@@ -221,7 +219,7 @@ test "every file is in one sequence, or is named as skipped" (names: List<(List<
   }
 
   // Each file has a size of its own, which tells it from the others.
-  catalog = fold(listing, _ => Choices {})
+  catalog = fold(listing)
   sizes = catalog.shots.flat_map(shot => shot.versions.flat_map(version => {
     version.layers.values().flat_map(found => found.files.map(file => file.size))
   }))
@@ -273,7 +271,7 @@ test "a shot's own layer keeps its name and its label beside one that a row take
 // Where each file is listed, by its size.
 fn places_of(listing: Listing, plans: Sheet) -> Map<Int, (Text, VersionNumber, Text)> {
   var places = Map<Int, (Text, VersionNumber, Text)>()
-  for shot in fold(listing, none, plans, _ => Choices {}).shots {
+  for shot in fold(listing, none, plans).shots {
     for version in shot.versions {
       for layer, found in version.layers {
         for file in found.files { places[file.size] = (shot.name, version.number, layer) }
@@ -373,7 +371,7 @@ test "under a pattern, a version can end as a size does" {
     "v1.4k/a_v1.4k.1.exr", "v1.4k/a_v1.4k.01.exr", "v2.4k/a_v2.4k.1.exr", "v2.4k/a_v2.4k.01.exr",
   ]
 
-  shots = fold(listing_of(paths), Pattern.read(`{shot}_v{version}.{frame}`), _ => Choices {}).shots
+  shots = fold(listing_of(paths), Pattern.read(`{shot}_v{version}.{frame}`)).shots
   expect shots.map(shot => (shot.name, shot.versions[0].label, shot.layers.size))
     == [("a", "v2.4k", 2)]
 }
@@ -395,7 +393,7 @@ test "names that are apart in no folder are apart in one that they repeat" (draw
     }
 
     // Each name has two versions of its own, which are one layer of one shot.
-    shots = fold(listing_of(paths.map(path => path[..])), _ => Choices {}).shots
+    shots = fold(listing_of(paths.map(path => path[..]))).shots
     expect shots.sum(shot => shot.layers.size) == names.size
     if folder != "title/vN/" { expect shots.size == names.size }
   }
@@ -430,6 +428,6 @@ test "a folder's name beside a code, a pass or a version splits no shot or layer
     ("depth/intro_v1", "depth/intro_depth_v2"),
     ("acme/intro/acme_intro_v1", "acme/intro/intro_acme_v2"),
   )
-  shots = fold(listing_of(["{first}.1.exr"[..], "{second}.1.exr"[..]]), _ => Choices {}).shots
+  shots = fold(listing_of(["{first}.1.exr"[..], "{second}.1.exr"[..]])).shots
   expect shots.map(shot => (shot.versions.size, shot.layers.size)) == [(2, 1)]
 }

@@ -5,7 +5,7 @@ import ./sheet
 
 fn shots_in(listing: scan.Listing, pattern: Str? = none) -> List<Frozen<Shot>> {
   given = pattern.map(text => Pattern.read(text) else panic("not a pattern"))
-  catalog.fold(listing, given, _ => shots.Choices {}).shots
+  catalog.fold(listing, given).shots
 }
 
 fn Report.lines(self) -> List<Text> { @rows.map(row => row.join(" ")) }
@@ -105,7 +105,7 @@ test "two shots in folders that differ only in their version stay apart" {
 }
 
 fn on_sheet(listing: scan.Listing, text: Str) -> List<Frozen<Shot>> {
-  catalog.fold(listing, none, sheet.parse(text), _ => shots.Choices {}).shots
+  catalog.fold(listing, none, sheet.parse(text)).shots
 }
 
 fn gap_lines(all: [Frozen<Shot>]) -> List<Text> { to_render(all, 0, with_suspects: false).lines() }

@@ -62,3 +62,7 @@ pub fn ShotNames.listed(self, identity: Identity) -> Text {
   full = identity.full_shot else return short
   @renamed.get((short, @full.shorten(full))) else short
 }
+
+pub fn ShotNames.in_full(self, identity: Identity) -> Text {
+  if identity.full_shot is some(full) { @full.shorten(full) } else { @short.shorten(identity.shot) }
+}

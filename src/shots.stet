@@ -177,6 +177,14 @@ pub fn Shot.of(name: Str, found: [Version], choices: Choices, take plan: Plan? =
   Shot { name, versions, layers, choices: current, plan, required }
 }
 
+// The shot with the choices from an earlier scan. If only excused layers are left, they're required
+// again.
+pub fn Shot.inheriting(self, choices: Choices) -> Shot {
+  Shot.of(@name, @versions, choices, copy @plan)
+    else Shot.of(@name, @versions, Choices { range: choices.range }, copy @plan)
+    else panic("a shot has a layer to require")
+}
+
 fn require_plan(layers: [Text], plan: Plan) -> Requirement? {
   claim every layer: Text {
     result?.layers.get(layer) == if layers.has(layer) { plan.need_of(layer) } else { none }

@@ -8,7 +8,7 @@ const twenty = Span { first: 1, last: 20 }
 fn plain(runs: [Run]) -> Text { runs.map(run => run.text).join("") }
 
 fn drawn(layers: List<Text>, width: Size, need: Need = Need.of_span(twenty)) -> Text {
-  folded = catalog.fold(samples.overnight(), _ => shots.Choices {})
+  folded = catalog.fold(samples.overnight())
   plain(faults(folded.shots[0].versions[0], Map.of(layers, layer => (layer, need)), twenty, width))
 }
 

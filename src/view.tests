@@ -438,3 +438,20 @@ test "shots that have their folder's name in different places are two shots" {
     "title/end_title none 1004",
   ]
 }
+
+test "an excuse doesn't pass to another shot with a name that changes hands" {
+  first = ["title/title_end_v1.#.exr", "title/title_end_depth_v1.1001.exr"]
+  second = ["title/end_title_v2.#.exr", "title/end_title_depth_v2.1001.exr"]
+  var app = App.new(samples.sequences([second[0], second[1]]))
+  _ = type_into(edit app, ["\r", down, "x", escape])
+  app.load(samples.sequences([second[0], second[1]]))
+  expect report_of(app, "p").is_empty()
+
+  app.load(samples.sequences([first[0], first[1], second[0], second[1]]))
+  expect report_of(app, "p")
+    == ["title/end v1 depth 1002-1010", "title/end_title v2 depth 1002-1010"]
+
+  _ = type_into(edit app, ["\r", down, "x", escape])
+  app.load(samples.sequences([second[0], second[1]]))
+  expect report_of(app, "p") == ["title/end v2 depth 1002-1010"]
+}
