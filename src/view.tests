@@ -455,3 +455,23 @@ test "an excuse doesn't pass to another shot with a name that changes hands" {
   app.load(samples.sequences([second[0], second[1]]))
   expect report_of(app, "p") == ["title/end v2 depth 1002-1010"]
 }
+
+test "a shot with a row for its main keeps it, though another row spells the shot" {
+  text = "shot,layer,frames\nintro,logo,1001-1010\nintro_logo,{each("", "main")},1001-1010"
+  both = with_sheet(samples.sequences(["intro_v2_logo.#.exr", "intro_logo_v5.#.exr"]), text)
+  expect report_of(both, "p").is_empty()
+  expect report_of(both, "n") == ["intro v2 1001-1010", "intro_logo v5 1001-1010"]
+
+  one = with_sheet(samples.sequences(["intro_logo_v2.#.exr"]), text)
+  expect report_of(one, "p") == ["intro - logo 1001-1010"]
+  expect report_of(one, "n") == ["intro none 1001-1010", "intro_logo v2 1001-1010"]
+}
+
+test "a shot whose rows are for other layers still gives up its main" {
+  app = with_sheet(
+    samples.sequences(["intro_logo_v2.#.exr", "intro_logo_depth_v2.#.exr"]),
+    "shot,layer,frames\nintro,logo,1001-1010\nintro_logo,depth,1001-1010",
+  )
+  expect report_of(app, "p").is_empty()
+  expect report_of(app, "n") == ["intro v2 1001-1010", "intro_logo v2 1001-1010"]
+}
