@@ -6,7 +6,7 @@ import ./ranges { Span }
 import ./repeats { Named, Repeats, can_stand_for }
 import ./scan { File, LeftOut, Listing }
 import ./sequence { Sequence }
-import ./sheet { Plan, Sheet, row_spells }
+import ./sheet { Plan, Sheet, row_finds }
 import ./shot_names { ShotNames, can_name }
 import ./shots { Choices, Shot, Version, unstarted_version }
 import ./suspects { FrameFile }

@@ -232,12 +232,18 @@ test "every file is in one sequence, or is named as skipped" (names: List<(List<
 }
 
 test "a row takes only main from a shot, and only once" {
-  expect layers_of(["a_b_v1.1.exr", "a_b_depth_v1.2.exr", "a_b_main_v1.3.exr"], ["a,b", "a_b,main"])
-    == ["a v1 b 1", "a_b v1 depth 2", "a_b v1 main 3"]
+  expect layers_of(["a_b_v1.1.exr", "a_b_depth_v1.2.exr", "a_b_main_v1.3.exr"], ["a,b"])
+    == ["a v1 b 1", "a_b v1 depth 2", "a_b_main v1 main 3"]
+  expect layers_of(["a_b_main_v1.3.exr"], ["a,b", "a_b,main"]) == ["a_b v1 main 3"]
 }
 
-test "a row takes main even from a shot that's on the sheet" {
-  expect layers_of(["a_b_v1.1.exr"], ["a_b,", "a,b"]) == ["a v1 b 1"]
+test "a shot keeps main just if it has a row for that, or for a twin" {
+  kept = each("", "main", "main.exr", "main.JPG", "main~a_b_v*.*.exr")
+  expect layers_of(["a_b_v1.1.exr", "a_b_v1.2.jpg"], ["a_b,{kept}", "a,b"])
+    == ["a_b v1 main.exr 1", "a_b v1 main.jpg 2"]
+
+  other = each("depth", "Main", "main2", "main.final", "main.left.exr", "depth.exr")
+  expect layers_of(["a_b_v1.1.exr"], ["a_b,{other}", "a,b"]) == ["a v1 b 1"]
 }
 
 test "a row spells a shot's name once its repeated versions are cut" {
@@ -293,6 +299,8 @@ const row_names: List<(Text, Text)> = [
   ("a", "b_c"),
   ("a_b", "c"),
   ("a_b", ""),
+  ("a_b", "main.exr"),
+  ("a_b_c", "main"),
 ]
 
 test "a sheet moves just the main layers that its rows spell" (
@@ -314,7 +322,8 @@ test "a sheet moves just the main layers that its rows spell" (
   for size, (shot, version, layer) in places_of(listing, Map()) {
     after = with_sheet.get(size) else panic("a file was lost")
     spelling = rows.last_where(row => ["_", "-", "/"].any(gap => shot == "{row.0}{gap}{row.1}"))
-    if spelling is some(row) and without_suffix(layer) == "main" {
+    is_kept = rows.any(row => row.0 == shot and (row.1 == "" or without_suffix(row.1) == "main"))
+    if spelling is some(row) and without_suffix(layer) == "main" and not is_kept {
       expect (after.0, after.1, without_suffix(after.2)) == (row.0, version, row.1)
     } else {
       expect after == (shot, version, layer)

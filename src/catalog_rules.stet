@@ -75,13 +75,13 @@ spec fn is_own_place(shot: Str, layer: Str, identity: Identity) -> Bool {
 // read.
 spec fn is_rows_place(shot: Str, layer: Str, identity: Identity, plans: Sheet) -> Bool {
   any spelled: Text {
-    row_spells(plans, shot, layer, spelled) and is_own_place(spelled, main_layer, identity)
+    row_finds(plans, shot, layer, spelled) and is_own_place(spelled, main_layer, identity)
   }
 }
 
 spec fn is_taken_by_row(shot: Str, layer: Str, plans: Sheet) -> Bool {
   layer == "main" and any row_shot: Text {
-    any row_layer: Text { row_spells(plans, row_shot, row_layer, shot) }
+    any row_layer: Text { row_finds(plans, row_shot, row_layer, shot) }
   }
 }
 
@@ -100,7 +100,7 @@ spec fn is_right_place(
 // A main layer goes under a row that spells its shot, if there's one. Any other sequence stays put.
 spec fn follows_rows(before: Placed, after: Placed, plans: Sheet) -> Bool {
   if not is_taken_by_row(before.shot, before.layer, plans) { return identical(after, before) }
-  identical(after.found, before.found) and row_spells(plans, after.shot, after.layer, before.shot)
+  identical(after.found, before.found) and row_finds(plans, after.shot, after.layer, before.shot)
 }
 
 spec fn left_out(skipped: [LeftOut], files: [File], pattern: Pattern?) -> [Text] {

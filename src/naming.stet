@@ -78,6 +78,11 @@ pub fn is_image(path: Str) -> Bool {
   path.cut_last('.').1 is some(extension) and image_extensions.has(extension.lower_ascii())
 }
 
+// The layer is named as main.exr or main~a_v*.*.exr is.
+pub fn is_twin_of_main(layer: Str) -> Bool {
+  layer.starts_with("main~") or (is_image(layer) and layer.cut_last('.').0 == main_layer)
+}
+
 // Returns an image's path without its extension, and that extension.
 pub fn cut_extension(path: Str) -> (Str, Str) {
   (rest, some(extension)) = path.cut_last('.') else fail NotAFrame.not_an_image

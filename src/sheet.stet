@@ -23,9 +23,17 @@ pub fn Plan.need_of(self, layer: Str) -> Need? { @named.get(layer) else @others 
 // The keys are the shots' names.
 pub type Sheet = Map<Text, Plan>
 
-// The sheet has a row for this shot and layer, and `name` is the two with one character between.
-pub spec fn row_spells(plans: Sheet, shot: Str, layer: Str, name: Str) -> Bool {
+// The shot has a row whose layer is blank, main or one of main's twins.
+spec fn has_row_for_main(plans: Sheet, shot: Str) -> Bool {
   plans.get(shot) is some(plan)
+    and (plan.others is not none or any layer, _ in plan.named { layer == "main" or naming.is_twin_of_main(layer) })
+}
+
+// The sheet has a row for this shot and layer, `name` is the two with one character between, and
+// the shot `name` has no row of its own for main.
+pub spec fn row_finds(plans: Sheet, shot: Str, layer: Str, name: Str) -> Bool {
+  not has_row_for_main(plans, name)
+    and plans.get(shot) is some(plan)
     and plan.named.has(layer)
     and name.size == shot.size + 1 + layer.size
     and name.starts_with(shot)
@@ -38,10 +46,10 @@ const joiners = ascii_set("_-. /")
 // Returns the shot and the layer of the row that spells `name`, as intro,logo does intro_logo. Of
 // several, it's the one with the longest shot.
 pub fn find_row(plans: Sheet, name: Str) -> (Text, Text)? {
-  claim if result is some((shot, layer)) { row_spells(plans, shot, layer, name) }
+  claim if result is some((shot, layer)) { row_finds(plans, shot, layer, name) }
   claim every shot: Text {
     every layer: Text {
-      if row_spells(plans, shot, layer, name) { result is some(row) and row.0.size >= shot.size }
+      if row_finds(plans, shot, layer, name) { result is some(row) and row.0.size >= shot.size }
     }
   }
 
