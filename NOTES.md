@@ -3,12 +3,6 @@
 ## Open questions
 - Are `title/end_v1` and `title/title_end_v2` one shot? For now they are, as they always were, since a
   name so often begins with its folder's. In no folder they're two, so rule 10 could be read to part them.
-- Which row gets the files if two spell the same shot, as `a,b_c` and `a_b,c` do? For now it's the one
-  with the longer shot, wherever it is on the sheet. The other's frames are missing.
-- Should a shot with rows of its own keep its `main`? For now `intro,logo` takes it even if `intro_logo`
-  is on the sheet too, where it's then missing.
-- Which sequence does a row mean if a version has both `intro_v1_logo` and `intro_logo_v1`? For now the
-  first stays `logo`, since it fits no row and has to be read as before. The second is its twin.
 
 ## Rules that must always hold
 1. A printed range, stepped or not, expands to exactly the frames that it stands for.
@@ -21,7 +15,8 @@
 8. A shot with a guessed range of one frame is always among those with problems.
 9. A warning or an old mark never changes which version is complete, or the rows of `p`.
 10. Shots whose names differ in more than versions and their separators are never joined, except
-    that a row of the sheet takes the layer `main` of a shot that it spells.
+    that a row of the sheet takes the layer `main` of a shot that it spells, if that shot has no
+    row of its own for `main`.
 11. Whatever the sheet asks of a layer that I haven't excused is either a nonempty file of the shot's
     newest version or in `p`, even if that shot, version or layer never started.
 
@@ -102,6 +97,8 @@ The sheet
   due for the whole shot, and the first spelling is the one listed.
 - Without `--pattern`, a row spells each shot whose name is the row's shot, one of `_-./` or a space, and
   the row's layer. It takes that shot's `main`, with any twins such as `main.jpg`, as its own layer.
+- A row keeps its shot's `main` as a twin if its layer is `main.` and an image's extension, or begins
+  `main~`, whether or not there's such a twin.
 - The names that a row has to spell are those with no sheet, once repeated versions are cut. So files
   move only once, and no version is cut from the row's layer.
 - Files that a row takes never rename a layer or relabel a version that the shot already had. If they

@@ -81,7 +81,8 @@ By its name alone, `intro_logo_v2.1001.exr` is the layer `main` of a shot `intro
 `intro` and `logo` makes it that layer of `intro`, in v2. A row finds the `main` of each shot that's
 spelled exactly as its own shot, then one `_`, `-`, `.`, space or `/`, then its layer. Any other layer,
 such as the `depth` of `intro_logo_depth_v2`, stays where it is. A row with a blank layer finds nothing
-in this way, and nor does any row under `--pattern`.
+in this way, and nor does any row under `--pattern`. A shot keeps its `main` if it has a row of its own
+whose layer is blank, `main` or a twin's name such as `main.exr`. No other row finds those files.
 
 Where the newest version has no file, the list says `not started`, and `!` lists the shot. A shot off
 the sheet is judged by its files, but the list says `not on sheet` in place of `complete`.
@@ -123,6 +124,8 @@ Names, sizes and dates can't settle everything.
 | Repairing a layer's two lowest frames looks like an overwrite that died, so the rest are marked as old. | The version is still complete. Use `p`, which leaves old frames out. |
 | A row for `beauty` doesn't match twins such as `beauty.exr` and `beauty.jpg`, so all its frames are missing. | Write the name that the open shot shows. |
 | If `intro,logo` finds twins, they're named as `logo.exr` and `logo.jpg` are, and `logo` is missing. A row for `logo.exr` doesn't find them by itself. | Move the spare ones out of FOLDER. Or keep the row, add one for `logo.exr`, and excuse `logo`. |
+| If two rows spell one name, as `a,b_c` and `a_b,c` do, the one with the longer shot gets the files. The other's frames are missing. | Name the other's files as `a_v1_b_c` is. |
+| Beside `intro_logo_v1`, `intro_v1_logo` stays `logo`. The first is its twin, such as `logo.exr`, and the row `intro,logo` doesn't check that twin, so its gaps aren't in `p`. | Add a row with the name that the open shot shows. |
 | Only FILE's own name is checked for an image's extension. A link is followed. | Don't give a link to a render as the sheet. |
 | The list and an open shot's heading cut a long list of frames short, with `…`. | Press `n`, which has them all. |
 
@@ -165,8 +168,9 @@ Each rule ends with anything else that its proof leaves out.
   that a version is shown with, and that only twins get an ending. So it's only tested that a layer
   matches its row on the sheet, or itself in another version or scan.
 - **Layers that a row finds.** With no pattern, the `main` of a shot that a row spells goes under that
-  row's shot, is named after the row's layer, and keeps its version. Nothing else is moved, and under a
-  pattern nothing is. Only tested: that it gets no ending and so counts for the row, which row gets it
+  row's shot, is named after the row's layer, and keeps its version. That never happens to a shot with its
+  own row for `main`, for a twin or with a blank layer. Nothing else is moved, and under a
+  pattern nothing is. Only tested: which names are twins', that it gets no ending and so counts for the row, which row gets it
   if two spell the shot, and that other files have exactly the names they'd have with no sheet.
 - **What's required.** Off the sheet, each layer of any of the shot's versions is required, unless it's
   excused. A given range is used as it is. A guessed one runs from the lowest to the highest file of

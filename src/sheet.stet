@@ -26,7 +26,8 @@ pub type Sheet = Map<Text, Plan>
 // The shot has a row whose layer is blank, main or one of main's twins.
 spec fn has_row_for_main(plans: Sheet, shot: Str) -> Bool {
   plans.get(shot) is some(plan)
-    and (plan.others is not none or any layer, _ in plan.named { layer == "main" or naming.is_twin_of_main(layer) })
+    and (plan.others is not none
+      or any layer, _ in plan.named { layer == "main" or naming.is_twin_of_main(layer) })
 }
 
 // The sheet has a row for this shot and layer, `name` is the two with one character between, and
@@ -41,10 +42,18 @@ pub spec fn row_finds(plans: Sheet, shot: Str, layer: Str, name: Str) -> Bool {
     and name.ends_with(layer)
 }
 
+fn keeps_main(plans: Sheet, shot: Str) -> Bool {
+  claim result == has_row_for_main(plans, shot)
+
+  plan = plans.get(shot) else return false
+  plan.need_of(naming.main_layer) is not none
+    or plan.named.any((layer, _) => naming.is_twin_of_main(layer))
+}
+
 const joiners = ascii_set("_-. /")
 
 // Returns the shot and the layer of the row that spells `name`, as intro,logo does intro_logo. Of
-// several, it's the one with the longest shot.
+// several, it's the one with the longest shot. There's none if the shot `name` keeps its main.
 pub fn find_row(plans: Sheet, name: Str) -> (Text, Text)? {
   claim if result is some((shot, layer)) { row_finds(plans, shot, layer, name) }
   claim every shot: Text {
@@ -53,6 +62,7 @@ pub fn find_row(plans: Sheet, name: Str) -> (Text, Text)? {
     }
   }
 
+  if keeps_main(plans, name) { return none }
   for at in reverse 0..name.size {
     if not joiners.has(name[at]) { continue }
     (shot, layer) = (name[..at], name[at + 1..])
