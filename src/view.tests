@@ -475,3 +475,32 @@ test "a shot whose rows are for other layers still gives up its main" {
   expect report_of(app, "p").is_empty()
   expect report_of(app, "n") == ["intro v2 1001-1010", "intro_logo v2 1001-1010"]
 }
+
+// Spells each ' as an accent on the e before it, in one character or in two.
+fn accented(text: Str, is_composed: Bool) -> Text {
+  text.replace("e'", if is_composed { "\u{e9}" } else { "e\u{301}" })
+}
+
+const accented_sheet = "shot,layer,frames\nge'ne'rique,de'tail,1001-1010"
+
+test "a row matches files whose accents are composed the other way" {
+  is_composed = each(false, true)
+  name = each("ge'ne'rique_v1_de'tail.#.exr", "ge'ne'rique_de'tail_v1.#.exr")
+  app = with_sheet(
+    samples.sequences(without_1004: [accented(name, is_composed)[..]]),
+    accented(accented_sheet, not is_composed),
+  )
+  expect screen_of(app, []).contains("1 shot ")
+  expect report_of(app, "p") == [accented("ge'ne'rique v1 de'tail 1004", is_composed)]
+}
+
+test "files that are spelled in both ways stay apart, and the row goes to the exact ones" {
+  exact = accented(each("ge'ne'rique_v2_de'tail.#.exr", "ge'ne'rique_de'tail_v2.#.exr"), true)
+  other = accented("ge'ne'rique_v1_de'tail.#.exr", false)
+  app = with_sheet(
+    samples.sequences([exact[..]], without_1004: [other[..]]),
+    accented(accented_sheet, true),
+  )
+  expect app.shots_in_view().map(shot => (shot.name, shot.versions[0].label, shot.plan is none))
+    == [(accented("ge'ne'rique", false), "v1", true), (accented("ge'ne'rique", true), "v2", false)]
+}
