@@ -1,3 +1,4 @@
+import unicode
 import ./patterns { Pattern }
 import ./samples
 import ./scan
@@ -237,4 +238,71 @@ fn has(files: [Rendered], version: Int, layers: [Pass], frame: Int) -> Bool {
 
 fn label(version: Int?) -> Text {
   if version is some(number) { "v{number}" } else { "none" }
+}
+
+// These are the same characters, composed in three ways.
+const spellings: List<Text> = ["\u{1ec7}", "e\u{323}\u{302}", "\u{ea}\u{323}"]
+type Spelling = Int where 0 <= it <= 2
+
+// E stands for those characters.
+const accented_paths: List<Text> = [
+  "E_v1.#.exr", "E_v1_fogE.#.exr", "E_v2_fogE.#.jpg", "E_v2_fogE.#.exr", "E_logoE_v2.#.exr",
+  "E_logoE_v1_fogE.#.exr", "E/E/v1/#.exr", "E/logoE/v3/#.exr", "a_v1_E.#.exr", "a_E_v2.#.exr",
+]
+
+const accented_rows: List<(Text, Text)> = [
+  ("E", ""),
+  ("E", "fogE"),
+  ("E", "fogE.exr"),
+  ("E", "logoE"),
+  ("E", "logoE_fogE"),
+  ("E_logoE", ""),
+  ("E_logoE", "fogE"),
+  ("a", "E"),
+  ("aE", ""),
+]
+
+type PathChoice = Int where 0 <= it <= 9
+type RowChoice = Int where 0 <= it <= 8
+
+test "however each field of the sheet is composed, the answers are those for the files' spelling" (
+  paths: Set<PathChoice>,
+  rows: Map<RowChoice, (Spelling, Spelling)>,
+  in_files: Spelling,
+  is_patterned: Bool,
+) {
+  set_time_limit(120s)
+  names = paths.map(at => accented_paths[at].replace("E", spellings[in_files]))
+  listing = samples.sequences(without_1004: names.map(name => name[..]))
+  pattern = if is_patterned { Pattern.read(`{shot}_v{version}_{layer}.{frame}`) } else { none }
+  [drawn, alike] = [false, true].map(is_alike => {
+    lines = rows.map((at, (shot, layer)) => {
+      (in_shot, in_layer) = if is_alike { (in_files, in_files) } else { (shot, layer) }
+      fields = [
+        accented_rows[at].0.replace("E", spellings[in_shot]),
+        accented_rows[at].1.replace("E", spellings[in_layer]),
+      ]
+      "{fields.join(",")},1001-{1010 + at}\n"
+    })
+
+    catalog.fold(listing, pattern, sheet.parse("shot,layer,frames\n" + lines.join(""))).shots
+  }) else panic("there are two sheets")
+
+  // What has no file is spelled as the sheet is, and its rows may be apart.
+  (drawn_files, alike_files) =
+    (drawn.filter(shot => has_files(shot)), alike.filter(shot => has_files(shot)))
+  expect sequences_in(drawn_files) == sequences_in(alike_files)
+  expect composed_gaps(drawn_files) == composed_gaps(alike_files)
+}
+
+fn has_files(shot: Shot) -> Bool { not shot.versions[0].layers.is_empty() }
+
+fn composed_gaps(all: [Frozen<Shot>]) -> List<Text> {
+  gap_lines(all).map(line => unicode.nfc(line)).sorted()
+}
+
+fn sequences_in(all: [Frozen<Shot>]) -> List<Text> {
+  all.flat_map(shot => shot.versions.flat_map(version => {
+    version.layers.map((layer, found) => "{shot.name} {layer} {found.path}")
+  }))
 }
