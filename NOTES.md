@@ -104,6 +104,10 @@ The sheet
 - Files that a row takes never rename a layer or relabel a version that the shot already had. If they
   have a twin in any version, they're named by format or path in every version. `x` on the row's layer
   stays with the row, whichever files have that name after a new scan.
+- A shot's rows all go to one spelling of its name: their own if any files have it, even ones that a row
+  finds, or else the first in the scan. So do a layer's. Files in another spelling stay off the sheet.
+- Rows that spell one shot in two ways are joined where its files are. If they repeat a layer or differ
+  in version, the inexact ones stay a shot of their own. A name with no file is spelled as its row is.
 - A due version takes its place by its number. If the files have a higher one, that's still the newest.
 - `not started` means no file at all in the newest version, not even an empty one or another layer's.
 - A lone frame has neither neighbor in the printed set. Runs are found upward, each as long as

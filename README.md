@@ -72,17 +72,21 @@ fields are ignored.
 
 | Column | What it holds |
 |-|-|
-| `shot` | The shot, exactly as `p` spells it. With no file and no due version, it has the one version `-`. |
+| `shot` | The shot, as `p` spells it. With no file and no due version, it has the one version `-`. |
 | `frames` | Frames and ranges joined by commas, where `1-6x2` is 1, 3 and 5. Or a hold, such as `hold 1001`: one frame that's shown throughout the shot. |
 | `layer`, optional | The layer that needs those frames, even if it has no file. A blank stands for each of the shot's layers that no row names, or failing that, for `main` if no row names it. Any other layer says `not on sheet`, and isn't required. |
 | `version`, optional | The version that's due, such as `v4`. If the shot has none of that number, it's listed with everything missing. |
 
 By its name alone, `intro_logo_v2.1001.exr` is the layer `main` of a shot `intro_logo`. The row for
 `intro` and `logo` makes it that layer of `intro`, in v2. A row finds the `main` of each shot that's
-spelled exactly as its own shot, then one `_`, `-`, `.`, space or `/`, then its layer. Any other layer,
+spelled as its own shot, then one `_`, `-`, `.`, space or `/`, then its layer. Any other layer,
 such as the `depth` of `intro_logo_depth_v2`, stays where it is. A row with a blank layer finds nothing
 in this way, and nor does any row under `--pattern`. A shot keeps its `main` if it has a row of its own
 whose layer is blank, `main` or a twin's name such as `main.exr`. No other row finds those files.
+
+Names have to match exactly, capitals included, except in how the same characters are composed: `é` may
+be one character, or `e` and a combining accent. An exact match comes first, and reports use the files'
+spelling. Files that are spelled in both ways stay apart.
 
 Where the newest version has no file, the list says `not started`, and `!` lists the shot. A shot off
 the sheet is judged by its files, but the list says `not on sheet` in place of `complete`.
@@ -126,6 +130,7 @@ Names, sizes and dates can't settle everything.
 | If `intro,logo` finds twins, they're named as `logo.exr` and `logo.jpg` are, and `logo` is missing. A row for `logo.exr` doesn't find them by itself. | Move the spare ones out of FOLDER. Or keep the row, add one for `logo.exr`, and excuse `logo`. |
 | If two rows spell one name, as `a,b_c` and `a_b,c` do, the one with the longer shot gets the files. The other's frames are missing. | Name the other's files as `a_v1_b_c` is. |
 | Beside `intro_logo_v1`, `intro_v1_logo` stays `logo`. The first is its twin, such as `logo.exr`, and the row `intro,logo` doesn't check that twin, so its gaps aren't in `p`. | Add a row with the name that the open shot shows. |
+| The filter doesn't match an accent that's composed the other way. | Type a part of the name that has none. |
 | Only FILE's own name is checked for an image's extension. A link is followed. | Don't give a link to a render as the sheet. |
 | The list and an open shot's heading cut a long list of frames short, with `…`. | Press `n`, which has them all. |
 

@@ -1,4 +1,5 @@
 // Folds a listing's files into sequences, and groups those by shot, version and layer.
+import unicode { nfc }
 import ./naming { Identity, Name, main_layer, spells }
 import ./numbering { VersionNumber }
 import ./patterns { Pattern }
@@ -9,6 +10,7 @@ import ./sequence { Sequence }
 import ./sheet { Plan, Sheet, row_finds }
 import ./shot_names { ShotNames, can_name }
 import ./shots { Choices, Shot, Version, unstarted_version }
+import ./spellings { Spellings, keeps_rows }
 import ./suspects { FrameFile }
 
 part catalog_rules, proofs/catalog
@@ -17,6 +19,8 @@ pub data Catalog {
   shots: List<Frozen<Shot>> = [],
   // The full name of each shot that has files of its own. It stays when the listed one changes.
   full_names: Map<Text, Text> = Map(),
+  // The sheet, with its names spelled as the files are.
+  plans: ProofOnly<Sheet> = proof_only(Map()),
   frame_count: Int = 0,
   sequence_count: Int = 0,
   skipped: List<LeftOut> = [],
@@ -64,7 +68,7 @@ data Placed {
 pub fn fold(
   listing: Listing,
   pattern: Pattern? = none,
-  plans: Sheet = Map(),
+  written: Sheet = Map(),
   range: Span? = none,
 ) -> Catalog {
   // A file whose name can be read is in exactly one sequence. Any other is named as left out.
@@ -87,7 +91,7 @@ pub fn fold(
             and version.number == identity.version
             and any name: Text {
               is_named_after(layer, name)
-                and is_right_place(shot.name, name, identity, pattern, plans)
+                and is_right_place(shot.name, name, identity, pattern, result.plans)
             }
         }
       }
@@ -95,11 +99,12 @@ pub fn fold(
   }
 
   // Every shot on the sheet is listed, even with no file, and each shot has its own rows.
-  claim every name, _ in plans {
+  claim keeps_rows(result.plans, written)
+  claim every name, _ in result.plans {
     any shot in result.shots { shot.name == name }
   }
 
-  claim every shot in result.shots { has_own_plan(shot, plans) }
+  claim every shot in result.shots { has_own_plan(shot, result.plans) }
 
   (by_identity, skipped) = gather(listing, pattern)
   sequences = make_sequences(by_identity)
@@ -110,11 +115,13 @@ pub fn fold(
   }
 
   var placed = place(sequences)
-  if pattern is none and not plans.is_empty() { placed = move_to_rows(placed, plans) }
+  plans = spell_as_files(written, placed, can_find: pattern is none)
+  if pattern is none and not plans.is_empty() { placed = move_to_rows(placed, plans, written) }
 
   Catalog {
     shots: make_shots(placed, plans, range),
     full_names: full_names(placed),
+    plans: proof_only(plans),
     frame_count: sequences.sum(found => found.sequence.files.size),
     sequence_count: sequences.size,
     skipped,
@@ -206,9 +213,43 @@ fn place(sequences: [Found]) -> List<Placed> {
   })
 }
 
-// Gives each row the main layer of the shots that it spells. Those come last, since a version takes
-// its label from its first sequence.
-fn move_to_rows(sequences: [Placed], plans: Sheet) -> List<Placed> {
+// Spells the rows as the files' shots and layers are, and as those that the rows could find are.
+fn spell_as_files(written: Sheet, sequences: [Placed], can_find: Bool) -> Sheet {
+  claim keeps_rows(result, written)
+
+  if written.is_empty() { return written }
+  var names: Spellings = Map()
+  for placed in sequences {
+    placed.found.add_names(edit names, placed.shot, placed.layer)
+  }
+
+  plans = spellings.respell(written, names)
+  if not can_find { return plans }
+
+  var rows = Set<(Text, Text)>()
+  for shot, plan in written {
+    rows.extend(plan.named.map((layer, _) => (nfc(shot), nfc(layer))))
+  }
+
+  for placed in sequences {
+    if placed.layer != main_layer or sheet.keeps_main(plans, placed.shot) { continue }
+    (shot, layer) = sheet.find_row(written, placed.shot)
+      else sheet.cut_where(placed.shot, (head, tail) => rows.has((nfc(head), nfc(tail))))
+      else continue
+    placed.found.add_names(edit names, shot, layer)
+  }
+
+  spellings.respell(written, names)
+}
+
+// Adds each name that the sequence could have as this layer, with or without twins.
+fn Found.add_names(self, edit names: Spellings, shot: Str, layer: Str) {
+  names.get_or_insert(shot, Set()).extend(@suffixes().map(suffix => layer + suffix))
+}
+
+// Gives each row the main layer of the shots that it spells, preferring a row that was `written`
+// exactly so. Those layers come last, since a version takes its label from its first sequence.
+fn move_to_rows(sequences: [Placed], plans: Sheet, written: Sheet) -> List<Placed> {
   claim every at: Int { times_placed(result, at) == times_placed(sequences, at) }
   claim every after in result {
     any before in sequences { follows_rows(before, after, plans) }
@@ -216,8 +257,13 @@ fn move_to_rows(sequences: [Placed], plans: Sheet) -> List<Placed> {
 
   var all = sequences.map(placed => {
     if placed.layer != main_layer { return placed }
-    (shot, layer) = sheet.find_row(plans, placed.shot) else return placed
-    Placed { found: placed.found, shot, layer, is_moved: true }
+    var row = sheet.find_row(plans, placed.shot) else return placed
+    if sheet.find_row(written, placed.shot) is some(exact)
+        and sheet.has_row(plans, exact.0, exact.1) {
+      row = exact
+    }
+
+    Placed { found: placed.found, shot: row.0, layer: row.1, is_moved: true }
   })
 
   all.sort_by(placed => placed.is_moved)

@@ -306,3 +306,47 @@ fn sequences_in(all: [Frozen<Shot>]) -> List<Text> {
     version.layers.map((layer, found) => "{shot.name} {layer} {found.path}")
   }))
 }
+
+// C and D stand for two spellings of one letter, in the paths, in the rows and in the result.
+fn gaps_in_two_spellings(paths: [Str], rows: [Str]) -> List<Text> {
+  listing = samples.listing_of(paths.map(path => spelled(path)).map(path => path[..]))
+  text = spelled("shot,layer,frames,version\n" + rows.join("\n"))
+  gap_lines(on_sheet(listing, text))
+    .map(line => line.replace(spellings[0], "C").replace(spellings[1], "D"))
+}
+
+fn spelled(text: Str) -> Text { text.replace("C", spellings[0]).replace("D", spellings[1]) }
+
+test "a row that's spelled exactly comes before one that isn't, which is then missing" {
+  expect gaps_in_two_spellings(["a_v1_D.1.exr"], ["a,C,1-2", "a,D,1-3"])
+    == ["a v1 D 2-3", "a v1 C 1-2"]
+  expect gaps_in_two_spellings(["D_v1_D.1.exr"], ["C,C,1-2", "D,D,1-3"])
+    == ["D v1 D 2-3", "C - C 1-2"]
+  expect gaps_in_two_spellings(["D_v1.1.exr"], ["C,,1-2", "D,,1-3"])
+    == ["D v1 main 2-3", "C - main 1-2"]
+  expect gaps_in_two_spellings(["D_v1_a.1.exr"], ["C,b,1,v2", "D,a,1,v1"]) == ["C v2 b 1"]
+}
+
+test "a row that spells a name exactly finds it before one with a longer shot" {
+  expect gaps_in_two_spellings(["a_D_b_v1.1.exr", "a_D_v1_c.1.exr"], ["a,D_b,1-2", "a_C,b,1-3"])
+    == ["a v1 D_b 2", "a_D v1 b 1-3"]
+}
+
+test "a row takes only the exact spelling of a layer that the files have in both" {
+  (first, second) = (each("a_v1_C", "a_C_v1"), each("a_v2_D", "a_D_v2"))
+  all = on_sheet(
+    samples.listing_of([spelled("{first}.1.exr")[..], spelled("{second}.2.exr")[..]]),
+    spelled("shot,layer,frames\na,C,1-2"),
+  )
+  expect stretches(all).lines().filter(line => line.starts_with("a ")) == ["a v1 1", "a none 2"]
+}
+
+test "a shot keeps its main by a row in the other spelling, and a row with no file keeps its own" {
+  expect gaps_in_two_spellings(["D_b_v1.1.exr"], ["C,b,1", "C_b,,1-2"])
+    == ["D_b v1 main 2", "C - b 1"]
+}
+
+test "a row matches no name that differs in its accents, capitals or widths" {
+  name = each("e", "\u{ea}", "\u{1ec6}", "\u{ff45}\u{323}\u{302}")
+  expect gaps_in_two_spellings(["{name}_v1.1.exr"[..]], ["C,,1"]) == ["C - main 1"]
+}

@@ -42,7 +42,7 @@ pub spec fn row_finds(plans: Sheet, shot: Str, layer: Str, name: Str) -> Bool {
     and name.ends_with(layer)
 }
 
-fn keeps_main(plans: Sheet, shot: Str) -> Bool {
+pub fn keeps_main(plans: Sheet, shot: Str) -> Bool {
   claim result == has_row_for_main(plans, shot)
 
   plan = plans.get(shot) else return false
@@ -63,10 +63,19 @@ pub fn find_row(plans: Sheet, name: Str) -> (Text, Text)? {
   }
 
   if keeps_main(plans, name) { return none }
+  cut_where(name, (shot, layer) => has_row(plans, shot, layer))
+}
+
+pub fn has_row(plans: Sheet, shot: Str, layer: Str) -> Bool {
+  plans.get(shot) is some(plan) and plan.named.has(layer)
+}
+
+// Cuts `name` at the last joiner that leaves a shot and a layer which `is_row` accepts.
+pub inline fn cut_where(name: Str, is_row: fn(Str, Str) -> Bool) -> (Text, Text)? {
   for at in reverse 0..name.size {
     if not joiners.has(name[at]) { continue }
     (shot, layer) = (name[..at], name[at + 1..])
-    if plans.get(shot) is some(plan) and plan.named.has(layer) { return (shot, layer) }
+    if is_row(shot, layer) { return (shot, layer) }
   }
 
   none
