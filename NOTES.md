@@ -83,7 +83,7 @@ Frames
 - What `f` and `x` set lasts through a new scan, but isn't saved. One layer always stays required,
   so if only excused ones are left, in the files or on the sheet, they're all required again.
   A shot or a layer whose name changes in a scan starts afresh, and so does a shot that takes
-  another's name.
+  another's name. A row that's only respelled, as its files come or go, keeps what was set.
 
 The sheet
 - Rows are numbered as a spreadsheet does: blank ones count, and line breaks inside quotes don't. The

@@ -504,3 +504,26 @@ test "files that are spelled in both ways stay apart, and the row goes to the ex
   expect app.shots_in_view().map(shot => (shot.name, shot.versions[0].label, shot.plan is none))
     == [(accented("ge'ne'rique", false), "v1", true), (accented("ge'ne'rique", true), "v2", false)]
 }
+
+test "an excuse stays with its row as files in the other spelling come and go" {
+  var app = with_sheet(Listing {}, accented("{accented_sheet}\nge'ne'rique,fog,1", true))
+  _ = type_into(edit app, ["\r", down, "x", escape])
+  app.load(samples.listing_of([accented("ge'ne'rique_v1_de'tail.1001.exr", false)[..]]))
+  expect report_of(app, "p") == [accented("ge'ne'rique v1 fog 1", false)]
+  app.load(Listing {})
+  expect report_of(app, "p") == [accented("ge'ne'rique - fog 1", true)]
+}
+
+test "an excuse doesn't pass to files in the other spelling, beside those that were excused" {
+  name = each("e'_v1_a", "e_v1_ae'")
+  paths = [accented("{name}.1.exr", false), accented("{name}.1.exr", true)]
+  rows = "shot,layer,frames\ne',a,1-2\ne',fog,1\ne,ae',1-2\ne,fog,1"
+  var app = with_sheet(samples.listing_of([paths[0][..]]), accented(rows, true))
+  app.selected =
+    app.shots_in_view().find_where(shot => shot.versions[0].label == "v1") else panic("no file")
+  _ = type_into(edit app, ["\r", down, "x", escape])
+  expect not report_of(app, "p").any(row => row.ends_with(" 2"))
+
+  app.load(samples.listing_of(paths.map(path => path[..])))
+  expect report_of(app, "p").has(accented(name.replace("_", " ") + " 2", true))
+}
