@@ -10,7 +10,7 @@ import ./sequence { Sequence }
 import ./sheet { Plan, Sheet, row_finds }
 import ./shot_names { ShotNames, can_name }
 import ./shots { Choices, Shot, Version, unstarted_version }
-import ./spellings { Spellings, keeps_rows }
+import ./spellings { Spellings, have_same_rows }
 import ./suspects { FrameFile }
 
 part catalog_rules, proofs/catalog
@@ -116,7 +116,7 @@ pub fn fold(
   }
 
   // Every shot on the sheet is listed, even with no file, and each shot has its own rows.
-  claim keeps_rows(result.plans, written)
+  claim have_same_rows(result.plans, written)
   claim every name, _ in result.plans {
     any shot in result.shots { shot.name == name }
   }
@@ -232,7 +232,7 @@ fn place(sequences: [Found]) -> List<Placed> {
 
 // Spells the rows as the files' shots and layers are, and as those that the rows could find are.
 fn spell_as_files(written: Sheet, sequences: [Placed], can_find: Bool) -> Sheet {
-  claim keeps_rows(result, written)
+  claim have_same_rows(result, written)
 
   if written.is_empty() { return written }
   var names: Spellings = Map()

@@ -164,6 +164,14 @@ pub fn Shot.of(name: Str, found: [Version], choices: Choices, take plan: Plan? =
 
   current = Choices { ..choices, excused: choices.excused.intersection(Set.of(layers)) }
   kept = layers.filter(layer => not current.excused.has(layer))
+  prove every layer: Text {
+    current.excused.has(layer) == (choices.excused.has(layer) and layers.has(layer))
+  }
+
+  prove every layer: Text {
+    kept.has(layer) == (layers.has(layer) and not choices.excused.has(layer))
+  }
+
   required = try if plan is some(rows) {
     require_plan(kept, rows)
   } else {

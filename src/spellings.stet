@@ -1,54 +1,57 @@
 // Spells a sheet's names as the files do, where they differ only in how their characters are
 // composed. An é can be one character, or an e and an accent.
-import unicode { nfc }
+import unicode { nfc, nfc_spec }
+import ./numbering { VersionNumber }
 import ./requirements { Need }
 import ./sheet { Plan, Sheet }
+
+part spelling_rules, proofs/spellings
 
 // Shots that rows could be about, each with the names of its layers.
 pub type Spellings = Map<Text, Set<Text>>
 
-// Each of the `written` rows is among `plans`, with the same characters in its names.
-pub spec fn keeps_rows(plans: Sheet, written: Sheet) -> Bool {
-  every name, rows in written {
-    any shot, plan in plans { nfc(shot) == nfc(name) and has_rows(plan, rows) }
-  }
-}
-
-spec fn has_rows(plan: Plan, rows: Plan) -> Bool {
-  has_layers(plan.named, rows.named)
-    and (rows.others is none or plan.others == rows.others)
-    and (rows.due is none or plan.due?.number == rows.due?.number)
-}
-
-spec fn has_layers(named: Map<Text, Need>, written: Map<Text, Need>) -> Bool {
-  every name, asked in written {
-    any layer, need in named { nfc(layer) == nfc(name) and need == asked }
-  }
-}
-
 // A name that the files have exactly stays as it is, and so does one that they lack.
 pub fn respell(written: Sheet, spellings: Spellings) -> Sheet {
-  claim keeps_rows(result, written)
+  claim have_same_rows(result, written)
 
   var plans = respell_shots(written, spellings)
-  for shot, edit plan in plans {
-    if spellings.get(shot) is some(layers) { plan.named = respell_layers(plan.named, layers) }
+  for shot, layers in spellings {
+    invariant have_same_rows(plans, written)
+
+    spec before = plans
+    edit plan = plans.get(shot) else continue
+    plan.named = respell_layers(plan.named, layers)
+    proof replacing_keeps_rows(before, plans, shot)
   }
 
   plans
 }
 
-fn respell_shots(written: Sheet, spellings: Spellings) -> Sheet {
-  claim keeps_rows(result, written)
+fn by_composed(names: [Text]) -> Map<Text, List<Text>> {
+  claim every composed, group in result {
+    every name in group { nfc_spec(name) == composed }
+  }
 
-  alike = spellings.keys().group_by(shot => nfc(shot))
+  var groups = Map<Text, List<Text>>()
+  for name in names { groups.get_or_insert(nfc(name), []).push(name) }
+  groups
+}
+
+fn respell_shots(written: Sheet, spellings: Spellings) -> Sheet {
+  claim have_same_rows(result, written)
+
+  alike = by_composed(spellings.keys())
   var plans = copy written
   for name, _ in written {
+    invariant have_same_rows(plans, written)
+
     if spellings.has(name) { continue }
     shot = alike.get(nfc(name))?.first() else continue
     both = joined(plans.get(shot) else Plan {}, plans[name]) else continue
+    spec before = plans
     plans.swap_remove(name)
     plans[shot] = both
+    proof moving_keeps_rows(before, plans, name, shot)
   }
 
   plans
@@ -57,7 +60,11 @@ fn respell_shots(written: Sheet, spellings: Spellings) -> Sheet {
 // A sheet may spell one shot in two ways. Returns none if those rows clash, so neither overrules
 // the other.
 fn joined(first: Plan, second: Plan) -> Plan? {
-  claim if result is some(plan) { has_rows(plan, first) and has_rows(plan, second) }
+  claim if result is some(plan) {
+    every saying: Saying {
+      plan_says(plan, saying) == (plan_says(first, saying) or plan_says(second, saying))
+    }
+  }
 
   layers = Set.of(first.named.map((layer, _) => nfc(layer)))
   clashes = second.named.any((layer, _) => layers.has(nfc(layer)))
@@ -66,7 +73,19 @@ fn joined(first: Plan, second: Plan) -> Plan? {
   if clashes { return none }
 
   var named = copy first.named
-  for layer, need in second.named { named[layer] = need }
+  for layer, need in second.named {
+    invariant every name: Text {
+      named.get(name)
+        == if second.named.has(name) and not _rest.has(name) {
+          second.named.get(name)
+        } else {
+          first.named.get(name)
+        }
+    }
+
+    named[layer] = need
+  }
+
   Plan {
     named,
     others: first.others else second.others,
@@ -76,15 +95,19 @@ fn joined(first: Plan, second: Plan) -> Plan? {
 }
 
 fn respell_layers(written: Map<Text, Need>, layers: Set<Text>) -> Map<Text, Need> {
-  claim has_layers(result, written)
+  claim have_same_layers(result, written)
 
-  alike = layers.keys().group_by(layer => nfc(layer))
+  alike = by_composed(layers.keys())
   var named = copy written
-  for name, need in written {
+  for name, _ in written {
+    invariant have_same_layers(named, written)
+
     if layers.has(name) { continue }
     layer = alike.get(nfc(name))?.first_where(one => not named.has(one)) else continue
-    named.swap_remove(name)
+    spec before = named
+    need = named.swap_remove(name) else panic("only a file's name is added")
     named[layer] = need
+    proof renaming_keeps_layers(before, named, name, layer)
   }
 
   named

@@ -1,0 +1,36 @@
+// The terms that the claims of `respell` are stated in.
+part of spellings
+
+// What a row can say of its shot. A layer's name is composed.
+type Saying = layer(Text, Need) | others(Need) | due(VersionNumber)
+
+// The two sheets say the same of every shot, however its name and its layers' are composed.
+pub spec fn have_same_rows(plans: Sheet, written: Sheet) -> Bool {
+  every shot: Text {
+    every saying: Saying {
+      sheet_says(plans, shot, saying) == sheet_says(written, shot, saying)
+    }
+  }
+}
+
+spec fn sheet_says(plans: Sheet, shot: Text, saying: Saying) -> Bool {
+  any name, plan in plans { nfc_spec(name) == shot and plan_says(plan, saying) }
+}
+
+spec fn plan_says(plan: Plan, saying: Saying) -> Bool {
+  match saying {
+    :layer(layer, need) => asks(plan.named, layer, need)
+    :others(need) => plan.others == need
+    :due(number) => plan.due?.number == number
+  }
+}
+
+spec fn asks(named: Map<Text, Need>, layer: Text, need: Need) -> Bool {
+  any name, asked in named { nfc_spec(name) == layer and asked == need }
+}
+
+spec fn have_same_layers(named: Map<Text, Need>, written: Map<Text, Need>) -> Bool {
+  every layer: Text {
+    every need: Need { asks(named, layer, need) == asks(written, layer, need) }
+  }
+}
