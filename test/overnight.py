@@ -8,6 +8,7 @@ import select
 import struct
 import subprocess
 import termios
+import unicodedata
 
 SHOTS = [f"sh{number:03}" for number in range(10, 260, 10)]
 LAYERS = ["beauty", "depth", "matte", "trees"]
@@ -64,13 +65,17 @@ def printed_after(keys, arguments, once_open):
         program.kill()
         os.close(keyboard)
 
-    with open("report.txt") as report:
+    with open("report.txt", encoding="utf-8") as report:
         return [line.rstrip("\n").split("\t") for line in report]
 
 
 def check(keys, expected, arguments=("renders",), once_open=lambda: None):
     printed = printed_after(keys, arguments, once_open)
     assert printed == expected, f"{keys} printed {printed}"
+
+
+def decomposed(text):
+    return unicodedata.normalize("NFD", text)
 
 
 def save_sheet(rows):
@@ -95,6 +100,7 @@ check(b"/sh020\r\rs\r", [
     ["sh020", "v010", "1002-1049,1053-1099,1101-1199"],
     ["sh020", "v009", "1001,1050-1052,1100,1200"],
 ])
+check(b"p\r", gaps, ["renders", "--pattern", "{shot}_{layer}_v{version}.{frame}.*"])
 check(b"q", [])
 
 # Of these 500 rows on twos, 400 never started.
@@ -122,3 +128,15 @@ os.remove("named/title 7_logo c_v2.1004.exr")
 rows = [[shot, layer, "1001-1080"] for shot, layer in named]
 gaps = [["title 7", "v2", "logo c", "1004"]]
 check(b"rp\r", gaps, ["named", "--sheet", "sheet.csv"], lambda: save_sheet(rows))
+
+# The files spell each é as two characters, and the sheet as one.
+os.mkdir("accents")
+named = [(f"générique {number}", f"détail {part}") for number in range(100) for part in "abcde"]
+for shot, layer in named:
+    for frame in range(1001, 1081):
+        with open(decomposed(f"accents/{shot}_{layer}_v2.{frame}.exr"), "wb") as file:
+            file.truncate(50_000)
+os.remove(decomposed("accents/générique 7_détail c_v2.1004.exr"))
+save_sheet([shot, layer, "1001-1080"] for shot, layer in named)
+gaps = [[decomposed("générique 7"), "v2", decomposed("détail c"), "1004"]]
+check(b"rp\r", gaps, ["accents", "--sheet", "sheet.csv"])
