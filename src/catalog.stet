@@ -234,7 +234,11 @@ fn place(sequences: [Found]) -> List<Placed> {
 fn spell_as_files(written: Sheet, sequences: [Placed], can_find: Bool) -> Sheet {
   claim have_same_rows(result, written)
 
-  if written.is_empty() { return written }
+  is_ascii = written.all(
+    (shot, plan) => shot.is_ascii() and plan.named.all((layer, _) => layer.is_ascii())
+  ) and sequences.all(placed => placed.found.sequence.path.is_ascii())
+  if written.is_empty() or is_ascii { return written }
+
   var names: Spellings = Map()
   for placed in sequences {
     placed.found.add_names(edit names, placed.shot, placed.layer)

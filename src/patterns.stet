@@ -202,6 +202,9 @@ fn Pattern.lay_over(self, pieces: [Piece], path: Str, start: Size) -> Places? {
 }
 
 fn place_all(pieces: [Piece], path: Str, start: Size, tolerance: Tolerance) -> Places? {
+  // A pattern that ends in an extension is first tried on a path without one.
+  if pieces.last() is some(:literal(byte)) and path.bytes.last() != byte { return none }
+
   var attempts: Attempts = Set()
   place(pieces, path, start, Map(), tolerance, edit attempts)
 }

@@ -35,6 +35,10 @@ pub fn ShotNames.of(identities: [Identity]) -> ShotNames {
     unnamed_shot,
   )
 
+  if identities.all(one => one.full_shot is none) {
+    return ShotNames { short, full, renamed: Map() }
+  }
+
   var by_short = Map<Text, Set<Text?>>()
   for one in identities {
     by_short.get_or_insert(short.shorten(one.shot), Set())
