@@ -7,10 +7,11 @@
 ## Rules that must always hold
 1. A printed range, stepped or not, expands to exactly the frames that it stands for.
 2. A version number is never taken for a frame number, if the name tells them apart.
-3. A version is complete only if every layer has a nonempty file for every frame required of it.
+3. A version is complete only if each layer that I haven't excused has a nonempty file of its own for
+   every frame that it needs.
 4. The ranges to render again leave out no missing or empty frame, and hold no good one.
 5. The version that's offered, for a shot or a stretch, is the newest that has all of it.
-6. Two sequences never fill each other's gaps, and no file is left out without a word.
+6. Two shots or sequences never fill each other's gaps, and no file is left out without a word.
 7. My renders are never opened or changed. Only the sheet is opened, and no file is changed.
 8. A shot with a guessed range of one frame is always among those with problems.
 9. A warning or an old mark never changes which version is complete, or the rows of `p`.

@@ -35,8 +35,8 @@ read as if `_` stood for that dot, so `intro_v01.1920x1080` is a layer of v01. T
 and then `x` and digits, `k`, `p` or `fps`, in any capitals.
 
 A pattern is matched against the end of each path. A final `.*` stands for just the file's extension
-if the name fits that way, and otherwise for more, as in `.final.exr`.
-A pattern needs `{frame}`, and may have `{shot}`, `{version}`, `{layer}`, `*` and slashes.
+if the name fits that way, and otherwise for more, as in `.final.exr`. A pattern needs `{frame}`, and
+may have `{shot}`, `{version}`, `{layer}`, `*` and slashes.
 The folders above the match begin the shot's name, as in `ep1/sh010`. They stop before the first that
 contains the `{shot}`, is the `{layer}`, or is only a version, such as `v003`. With no `{shot}` they're
 the whole name, or else it's `.`. To leave out a folder such as `take2` or a date, match it with `*/`.
@@ -115,6 +115,7 @@ Names, sizes and dates can't settle everything.
 | Each name is read alone, and some read both ways. The last number is the frame in `intro_0001_v1.2`, `intro_0001_fog_v.0003` and the still `intro_v_0003`, but the version in `shot_0010_motion_v_0012`. | Give `--pattern`. |
 | Below a folder such as `v003`, four or more digits that end a name after `v_` are the frame, even in `v003/intro_1001_v_0003`. | Give `--pattern '{shot}_{frame}_v_{version}'`. |
 | Without a pattern, `v1.2k` and `v1.2p` are always v1 with a size. Any other number after the dot is part of the version, so `v1.1080i` is a version, and `v1.29.97fps` is v1.29. | Give `--pattern`, or put `_` before the size or the rate. |
+| `promo_v2.4k/intro_v7` is listed as `promo_v2_4k/intro`, since a folder's size is read as a file's is. | Write the name that the list shows. |
 | A name may begin with its folders' names, or be made of them, so `title/end_v1`, `title/title_end_v2` and `title/end/end_title_v3` are one shot. | Give `--pattern`. |
 | Alone, `title/end_title` is listed as `title/end`. Beside `title/title_end` it's `title/end_title`, and a row for `title/end` goes to the other. | Write the name that the list shows. |
 | A project's folder gives the version in `promo_v2/promo_intro_v7` and `v8_engine/intro_v7`. | Scan from inside that folder. |
@@ -169,22 +170,28 @@ Each rule ends with anything else that its proof leaves out.
   up, and which negative frames go with which others.
 - **Grouping.** A sequence goes under the shot, version and layer that were read, unless a row finds it.
   Nothing is then cut from those names but versions and their separators, as in `render_v3/intro_v3`.
-  A layer's name may get an ending after `.` or `~`. Only tested: which versions are cut, the label
-  that a version is shown with, and that only twins get an ending. So it's only tested that a layer
-  matches its row on the sheet, or itself in another version or scan.
+  A shot may be named in full, as `title/end_title` is, with `~` after it. A layer's name may get an
+  ending after `.` or `~`. Only tested: which versions are cut, which shots are named in full, the label
+  that a version is shown with, and that only twins get an ending. So it's only tested that two shots
+  stay apart, and that a layer matches its row on the sheet, or itself in another version or scan.
 - **Layers that a row finds.** With no pattern, the `main` of a shot that a row spells goes under that
-  row's shot, is named after the row's layer, and keeps its version. That never happens to a shot with its
-  own row for `main`, for a twin or with a blank layer. Nothing else is moved, and under a
-  pattern nothing is. Only tested: which names are twins', that it gets no ending and so counts for the row, which row gets it
-  if two spell the shot, and that other files have exactly the names they'd have with no sheet.
+  row's shot, is named after the row's layer, and keeps its version. That never happens to a shot with
+  its own row for `main`, for a twin or with a blank layer. Nothing else is moved, and under a pattern
+  nothing is. Only tested: which names are twins', that it gets no ending and so counts for the row,
+  which row gets it if two spell the shot, and that other files have exactly the names they'd have with
+  no sheet.
 - **What's required.** Off the sheet, each layer of any of the shot's versions is required, unless it's
   excused. A given range is used as it is. A guessed one runs from the lowest to the highest file of
-  those layers. A shot holds no excuse for a layer that's in neither its files nor its rows.
+  those layers. A shot holds no excuse for a layer that's in neither its files nor its rows. Only
+  tested: which shot and layer a choice goes to after a new scan.
 - **The sheet.** A `frames` field that's accepted stands for exactly the frames that it spells. No row
   that was read is lost, or overruled by a later one. Every shot on the sheet is among the shots, with
   the version that's due. Its layers need exactly what the sheet asks, unless they're excused. Each such
   frame is either a nonempty file of the version that's reported on, or in `p`. Only tested: reading the
   CSV's rows, columns and versions, what's refused, and that nothing is added to the rows.
+- **Accents.** Spelling the sheet as the files are loses no row and adds none, and changes a name only in
+  how its characters are composed. The rules above are about the sheet as it's then spelled. Only
+  tested: that a row does take the files' spelling, and that an exact match comes first.
 - **Complete.** A version is complete exactly when every required layer has a nonempty file for every
   frame that it needs. An incomplete one says "to render" or "not started", and never "complete".
 - **Problems.** A shot counts as having problems if its newest version is incomplete or has no file, or
@@ -209,7 +216,9 @@ Each rule ends with anything else that its proof leaves out.
 Beside the examples, a plain model of two shots is compared with the screen and the printed reports,
 through real keys, given ranges, excused layers, new scans, a pattern, changing sheets and layers that
 only a row can find. A script types into the built program over forty thousand files, with and without
-a sheet of 500 rows, and over as many again whose 500 layers are all found by their rows.
+a sheet of 500 rows or a pattern, and over as many again whose 500 layers are all found by their rows,
+with and without accents. Drawn cases check sizes after a version's dot, each way to end a pattern, names
+that repeat their folder's, and sheets whose accents are composed in several ways.
 
 ## What's checked as it runs
 It isn't proved that the program never panics. Indexes, arithmetic and the order of a range's ends

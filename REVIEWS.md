@@ -1,4 +1,6 @@
 # Reviews
+Of the bugs below, only the second review's 3 and 4 are still open. The first review's question 1 and
+the first half of its 7 are now limits in README.md, and the rest of 7 is mended.
 
 ## 2027-01-08, of af39041
 Below, `#` stands for the frames 1001 to 1010, files are nonempty and alike in size and date, and
