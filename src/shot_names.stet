@@ -51,7 +51,13 @@ pub fn ShotNames.of(identities: [Identity]) -> ShotNames {
     for found in full_names {
       full_name = found else continue
       var name = copy full_name
-      while not taken.add(name) { name.push('~') }
+      while not taken.add(name) {
+        invariant is_marked(name, full_name)
+
+        name.push('~')
+      }
+
+      prove is_marked(name, full_name)
       renamed[(shared, full_name)] = name
     }
   }

@@ -164,6 +164,8 @@ pub fn Shot.of(name: Str, found: [Version], choices: Choices, take plan: Plan? =
 
   current = Choices { ..choices, excused: choices.excused.intersection(Set.of(layers)) }
   kept = layers.filter(layer => not current.excused.has(layer))
+
+  // These steps spare the proof a long search.
   prove every layer: Text {
     current.excused.has(layer) == (choices.excused.has(layer) and layers.has(layer))
   }

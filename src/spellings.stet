@@ -16,8 +16,6 @@ pub fn respell(written: Sheet, spellings: Spellings) -> Sheet {
 
   var plans = respell_shots(written, spellings)
   for shot, layers in spellings {
-    invariant have_same_rows(plans, written)
-
     spec before = plans
     edit plan = plans.get(shot) else continue
     plan.named = respell_layers(plan.named, layers)
@@ -100,8 +98,6 @@ fn respell_layers(written: Map<Text, Need>, layers: Set<Text>) -> Map<Text, Need
   alike = by_composed(layers.keys())
   var named = copy written
   for name, _ in written {
-    invariant have_same_layers(named, written)
-
     if layers.has(name) { continue }
     layer = alike.get(nfc(name))?.first_where(one => not named.has(one)) else continue
     spec before = named

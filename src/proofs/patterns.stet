@@ -35,8 +35,6 @@ proof fn is_placed_in_longer_path(
 ) {
   require path.is_prefix_of(longer), pattern.is_placed(pieces, path, places)
   claim pattern.is_placed(pieces, longer, places)
-
-  prove reading_of(path, places) == reading_of(longer, places)
 }
 
 // Whatever fits with `ending` in place of a final * also fits with the *.
@@ -69,11 +67,8 @@ proof fn star_lies_over(
     lies_over(pieces, path, start, reading)
   }
 
-  if pieces.size == 1 {
-    prove covers(pieces[0], path, start, path.size, reading)
-      and lies_over(pieces[1..], path, path.size, reading)
-  } else {
-    prove (pieces[..pieces.size - 1] + ending)[1..] == pieces[1..][..pieces.size - 2] + ending
+  // A * that's left alone covers the rest of the path.
+  if pieces.size > 1 {
     prove every end in start..=path.size {
       if lies_over(pieces[1..][..pieces.size - 2] + ending, path, end, reading) {
         lies_over(pieces[1..], path, end, reading)

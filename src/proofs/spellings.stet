@@ -14,18 +14,6 @@ proof fn moving_keeps_rows(before: Sheet, after: Sheet, from: Text, to: Text) {
   }
 
   claim have_same_rows(after, before)
-
-  prove every shot: Text {
-    every saying: Saying {
-      if sheet_says(after, shot, saying) { sheet_says(before, shot, saying) }
-    }
-  }
-
-  prove every shot: Text {
-    every saying: Saying {
-      if sheet_says(before, shot, saying) { sheet_says(after, shot, saying) }
-    }
-  }
 }
 
 proof fn renaming_keeps_layers(
@@ -41,18 +29,6 @@ proof fn renaming_keeps_layers(
   }
 
   claim have_same_layers(after, before)
-
-  prove every layer: Text {
-    every need: Need {
-      if asks(after, layer, need) { asks(before, layer, need) }
-    }
-  }
-
-  prove every layer: Text {
-    every need: Need {
-      if asks(before, layer, need) { asks(after, layer, need) }
-    }
-  }
 }
 
 proof fn replacing_keeps_rows(before: Sheet, after: Sheet, shot: Text) {
@@ -64,12 +40,4 @@ proof fn replacing_keeps_rows(before: Sheet, after: Sheet, shot: Text) {
   require identical(after[shot], Plan { ..before[shot], named: after[shot].named })
   require have_same_layers(after[shot].named, before[shot].named)
   claim have_same_rows(after, before)
-
-  prove every saying: Saying {
-    plan_says(after[shot], saying) == plan_says(before[shot], saying)
-  } by {
-    cases saying
-  }
-
-  moving_keeps_rows(before, after, shot, shot)
 }
