@@ -132,7 +132,9 @@ pub fn guess(path: Str) -> Name {
 }
 
 fn without_frame(stem: Str, mark: numbering.FrameMark) -> Text {
-  var before = words_of(stem[..mark.start])
+  // A size may end in what's taken for the frame, as in v1.2x100.
+  apart = numbering.with_sizes_apart(stem[..mark.end])
+  var before = words_of(apart[..mark.start])
   if before.last() is some(word) and frame_words.has(word.text.lower_ascii()) { _ = before.pop() }
   before.map(word => word.gap + word.text).join("") + "_" + stem[mark.end..].trim_chars(separators)
 }

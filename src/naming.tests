@@ -107,3 +107,8 @@ test "only a whole word is a size or a rate" {
 test "a frame that's pointed out stays so after 4k" {
   expect read("a_v1.4k.1001.light_01.exr") == "a | v1 | 4k_light_01 | 1001"
 }
+
+test "a size is no part of the version, even if its end is taken for the frame" {
+  expect read("a.0001.v9.0x100.exr") == read("a.0001.v9_0x100.exr")
+  expect read("a_v1.2x1001.exr") == "a | v1 | 2x | 1001"
+}
