@@ -1,8 +1,7 @@
 // Compares the whole way from names and keys to the screen and the printed reports with a model
 // that looks at one file at a time. Shots, versions and frames share their numbers, so that a
 // mix-up shows.
-import extra/term_ui as ui
-import ./view
+import ./sessions { down, escape, printed_by, screen_of, type_into }
 
 type Number = Int where 9 <= it <= 10
 type FrameNumber = Int where 8 <= it <= 12
@@ -294,29 +293,7 @@ fn Model.listing(self, layout: Layout) -> Listing {
   }
 }
 
-const down = "\x1b[B"
-const escape = "\x1b"
-
-// Returns the screen, with its runs of spaces closed up.
-fn type_into(edit app: App, groups: [Text]) -> Text {
-  var session = ui.Session.new((80, 24)), screen = ""
-  for keys in groups {
-    session.send_keys(keys)
-    screen =
-      session.render((edit provider) => with ui.View = edit provider { view.show(edit app) }).text()
-  }
-
-  screen.words().list().join(" ")
-}
-
-fn keys_to_open(shot: Int, row: Size) -> List<Text> {
-  ["/sh{shot}\r\r"] + List.filled(row, "{down}")
-}
-
-fn printed_by(take app: App, key: Str) -> Text {
-  _ = type_into(edit app, ["{key}\r"])
-  app.output
-}
+fn keys_to_open(shot: Int, row: Size) -> Text { "/sh{shot}\r\r" + down.repeat(row) }
 
 fn take_step(edit app: App, edit model: Model, step: Step, layout: Layout) {
   match step {
@@ -330,7 +307,7 @@ fn take_step(edit app: App, edit model: Model, step: Step, layout: Layout) {
     :keep_only(shot, frame) => model.files.retain(file => file.shot != shot or file.frame == frame)
     :set_range(shot, range) => {
       typed = range.map(given => "{given.first}-{given.last}") else ""
-      _ = type_into(edit app, keys_to_open(shot, 0) + ["f{typed}\r", escape, escape])
+      _ = type_into(edit app, [keys_to_open(shot, 0), "f{typed}\r", escape, escape])
       if not model.rows(shot).is_empty() { return }
       if range is some(given) {
         model.ranges[shot] = given
@@ -340,7 +317,7 @@ fn take_step(edit app: App, edit model: Model, step: Step, layout: Layout) {
     }
     :toggle(shot, layer) => {
       row = model.layers(shot).find(layer) else return
-      _ = type_into(edit app, keys_to_open(shot, row + 1) + ["x", escape, escape])
+      _ = type_into(edit app, [keys_to_open(shot, row + 1), "x", escape, escape])
       if model.is_off_sheet(shot, layer) { return }
       if model.excused.has((shot, layer)) {
         model.excused.swap_remove((shot, layer))
@@ -458,24 +435,21 @@ fn compare_with_model(
 
   listed = numbers.filter(shot => not model.layers(shot).is_empty())
   for key in ["p", "P", "n", "s"] {
-    expect printed_by(app, key)
+    expect printed_by(app, ["{key}\r"])
       == listed.map(shot => model.report(key, shot, model.versions(shot)[0], layout)).join("")
 
-    var shown = copy app
-    page = type_into(edit shown, [key])
+    page = screen_of(app, [key])
     doubtful = listed.count(shot => model.has_one_frame(shot))
     expect page.contains("one frame only") == (doubtful > 0)
     expect page.contains("{doubtful} shot") == (doubtful > 0)
   }
 
-  var filtered = copy app
-  problems = type_into(edit filtered, ["!"])
+  problems = screen_of(app, ["!"])
   for shot in listed {
     is_clean = model.report("P", shot, model.versions(shot)[0], layout).is_empty()
     expect problems.contains("sh{shot}") == (not is_clean or model.has_one_frame(shot))
 
-    var alone = copy app
-    list = type_into(edit alone, ["/sh{shot}\r"])
+    list = screen_of(app, ["/sh{shot}\r"])
     is_unlisted = model.sheet is not none and model.rows(shot).is_empty()
     expect list.contains("one frame only") == (is_clean and model.has_one_frame(shot))
     expect list.contains("not on sheet")
@@ -484,14 +458,14 @@ fn compare_with_model(
 
     for at, version in model.versions(shot) {
       var opened = copy app
-      screen = type_into(edit opened, keys_to_open(shot, at * (model.layers(shot).size + 1)))
+      screen = type_into(edit opened, [keys_to_open(shot, at * (model.layers(shot).size + 1))])
       (name, gaps) = (model.label(shot, version, layout), model.gap_count(shot, version))
       again = model.report("P", shot, version, layout)
       expect screen.contains("{name} {gaps} to render") == (gaps > 0)
       expect screen.contains("{name} complete") == again.is_empty()
       expect screen.contains("--pattern") == model.has_one_frame(shot)
       expect screen.contains("from the sheet") == not model.rows(shot).is_empty()
-      expect printed_by(opened, "P") == again
+      expect printed_by(opened, ["P\r"]) == again
     }
   }
 }

@@ -1,47 +1,14 @@
-// A Session runs the view with no terminal.
 import ./app { Settings }
 import ./patterns { Pattern }
 import ./samples
 import ./scan { Listing }
+import ./sessions { down, escape, listed_by, printed_by, render, screen_of, type_into, with_sheet }
 import ./sheet
-
-const down = "\x1b[B"
-const escape = "\x1b"
-
-fn render(edit session: ui.Session, edit app: App) -> tui.Frame {
-  session.render((edit provider) => with ui.View = edit provider { show(edit app) })
-}
-
-// Returns the screen after each group of keys has been typed, with its runs of spaces closed up.
-fn type_into(edit app: App, groups: [Str]) -> Text {
-  var session = ui.Session.new((80, 24), theme: theme)
-  for keys in groups {
-    session.send_keys(keys)
-    _ = render(edit session, edit app)
-  }
-
-  render(edit session, edit app)
-    .text()
-    .lines()
-    .map(line => line.words().list().join(" "))
-    .join("\n")
-}
 
 fn overnight() -> App { App.new(samples.overnight()) }
 
-fn screen_after(groups: [Str]) -> Text {
-  var app = overnight()
-  type_into(edit app, groups)
-}
-
-fn shown_after(groups: [Str]) -> List<Text> {
-  var app = overnight()
-  _ = type_into(edit app, groups)
-  List.filled_by(app.shown.size, row => app.shot_at(row).name)
-}
-
 test "the list says how each shot stands" {
-  screen = screen_after([])
+  screen = screen_of(overnight())
   expect screen.contains("3 shots 116 files in 6 sequences")
   expect screen.contains("sh010 1-20 v001 v002 4 to render")
   expect screen.contains("sh020 1-20 v001 v001 complete")
@@ -49,16 +16,16 @@ test "the list says how each shot stands" {
 }
 
 test "the filter looks for every word, in names, versions and layers" {
-  expect shown_after(["/SH0"]) == ["sh010", "sh020"]
-  expect shown_after(["/sh0 depth\r"]) == ["sh010"]
-  expect shown_after(["/v003\r"]) == ["title"]
-  expect screen_after(["/q!"]).contains("No shot passes the filter.")
+  expect listed_by(overnight(), ["/SH0"]) == ["sh010", "sh020"]
+  expect listed_by(overnight(), ["/sh0 depth\r"]) == ["sh010"]
+  expect listed_by(overnight(), ["/v003\r"]) == ["title"]
+  expect screen_of(overnight(), ["/q!"]).contains("No shot passes the filter.")
 }
 
 test "! leaves the shots with problems, and Escape brings back the rest" {
-  expect shown_after(["!"]) == ["sh010", "title"]
-  expect shown_after(["/sh\r!"]) == ["sh010"]
-  expect shown_after([each("/sh", "/sh\r!"), escape]).size == 3
+  expect listed_by(overnight(), ["!"]) == ["sh010", "title"]
+  expect listed_by(overnight(), ["/sh\r!"]) == ["sh010"]
+  expect listed_by(overnight(), [each("/sh", "/sh\r!"), escape]).size == 3
 }
 
 test "the selection stays on its shot as the filter changes" {
@@ -73,43 +40,40 @@ test "a folder with no frames says so" {
 }
 
 test "an open shot has a strip for each layer, and says which version supplies what" {
-  screen = screen_after(["\r"])
+  screen = screen_of(overnight(), ["\r"])
   expect screen.contains("Newest complete version: v001 Frames 1-20, guessed from the files")
   expect screen.contains("beauty 3 to render ▇▇▇▇▇▇▇▇▇×××××××▇")
   expect screen.contains("v002 supplies 1-4,8-9,11-20")
-  expect screen_after(["\r", down, down, down]).contains("v001 supplies 5-7,10")
-  expect screen_after([down, down, "\r"]).contains("No version can supply 3")
+  expect screen_of(overnight(), ["\r", down, down, down]).contains("v001 supplies 5-7,10")
+  expect screen_of(overnight(), [down, down, "\r"]).contains("No version can supply 3")
 }
 
 test "the selected layer's faults are spelled out" {
-  expect screen_after(["\r", down, down])
+  expect screen_of(overnight(), ["\r", down, down])
     .contains("sh010_depth_v002.####.exr\n1 empty: 10\n1 small: 15\n1 old: 18")
 }
 
 test "Escape closes a shot, and keeps the filter" {
-  expect screen_after(["/sh\r\r", escape]).contains("2 of 3 shots")
-}
-
-fn printed_after(groups: [Str]) -> Text {
-  var app = overnight()
-  _ = type_into(edit app, groups)
-  app.output
+  expect screen_of(overnight(), ["/sh\r\r", escape]).contains("2 of 3 shots")
 }
 
 test "a report covers the shots that pass the filter" {
-  expect printed_after(["n\r"]) == "sh010\tv001\t1-20\nsh020\tv001\t1-20\ntitle\tnone\t1-20\n"
-  expect printed_after(["/title\rs\r"]) == "title\tv003\t1-2,4-20\ntitle\tnone\t3\n"
+  expect printed_by(overnight(), ["n\r"])
+    == "sh010\tv001\t1-20\nsh020\tv001\t1-20\ntitle\tnone\t1-20\n"
+  expect printed_by(overnight(), ["/title\rs\r"]) == "title\tv003\t1-2,4-20\ntitle\tnone\t3\n"
 }
 
 test "in an open shot, the ranges are the selected version's" {
-  expect printed_after(["\rP\r"]) == "sh010\tv002\tbeauty\t5-7\nsh010\tv002\tdepth\t10,15,18\n"
-  expect screen_after(["\r", down, down, down, "p"]).contains("There's nothing to render again.")
+  expect printed_by(overnight(), ["\rP\r"])
+    == "sh010\tv002\tbeauty\t5-7\nsh010\tv002\tdepth\t10,15,18\n"
+  expect screen_of(overnight(), ["\r", down, down, down, "p"])
+    .contains("There's nothing to render again.")
 }
 
 test "a report is shown first, and Escape goes back" {
-  expect screen_after(["P"]).contains("sh010 v002 depth 10, 15, 18")
-  expect screen_after(["o"]).contains("notes.txt not an image")
-  expect screen_after(["\rp", escape]).contains("v002 supplies")
+  expect screen_of(overnight(), ["P"]).contains("sh010 v002 depth 10, 15, 18")
+  expect screen_of(overnight(), ["o"]).contains("notes.txt not an image")
+  expect screen_of(overnight(), ["\rp", escape]).contains("v002 supplies")
 }
 
 test "ranges that are longer than the screen can be scrolled to their end" {
@@ -119,21 +83,21 @@ test "ranges that are longer than the screen can be scrolled to their end" {
 }
 
 test "f sets a shot's range, and a blank one goes back to the guess" {
-  expect screen_after(["\rf11-20\r"]).contains("version: v002 Frames 11-20, as given")
-  expect screen_after(["\rf11-20\rf\r"]).contains("version: v001 Frames 1-20, guessed")
-  expect screen_after(["\rf11-20", escape]).contains("version: v001 Frames 1-20, guessed")
-  expect screen_after(["\rf20-11\r"])
+  expect screen_of(overnight(), ["\rf11-20\r"]).contains("version: v002 Frames 11-20, as given")
+  expect screen_of(overnight(), ["\rf11-20\rf\r"]).contains("version: v001 Frames 1-20, guessed")
+  expect screen_of(overnight(), ["\rf11-20", escape]).contains("version: v001 Frames 1-20, guessed")
+  expect screen_of(overnight(), ["\rf20-11\r"])
     .contains("Required frames: 20-11\nWrite the first and the last")
 }
 
 test "x excuses a layer, but not the last one" {
-  expect printed_after(["\r", down, "xp\r"]) == "sh010\tv002\tdepth\t10\n"
-  expect printed_after(["\r", down, "xxp\r"]) == printed_after(["\rp\r"])
-  expect screen_after(["\r", down, "x", down, "x"]).contains("At least one layer")
+  expect printed_by(overnight(), ["\r", down, "xp\r"]) == "sh010\tv002\tdepth\t10\n"
+  expect printed_by(overnight(), ["\r", down, "xxp\r"]) == printed_by(overnight(), ["\rp\r"])
+  expect screen_of(overnight(), ["\r", down, "x", down, "x"]).contains("At least one layer")
 }
 
 test "a shot whose problems are solved leaves the list of problems" {
-  expect shown_after(["!\rf1-4\r", escape]) == ["title"]
+  expect listed_by(overnight(), ["!\rf1-4\r", escape]) == ["title"]
 }
 
 test "a new scan keeps the open shot and its choices, or closes one that's gone" {
@@ -158,11 +122,11 @@ test "any keys work on a screen of any size" (choices: List<u8>, columns: u8, ro
 }
 
 test "the keys fit on 80 columns, and ? lists the rest" {
-  expect screen_after([each("", "\r")]).ends_with("? keys q quit")
-  expect screen_after(["?"]).contains("r scan the folder again")
+  expect screen_of(overnight(), [each("", "\r")]).ends_with("? keys q quit")
+  expect screen_of(overnight(), ["?"]).contains("r scan the folder again")
 }
 
-test "the list counts what was left out" { expect screen_after([]).contains(", 1 left out") }
+test "the list counts what was left out" { expect screen_of(overnight()).contains(", 1 left out") }
 
 test "the list makes room for a shot with no version" {
   var app = App.new(samples.listing_of(["a.1.png"]))
@@ -202,45 +166,29 @@ test "a shot that's given a range of one frame is finished" {
   expect type_into(edit app, ["!"]).contains("No shot passes the filter.")
 }
 
-fn with_sheet(listing: Listing, text: Str, range: ranges.Span? = none) -> App {
-  App.new(listing, Settings { range }, sheet.parse(text))
-}
-
-fn screen_of(take app: App, groups: [Str]) -> Text { type_into(edit app, groups) }
-
-fn printed_by(take app: App, groups: [Str]) -> Text {
-  _ = type_into(edit app, groups)
-  app.output
-}
-
-fn troubled_in(take app: App) -> List<Text> {
-  _ = type_into(edit app, ["!"])
-  app.shots_in_view().map(shot => shot.name)
-}
-
 test "the list says how each shot stands against the sheet" {
   app = with_sheet(samples.short_night(), samples.short_night_sheet)
-  screen = screen_of(app, [])
+  screen = screen_of(app)
   expect screen.contains("sh010 1001-1010 none v1 5 to render")
   expect screen.contains("sh020 1003-1008 v2 v2 complete")
   expect screen.contains("sh030 1001-1004 none - not started ×××")
   expect screen.contains("sh090 1001-1010 v1 v1 not on sheet")
-  expect troubled_in(app) == ["sh010", "sh030"]
+  expect listed_by(app, ["!"]) == ["sh010", "sh030"]
 }
 
 test "a due version with no file isn't started, though an older one is complete" {
   listing = samples.sequences(["sh010_v003.#.exr", "sh020_v004.#.exr"])
   app = with_sheet(listing, "shot,frames,version\nsh010,1001-1010,v4\nsh020,1001-1010,v4")
-  expect screen_of(app, []).contains("sh010 1001-1010 v003 v4 not started")
+  expect screen_of(app).contains("sh010 1001-1010 v003 v4 not started")
   expect screen_of(app, ["\r"]).contains("v4 10 to render\nmain 10 to render ×××")
-  expect troubled_in(app) == ["sh010"]
+  expect listed_by(app, ["!"]) == ["sh010"]
 }
 
 test "a shot of one frame is only in doubt while it's off the sheet" {
   app = with_sheet(samples.single_frames(), "shot,frames\nsh060,1001")
-  expect screen_of(app, []).contains("sh050 2 v1 v1 one frame only")
-  expect screen_of(app, []).contains("sh060 1001 v1 v1 complete")
-  expect troubled_in(app) == ["sh050"]
+  expect screen_of(app).contains("sh050 2 v1 v1 one frame only")
+  expect screen_of(app).contains("sh060 1001 v1 v1 complete")
+  expect listed_by(app, ["!"]) == ["sh050"]
 }
 
 test "the sheet outranks --range" {
@@ -258,7 +206,7 @@ test "f only says to edit the sheet, and an earlier f holds again once the shot 
   expect not app.is_typing()
 
   app.load(none, sheet.parse("shot,frames"))
-  expect screen_of(app, []).contains("Frames 1001-1002, as given")
+  expect screen_of(app).contains("Frames 1001-1002, as given")
 }
 
 test "x excuses and restores the sheet's layers, and no others" {
@@ -288,7 +236,7 @@ test "an excused layer is required again if it's the last one left on the sheet"
 
 test "the screen prints steps as the reports do" {
   app = with_sheet(samples.on_twos(), samples.on_twos_sheet)
-  expect screen_of(app, []).contains("sh010 1001-1021x2 none v1 7 to render")
+  expect screen_of(app).contains("sh010 1001-1021x2 none v1 7 to render")
   expect screen_of(app, ["\r"]).contains("Frames 1001-1021x2, from the sheet")
   expect screen_of(app, ["\r"]).contains("No version can supply 1003-1007x2,1013,1017-1021x2")
   expect screen_of(app, ["\r", down]).contains("7 missing: 1003-1007x2,1013,1017-1021x2\n\n")
@@ -302,7 +250,7 @@ test "a long list of frames leaves room for an open shot's rows" {
 
 test "a missing hold is one frame to render, and is the shot's only frame once it's alone" {
   app = with_sheet(samples.held_background(), samples.held_background_sheet)
-  expect screen_of(app, []).contains("sh010 1001-1010 v1 v3 1 to render {"0".repeat(19)}\n")
+  expect screen_of(app).contains("sh010 1001-1010 v1 v3 1 to render {"0".repeat(19)}\n")
   expect printed_by(app, ["\r", down, "xn\r"]) == "sh010\tv2\t1\n"
 }
 
@@ -315,8 +263,8 @@ test "in an open shot, a layer on twos has blanks in its strip, and a hold has n
 
 test "a layer that a row has found counts as any other does" {
   app = with_sheet(samples.named_logo(), samples.named_logo_sheet)
-  expect screen_of(app, []).contains("1 shot 39 files in 4 sequences")
-  expect screen_of(app, []).contains("intro 1001-1010 v1 v2 1 to render")
+  expect screen_of(app).contains("1 shot 39 files in 4 sequences")
+  expect screen_of(app).contains("intro 1001-1010 v1 v2 1 to render")
   expect screen_of(app, ["\r"]).contains("logo 1 to render {"▇".repeat(14)}×")
   expect printed_by(app, ["p\r"]) == "intro\tv2\tlogo\t1004\n"
   expect printed_by(app, ["n\r"]) == "intro\tv1\t1001-1010\n"
@@ -330,7 +278,7 @@ test "a row finds a layer in a folder of its own" {
   ])
 
   app = with_sheet(listing, samples.named_logo_sheet)
-  expect printed_by(app, ["p\r"]).is_empty() and troubled_in(app).is_empty()
+  expect printed_by(app, ["p\r"]).is_empty() and listed_by(app, ["!"]).is_empty()
   expect printed_by(app, ["n\r"]) == "intro\tv002\t1001-1010\n"
 }
 
@@ -353,7 +301,7 @@ test "a row leaves alone the names that it doesn't spell, and the layers besides
   app = with_sheet(listing, "shot,layer,frames\nintro,,1001-1010\nintro,logo,1001-1010")
   expect printed_by(app, ["p\r"]) == "intro\tv1\tlogo\t1001-1010\n"
   for shot in ["intro_Logo", "intro_logo", "intro_logo2", "intro_trees", "intrologo"] {
-    expect screen_of(app, []).contains("\n{shot} 1001-1010 v1 v1 not on sheet")
+    expect screen_of(app).contains("\n{shot} 1001-1010 v1 v1 not on sheet")
   }
 }
 
@@ -367,25 +315,20 @@ test "no layer is found without a sheet, or with a pattern" {
     == "intro\tnone\t1001-1010\nintro_beauty\tv2\t1001-1010\nintro_logo\tv1\t1001-1010\n"
 }
 
-// The rows that `key` prints, with spaces for tabs.
-fn report_of(take app: App, key: Str) -> List<Text> {
-  printed_by(app, ["{key}\r"]).lines().map(line => line.replace("\t", " "))
-}
-
 test "a size or a rate after a version's dot is a layer" {
   (whole, short) =
     each(("1920x1080", "1080x1080"), ("4K", "2k"), ("1080p", "720p"), ("30fps", "25fps"))
   app = App.new(samples.sequences(["intro_v01.{whole}.#.exr"], without_1004: [
     "intro_v01.{short}.#.exr",
   ]))
-  expect report_of(app, "p") == ["intro v01 {short} 1004"]
-  expect report_of(app, "n") == ["intro none 1001-1010"]
+  expect printed_by(app, ["p\r"]) == "intro\tv01\t{short}\t1004\n"
+  expect printed_by(app, ["n\r"]) == "intro\tnone\t1001-1010\n"
 }
 
 test "two whole sizes make one complete version" {
   app = App.new(samples.sequences(["intro_v01.1920x1080.#.exr", "intro_v01.3840x2160.#.exr"]))
-  expect report_of(app, "p").is_empty()
-  expect report_of(app, "n") == ["intro v01 1001-1010"]
+  expect printed_by(app, ["p\r"]).is_empty()
+  expect printed_by(app, ["n\r"]) == "intro\tv01\t1001-1010\n"
 }
 
 test "a version keeps its own dots and letter before a size" {
@@ -393,8 +336,8 @@ test "a version keeps its own dots and letter before a size" {
     "intro_v1.10b.4k.#.exr", "outro_v2k.#.exr",
   ]))
 
-  expect report_of(app, "p") == ["intro v1.10b 4k 1004", "outro v2k main 1004"]
-  expect report_of(app, "n") == ["intro v1.2 1001-1010", "outro v2 1001-1010"]
+  expect printed_by(app, ["p\r"]) == "intro\tv1.10b\t4k\t1004\noutro\tv2k\tmain\t1004\n"
+  expect printed_by(app, ["n\r"]) == "intro\tv1.2\t1001-1010\noutro\tv2\t1001-1010\n"
 }
 
 fn under_pattern(listing: Listing, pattern: Str) -> App {
@@ -405,12 +348,12 @@ test "a final .* stands for the extension if it can, and otherwise for more" {
   versions = samples.sequences(without_1004: [
     "intro_v1.1.#.exr", "intro_v1.2.#.exr", "outro_v1.#.final.exr",
   ])
-  expect report_of(under_pattern(versions, `{shot}_v{version}.{frame}.*`), "p")
-    == ["intro v1.2 main 1004", "outro v1 main 1004"]
+  expect printed_by(under_pattern(versions, `{shot}_v{version}.{frame}.*`), ["p\r"])
+    == "intro\tv1.2\tmain\t1004\noutro\tv1\tmain\t1004\n"
 
   numbered = samples.sequences(without_1004: ["intro.01.#.exr", "intro.02.#.exr"])
-  expect report_of(under_pattern(numbered, `{shot}.{frame}.*`), "p")
-    == ["intro.01 unversioned main 1004", "intro.02 unversioned main 1004"]
+  expect printed_by(under_pattern(numbered, `{shot}.{frame}.*`), ["p\r"])
+    == "intro.01\tunversioned\tmain\t1004\nintro.02\tunversioned\tmain\t1004\n"
 }
 
 test "an excuse ends for good once the shot has no layer of that name" {
@@ -419,24 +362,21 @@ test "an excuse ends for good once the shot has no layer of that name" {
   var app = App.new(samples.sequences([beauty, preview]))
   _ = type_into(edit app, ["\r", down, down, "x"])
   app.load(samples.sequences([beauty, preview]))
-  expect screen_of(app, []).contains("depth excused")
+  expect screen_of(app).contains("depth excused")
 
   app.load(samples.sequences([beauty, preview], without_1004: [depth]))
-  expect report_of(app, "p") == ["sh010 v1 depth.exr 1004"]
+  expect printed_by(app, ["p\r"]) == "sh010\tv1\tdepth.exr\t1004\n"
   app.load(samples.sequences([beauty], without_1004: [depth]))
-  expect report_of(app, "p") == ["sh010 v1 depth 1004"]
+  expect printed_by(app, ["p\r"]) == "sh010\tv1\tdepth\t1004\n"
 }
 
 test "shots that have their folder's name in different places are two shots" {
   (first, second) = ("title/title_end_v1.#.exr", "title/end_title_v2.#.exr")
   app = App.new(samples.sequences([second], without_1004: [first]))
-  expect screen_of(app, []).contains("2 shots")
-  expect report_of(app, "p") == ["title/end v1 main 1004"]
-  expect report_of(App.new(samples.sequences([first], without_1004: [second])), "s") == [
-    "title/end v1 1001-1010",
-    "title/end_title v2 1001-1003,1005-1010",
-    "title/end_title none 1004",
-  ]
+  expect screen_of(app).contains("2 shots")
+  expect printed_by(app, ["p\r"]) == "title/end\tv1\tmain\t1004\n"
+  expect printed_by(App.new(samples.sequences([first], without_1004: [second])), ["s\r"])
+    == "title/end\tv1\t1001-1010\ntitle/end_title\tv2\t1001-1003,1005-1010\ntitle/end_title\tnone\t1004\n"
 }
 
 test "an excuse doesn't pass to another shot with a name that changes hands" {
@@ -445,26 +385,26 @@ test "an excuse doesn't pass to another shot with a name that changes hands" {
   var app = App.new(samples.sequences([second[0], second[1]]))
   _ = type_into(edit app, ["\r", down, "x", escape])
   app.load(samples.sequences([second[0], second[1]]))
-  expect report_of(app, "p").is_empty()
+  expect printed_by(app, ["p\r"]).is_empty()
 
   app.load(samples.sequences([first[0], first[1], second[0], second[1]]))
-  expect report_of(app, "p")
-    == ["title/end v1 depth 1002-1010", "title/end_title v2 depth 1002-1010"]
+  expect printed_by(app, ["p\r"])
+    == "title/end\tv1\tdepth\t1002-1010\ntitle/end_title\tv2\tdepth\t1002-1010\n"
 
   _ = type_into(edit app, ["\r", down, "x", escape])
   app.load(samples.sequences([second[0], second[1]]))
-  expect report_of(app, "p") == ["title/end v2 depth 1002-1010"]
+  expect printed_by(app, ["p\r"]) == "title/end\tv2\tdepth\t1002-1010\n"
 }
 
 test "a shot with a row for its main keeps it, though another row spells the shot" {
   text = "shot,layer,frames\nintro,logo,1001-1010\nintro_logo,{each("", "main")},1001-1010"
   both = with_sheet(samples.sequences(["intro_v2_logo.#.exr", "intro_logo_v5.#.exr"]), text)
-  expect report_of(both, "p").is_empty()
-  expect report_of(both, "n") == ["intro v2 1001-1010", "intro_logo v5 1001-1010"]
+  expect printed_by(both, ["p\r"]).is_empty()
+  expect printed_by(both, ["n\r"]) == "intro\tv2\t1001-1010\nintro_logo\tv5\t1001-1010\n"
 
   one = with_sheet(samples.sequences(["intro_logo_v2.#.exr"]), text)
-  expect report_of(one, "p") == ["intro - logo 1001-1010"]
-  expect report_of(one, "n") == ["intro none 1001-1010", "intro_logo v2 1001-1010"]
+  expect printed_by(one, ["p\r"]) == "intro\t-\tlogo\t1001-1010\n"
+  expect printed_by(one, ["n\r"]) == "intro\tnone\t1001-1010\nintro_logo\tv2\t1001-1010\n"
 }
 
 test "a shot whose rows are for other layers still gives up its main" {
@@ -472,8 +412,8 @@ test "a shot whose rows are for other layers still gives up its main" {
     samples.sequences(["intro_logo_v2.#.exr", "intro_logo_depth_v2.#.exr"]),
     "shot,layer,frames\nintro,logo,1001-1010\nintro_logo,depth,1001-1010",
   )
-  expect report_of(app, "p").is_empty()
-  expect report_of(app, "n") == ["intro v2 1001-1010", "intro_logo v2 1001-1010"]
+  expect printed_by(app, ["p\r"]).is_empty()
+  expect printed_by(app, ["n\r"]) == "intro\tv2\t1001-1010\nintro_logo\tv2\t1001-1010\n"
 }
 
 // Spells each ' as an accent on the e before it, in one character or in two.
@@ -490,8 +430,8 @@ test "a row matches files whose accents are composed the other way" {
     samples.sequences(without_1004: [accented(name, is_composed)[..]]),
     accented(accented_sheet, not is_composed),
   )
-  expect screen_of(app, []).contains("1 shot ")
-  expect report_of(app, "p") == [accented("ge'ne'rique v1 de'tail 1004", is_composed)]
+  expect screen_of(app).contains("1 shot ")
+  expect printed_by(app, ["p\r"]) == accented("ge'ne'rique\tv1\tde'tail\t1004\n", is_composed)
 }
 
 test "files that are spelled in both ways stay apart, and the row goes to the exact ones" {
@@ -509,9 +449,9 @@ test "an excuse stays with its row as files in the other spelling come and go" {
   var app = with_sheet(Listing {}, accented("{accented_sheet}\nge'ne'rique,fog,1", true))
   _ = type_into(edit app, ["\r", down, "x", escape])
   app.load(samples.listing_of([accented("ge'ne'rique_v1_de'tail.1001.exr", false)[..]]))
-  expect report_of(app, "p") == [accented("ge'ne'rique v1 fog 1", false)]
+  expect printed_by(app, ["p\r"]) == accented("ge'ne'rique\tv1\tfog\t1\n", false)
   app.load(Listing {})
-  expect report_of(app, "p") == [accented("ge'ne'rique - fog 1", true)]
+  expect printed_by(app, ["p\r"]) == accented("ge'ne'rique\t-\tfog\t1\n", true)
 }
 
 test "an excuse doesn't pass to files in the other spelling, beside those that were excused" {
@@ -522,8 +462,8 @@ test "an excuse doesn't pass to files in the other spelling, beside those that w
   app.selected =
     app.shots_in_view().find_where(shot => shot.versions[0].label == "v1") else panic("no file")
   _ = type_into(edit app, ["\r", down, "x", escape])
-  expect not report_of(app, "p").any(row => row.ends_with(" 2"))
+  expect not printed_by(app, ["p\r"]).contains("\t2\n")
 
   app.load(samples.listing_of(paths.map(path => path[..])))
-  expect report_of(app, "p").has(accented(name.replace("_", " ") + " 2", true))
+  expect printed_by(app, ["p\r"]).lines().has(accented(name.replace("_", "\t") + "\t2", true))
 }
