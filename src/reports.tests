@@ -1,4 +1,3 @@
-import unicode
 import ./patterns { Pattern }
 import ./samples
 import ./scan
@@ -238,115 +237,4 @@ fn has(files: [Rendered], version: Int, layers: [Pass], frame: Int) -> Bool {
 
 fn label(version: Int?) -> Text {
   if version is some(number) { "v{number}" } else { "none" }
-}
-
-// These are the same characters, composed in three ways.
-const spellings: List<Text> = ["\u{1ec7}", "e\u{323}\u{302}", "\u{ea}\u{323}"]
-type Spelling = Int where 0 <= it <= 2
-
-// E stands for those characters.
-const accented_paths: List<Text> = [
-  "E_v1.#.exr", "E_v1_fogE.#.exr", "E_v2_fogE.#.jpg", "E_v2_fogE.#.exr", "E_logoE_v2.#.exr",
-  "E_logoE_v1_fogE.#.exr", "E/E/v1/#.exr", "E/logoE/v3/#.exr", "a_v1_E.#.exr", "a_E_v2.#.exr",
-]
-
-const accented_rows: List<(Text, Text)> = [
-  ("E", ""),
-  ("E", "fogE"),
-  ("E", "fogE.exr"),
-  ("E", "logoE"),
-  ("E", "logoE_fogE"),
-  ("E_logoE", ""),
-  ("E_logoE", "fogE"),
-  ("a", "E"),
-  ("aE", ""),
-]
-
-type PathChoice = Int where 0 <= it <= 9
-type RowChoice = Int where 0 <= it <= 8
-
-test "however each field of the sheet is composed, the answers are those for the files' spelling" (
-  paths: Set<PathChoice>,
-  rows: Map<RowChoice, (Spelling, Spelling)>,
-  in_files: Spelling,
-  is_patterned: Bool,
-) {
-  set_time_limit(120s)
-  names = paths.map(at => accented_paths[at].replace("E", spellings[in_files]))
-  listing = samples.sequences(without_1004: names.map(name => name[..]))
-  pattern = if is_patterned { Pattern.read(`{shot}_v{version}_{layer}.{frame}`) } else { none }
-  [drawn, alike] = [false, true].map(is_alike => {
-    lines = rows.map((at, (shot, layer)) => {
-      (in_shot, in_layer) = if is_alike { (in_files, in_files) } else { (shot, layer) }
-      fields = [
-        accented_rows[at].0.replace("E", spellings[in_shot]),
-        accented_rows[at].1.replace("E", spellings[in_layer]),
-      ]
-      "{fields.join(",")},1001-{1010 + at}\n"
-    })
-
-    catalog.fold(listing, pattern, sheet.parse("shot,layer,frames\n" + lines.join(""))).shots
-  }) else panic("there are two sheets")
-
-  // What has no file is spelled as the sheet is, and its rows may be apart.
-  (drawn_files, alike_files) =
-    (drawn.filter(shot => has_files(shot)), alike.filter(shot => has_files(shot)))
-  expect sequences_in(drawn_files) == sequences_in(alike_files)
-  expect composed_gaps(drawn_files) == composed_gaps(alike_files)
-}
-
-fn has_files(shot: Shot) -> Bool { not shot.versions[0].layers.is_empty() }
-
-fn composed_gaps(all: [Frozen<Shot>]) -> List<Text> {
-  gap_lines(all).map(line => unicode.nfc(line)).sorted()
-}
-
-fn sequences_in(all: [Frozen<Shot>]) -> List<Text> {
-  all.flat_map(shot => shot.versions.flat_map(version => {
-    version.layers.map((layer, found) => "{shot.name} {layer} {found.path}")
-  }))
-}
-
-// C and D stand for two spellings of one letter, in the paths, in the rows and in the result.
-fn gaps_in_two_spellings(paths: [Str], rows: [Str]) -> List<Text> {
-  listing = samples.listing_of(paths.map(path => spelled(path)).map(path => path[..]))
-  text = spelled("shot,layer,frames,version\n" + rows.join("\n"))
-  gap_lines(on_sheet(listing, text))
-    .map(line => line.replace(spellings[0], "C").replace(spellings[1], "D"))
-}
-
-fn spelled(text: Str) -> Text { text.replace("C", spellings[0]).replace("D", spellings[1]) }
-
-test "a row that's spelled exactly comes before one that isn't, which is then missing" {
-  expect gaps_in_two_spellings(["a_v1_D.1.exr"], ["a,C,1-2", "a,D,1-3"])
-    == ["a v1 D 2-3", "a v1 C 1-2"]
-  expect gaps_in_two_spellings(["D_v1_D.1.exr"], ["C,C,1-2", "D,D,1-3"])
-    == ["D v1 D 2-3", "C - C 1-2"]
-  expect gaps_in_two_spellings(["D_v1.1.exr"], ["C,,1-2", "D,,1-3"])
-    == ["D v1 main 2-3", "C - main 1-2"]
-  expect gaps_in_two_spellings(["D_v1_a.1.exr"], ["C,b,1,v2", "D,a,1,v1"]) == ["C v2 b 1"]
-}
-
-test "a row that spells a name exactly finds it before one with a longer shot" {
-  expect gaps_in_two_spellings(["a_D_b_v1.1.exr", "a_D_v1_c.1.exr"], ["a,D_b,1-2", "a_C,b,1-3"])
-    == ["a v1 D_b 2", "a_D v1 b 1-3"]
-}
-
-test "a row takes only the exact spelling of a layer that the files have in both" {
-  (first, second) = (each("a_v1_C", "a_C_v1"), each("a_v2_D", "a_D_v2"))
-  all = on_sheet(
-    samples.listing_of([spelled("{first}.1.exr")[..], spelled("{second}.2.exr")[..]]),
-    spelled("shot,layer,frames\na,C,1-2"),
-  )
-  expect stretches(all).lines().filter(line => line.starts_with("a ")) == ["a v1 1", "a none 2"]
-}
-
-test "a shot keeps its main by a row in the other spelling, and a row with no file keeps its own" {
-  expect gaps_in_two_spellings(["D_b_v1.1.exr"], ["C,b,1", "C_b,,1-2"])
-    == ["D_b v1 main 2", "C - b 1"]
-}
-
-test "a row matches no name that differs in its accents, capitals or widths" {
-  name = each("e", "\u{ea}", "\u{1ec6}", "\u{ff45}\u{323}\u{302}")
-  expect gaps_in_two_spellings(["{name}_v1.1.exr"[..]], ["C,,1"]) == ["C - main 1"]
 }

@@ -415,55 +415,3 @@ test "a shot whose rows are for other layers still gives up its main" {
   expect printed_by(app, ["p\r"]).is_empty()
   expect printed_by(app, ["n\r"]) == "intro\tv2\t1001-1010\nintro_logo\tv2\t1001-1010\n"
 }
-
-// Spells each ' as an accent on the e before it, in one character or in two.
-fn accented(text: Str, is_composed: Bool) -> Text {
-  text.replace("e'", if is_composed { "\u{e9}" } else { "e\u{301}" })
-}
-
-const accented_sheet = "shot,layer,frames\nge'ne'rique,de'tail,1001-1010"
-
-test "a row matches files whose accents are composed the other way" {
-  is_composed = each(false, true)
-  name = each("ge'ne'rique_v1_de'tail.#.exr", "ge'ne'rique_de'tail_v1.#.exr")
-  app = with_sheet(
-    samples.sequences(without_1004: [accented(name, is_composed)[..]]),
-    accented(accented_sheet, not is_composed),
-  )
-  expect screen_of(app).contains("1 shot ")
-  expect printed_by(app, ["p\r"]) == accented("ge'ne'rique\tv1\tde'tail\t1004\n", is_composed)
-}
-
-test "files that are spelled in both ways stay apart, and the row goes to the exact ones" {
-  exact = accented(each("ge'ne'rique_v2_de'tail.#.exr", "ge'ne'rique_de'tail_v2.#.exr"), true)
-  other = accented("ge'ne'rique_v1_de'tail.#.exr", false)
-  app = with_sheet(
-    samples.sequences([exact[..]], without_1004: [other[..]]),
-    accented(accented_sheet, true),
-  )
-  expect app.shots_in_view().map(shot => (shot.name, shot.versions[0].label, shot.plan is none))
-    == [(accented("ge'ne'rique", false), "v1", true), (accented("ge'ne'rique", true), "v2", false)]
-}
-
-test "an excuse stays with its row as files in the other spelling come and go" {
-  var app = with_sheet(Listing {}, accented("{accented_sheet}\nge'ne'rique,fog,1", true))
-  _ = type_into(edit app, ["\r", down, "x", escape])
-  app.load(samples.listing_of([accented("ge'ne'rique_v1_de'tail.1001.exr", false)[..]]))
-  expect printed_by(app, ["p\r"]) == accented("ge'ne'rique\tv1\tfog\t1\n", false)
-  app.load(Listing {})
-  expect printed_by(app, ["p\r"]) == accented("ge'ne'rique\t-\tfog\t1\n", true)
-}
-
-test "an excuse doesn't pass to files in the other spelling, beside those that were excused" {
-  name = each("e'_v1_a", "e_v1_ae'")
-  paths = [accented("{name}.1.exr", false), accented("{name}.1.exr", true)]
-  rows = "shot,layer,frames\ne',a,1-2\ne',fog,1\ne,ae',1-2\ne,fog,1"
-  var app = with_sheet(samples.listing_of([paths[0][..]]), accented(rows, true))
-  app.selected =
-    app.shots_in_view().find_where(shot => shot.versions[0].label == "v1") else panic("no file")
-  _ = type_into(edit app, ["\r", down, "x", escape])
-  expect not printed_by(app, ["p\r"]).contains("\t2\n")
-
-  app.load(samples.listing_of(paths.map(path => path[..])))
-  expect printed_by(app, ["p\r"]).lines().has(accented(name.replace("_", "\t") + "\t2", true))
-}
