@@ -1,3 +1,7 @@
+import ./app { App }
+import ./samples
+import ./sessions { printed_by }
+
 fn read(path: Str) -> Text {
   Name { identity, frame } = guess(path)
   "{identity.shot} | {identity.version_label} | {identity.layer} | {frame}"
@@ -93,6 +97,31 @@ test "a path is its head, its frame and its tail" (choices: List<u8>) {
   Name { identity, frame } = guess(path) catch :unnumbered { return }
   expect path.strip_prefix(identity.head)?.strip_suffix(identity.tail)?.to_int() == frame
   expect not identity.shot.is_empty() and not identity.layer.is_empty()
+}
+
+test "a size or a rate after a version's dot is a layer" {
+  (whole, short) =
+    each(("1920x1080", "1080x1080"), ("4K", "2k"), ("1080p", "720p"), ("30fps", "25fps"))
+  app = App.new(samples.sequences(["intro_v01.{whole}.#.exr"], without_1004: [
+    "intro_v01.{short}.#.exr",
+  ]))
+  expect printed_by(app, ["p\r"]) == "intro\tv01\t{short}\t1004\n"
+  expect printed_by(app, ["n\r"]) == "intro\tnone\t1001-1010\n"
+}
+
+test "two whole sizes make one complete version" {
+  app = App.new(samples.sequences(["intro_v01.1920x1080.#.exr", "intro_v01.3840x2160.#.exr"]))
+  expect printed_by(app, ["p\r"]).is_empty()
+  expect printed_by(app, ["n\r"]) == "intro\tv01\t1001-1010\n"
+}
+
+test "a version keeps its own dots and letter before a size" {
+  app = App.new(samples.sequences(["intro_v1.2.4k.#.exr", "outro_v2.#.exr"], without_1004: [
+    "intro_v1.10b.4k.#.exr", "outro_v2k.#.exr",
+  ]))
+
+  expect printed_by(app, ["p\r"]) == "intro\tv1.10b\t4k\t1004\noutro\tv2k\tmain\t1004\n"
+  expect printed_by(app, ["n\r"]) == "intro\tv1.2\t1001-1010\noutro\tv2\t1001-1010\n"
 }
 
 test "only a whole word is a size or a rate" {

@@ -1,3 +1,8 @@
+import ./app { App, Settings }
+import ./samples
+import ./scan { Listing }
+import ./sessions { printed_by }
+
 fn applied(pattern: Str, path: Str) -> Text {
   Name { identity, frame } = (Pattern.read(pattern) else panic("not a pattern")).apply(path)
   "{identity.shot} | {identity.version_label} | {identity.layer} | {frame}"
@@ -116,6 +121,22 @@ test "a name that was written from a pattern reads back, however the pattern end
       }
     }
   }
+}
+
+fn under_pattern(listing: Listing, pattern: Str) -> App {
+  App.new(listing, Settings { pattern: Pattern.read(pattern) })
+}
+
+test "a final .* stands for the extension if it can, and otherwise for more" {
+  versions = samples.sequences(without_1004: [
+    "intro_v1.1.#.exr", "intro_v1.2.#.exr", "outro_v1.#.final.exr",
+  ])
+  expect printed_by(under_pattern(versions, `{shot}_v{version}.{frame}.*`), ["p\r"])
+    == "intro\tv1.2\tmain\t1004\noutro\tv1\tmain\t1004\n"
+
+  numbered = samples.sequences(without_1004: ["intro.01.#.exr", "intro.02.#.exr"])
+  expect printed_by(under_pattern(numbered, `{shot}.{frame}.*`), ["p\r"])
+    == "intro.01\tunversioned\tmain\t1004\nintro.02\tunversioned\tmain\t1004\n"
 }
 
 test "a final .* stands for more than the extension, sooner than make a version the frame" {

@@ -315,47 +315,6 @@ test "no layer is found without a sheet, or with a pattern" {
     == "intro\tnone\t1001-1010\nintro_beauty\tv2\t1001-1010\nintro_logo\tv1\t1001-1010\n"
 }
 
-test "a size or a rate after a version's dot is a layer" {
-  (whole, short) =
-    each(("1920x1080", "1080x1080"), ("4K", "2k"), ("1080p", "720p"), ("30fps", "25fps"))
-  app = App.new(samples.sequences(["intro_v01.{whole}.#.exr"], without_1004: [
-    "intro_v01.{short}.#.exr",
-  ]))
-  expect printed_by(app, ["p\r"]) == "intro\tv01\t{short}\t1004\n"
-  expect printed_by(app, ["n\r"]) == "intro\tnone\t1001-1010\n"
-}
-
-test "two whole sizes make one complete version" {
-  app = App.new(samples.sequences(["intro_v01.1920x1080.#.exr", "intro_v01.3840x2160.#.exr"]))
-  expect printed_by(app, ["p\r"]).is_empty()
-  expect printed_by(app, ["n\r"]) == "intro\tv01\t1001-1010\n"
-}
-
-test "a version keeps its own dots and letter before a size" {
-  app = App.new(samples.sequences(["intro_v1.2.4k.#.exr", "outro_v2.#.exr"], without_1004: [
-    "intro_v1.10b.4k.#.exr", "outro_v2k.#.exr",
-  ]))
-
-  expect printed_by(app, ["p\r"]) == "intro\tv1.10b\t4k\t1004\noutro\tv2k\tmain\t1004\n"
-  expect printed_by(app, ["n\r"]) == "intro\tv1.2\t1001-1010\noutro\tv2\t1001-1010\n"
-}
-
-fn under_pattern(listing: Listing, pattern: Str) -> App {
-  App.new(listing, Settings { pattern: Pattern.read(pattern) })
-}
-
-test "a final .* stands for the extension if it can, and otherwise for more" {
-  versions = samples.sequences(without_1004: [
-    "intro_v1.1.#.exr", "intro_v1.2.#.exr", "outro_v1.#.final.exr",
-  ])
-  expect printed_by(under_pattern(versions, `{shot}_v{version}.{frame}.*`), ["p\r"])
-    == "intro\tv1.2\tmain\t1004\noutro\tv1\tmain\t1004\n"
-
-  numbered = samples.sequences(without_1004: ["intro.01.#.exr", "intro.02.#.exr"])
-  expect printed_by(under_pattern(numbered, `{shot}.{frame}.*`), ["p\r"])
-    == "intro.01\tunversioned\tmain\t1004\nintro.02\tunversioned\tmain\t1004\n"
-}
-
 test "an excuse ends for good once the shot has no layer of that name" {
   (beauty, preview, depth) =
     ("sh010_beauty_v1.#.exr", "sh010_depth_v1.#.jpg", "sh010_depth_v1.#.exr")

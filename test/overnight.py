@@ -28,6 +28,23 @@ def render():
                         file.truncate(50_000)
 
 
+def render_named_layers(folder, shot_word, layer_word):
+    """Renders five layers of 100 shots, with any accents decomposed, and removes one frame.
+
+    Returns the rows that ask for them all, and the gap that p should print.
+    """
+    os.mkdir(folder)
+    named = [(f"{shot_word} {n}", f"{layer_word} {part}") for n in range(100) for part in "abcde"]
+    for shot, layer in named:
+        for frame in range(1001, 1081):
+            with open(decomposed(f"{folder}/{shot}_{layer}_v2.{frame}.exr"), "wb") as file:
+                file.truncate(50_000)
+
+    shot, layer = decomposed(f"{shot_word} 7"), decomposed(f"{layer_word} c")
+    os.remove(f"{folder}/{shot}_{layer}_v2.1004.exr")
+    return [[*name, "1001-1080"] for name in named], [[shot, "v2", layer, "1004"]]
+
+
 def read_screen(keyboard):
     assert select.select([keyboard], [], [], 60)[0], "the program stopped drawing"
     try:
@@ -117,26 +134,11 @@ largest = [["sh010", "", "1-999999999999"], ["sh020", "", "1-199999x2"]]
 gaps = [[shot, "-", "main", frames] for shot, _, frames in largest]
 check(b"rp\r", gaps, ["empty", "--sheet", "sheet.csv"], lambda: save_sheet(largest))
 
-# Only their rows can tell that these 500 names are layers. The sheet is saved while the program runs.
-os.mkdir("named")
-named = [(f"title {number}", f"logo {part}") for number in range(100) for part in "abcde"]
-for shot, layer in named:
-    for frame in range(1001, 1081):
-        with open(f"named/{shot}_{layer}_v2.{frame}.exr", "wb") as file:
-            file.truncate(50_000)
-os.remove("named/title 7_logo c_v2.1004.exr")
-rows = [[shot, layer, "1001-1080"] for shot, layer in named]
-gaps = [["title 7", "v2", "logo c", "1004"]]
+# Only their rows can tell that these names are layers. The sheet is saved while the program runs.
+rows, gaps = render_named_layers("named", "title", "logo")
 check(b"rp\r", gaps, ["named", "--sheet", "sheet.csv"], lambda: save_sheet(rows))
 
 # The files spell each é as two characters, and the sheet as one.
-os.mkdir("accents")
-named = [(f"générique {number}", f"détail {part}") for number in range(100) for part in "abcde"]
-for shot, layer in named:
-    for frame in range(1001, 1081):
-        with open(decomposed(f"accents/{shot}_{layer}_v2.{frame}.exr"), "wb") as file:
-            file.truncate(50_000)
-os.remove(decomposed("accents/générique 7_détail c_v2.1004.exr"))
-save_sheet([shot, layer, "1001-1080"] for shot, layer in named)
-gaps = [[decomposed("générique 7"), "v2", decomposed("détail c"), "1004"]]
+rows, gaps = render_named_layers("accents", "générique", "détail")
+save_sheet(rows)
 check(b"rp\r", gaps, ["accents", "--sheet", "sheet.csv"])
