@@ -1,11 +1,13 @@
 // These tests run the real main on a fake terminal. Time is simulated, so waiting takes no time.
 import file_details
+import io
 import sockets { FakeSignals }
 import system { FakeDisk, FakeEnv, FakeLog, FakeStdin, FakeStdout }
 import tasks
 import unix { FakeTerminal }
 import extra/tui
 import ./samples
+import ./sessions { down, left, right }
 
 // v001 is whole. In v002, frame 2 is missing and frame 3 is empty.
 fn disk_with_renders() -> FakeDisk {
@@ -37,6 +39,9 @@ fn last_screen() -> Text {
   _ = pane.push(output.cut_bytes("\x1b[?1049l").0)
   pane.frame(0).text()
 }
+
+// What was printed after that.
+fn printed() -> Text { Stdout.out.cut_bytes("\x1b[?1049l").1?.utf8_lossy() else "" }
 
 test "q quits, and the terminal is put back" {
   // If the q were lost, the program would rightly keep running.
@@ -130,14 +135,44 @@ test "keys that are typed straight after r aren't lost" {
   expect main() == 0 and Stdout.out.ends_with("intro\tv001\t1-4\n")
 }
 
-fn browse_single_frames() {
-  for file in samples.single_frames().files { Fs.write_file("short/{file.path}", "pixels") }
-  Env.arguments = ["short"]
+fn browse(renders: scan.Listing) {
+  for render in renders.files { Fs.write_file("night/{render.path}", "pixels") }
+  Env.arguments = ["night"]
+}
+
+test "o prints each file that was left out, and why" {
+  run_as_written()
+  browse(samples.sequences(["intro_v1.#.exr", ".DS_Store", "notes.txt", "poster.png"]))
+  has_pattern = each(false, true)
+  if has_pattern {
+    Env.arguments = ["night", "--pattern", `{shot}_v{version}.{frame}`]
+  }
+
+  reason = if has_pattern { "doesn't match the pattern" } else { "no frame number" }
+  Stdin.after(1s, "o\r")
+  expect main() == 0
+    and printed() == ".DS_Store\thidden\nnotes.txt\tnot an image\nposter.png\t{reason}\n"
+}
+
+test "the arrows open and close a shot, which stays open through r" {
+  run_as_written()
+  browse(samples.sequences(["intro_v1.#.exr"], without_1004: ["outro_v1.#.exr"]))
+  Stdin.after(500ms, down + right + "x")
+  Stdin.after(2s, "r")
+  Stdin.after(4s, left)
+  Stdin.after(6s, "p\r")
+  notices: List<Str> = ["Select a layer first.", "Scanned again: 19 files.", "2 shots"]
+  run_with_changes(3, at => {
+    expect last_screen().contains(notices[at])
+    expect last_screen().contains("v1 supplies 1001-1003,1005-1010") == (at < 2)
+  })
+
+  expect printed() == "outro\tv1\tmain\t1004\n"
 }
 
 test "shots of one frame are counted on a report's page and on standard error" {
   run_as_written()
-  browse_single_frames()
+  browse(samples.single_frames())
   Stdin.after(1s, "n")
   Stdin.after(2s, "\r")
   expect main() == 0
@@ -148,7 +183,7 @@ test "shots of one frame are counted on a report's page and on standard error" {
 
 test "a report doesn't warn of shots that it doesn't cover" {
   run_as_written()
-  browse_single_frames()
+  browse(samples.single_frames())
   Stdin.after(1s, "/sh010\rn")
   Stdin.after(2s, "\r")
   expect main() == 0 and Stdout.out.ends_with("sh010\tv1\t1001-1010\n")
@@ -157,7 +192,7 @@ test "a report doesn't warn of shots that it doesn't cover" {
 
 test "a warning that's only looked at isn't printed" {
   run_as_written()
-  browse_single_frames()
+  browse(samples.single_frames())
   Stdin.after(1s, "nq")
   expect main() == 0 and Log.lines.is_empty()
 }
@@ -171,7 +206,7 @@ test "--range ends the warning, even if it's of one frame" {
 }
 
 fn use_sheet(text: Str, file: Str = "sheet.csv", renders: scan.Listing = samples.short_night()) {
-  for render in renders.files { Fs.write_file("night/{render.path}", "pixels") }
+  browse(renders)
   Fs.write_file(file, text)
   Env.arguments = ["night", "--sheet", file]
 }
@@ -265,15 +300,32 @@ test "a failed scan doesn't stop r from rereading the sheet" {
   expect Stdout.out.ends_with("sh010\tv1\tmain\t1006-1008\n")
 }
 
+test "if both fail at r, the screen says so of each, and the earlier answer is printed" {
+  run_as_written()
+  renders = samples.sequences(without_1004: ["intro_v1.#.exr"])
+  use_sheet("shot,frames\nintro,1001-1012", renders: renders)
+  Stdin.after(2s, "r")
+  Stdin.after(4s, "p\r")
+  run_with_changes(2, at => if at == 0 {
+    io.remove("sheet.csv")
+    io.rename("night", "moved")
+  } else {
+    expect last_screen().contains("This is still the earlier sheet")
+    expect last_screen().contains("This is still the earlier scan")
+  })
+
+  expect printed() == "intro\tv1\tmain\t1004,1011-1012\n"
+}
+
 test "a row finds a held layer, whose one frame is then no cause for a warning" {
   run_as_written()
   renders = samples.sequences(["intro_v1.#.exr", "intro-sky_v1.0001.exr", "intro-sky_v2.0001.exr"])
   use_sheet("shot,layer,frames\nintro,,1001-1010\nintro,sky,hold 1\n", renders: renders)
-  (keys, printed) = each(("p\r", "intro\tv2\tmain\t1001-1010\n"), ("n\r", "intro\tv1\t1001-1010\n"))
+  (keys, wanted) = each(("p\r", "intro\tv2\tmain\t1001-1010\n"), ("n\r", "intro\tv1\t1001-1010\n"))
   Stdin.after(1s, keys)
   expect main() == 0 and Log.lines.is_empty()
-  expect Stdout.out.ends_with(printed)
-    and Stdout.out.count(byte => byte == '\t') == printed.count("\t")
+  expect Stdout.out.ends_with(wanted)
+    and Stdout.out.count(byte => byte == '\t') == wanted.count("\t")
 }
 
 test "r gives a layer back when its row is deleted, and finds it again when that's restored" {

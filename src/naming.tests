@@ -77,6 +77,12 @@ test "a short number doesn't take the place of a frame that the name points out"
   expect read("sh010_v003.1002 2.exr") == "sh010 | v003 | 2 | 1002"
 }
 
+test "a word that only says that a number is the frame makes no layer" {
+  app = App.new(samples.sequences(["intro_v1_f#.png"], without_1004: ["intro_v2_img_#.png"]))
+  expect printed_by(app, ["p\r"]) == "intro\tv2\tmain\t1004\n"
+  expect printed_by(app, ["n\r"]) == "intro\tv1\t1001-1010\n"
+}
+
 test "parts that are left out get stand-ins" {
   expect read("0001.png") == ". | unversioned | main | 1"
   expect read("intro/beauty/intro.-002.png") == "intro | unversioned | beauty | -2"
@@ -140,4 +146,8 @@ test "a frame that's pointed out stays so after 4k" {
 test "a size is no part of the version, even if its end is taken for the frame" {
   expect read("a.0001.v9.0x100.exr") == read("a.0001.v9_0x100.exr")
   expect read("a_v1.2x1001.exr") == "a | v1 | 2x | 1001"
+}
+
+test "a size is no part of the version, even if the frame is joined to it" {
+  expect read("a_v1.1080p0001.exr") == "a | v1 | 1080p | 1"
 }

@@ -9,6 +9,8 @@ import ./sheet
 import ./view
 
 pub const down = "\x1b[B"
+pub const right = "\x1b[C"
+pub const left = "\x1b[D"
 pub const escape = "\x1b"
 
 pub fn with_sheet(listing: Listing, text: Str, range: Span? = none) -> App {

@@ -191,6 +191,23 @@ test "a shot of one frame is only in doubt while it's off the sheet" {
   expect listed_by(app, ["!"]) == ["sh050"]
 }
 
+test "a row can ask for one size, and leave the other off the sheet" {
+  listing =
+    samples.sequences(["intro_v01.1920x1080.#.exr"], without_1004: ["intro_v01.1080x1080.#.exr"])
+  app = with_sheet(listing, "shot,layer,frames\nintro,1920x1080,1001-1010")
+  expect printed_by(app, ["p\r"]).is_empty()
+  expect printed_by(app, ["n\r"]) == "intro\tv01\t1001-1010\n"
+  expect screen_of(app, ["\r"]).contains("1080x1080 not on sheet")
+}
+
+test "a row can ask for one twin, in every version" {
+  listing =
+    samples.sequences(["intro_v1.#.exr"], without_1004: ["intro_v1.#.jpg", "intro_v2.#.exr"])
+  app = with_sheet(listing, "shot,layer,frames\nintro,main.exr,1001-1010")
+  expect printed_by(app, ["p\r"]) == "intro\tv2\tmain.exr\t1004\n"
+  expect printed_by(app, ["s\r"]) == "intro\tv2\t1001-1003,1005-1010\nintro\tv1\t1004\n"
+}
+
 test "the sheet outranks --range" {
   range = ranges.Span { first: 1001, last: 1012 }
   expect printed_by(with_sheet(samples.short_night(), samples.short_night_sheet, range), ["p\r"])
@@ -336,6 +353,12 @@ test "shots that have their folder's name in different places are two shots" {
   expect printed_by(app, ["p\r"]) == "title/end\tv1\tmain\t1004\n"
   expect printed_by(App.new(samples.sequences([first], without_1004: [second])), ["s\r"])
     == "title/end\tv1\t1001-1010\ntitle/end_title\tv2\t1001-1003,1005-1010\ntitle/end_title\tnone\t1004\n"
+}
+
+test "a layer is asked for again if it has its folder's name in another place" {
+  app = App.new(samples.sequences(["intro/v1/fog_intro_v1.#.exr", "intro/v2/intro_fog_v2.#.exr"]))
+  expect printed_by(app, ["p\r"]) == "intro\tv2\tfog~intro/v*/fog_intro_v*.*.exr\t1001-1010\n"
+  expect printed_by(app, ["n\r"]) == "intro\tnone\t1001-1010\n"
 }
 
 test "an excuse doesn't pass to another shot with a name that changes hands" {
