@@ -2,13 +2,19 @@
 part of spellings
 
 // What a row can say of its shot. A layer's name is composed.
-type Saying = layer(Text, Need) | others(Need) | due(VersionNumber)
+type Saying = layer(Text, Need) | others(Need) | step | due(VersionNumber) | spelled_due(Due)
+
+// The saying is neither lost nor added. But rows that are joined may spell their one version in two
+// ways, and then one label gives way to the other.
+spec fn is_kept(saying: Saying, is_said: Bool, was_said: Bool) -> Bool {
+  if saying is :spelled_due(_) { was_said or not is_said } else { is_said == was_said }
+}
 
 // The two sheets say the same of every shot, however its name and its layers' are composed.
 pub spec fn have_same_rows(plans: Sheet, written: Sheet) -> Bool {
   every shot: Text {
     every saying: Saying {
-      sheet_says(plans, shot, saying) == sheet_says(written, shot, saying)
+      is_kept(saying, sheet_says(plans, shot, saying), sheet_says(written, shot, saying))
     }
   }
 }
@@ -21,7 +27,9 @@ spec fn plan_says(plan: Plan, saying: Saying) -> Bool {
   match saying {
     :layer(layer, need) => asks(plan.named, layer, need)
     :others(need) => plan.others == need
+    :step => plan.uses_step
     :due(number) => plan.due?.number == number
+    :spelled_due(due) => plan.due == due
   }
 }
 

@@ -3,7 +3,7 @@
 import unicode { nfc, nfc_spec }
 import ./numbering { VersionNumber }
 import ./requirements { Need }
-import ./sheet { Plan, Sheet }
+import ./sheet { Due, Plan, Sheet }
 
 part spelling_rules, proofs/spellings
 
@@ -60,7 +60,11 @@ fn respell_shots(written: Sheet, spellings: Spellings) -> Sheet {
 fn joined(first: Plan, second: Plan) -> Plan? {
   claim if result is some(plan) {
     every saying: Saying {
-      plan_says(plan, saying) == (plan_says(first, saying) or plan_says(second, saying))
+      is_kept(
+        saying,
+        plan_says(plan, saying),
+        plan_says(first, saying) or plan_says(second, saying),
+      )
     }
   }
 

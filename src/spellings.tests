@@ -35,6 +35,14 @@ test "a row matches files whose accents are composed the other way" {
   expect printed_by(app, ["p\r"]) == "g{e}n{e}rique\tv1\td{e}tail\t1004\n"
 }
 
+test "a respelled shot keeps its steps, and its due version as the sheet spells it" {
+  (on_sheet, shot) = ("g{e_whole}n{e_whole}rique", "g{e_split}n{e_split}rique")
+  listing = samples.listing_of(["{shot}_v1.1001.exr", "{shot}_v1.1003.exr"])
+  app = with_sheet(listing, "shot,frames,version\n{on_sheet},1001-1009x2,V02")
+  expect printed_by(app, ["p\r"]) == "{shot}\tV02\tmain\t1001-1009x2\n"
+  expect printed_by(app, ["s\r"]) == "{shot}\tv1\t1001,1003\n{shot}\tnone\t1005-1009x2\n"
+}
+
 test "files that are spelled in both ways stay apart, and the row goes to the exact ones" {
   exact = detail_path(e_whole, "v2", is_found: each(false, true))
   other = detail_path(e_split, "v1", is_found: false)
@@ -82,6 +90,12 @@ test "a row that's spelled exactly comes before one that isn't, which is then mi
     == "{split}\tv1\tmain\t2-3\n{whole}\t-\tmain\t1-2\n"
   expect gaps_of(["{split}_v1_a.1.exr"], ["{whole},b,1,v2", "{split},a,1,v1"])
     == "{whole}\tv2\tb\t1\n"
+}
+
+test "rows that are joined use a step if either does, and the exact ones spell the version" {
+  (inexact, exact) = each(("1-5x2", "\"1,3,5\""), ("\"1,3,5\"", "1-5x2"))
+  expect gaps_of(["{split}_v1_a.1.exr"], ["{whole},b,{inexact},v2", "{split},a,{exact},V02"])
+    == "{split}\tV02\ta\t1-5x2\n{split}\tV02\tb\t1-5x2\n"
 }
 
 test "a row that spells a name exactly finds it before one with a longer shot" {

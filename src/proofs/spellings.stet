@@ -9,8 +9,11 @@ proof fn moving_keeps_rows(before: Sheet, after: Sheet, from: Text, to: Text) {
   }
 
   require every saying: Saying {
-    plan_says(after[to], saying)
-      == (plan_says(before[from], saying) or (before.has(to) and plan_says(before[to], saying)))
+    is_kept(
+      saying,
+      plan_says(after[to], saying),
+      plan_says(before[from], saying) or (before.has(to) and plan_says(before[to], saying)),
+    )
   }
 
   claim have_same_rows(after, before)
