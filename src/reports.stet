@@ -112,16 +112,8 @@ fn ranges_to_render(
   required: FrameSet,
   with_suspects: Bool,
 ) -> Text {
-  // Rendering what's printed leaves no hole.
-  claim every frame: Int {
-    if is_gap(version, layer, required, frame) { expands_to(result, frame) }
-  }
-
-  // Nor does it spend time on a frame that's there, unless the suspects were asked for.
-  claim every frame: Int {
-    if expands_to(result, frame) and not with_suspects { is_gap(version, layer, required, frame) }
-  }
-
+  // Rendering what's printed leaves no hole. Nor does it spend time on a frame that's there, unless
+  // the suspects were asked for.
   claim every frame: Int {
     expands_to(result, frame) == needs_render(version, layer, required, with_suspects, frame)
   }

@@ -58,7 +58,6 @@ fn row_name(name: Str, is_selected: Bool, width: Size, style: Style = Style {}) 
 }
 
 fn verdict(version: Version, required: Requirement) -> Run {
-  claim if result.text == "complete" { has_every_frame(version, required) }
   claim result.text.ends_with(" to render") == not has_every_frame(version, required)
 
   gaps = version.gap_count(required)
