@@ -505,7 +505,7 @@ fn Found.suffixes(self) -> List<Text> {
   paths: List<Text> = ["{@identity.head}*{@identity.tail}", @sequence.path]
   var suffixes: List<Text> = ["", ".{@identity.extension}"]
   for path in paths {
-    suffixes.push("~" + numbering.hide_version(path, @identity.version, @identity.version_prefix))
+    suffixes.push("~" + numbering.hide_version(path, @identity.version, @identity.version_source))
   }
 
   suffixes

@@ -94,13 +94,14 @@ fn is_settled_by_folder(stem: Str, run: Digits, folders: [Str]) -> Bool {
     and folders.any(folder => is_plain_version(folder))
 }
 
-// This is so of v003, but not of v_0003, whose files may well spell their version the same way.
+// This is so of v003, but not of v_0003, whose files may well spell their version the same way. Nor
+// is it so of v003.4k, which is a version and a size.
 fn is_plain_version(folder: Str) -> Bool {
   claim if result { is_joined_version(folder) }
 
-  only_version(folder) is not none
-    and folder[digit_runs(folder)[0].start - 1].is_letter()
-    and with_sizes_apart(folder) == folder
+  if only_version(folder) is none { return false }
+  number = digit_runs(folder)[0]
+  folder[number.start - 1].is_letter() and dot_before_size(folder, number) is none
 }
 
 // This number could be the frame, and leave one after a lone v to be the version. That isn't so for

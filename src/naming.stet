@@ -1,5 +1,5 @@
 // Works out which shot, version, layer and frame a file's path stands for.
-import ./numbering { VersionNumber, separators }
+import ./numbering { FrameMark, VersionNumber, VersionSource, separators }
 import ./ranges { Frame }
 
 // All that the files of one sequence have in common.
@@ -7,8 +7,7 @@ pub data Identity {
   shot: Text,
   version: VersionNumber,
   version_label: Text,
-  // The letters before a pattern's {version}, such as "take".
-  version_prefix: Text? = none,
+  version_source: VersionSource,
   layer: Text,
   // The shot and the layer again, with any folder's name that was cut from after one of their
   // words. That's all that tells title/end_title from title/title_end.
@@ -101,8 +100,7 @@ pub fn guess(path: Str) -> Name {
   stem = folders.pop() else panic("a split has at least one part")
   mark = numbering.find_frame(stem, folders) else fail NotAFrame.unnumbered
 
-  var names = folders.map(folder => numbering.with_sizes_apart(folder))
-  names.push(numbering.with_sizes_apart(without_frame(stem, mark)))
+  names = level_names(folders, stem, mark)
   var levels = names.map(name => read_level(name))
   versioned = version_level(levels)
   (version, version_label) = level_version(levels, versioned) else (VersionNumber {}, unversioned)
@@ -120,6 +118,7 @@ pub fn guess(path: Str) -> Name {
     shot: join_words(levels, is_layer: false) else unnamed_shot,
     version,
     version_label,
+    version_source: :guess,
     layer: join_words(levels, is_layer: true) else main_layer,
     full_shot: full_name(levels, is_layer: false),
     full_layer: full_name(levels, is_layer: true),
@@ -131,12 +130,19 @@ pub fn guess(path: Str) -> Name {
   Name { identity, frame: mark.frame }
 }
 
-fn without_frame(stem: Str, mark: numbering.FrameMark) -> Text {
-  // A size may end in what's taken for the frame, as in v1.2x100.
-  apart = numbering.with_sizes_apart(stem[..mark.end])
-  var before = words_of(apart[..mark.start])
-  if before.last() is some(word) and frame_words.has(word.text.lower_ascii()) { _ = before.pop() }
-  before.map(word => word.gap + word.text).join("") + "_" + stem[mark.end..].trim_chars(separators)
+// Returns the folders' names and then the file's, without its frame. Each size is set apart from
+// its version here, so that nothing later has to know of sizes.
+fn level_names(folders: [Str], stem: Str, frame: FrameMark) -> List<Text> {
+  // v1.2x100 only has a size while its frame is there, and v1.4k0001 only once that's gone.
+  up_to_frame = numbering.with_sizes_apart(stem[..frame.end])
+  file = join_around_frame(up_to_frame[..frame.start], stem[frame.end..])
+  (folders + [file[..]]).map(name => numbering.with_sizes_apart(name))
+}
+
+fn join_around_frame(before: Str, after: Str) -> Text {
+  var words = words_of(before)
+  if words.last() is some(word) and frame_words.has(word.text.lower_ascii()) { _ = words.pop() }
+  words.map(word => word.gap + word.text).join("") + "_" + after.trim_chars(separators)
 }
 
 fn words_of(name: Str) -> List<Word> {

@@ -106,6 +106,7 @@ pub fn Pattern.apply(self, path: Str) -> Name {
   places = @find_places(path, rest) else fail NotAFrame.unmatched
   (frame_start, frame_end) = places[:frame]
   version = field_text(path, places, :version)
+  prefix = places.get(:version).map(((start, _)) => numbering.letters_before(path, start))
   layer = field_text(path, places, :layer)
   identity = Identity {
     shot: shot_name(path[..@match_start(rest)], field_text(path, places, :shot), layer),
@@ -115,7 +116,7 @@ pub fn Pattern.apply(self, path: Str) -> Name {
       VersionNumber {}
     },
     version_label: if version is some(text) { "v{text}" } else { naming.unversioned },
-    version_prefix: places.get(:version).map(((start, _)) => numbering.letters_before(path, start)),
+    version_source: :pattern(prefix),
     layer: layer else naming.main_layer,
     extension,
     head: path[..frame_start],

@@ -3,6 +3,16 @@ part of numbering
 
 const word_bytes = ascii_set_where(byte => byte.is_letter() or byte.is_digit())
 
+// Where names are guessed, the version whose first number is `run` ends at this dot. A pattern and
+// the sheet spell out their versions, so they take v1.4k whole.
+fn dot_before_size(name: Str, run: Digits) -> Size? {
+  for at in run.end..=version_end(name, run) {
+    if name.get(at) == '.' and starts_with_size(name[at + 1..]) { return at }
+  }
+
+  none
+}
+
 // Puts an underscore for each dot between a version and a size or a rate, as in v01.1920x1080.
 pub fn with_sizes_apart(name: Str) -> Text {
   var apart = "", done = 0
@@ -14,15 +24,6 @@ pub fn with_sizes_apart(name: Str) -> Text {
   }
 
   apart + name[done..]
-}
-
-// `run` is a version's first number.
-fn dot_before_size(name: Str, run: Digits) -> Size? {
-  for at in run.end..=version_end(name, run) {
-    if name.get(at) == '.' and starts_with_size(name[at + 1..]) { return at }
-  }
-
-  none
 }
 
 // The first word is such as 1920x1080, 4k, 720p or 25fps.

@@ -95,15 +95,26 @@ pub fn is_after_lone_v(name: [u8], at: Size) -> Bool {
   at > 0 and separators.has(name[at - 1]) and word_before(name, at - 1, "v") is not none
 }
 
-// Puts a * for this version's number, wherever it follows a usual label or the letters `prefix`.
-// Only a pattern gives a prefix, and under one a size can be part of the number.
-pub fn hide_version(name: Str, number: VersionNumber, prefix: Text?) -> Text {
+// How a path's version was found. `prefix` is the letters before a pattern's {version}, such as
+// "take". It's none if the pattern has no such field.
+pub type VersionSource = guess | pattern(prefix: Text?)
+
+// Returns where the version ends, if `run` begins one.
+fn VersionSource.end_of(self, name: Str, run: Digits) -> Size? {
+  match self {
+    :guess if has_label(name, run) => dot_before_size(name, run) else version_end(name, run)
+    :pattern(prefix) if has_label(name, run) or prefix == letters_before(name, run.start) =>
+      version_end(name, run)
+    else => none
+  }
+}
+
+// Puts a * wherever the name has this version's number.
+pub fn hide_version(name: Str, number: VersionNumber, source: VersionSource) -> Text {
   var hidden = "", done = 0
   for run in digit_runs(name) {
-    dot = if prefix is none { dot_before_size(name, run) } else { none }
-    end = dot else version_end(name, run)
-    is_labeled = has_label(name, run) or prefix == letters_before(name, run.start)
-    if is_labeled and done <= run.start and VersionNumber.read(name[run.start..end]) == number {
+    end = source.end_of(name, run) else continue
+    if done <= run.start and VersionNumber.read(name[run.start..end]) == number {
       hidden.add(name[done..run.start] + "*")
       done = end
     }
