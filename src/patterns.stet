@@ -3,7 +3,7 @@ import ./naming { Identity, Name, NotAFrame, spells }
 import ./numbering { VersionNumber, follows_lone_v, is_labeled_version }
 import ./ranges { Frame }
 
-part proofs/patterns
+part pattern_fitting, pattern_search, proofs/patterns
 
 type Field = shot | version | layer | frame
 
@@ -12,15 +12,8 @@ type Piece = literal(u8) | field(Field) | anything
 pub type Pattern { source: Text, pieces: List<Piece> }
   claim @pieces.count(piece => piece is :field(:frame)) == 1
 
-// The version labels that the frame may come after.
-type Tolerance = no_label | lone_v | any_label
-
 // Where each field starts and ends in a path.
 type Places = Map<Field, (Size, Size)>
-
-// How many pieces were left, where they began, and the earlier places of the fields among them.
-// That's all that their fit depends on, so it's only tried once.
-type Attempts = Set<(Size, Size, List<(Size, Size)>)>
 
 pub Pattern is Shown, FromText {
   misfit = `must have {frame} once, and may have {shot}, {version}, {layer} and *`
@@ -78,13 +71,6 @@ spec fn is_on_version(path: [u8], start: Int) -> Bool {
   is_labeled_version(path, if path.get(start) == '-' { start + 1 } else { start })
 }
 
-// The pattern itself puts a version's label before the frame, as {shot}_motion_v{frame} does.
-fn Pattern.labels_frame(self) -> Bool {
-  claim result == (@source.find_bytes(`{frame}`) is some(at) and is_labeled_version(@source, at))
-
-  @source.find_bytes(`{frame}`) is some(at) and numbering.label_start(@source, at) is not none
-}
-
 // The pattern stands for the file's name, with or without its extension, and for as many of the
 // folders above it as it has slashes.
 pub fn Pattern.apply(self, path: Str) -> Name {
@@ -102,14 +88,14 @@ pub fn Pattern.apply(self, path: Str) -> Name {
     })
   }
 
-  (rest, extension) = naming.cut_extension(path)
-  places = @find_places(path, rest) else fail NotAFrame.unmatched
+  (bare, extension) = naming.cut_extension(path)
+  places = @fit_narrow_star_first(path, bare) else fail NotAFrame.unmatched
   (frame_start, frame_end) = places[:frame]
   version = field_text(path, places, :version)
   prefix = places.get(:version).map(((start, _)) => numbering.letters_before(path, start))
   layer = field_text(path, places, :layer)
   identity = Identity {
-    shot: shot_name(path[..@match_start(rest)], field_text(path, places, :shot), layer),
+    shot: shot_name(path[..@match_start(bare)], field_text(path, places, :shot), layer),
     version: if version is some(text) {
       VersionNumber.read(text) else panic("only a version is placed")
     } else {
@@ -125,7 +111,7 @@ pub fn Pattern.apply(self, path: Str) -> Name {
 
   Name {
     identity,
-    frame: read_frame(path[frame_start..frame_end]) else panic("only a frame is placed"),
+    frame: frame_without_plus(path[frame_start..frame_end]) else panic("only a frame is placed"),
   }
 }
 
@@ -151,155 +137,12 @@ fn Pattern.match_start(self, path: Str) -> Size {
   path.size - names.last_items(@source.count("/") + 1).join("/").size
 }
 
-// `rest` is the path without its extension. A final .* stands for just that extension if it can,
-// unless that would make a version the frame, as in a.1001.v1.2 under {shot}.{frame}.*.
-fn Pattern.find_places(self, path: Str, rest: Str) -> Places? {
-  proved require rest.bytes.is_prefix_of(path.bytes)
-  claim if result is some(places) { @is_placed(@pieces, path, places) }
-
-  exact = @fit_with_extension(path, rest) else return @fit(@pieces, path, rest)
-  if numbering.frame_before_version(rest, exact[:frame].0) is some(frame_start)
-      and @fit(@pieces, path, rest) is some(loose)
-      and loose[:frame].0 == frame_start {
-    return loose
-  }
-
-  exact
-}
-
-// Fits the pattern with the path's own extension in place of a final .*, if it has one.
-fn Pattern.fit_with_extension(self, path: Str, rest: Str) -> Places? {
-  proved require rest.bytes.is_prefix_of(path.bytes)
-  claim if result is some(places) { @is_placed(@pieces, path, places) }
-
-  if not @pieces.ends_with([:literal('.'), :anything]) { return none }
-  extension = path.bytes[rest.size + 1..].map(byte => Piece.literal(byte))
-  spec ending = extension
-  places = try @fit(@pieces[..@pieces.size - 1] + extension, path, rest)
-  proof star_matches_any_ending(@pieces, ending, path, reading_of(path, places))
-  places
-}
-
-// Tries the path without its extension, and then with it.
-fn Pattern.fit(self, pieces: [Piece], path: Str, rest: Str) -> Places? {
-  proved require rest.bytes.is_prefix_of(path.bytes), frame_count(pieces) == 1
-  claim if result is some(places) { @is_placed(pieces, path, places) }
-
-  start = @match_start(rest)
-  places = @lay_over(pieces, rest, start) else return @lay_over(pieces, path, start)
-  proof is_placed_in_longer_path(self, pieces, rest, path, places)
-  places
-}
-
-// The frame only follows a lone v, as in motion_v_0012, if the pattern fits in no other way.
-fn Pattern.lay_over(self, pieces: [Piece], path: Str, start: Size) -> Places? {
-  proved require frame_count(pieces) == 1
-  claim if result is some(found) { @is_placed(pieces, path, found) }
-
-  if @labels_frame() { return place_all(pieces, path, start, :any_label) }
-  places = try place_all(pieces, path, start, :lone_v)
-  if is_tolerated(path, places[:frame].0, :no_label) { return places }
-  place_all(pieces, path, start, :no_label) else places
-}
-
-fn place_all(pieces: [Piece], path: Str, start: Size, tolerance: Tolerance) -> Places? {
-  // A pattern that ends in an extension is first tried on a path without one.
-  if pieces.last() is some(:literal(byte)) and path.bytes.last() != byte { return none }
-
-  var attempts: Attempts = Set()
-  place(pieces, path, start, Map(), tolerance, edit attempts)
-}
-
 fn field_text(path: Str, places: Places, field: Field) -> Str? {
   (start, end) = try places.get(field)
   path[start..end]
 }
 
-fn read_frame(text: Str) -> Frame? {
-  if text.starts_with("+") { none } else { Frame.of(try text.to_int()) }
-}
-
-// Lays `pieces` over the path from `start` to its end. Each takes as much as it can.
-fn place(
-  pieces: [Piece],
-  path: Str,
-  start: Size,
-  placed: Places,
-  tolerance: Tolerance,
-  edit attempts: Attempts,
-) -> Places? {
-  claim if result is some(places) and are_sound(path, placed, tolerance) {
-    are_sound(path, places, tolerance)
-  }
-
-  claim if result is some(places) and are_sound(path, placed, tolerance) and placed.has(:version) {
-    reading_of(path, places).version_label == reading_of(path, placed).version_label
-  }
-
-  claim if result is some(places) and frame_count(pieces) == 0 {
-    places.get(:frame) == placed.get(:frame)
-  }
-
-  claim if result is some(places)
-      and are_sound(path, placed, tolerance)
-      and frame_count(pieces) <= 1 {
-    start <= path.size and lies_over(pieces, path, start, reading_of(path, places))
-  }
-
-  piece = pieces.first() else return if start == path.size { copy placed } else { none }
-  if piece is :literal(byte) {
-    return if path.get(start) == byte {
-      place(pieces[1..], path, start + 1, placed, tolerance, edit attempts)
-    } else {
-      none
-    }
-  }
-
-  repeated = pieces.filter_map(left => if left is :field(field) { placed.get(field) } else { none })
-  if not attempts.add((pieces.size, start, repeated)) { return none }
-
-  for end in reverse start..=start + path.bytes[start..].find_or_end('/') {
-    if pieces.get(1) is some(:field(:frame)) and numbering.follows_minus(path, end) { continue }
-
-    var tried = copy placed
-    if piece is :field(field) {
-      if not fits(field, path, start, end) { continue }
-      if field is :frame and not is_tolerated(path, start, tolerance) { continue }
-      if field_text(path, placed, field) is some(earlier) and earlier != path[start..end] {
-        continue
-      }
-
-      tried[field] = (start, end)
-    }
-
-    if place(pieces[1..], path, end, tried, tolerance, edit attempts) is some(places) {
-      return places
-    }
-  }
-
-  none
-}
-
-fn is_tolerated(path: [u8], frame_start: Size, tolerance: Tolerance) -> Bool {
-  digit = if path[frame_start] == '-' { frame_start + 1 } else { frame_start }
-  match tolerance {
-    :any_label => true
-    :lone_v => numbering.label_start(path, digit) is none
-    :no_label =>
-      numbering.label_start(path, digit) is none and not numbering.is_after_lone_v(path, digit)
-  }
-}
-
-fn fits(field: Field, path: [u8], start: Size, end: Size) -> Bool {
-  text = path[start..end].utf8() else return false
-  is_whole_number = not splits_number(path, start) and not splits_number(path, end)
-  match field {
-    :shot | :layer => not text.is_empty()
-    :version => is_whole_number and VersionNumber.read(text) is not none
-    :frame => is_whole_number and read_frame(text) is not none
-  }
-}
-
-fn splits_number(path: [u8], at: Size) -> Bool {
-  0 < at < path.size and path[at - 1].is_digit() and path[at].is_digit()
+// A plus sign is no part of a frame, or a.+002 could pass for a.0002.
+fn frame_without_plus(text: Str) -> Frame? {
+  if text.starts_with("+") { none } else { ranges.read_frame(text) }
 }
