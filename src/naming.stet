@@ -2,6 +2,8 @@
 import ./numbering { FrameMark, VersionNumber, VersionSource, separators }
 import ./ranges { Frame }
 
+part full_names
+
 // All that the files of one sequence have in common.
 pub data Identity {
   shot: Text,
@@ -9,8 +11,7 @@ pub data Identity {
   version_label: Text,
   version_source: VersionSource,
   layer: Text,
-  // The shot and the layer again, with any folder's name that was cut from after one of their
-  // words. That's all that tells title/end_title from title/title_end.
+  // The shot and the layer in full, or none if that's no different. See src/full_names.stet.
   full_shot: Text? = none,
   full_layer: Text? = none,
   extension: Text,
@@ -59,7 +60,8 @@ const frame_words: Set<Text> = word_set("f frame image img")
 
 fn word_set(text: Str) -> Set<Text> { Set.of(text.words().map(word => "{word}")) }
 
-// `gap` is the separator before the word, and `cut` has the folders' names that were cut after it.
+// `gap` is the separator before the word. `cut` has the folders' names that were cut after it, and
+// only src/full_names.stet uses it.
 data Word {
   gap: Text,
   text: Text,
@@ -112,6 +114,7 @@ pub fn guess(path: Str) -> Name {
 
   drop_repeats(edit levels)
   mark_layer(edit levels, versioned)
+  (full_shot, full_layer) = full_names(levels)
 
   stem_start = rest.size - stem.size
   identity = Identity {
@@ -120,8 +123,8 @@ pub fn guess(path: Str) -> Name {
     version_label,
     version_source: :guess,
     layer: join_words(levels, is_layer: true) else main_layer,
-    full_shot: full_name(levels, is_layer: false),
-    full_layer: full_name(levels, is_layer: true),
+    full_shot,
+    full_layer,
     extension,
     head: path[..stem_start + mark.start],
     tail: path[stem_start + mark.end..],
@@ -198,65 +201,35 @@ fn level_version(levels: [Level], at: Size?) -> (VersionNumber, Text)? { levels[
 
 fn is_same_word(a: Word, b: Word) -> Bool { a.text.equals_no_case_ascii(b.text) }
 
-// A name often repeats the folders above it, as in sh010/beauty/sh010_beauty.
-fn drop_repeats(edit levels: List<Level>) {
-  for inner in 1..levels.size {
-    for outer in 0..inner {
-      phrase = copy levels[outer].words
-      edit words = levels[inner].words
-      at = find_phrase(words, phrase) else continue
-      if at > 0 and not words[at].is_after_version {
-        // intro_depth is just intro in the folder depth.
-        is_pass = phrase.all(word => word.is_pass())
-        cut = words[at..at + phrase.size].map(word => if is_pass {
-          word.cut
-        } else {
-          word.gap + word.text + word.cut
-        })
-
-        words[at - 1].cut += cut.join("")
+// The layer is what follows the version, and any passes that end a name. A code such as sh010
+// overrules both: it ends the shot's name, wherever it is.
+fn mark_layer(edit levels: List<Level>, versioned: Size?) {
+  code = find_last_code(levels)
+  for at, edit level in levels {
+    is_below_version = versioned is some(above) and above < at
+    name_end = level.last_word_of_name()
+    for place, edit word in level.words {
+      word.is_layer = if code is some(code_end) and code_end.0 <= at {
+        code_end < (at, place)
+      } else {
+        is_below_version or not (name_end is some(last) and place <= last)
       }
-
-      words.remove_range(at, at + phrase.size)
     }
   }
 }
 
-fn find_phrase(words: [Word], phrase: [Word]) -> Size? {
-  for start in 0..=words.size - phrase.size {
-    if every i in 0..phrase.size { is_same_word(words[start + i], phrase[i]) } { return start }
+// Only passes and what follows the version come after this word.
+fn Level.last_word_of_name(self) -> Size? {
+  @words.find_last_where(word => not word.is_after_version and not word.is_pass())
+}
+
+// Returns the level and the word at which the path's last code ends.
+fn find_last_code(levels: [Level]) -> (Size, Size)? {
+  for at, level in reverse levels {
+    if find_shot_code(level.words) is some(place) { return (at, place) }
   }
 
   none
-}
-
-// The layer is what follows the version, and any passes that end a name. A code such as sh010
-// overrules both: it ends the shot's name, wherever it is. What was cut after a pass counts as cut
-// before it, and what was cut after a code tells no shots apart.
-fn mark_layer(edit levels: List<Level>, versioned: Size?) {
-  for at, edit level in levels {
-    is_below_version = versioned is some(above) and above < at
-    last_other =
-      level.words.find_last_where(word => not word.is_after_version and not word.is_pass())
-
-    var cut = ""
-    for place, edit word in level.words {
-      is_past_name = not (last_other is some(last) and place <= last)
-      word.is_layer = is_below_version or is_past_name
-      if is_past_name { cut += replace(edit word.cut, "") }
-    }
-
-    if last_other is some(last) { level.words[last].cut += cut }
-  }
-
-  coded = levels.find_last_where(level => find_shot_code(level.words) is not none) else return
-  code = find_shot_code(levels[coded].words) else panic("the code was just found")
-  for at in coded..levels.size {
-    for place, edit word in levels[at].words {
-      word.is_layer = at > coded or place > code
-      if at > coded or place >= code { word.cut.clear() }
-    }
-  }
 }
 
 // Finds the last word of a code such as sh010, shot_20 or sh_010_020.
@@ -279,21 +252,12 @@ fn find_shot_code(words: [Word]) -> Size? {
 
 fn starts_with_digit(text: Str) -> Bool { text.get(0) is some(byte) and byte.is_digit() }
 
-// Returns none if nothing was cut from after the name's words.
-fn full_name(levels: [Level], is_layer: Bool) -> Text? {
-  has_cut = levels.any(
-    level => level.words.any(word => word.is_layer == is_layer and not word.cut.is_empty())
-  )
-  if has_cut { join_words(levels, is_layer, with_cuts: true) } else { none }
-}
-
-fn join_words(levels: [Level], is_layer: Bool, with_cuts: Bool = false) -> Text? {
+fn join_words(levels: [Level], is_layer: Bool) -> Text? {
   var joined = ""
   for level in levels {
     for at, word in level.words.filter(word => word.is_layer == is_layer) {
       if at > 0 { joined.add(word.gap) } else if not joined.is_empty() { joined.push('/') }
       joined.add(word.text)
-      if with_cuts { joined.add(word.cut) }
     }
   }
 
