@@ -1,5 +1,6 @@
 // What the user is looking at, and what she can do to it. This module knows nothing of the screen.
 import unicode
+import ./carry_over
 import ./catalog { Catalog }
 import ./patterns { Pattern }
 import ./ranges { Span }
@@ -59,7 +60,7 @@ pub fn App.load(edit self, take listing: Listing?, take sheet: Sheet? = none) {
   before = @selected_shot()
   plans = @sheet else Frozen.of<Sheet>(Map())
   var folded = catalog.fold(@listing, @settings.pattern, plans, @settings.range)
-  folded.keep_choices(@catalog)
+  carry_over.keep_choices(edit folded, @catalog)
   @catalog = Frozen.of(folded)
   @apply_filter(before)
 

@@ -100,16 +100,6 @@ test "a shot whose problems are solved leaves the list of problems" {
   expect listed_by(overnight(), ["!\rf1-4\r", escape]) == ["title"]
 }
 
-test "a new scan keeps the open shot and its choices, or closes one that's gone" {
-  var app = overnight()
-  _ = type_into(edit app, ["\rf1-2\r", down, down, down])
-  app.load(samples.listing_of(["a.1.png", "sh010_v3.1.png"]))
-  expect type_into(edit app, [])
-    .contains("sh010\nNewest complete version: none Frames 1-2, as given")
-  app.load(samples.listing_of(["a.1.png"]))
-  expect app.open_shot() is none
-}
-
 test "any keys work on a screen of any size" (choices: List<u8>, columns: u8, rows: u8) {
   var app = overnight(), session = ui.Session.new((Int(columns), Int(rows) / 4))
   _ = render(edit session, edit app)
@@ -131,15 +121,6 @@ test "the list counts what was left out" { expect screen_of(overnight()).contain
 test "the list makes room for a shot with no version" {
   var app = App.new(samples.listing_of(["a.1.png"]))
   expect type_into(edit app, []).contains("a 1 unversioned unversioned one frame only")
-}
-
-test "deleting an excused stray doesn't excuse the real layer" {
-  renders: List<Str> = ["sh010_beauty_v1.1.exr", "sh010_depth_v1.1.exr", "sh010_depth_v1.2.exr"]
-  var app = App.new(samples.listing_of(["sh010_beauty_v1-2.exr"] + renders))
-  _ = type_into(edit app, ["\r", down, "x"])
-  app.load(samples.listing_of(renders))
-  _ = type_into(edit app, ["p\r"])
-  expect app.output == "sh010\tv1\tbeauty\t2\n"
 }
 
 test "an excused twin doesn't stand in for the one that a version lacks" {
@@ -242,15 +223,6 @@ test "x excuses and restores the sheet's layers, and no others" {
   expect screen_of(app, ["\r", down, "x", down, down, "x"]).contains("At least one layer")
 }
 
-test "an excused layer is required again if it's the last one left on the sheet" {
-  var app = with_sheet(Listing {}, "shot,layer,frames\na,bg,1\na,fg,2")
-  _ = type_into(edit app, ["\r", down, "x"])
-  app.load(none, sheet.parse("shot,layer,frames\na,bg,1\na,fg,3"))
-  expect printed_by(app, ["p\r"]) == "a\t-\tfg\t3\n"
-  app.load(none, sheet.parse("shot,layer,frames\na,bg,1"))
-  expect printed_by(app, ["p\r"]) == "a\t-\tbg\t1\n"
-}
-
 test "the screen prints steps as the reports do" {
   app = with_sheet(samples.on_twos(), samples.on_twos_sheet)
   expect screen_of(app).contains("sh010 1001-1021x2 none v1 7 to render")
@@ -332,20 +304,6 @@ test "no layer is found without a sheet, or with a pattern" {
     == "intro\tnone\t1001-1010\nintro_beauty\tv2\t1001-1010\nintro_logo\tv1\t1001-1010\n"
 }
 
-test "an excuse ends for good once the shot has no layer of that name" {
-  (beauty, preview, depth) =
-    ("sh010_beauty_v1.#.exr", "sh010_depth_v1.#.jpg", "sh010_depth_v1.#.exr")
-  var app = App.new(samples.sequences([beauty, preview]))
-  _ = type_into(edit app, ["\r", down, down, "x"])
-  app.load(samples.sequences([beauty, preview]))
-  expect screen_of(app).contains("depth excused")
-
-  app.load(samples.sequences([beauty, preview], without_1004: [depth]))
-  expect printed_by(app, ["p\r"]) == "sh010\tv1\tdepth.exr\t1004\n"
-  app.load(samples.sequences([beauty], without_1004: [depth]))
-  expect printed_by(app, ["p\r"]) == "sh010\tv1\tdepth\t1004\n"
-}
-
 test "shots that have their folder's name in different places are two shots" {
   (first, second) = ("title/title_end_v1.#.exr", "title/end_title_v2.#.exr")
   app = App.new(samples.sequences([second], without_1004: [first]))
@@ -359,23 +317,6 @@ test "a layer is asked for again if it has its folder's name in another place" {
   app = App.new(samples.sequences(["intro/v1/fog_intro_v1.#.exr", "intro/v2/intro_fog_v2.#.exr"]))
   expect printed_by(app, ["p\r"]) == "intro\tv2\tfog~intro/v*/fog_intro_v*.*.exr\t1001-1010\n"
   expect printed_by(app, ["n\r"]) == "intro\tnone\t1001-1010\n"
-}
-
-test "an excuse doesn't pass to another shot with a name that changes hands" {
-  first = ["title/title_end_v1.#.exr", "title/title_end_depth_v1.1001.exr"]
-  second = ["title/end_title_v2.#.exr", "title/end_title_depth_v2.1001.exr"]
-  var app = App.new(samples.sequences([second[0], second[1]]))
-  _ = type_into(edit app, ["\r", down, "x", escape])
-  app.load(samples.sequences([second[0], second[1]]))
-  expect printed_by(app, ["p\r"]).is_empty()
-
-  app.load(samples.sequences([first[0], first[1], second[0], second[1]]))
-  expect printed_by(app, ["p\r"])
-    == "title/end\tv1\tdepth\t1002-1010\ntitle/end_title\tv2\tdepth\t1002-1010\n"
-
-  _ = type_into(edit app, ["\r", down, "x", escape])
-  app.load(samples.sequences([second[0], second[1]]))
-  expect printed_by(app, ["p\r"]) == "title/end\tv2\tdepth\t1002-1010\n"
 }
 
 test "a shot with a row for its main keeps it, though another row spells the shot" {
