@@ -3,12 +3,12 @@ import unicode { nfc }
 import ./naming { Identity, Name, main_layer, spells }
 import ./numbering { VersionNumber }
 import ./patterns { Pattern }
+import ./placement { Found, Placed, is_own_place, times_in, times_in_found, times_placed }
 import ./ranges { Span }
-import ./repeats { Named, Repeats, can_stand_for }
 import ./scan { File, LeftOut, Listing }
 import ./sequence { Sequence }
 import ./sheet { Plan, Sheet, row_finds }
-import ./shot_names { ShotNames, can_name }
+import ./shot_names { ShotNames }
 import ./shots { Choices, Shot, Version, unstarted_version }
 import ./spellings { Spellings, have_same_rows }
 import ./suspects { FrameFile }
@@ -36,17 +36,6 @@ pub fn Catalog.warning(self) -> Text? {
 data SpelledFile { number: Text, file: FrameFile }
 
 type Groups = Map<Identity, List<SpelledFile>>
-
-data Found { identity: Identity, sequence: Sequence }
-
-// A sequence with the shot and the layer that it goes under. Twins still share their layer's name.
-data Placed {
-  found: Found,
-  shot: Text,
-  layer: Text,
-  full_shot: Text? = none,
-  is_moved: Bool = false,
-}
 
 // `range` is given to every shot.
 pub fn fold(
@@ -98,13 +87,14 @@ pub fn fold(
     drawn_is_one_sequence(found, by_identity, listing.files, pattern)
   }
 
-  var placed = place(sequences)
+  names = ShotNames.of(sequences.map(found => found.identity))
+  var placed = placement.place(sequences, names)
   plans = spell_as_files(written, placed, can_find: pattern is none)
   if pattern is none and not plans.is_empty() { placed = move_to_rows(placed, plans, written) }
 
   Catalog {
     shots: make_shots(placed, plans, range),
-    full_names: full_names(placed),
+    full_names: placement.full_names(placed, names),
     plans: proof_only(plans),
     frame_count: sequences.sum(found => found.sequence.files.size),
     sequence_count: sequences.size,
@@ -167,36 +157,6 @@ fn make_sequences(by_identity: Groups) -> List<Found> {
   sequences
 }
 
-// Names the shots, and then cuts the repeated versions from the names of each shot's layers.
-fn place(sequences: [Found]) -> List<Placed> {
-  claim every at: Int { times_placed(result, at) == times_in_found(sequences, at) }
-  claim every placed in result {
-    is_own_place(placed.shot, placed.layer, placed.found.identity)
-      and any found in sequences { identical(found, placed.found) }
-  }
-
-  identities = sequences.map(found => found.identity)
-  names = ShotNames.of(identities)
-  var in_layers = Map<Text, Repeats>()
-  for shot, members in identities.group_by(one => names.listed(one)) {
-    invariant every _, repeated in in_layers { repeated.stand_in == main_layer }
-
-    in_layers[shot] =
-      Repeats.of(members.map(one => Named { name: one.layer, version: one.version }), main_layer)
-  }
-
-  sequences.map(found => {
-    shot = names.listed(found.identity)
-    repeated = in_layers.get(shot) else panic("every shot was grouped")
-    Placed {
-      found,
-      shot,
-      layer: repeated.shorten(found.identity.layer),
-      full_shot: names.in_full(found.identity),
-    }
-  })
-}
-
 // Spells the rows as the files' shots and layers are, and as those that the rows could find are.
 fn spell_as_files(written: Sheet, sequences: [Placed], can_find: Bool) -> Sheet {
   claim have_same_rows(result, written)
@@ -208,7 +168,7 @@ fn spell_as_files(written: Sheet, sequences: [Placed], can_find: Bool) -> Sheet 
 
   var names: Spellings = Map()
   for placed in sequences {
-    placed.found.add_names(edit names, placed.shot, placed.layer)
+    add_names(placed.found, edit names, placed.shot, placed.layer)
   }
 
   plans = spellings.respell(written, names)
@@ -224,15 +184,15 @@ fn spell_as_files(written: Sheet, sequences: [Placed], can_find: Bool) -> Sheet 
     (shot, layer) = sheet.find_row(written, placed.shot)
       else sheet.cut_where(placed.shot, (head, tail) => rows.has((nfc(head), nfc(tail))))
       else continue
-    placed.found.add_names(edit names, shot, layer)
+    add_names(placed.found, edit names, shot, layer)
   }
 
   spellings.respell(written, names)
 }
 
 // Adds each name that the sequence could have as this layer, with or without twins.
-fn Found.add_names(self, edit names: Spellings, shot: Str, layer: Str) {
-  names.get_or_insert(shot, Set()).extend(@suffixes().map(suffix => layer + suffix))
+fn add_names(found: Found, edit names: Spellings, shot: Str, layer: Str) {
+  names.get_or_insert(shot, Set()).extend(suffixes_of(found).map(suffix => layer + suffix))
 }
 
 // Gives each row the main layer of the shots that it spells, preferring a row that was `written`
@@ -256,10 +216,6 @@ fn move_to_rows(sequences: [Placed], plans: Sheet, written: Sheet) -> List<Place
 
   all.sort_by(placed => placed.is_moved)
   all
-}
-
-fn full_names(sequences: [Placed]) -> Map<Text, Text> {
-  Map.of_pairs(sequences.filter_map(placed => some((placed.shot, try placed.full_shot))))
 }
 
 fn make_shots(sequences: [Placed], plans: Sheet, range: Span?) -> List<Frozen<Shot>> {
@@ -466,13 +422,15 @@ fn make_versions(sequences: [Placed]) -> List<Version> {
 
 // What can follow a layer's name, from the least telling to the most. These are the same in every
 // version and every scan, so that what the user excuses never passes to a twin.
-fn Found.suffixes(self) -> List<Text> {
+fn suffixes_of(found: Found) -> List<Text> {
   claim every suffix in result { suffix.is_empty() or suffix[0] is '.' | '~' }
 
-  paths: List<Text> = ["{@identity.head}*{@identity.tail}", @sequence.path]
-  var suffixes: List<Text> = ["", ".{@identity.extension}"]
+  paths: List<Text> = ["{found.identity.head}*{found.identity.tail}", found.sequence.path]
+  var suffixes: List<Text> = ["", ".{found.identity.extension}"]
   for path in paths {
-    suffixes.push("~" + numbering.hide_version(path, @identity.version, @identity.version_source))
+    suffixes.push(
+      "~" + numbering.hide_version(path, found.identity.version, found.identity.version_source)
+    )
   }
 
   suffixes
@@ -502,7 +460,7 @@ fn contested_names(
     var seen = Set<Text>()
     for placed in members {
       if not counts(placed) { continue }
-      for suffix in placed.found.suffixes() {
+      for suffix in suffixes_of(placed.found) {
         name = placed.layer + suffix
         if seen.has(name) { contested.add(name) } else { seen.add(name) }
         full = placed.found.identity.full_layer
@@ -532,7 +490,7 @@ fn make_version(sequences: [Placed], contested: Contested) -> Version {
 
   var layers = Map<Text, Sequence>()
   for Placed { found, layer: name, is_moved, .. } in sequences {
-    suffixes = found.suffixes()
+    suffixes = suffixes_of(found)
     suffix = suffixes.first_where(tried => not contested.has(name + tried, is_moved))
     var layer = name + (suffix else "~{found.sequence.path}")
     while layers.has(layer) { layer.push('~') }

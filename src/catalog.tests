@@ -1,15 +1,5 @@
 import ./ranges
-import ./samples { listing_of }
-
-// Each of `rows` is a sheet's shot and layer.
-fn layers_of(paths: [Str], rows: [Str] = []) -> List<Text> {
-  plans = sheet.parse("shot,layer,frames\n" + rows.map(row => "{row},1\n").join(""))
-  fold(listing_of(paths), none, plans).shots.flat_map(shot => shot.versions.flat_map(version => {
-    version.layers.map(
-      (layer, found) => "{shot.name} {version.label} {layer} {found.filled.text()}"
-    )
-  }))
-}
+import ./samples { layers_of, listing_of }
 
 test "files are grouped by shot, version and layer" {
   expect layers_of([
@@ -383,60 +373,4 @@ test "under a pattern, a version can end as a size does" {
   shots = fold(listing_of(paths), Pattern.read(`{shot}_v{version}.{frame}`)).shots
   expect shots.map(shot => (shot.name, shot.versions[0].label, shot.layers.size))
     == [("a", "v2.4k", 2)]
-}
-
-type NameWord = title | end | card
-type Words = List<NameWord> where 1 <= it.size <= 4
-
-test "names that are apart in no folder are apart in one that they repeat" (drawn: List<Words>) {
-  all = Set.of(drawn.map(words => words.map(word => word.name).join("_")))
-
-  // In that folder, end is short for title_end.
-  names = all.keys().filter(name => name.contains("title") or not all.has("title_{name}"))
-  for folder in ["", "title/", "Title/", "exr_vN/title/", "title/vN/"] {
-    var paths = List<Text>()
-    for name in names {
-      for _ in 0..2 {
-        paths.push("{folder}{name}_vN.1.exr".replace("N", "{paths.size}"))
-      }
-    }
-
-    // Each name has two versions of its own, which are one layer of one shot.
-    shots = fold(listing_of(paths.map(path => path[..]))).shots
-    expect shots.sum(shot => shot.layers.size) == names.size
-    if folder != "title/vN/" { expect shots.size == names.size }
-  }
-}
-
-test "a shot is named in full only beside one that would have its name" {
-  expect layers_of(["t/end_t_v2.1.exr"]) == ["t/end v2 main 1"]
-  expect layers_of(["t/a_t_b_v1.1.exr", "t/a_b_t_v2.2.exr"])
-    == ["t/a_b_t v2 main 2", "t/a_t_b v1 main 1"]
-  expect layers_of(["t/t_end_v1.1.exr", "t/end_t_v2.2.exr", "t/t_end_t_v3.3.exr"])
-    == ["t/end v1 main 1", "t/end_t v3 main 3", "t/end_t~ v2 main 2"]
-}
-
-test "a shot that's named in full keeps its passes and its own folders" {
-  expect layers_of([
-    "t/t_end_v1.1.exr", "t/end_t_depth_v2.2.exr", "t/end_mask_t_v2.3.exr", "t/end_t/v2/fog/4.exr",
-    "t/end_t/end_t_v2.5.exr",
-  ])
-    == [
-      "t/end v1 main 1", "t/end_t v2 depth 2", "t/end_t v2 mask 3", "t/end_t v2 fog 4",
-      "t/end_t v2 main 5",
-    ]
-}
-
-test "a folder's name beside a code, a pass or a version splits no shot or layer" {
-  (first, second) = each(
-    ("t/t_end_v1", "t/end_v2"),
-    ("t/end_v1", "t/end_v2_t"),
-    ("ep1/ep1_sh010_v1", "ep1/sh010_ep1_v2"),
-    ("sh010/sh010_fog_v1", "sh010/fog_sh010_v2"),
-    ("intro/intro_depth_v1", "intro/depth_intro_v2"),
-    ("depth/intro_v1", "depth/intro_depth_v2"),
-    ("acme/intro/acme_intro_v1", "acme/intro/intro_acme_v2"),
-  )
-  shots = fold(listing_of(["{first}.1.exr"[..], "{second}.1.exr"[..]])).shots
-  expect shots.map(shot => (shot.versions.size, shot.layers.size)) == [(2, 1)]
 }

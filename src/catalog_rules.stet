@@ -14,8 +14,6 @@ spec fn times_in_layers(layers: Map<Text, Sequence>, at: Int) -> Int {
   layers.values().sum(found => times_in(found.files, at))
 }
 
-spec fn times_in(files: [FrameFile], at: Int) -> Int { files.count(file => file.listed_at == at) }
-
 // The file has the frame, size and date of the one that was listed, whose name has this identity.
 spec fn is_as_listed(
   file: FrameFile,
@@ -64,11 +62,6 @@ spec fn is_one_sequence(
 spec fn is_named_after(layer: Str, name: Str) -> Bool {
   opaque
   layer.starts_with(name) and (layer.size == name.size or layer[name.size] is '.' | '~')
-}
-
-// These are the shot and the layer that were read, with nothing cut but versions.
-spec fn is_own_place(shot: Str, layer: Str, identity: Identity) -> Bool {
-  can_name(shot, identity) and can_stand_for(layer, identity.layer, main_layer)
 }
 
 // The layer that was read is main, and the row for this shot and layer spells the shot that was

@@ -1,8 +1,22 @@
-// Listings that several modules' tests share.
+// Listings that several modules' tests share, and a short way to say how one is folded.
+import ./catalog
 import ./scan { File, Listing }
+import ./sheet
 
 pub fn listing_of(paths: [Str]) -> Listing {
   Listing { files: paths.map(path => File { path, size: 1000, modified: Moment.epoch() }) }
+}
+
+// Returns each sequence's shot, version, layer and frames. Each of `rows` is a sheet's shot and
+// layer.
+pub fn layers_of(paths: [Str], rows: [Str] = []) -> List<Text> {
+  plans = sheet.parse("shot,layer,frames\n" + rows.map(row => "{row},1\n").join(""))
+  catalog.fold(listing_of(paths), none, plans).shots
+    .flat_map(shot => shot.versions.flat_map(version => {
+      version.layers.map(
+        (layer, found) => "{shot.name} {version.label} {layer} {found.filled.text()}"
+      )
+    }))
 }
 
 // A # in a path stands for the frames 1001 to 1010.

@@ -304,21 +304,6 @@ test "no layer is found without a sheet, or with a pattern" {
     == "intro\tnone\t1001-1010\nintro_beauty\tv2\t1001-1010\nintro_logo\tv1\t1001-1010\n"
 }
 
-test "shots that have their folder's name in different places are two shots" {
-  (first, second) = ("title/title_end_v1.#.exr", "title/end_title_v2.#.exr")
-  app = App.new(samples.sequences([second], without_1004: [first]))
-  expect screen_of(app).contains("2 shots")
-  expect printed_by(app, ["p\r"]) == "title/end\tv1\tmain\t1004\n"
-  expect printed_by(App.new(samples.sequences([first], without_1004: [second])), ["s\r"])
-    == "title/end\tv1\t1001-1010\ntitle/end_title\tv2\t1001-1003,1005-1010\ntitle/end_title\tnone\t1004\n"
-}
-
-test "a layer is asked for again if it has its folder's name in another place" {
-  app = App.new(samples.sequences(["intro/v1/fog_intro_v1.#.exr", "intro/v2/intro_fog_v2.#.exr"]))
-  expect printed_by(app, ["p\r"]) == "intro\tv2\tfog~intro/v*/fog_intro_v*.*.exr\t1001-1010\n"
-  expect printed_by(app, ["n\r"]) == "intro\tnone\t1001-1010\n"
-}
-
 test "a shot with a row for its main keeps it, though another row spells the shot" {
   text = "shot,layer,frames\nintro,logo,1001-1010\nintro_logo,{each("", "main")},1001-1010"
   both = with_sheet(samples.sequences(["intro_v2_logo.#.exr", "intro_logo_v5.#.exr"]), text)

@@ -9,14 +9,6 @@ spec fn times_in_groups(groups: Groups, at: Int) -> Int {
   groups.values().sum(files => times_spelled(files, at))
 }
 
-spec fn times_in_found(sequences: [Found], at: Int) -> Int {
-  sequences.sum(found => times_in(found.sequence.files, at))
-}
-
-spec fn times_placed(sequences: [Placed], at: Int) -> Int {
-  sequences.sum(placed => times_in(placed.found.sequence.files, at))
-}
-
 proof fn grouping_keeps_files<K: Key>(
   sequences: [Placed],
   key: fn(Placed) -> K,
