@@ -36,13 +36,6 @@ spec fn number_of(file: FrameFile, identity: Identity, listed: [File]) -> [u8] {
   if start <= end { original.path.bytes[start..end] } else { [] }
 }
 
-// One renderer can't have written both numbers, as with 007 and 12, or -007 and -12.
-spec fn is_padded_wider(wide: [u8], narrow: [u8]) -> Bool {
-  parsed_int(narrow) is not none
-    and wide.size > narrow.size
-    and if narrow.starts_with("-") { wide.starts_with("-0") } else { wide.starts_with("0") }
-}
-
 // The files' paths differ only in their frames, which are padded alike.
 spec fn is_one_sequence(
   files: [FrameFile],

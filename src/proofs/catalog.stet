@@ -1,10 +1,6 @@
 // What each stage of folding keeps true of the files that it's given.
 part of catalog
 
-spec fn times_spelled(files: [SpelledFile], at: Int) -> Int {
-  files.sum(spelled => Int(spelled.file.listed_at == at))
-}
-
 spec fn times_in_groups(groups: Groups, at: Int) -> Int {
   groups.values().sum(files => times_spelled(files, at))
 }
@@ -78,19 +74,6 @@ spec fn are_as_listed(groups: Groups, listed: [File], pattern: Pattern?) -> Bool
     every spelled in files {
       is_as_listed(spelled.file, identity, listed, pattern)
         and spelled.number == number_of(spelled.file, identity, listed)
-    }
-  }
-}
-
-// The files all come from the group, and are padded alike.
-spec fn is_drawn_from(files: [FrameFile], group: [SpelledFile]) -> Bool {
-  every file in files {
-    every other in files {
-      any a in group {
-        identical(a.file, file) and any b in group {
-          identical(b.file, other) and not is_padded_wider(a.number, b.number)
-        }
-      }
     }
   }
 }
