@@ -13,6 +13,7 @@ import ./shot_names { ShotNames }
 import ./shots { Choices, Shot, Version, unstarted_version }
 import ./spellings { Spellings, have_same_rows }
 import ./suspects { FrameFile }
+import ./twins { Contested, is_named_after }
 
 part catalog_rules, proofs/catalog
 
@@ -190,7 +191,7 @@ fn spell_as_files(written: Sheet, sequences: [Placed], can_find: Bool) -> Sheet 
 
 // Adds each name that the sequence could have as this layer, with or without twins.
 fn add_names(found: Found, edit names: Spellings, shot: Str, layer: Str) {
-  names.get_or_insert(shot, Set()).extend(suffixes_of(found).map(suffix => layer + suffix))
+  names.get_or_insert(shot, Set()).extend(twins.possible_names(found, layer))
 }
 
 // Gives each row the main layer of the shots that it spells, preferring a row that was `written`
@@ -306,60 +307,6 @@ fn make_versions(sequences: [Placed]) -> List<Version> {
   by_version.map((_, members) => make_version(members, contested))
 }
 
-// What can follow a layer's name, from the least telling to the most. These are the same in every
-// version and every scan, so that what the user excuses never passes to a twin.
-fn suffixes_of(found: Found) -> List<Text> {
-  claim every suffix in result { suffix.is_empty() or suffix[0] is '.' | '~' }
-
-  paths: List<Text> = ["{found.identity.head}*{found.identity.tail}", found.sequence.path]
-  var suffixes: List<Text> = ["", ".{found.identity.extension}"]
-  for path in paths {
-    suffixes.push(
-      "~" + numbering.hide_version(path, found.identity.version, found.identity.version_source)
-    )
-  }
-
-  suffixes
-}
-
-// The names that would fit two sequences of one version, or two layers whose full names differ.
-data Contested { among_all: Set<Text>, among_unmoved: Set<Text> }
-
-fn Contested.of(by_version: Map<VersionNumber, List<Placed>>) -> Contested {
-  Contested {
-    among_all: contested_names(by_version, _ => true),
-    among_unmoved: contested_names(by_version, placed => not placed.is_moved),
-  }
-}
-
-// What a row has moved into a shot never renames a layer that was there already.
-fn Contested.has(self, name: Str, is_moved: Bool) -> Bool {
-  if is_moved { @among_all.has(name) } else { @among_unmoved.has(name) }
-}
-
-fn contested_names(
-  by_version: Map<VersionNumber, List<Placed>>,
-  counts: fn(Placed) -> Bool,
-) -> Set<Text> {
-  var contested = Set<Text>(), full_layers = Map<Text, Text?>()
-  for _, members in by_version {
-    var seen = Set<Text>()
-    for placed in members {
-      if not counts(placed) { continue }
-      for suffix in suffixes_of(placed.found) {
-        name = placed.layer + suffix
-        if seen.has(name) { contested.add(name) } else { seen.add(name) }
-        full = placed.found.identity.full_layer
-        if not placed.is_moved and full_layers.get_or_insert(name, full) != full {
-          contested.add(name)
-        }
-      }
-    }
-  }
-
-  contested
-}
-
 // Each sequence gets a layer of its own, even if several have the same name.
 fn make_version(sequences: [Placed], contested: Contested) -> Version {
   claim every at: Int {
@@ -375,14 +322,9 @@ fn make_version(sequences: [Placed], contested: Contested) -> Version {
     and result.label == sequences[0].found.identity.version_label
 
   var layers = Map<Text, Sequence>()
-  for Placed { found, layer: name, is_moved, .. } in sequences {
-    suffixes = suffixes_of(found)
-    suffix = suffixes.first_where(tried => not contested.has(name + tried, is_moved))
-    var layer = name + (suffix else "~{found.sequence.path}")
-    while layers.has(layer) { layer.push('~') }
-
-    proof begins_with_name(layer, name)
-    layers[layer] = found.sequence
+  for placed in sequences {
+    layer = contested.name_layer(placed, layers)
+    layers[layer] = placed.found.sequence
   }
 
   first = sequences[0].found.identity

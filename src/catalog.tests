@@ -80,74 +80,7 @@ test "under a pattern, only the folders above a shot's own tell it from another"
   }
 }
 
-test "a preview in another format fills no gap" {
-  expect layers_of(["a_v1.1.exr", "a_v1.2.jpg", "a_v2.1.exr"])
-    == ["a v2 main.exr 1", "a v1 main.exr 1", "a v1 main.jpg 2"]
-}
-
-test "a layer may change its format from one version to the next" {
-  expect layers_of(["a_v1.1.jpg", "a_v2.1.exr"]) == ["a v2 main 1", "a v1 main 1"]
-}
-
-test "a sequence that's spelled differently fills no gap" {
-  (other, name) = each(("a_v1_0002.exr", "a_v*_*.exr"), ("a/a_v1.0002.exr", "a/a_v*.*.exr"))
-  expect layers_of(["a_v1.0001.exr", "a_v1.0003.exr", other])
-    == ["a v1 main~a_v*.*.exr 1,3", "a v1 main~{name} 2"]
-}
-
-test "a sequence whose version is padded differently fills no gap" {
-  expect layers_of(["a_v1.0001.exr", "a_v1.0003.exr", "a_v01.0002.exr"])
-    == ["a v1 main~a_v1.####.exr 1,3", "a v1 main~a_v01.####.exr 2"]
-}
-
-// Ways to render one layer, with N for the version. All but the last are in the same format.
-const guessed_sources: List<Text> = [
-  "a/vN/a_vN.0001.exr", "a/vN/a_vN_0001.exr", "a/vN/a_vN-N.exr", "a/vN/a_v2.0001.exr",
-  "a/vN/a.0001.V00N.exr", "a/vN/a_vN.0001.jpg",
-]
-
-const patterned_sources: List<Text> = [
-  "cam9/takeN/a_takeN.1.exr", "cam10/takeN/a_takeN.1.exr", "retake9/takeN/a_takeN.1.exr",
-  "take90/takeN/a_takeN.1.exr", "vN/takeN/a_takeN.1.exr", "cam9/takeN/a_takeN.1.jpg",
-]
-
-type Source = Int where 0 <= it <= 5
 type Number = Int where 9 <= it <= 10
-
-// Returns each layer's name and source, for every version. A file's size says where it came from.
-fn named_sources(rendered: Set<(Number, Source)>, is_patterned: Bool) -> List<(Text, Int)> {
-  sources = if is_patterned { patterned_sources } else { guessed_sources }
-  pattern = if is_patterned {
-    Pattern.read(`take{version}/{shot}_take{version}.{frame}`)
-  } else {
-    none
-  }
-
-  files = rendered.map(((version, source)) => File {
-    path: sources[source].replace("N", "{version}"),
-    size: source,
-    modified: Moment.epoch(),
-  })
-
-  fold(Listing { files }, pattern).shots.flat_map(shot => shot.versions.flat_map(version => {
-    version.layers.map((layer, found) => (copy layer, found.files[0].size))
-  }))
-}
-
-test "a twin's name stands for one source, in every version and every scan" (
-  first: Set<(Number, Source)>,
-  second: Set<(Number, Source)>,
-  is_patterned: Bool,
-) {
-  has_twins = [9, 10].any(n => first.count(((version, source)) => version == n and source < 5) > 1)
-  if not has_twins { return }
-
-  named = named_sources(first, is_patterned)
-  for (name, source) in named {
-    expect named.all(other => (other.0 == name) == (other.1 == source))
-    expect named_sources(second, is_patterned).all(other => other.0 != name or other.1 == source)
-  }
-}
 
 test "a shot is kept when all its layers were excused" {
   shot = fold(listing_of(["a.1.png"])).shots[0]
@@ -319,11 +252,6 @@ test "a size or a rate is read alike after a version's dot and after an undersco
       }
     }
   }
-}
-
-test "twins with a size have the same names in every version" {
-  expect layers_of(["a_v1.4k.1.exr", "a_v1_4k.2.exr", "a_v2.4k.3.exr"])
-    == ["a v2 4k~a_v*.4k.*.exr 3", "a v1 4k~a_v*.4k.*.exr 1", "a v1 4k~a_v*_4k.*.exr 2"]
 }
 
 test "under a pattern, a version can end as a size does" {

@@ -51,12 +51,6 @@ spec fn is_one_sequence(
   }
 }
 
-// A twin's name goes on after that of its layer.
-spec fn is_named_after(layer: Str, name: Str) -> Bool {
-  opaque
-  layer.starts_with(name) and (layer.size == name.size or layer[name.size] is '.' | '~')
-}
-
 // The layer that was read is main, and the row for this shot and layer spells the shot that was
 // read.
 spec fn is_rows_place(shot: Str, layer: Str, identity: Identity, plans: Sheet) -> Bool {

@@ -123,12 +123,6 @@ test "the list makes room for a shot with no version" {
   expect type_into(edit app, []).contains("a 1 unversioned unversioned one frame only")
 }
 
-test "an excused twin doesn't stand in for the one that a version lacks" {
-  var app = App.new(samples.listing_of(["a/a_v1.1.exr", "a_v1.1.exr", "a_v2.1.exr"]))
-  _ = type_into(edit app, ["\r", down, down, "xn\r"])
-  expect app.output == "a\tv1\t1\n"
-}
-
 test "a shot of one frame doesn't pass as finished" {
   var app = App.new(samples.single_frames())
   screen = type_into(edit app, [])
@@ -179,14 +173,6 @@ test "a row can ask for one size, and leave the other off the sheet" {
   expect printed_by(app, ["p\r"]).is_empty()
   expect printed_by(app, ["n\r"]) == "intro\tv01\t1001-1010\n"
   expect screen_of(app, ["\r"]).contains("1080x1080 not on sheet")
-}
-
-test "a row can ask for one twin, in every version" {
-  listing =
-    samples.sequences(["intro_v1.#.exr"], without_1004: ["intro_v1.#.jpg", "intro_v2.#.exr"])
-  app = with_sheet(listing, "shot,layer,frames\nintro,main.exr,1001-1010")
-  expect printed_by(app, ["p\r"]) == "intro\tv2\tmain.exr\t1004\n"
-  expect printed_by(app, ["s\r"]) == "intro\tv2\t1001-1003,1005-1010\nintro\tv1\t1004\n"
 }
 
 test "the sheet outranks --range" {

@@ -84,11 +84,6 @@ proof fn drawn_is_one_sequence(found: Found, groups: Groups, listed: [File], pat
   claim is_one_sequence(found.sequence.files, found.identity, listed, pattern)
 }
 
-proof fn begins_with_name(layer: Str, name: Str) {
-  require layer.starts_with(name), layer.size == name.size or layer[name.size] is '.' | '~'
-  claim is_named_after(layer, name)
-}
-
 spec fn is_layer(placed: Placed, layer: Str, held: Sequence) -> Bool {
   identical(placed.found.sequence, held) and is_named_after(layer, placed.layer)
 }
