@@ -1,17 +1,17 @@
 // Folds a listing's files into sequences, and groups those by shot, version and layer.
-import unicode { nfc }
 import ./naming { Identity, Name, main_layer, spells }
 import ./numbering { VersionNumber }
 import ./paddings { SpelledFile, is_drawn_from, is_padded_wider, times_spelled }
 import ./patterns { Pattern }
 import ./placement { Found, Placed, is_own_place, times_in, times_in_found, times_placed }
 import ./ranges { Span }
+import ./row_matching { is_taken_by_row, row_finds }
 import ./scan { File, LeftOut, Listing }
 import ./sequence { Sequence }
-import ./sheet { Plan, Sheet, row_finds }
+import ./sheet { Plan, Sheet }
 import ./shot_names { ShotNames }
 import ./shots { Choices, Shot, Version, unstarted_version }
-import ./spellings { Spellings, have_same_rows }
+import ./spellings { have_same_rows }
 import ./suspects { FrameFile }
 import ./twins { Contested, is_named_after }
 
@@ -87,14 +87,13 @@ pub fn fold(
   }
 
   names = ShotNames.of(sequences.map(found => found.identity))
-  var placed = placement.place(sequences, names)
-  plans = spell_as_files(written, placed, can_find: pattern is none)
-  if pattern is none and not plans.is_empty() { placed = move_to_rows(placed, plans, written) }
+  placed = placement.place(sequences, names)
+  matched = row_matching.match_rows(written, placed, can_find: pattern is none)
 
   Catalog {
-    shots: make_shots(placed, plans, range),
-    full_names: placement.full_names(placed, names),
-    plans: proof_only(plans),
+    shots: make_shots(matched.sequences, matched.sheet, range),
+    full_names: placement.full_names(matched.sequences, names),
+    plans: proof_only(matched.sheet),
     frame_count: sequences.sum(found => found.sequence.files.size),
     sequence_count: sequences.size,
     skipped,
@@ -154,67 +153,6 @@ fn make_sequences(by_identity: Groups) -> List<Found> {
   var sequences = List<Found>()
   for identity, files in by_identity { sequences += paddings.split_by_padding(identity, files) }
   sequences
-}
-
-// Spells the rows as the files' shots and layers are, and as those that the rows could find are.
-fn spell_as_files(written: Sheet, sequences: [Placed], can_find: Bool) -> Sheet {
-  claim have_same_rows(result, written)
-
-  is_ascii = written.all(
-    (shot, plan) => shot.is_ascii() and plan.named.all((layer, _) => layer.is_ascii())
-  ) and sequences.all(placed => placed.found.sequence.path.is_ascii())
-  if written.is_empty() or is_ascii { return written }
-
-  var names: Spellings = Map()
-  for placed in sequences {
-    add_names(placed.found, edit names, placed.shot, placed.layer)
-  }
-
-  plans = spellings.respell(written, names)
-  if not can_find { return plans }
-
-  var rows = Set<(Text, Text)>()
-  for shot, plan in written {
-    rows.extend(plan.named.map((layer, _) => (nfc(shot), nfc(layer))))
-  }
-
-  for placed in sequences {
-    if placed.layer != main_layer or sheet.keeps_main(plans, placed.shot) { continue }
-    (shot, layer) = sheet.find_row(written, placed.shot)
-      else sheet.cut_where(placed.shot, (head, tail) => rows.has((nfc(head), nfc(tail))))
-      else continue
-    add_names(placed.found, edit names, shot, layer)
-  }
-
-  spellings.respell(written, names)
-}
-
-// Adds each name that the sequence could have as this layer, with or without twins.
-fn add_names(found: Found, edit names: Spellings, shot: Str, layer: Str) {
-  names.get_or_insert(shot, Set()).extend(twins.possible_names(found, layer))
-}
-
-// Gives each row the main layer of the shots that it spells, preferring a row that was `written`
-// exactly so. Those layers come last, since a version takes its label from its first sequence.
-fn move_to_rows(sequences: [Placed], plans: Sheet, written: Sheet) -> List<Placed> {
-  claim every at: Int { times_placed(result, at) == times_placed(sequences, at) }
-  claim every after in result {
-    any before in sequences { follows_rows(before, after, plans) }
-  }
-
-  var all = sequences.map(placed => {
-    if placed.layer != main_layer { return placed }
-    var row = sheet.find_row(plans, placed.shot) else return placed
-    if sheet.find_row(written, placed.shot) is some(exact)
-        and sheet.has_row(plans, exact.0, exact.1) {
-      row = exact
-    }
-
-    Placed { found: placed.found, shot: row.0, layer: row.1, is_moved: true }
-  })
-
-  all.sort_by(placed => placed.is_moved)
-  all
 }
 
 fn make_shots(sequences: [Placed], plans: Sheet, range: Span?) -> List<Frozen<Shot>> {

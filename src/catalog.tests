@@ -80,8 +80,6 @@ test "under a pattern, only the folders above a shot's own tell it from another"
   }
 }
 
-type Number = Int where 9 <= it <= 10
-
 test "a shot is kept when all its layers were excused" {
   shot = fold(listing_of(["a.1.png"])).shots[0]
   expect shot.inheriting(Choices { excused: Set.of(["main"]) }).required.layers.keys() == ["main"]
@@ -114,108 +112,6 @@ test "every file is in one sequence, or is named as skipped" (names: List<(List<
     expect sizes.count(size => size == file.size) == Int(not is_skipped)
   }
 }
-
-test "a row takes only main from a shot, and only once" {
-  expect layers_of(["a_b_v1.1.exr", "a_b_depth_v1.2.exr", "a_b_main_v1.3.exr"], ["a,b"])
-    == ["a v1 b 1", "a_b v1 depth 2", "a_b_main v1 main 3"]
-  expect layers_of(["a_b_main_v1.3.exr"], ["a,b", "a_b,main"]) == ["a_b v1 main 3"]
-}
-
-test "a shot keeps main just if it has a row for that, or for a twin" {
-  kept = each("", "main", "main.exr", "main.JPG", "main~a_b_v*.*.exr")
-  expect layers_of(["a_b_v1.1.exr", "a_b_v1.2.jpg"], ["a_b,{kept}", "a,b"])
-    == ["a_b v1 main.exr 1", "a_b v1 main.jpg 2"]
-
-  other = each("depth", "Main", "main2", "main.final", "main.left.exr", "depth.exr")
-  expect layers_of(["a_b_v1.1.exr"], ["a_b,{other}", "a,b"]) == ["a v1 b 1"]
-}
-
-test "a row spells a shot's name once its repeated versions are cut" {
-  expect layers_of(["exr_v1/a_b_v1.1.exr", "exr_v2/a_b_v2.2.exr"], ["exr/a,b"])
-    == ["exr/a v2 b 2", "exr/a v1 b 1"]
-}
-
-test "no version is cut from a row's layer" {
-  expect layers_of(["a_v1_b.1.exr", "a_b_v2_v2.2.exr", "a_b_v2_v3.3.exr"], ["a,b_v2"])
-    == ["a v3 b_v2 3", "a v2 b_v2 2", "a v1 b 1"]
-}
-
-test "two sequences that one row takes are twins, and fill no gap" {
-  expect layers_of(["a_b_v1.1.exr", "a_b_v1.2.jpg", "a_b_v2.3.exr"], ["a,b"])
-    == ["a v2 b.exr 3", "a v1 b.exr 1", "a v1 b.jpg 2"]
-  expect layers_of(["a_b_v1.1.exr", "a-b_v1.2.exr"], ["a,b"])
-    == ["a v1 b~a_b_v*.*.exr 1", "a v1 b~a-b_v*.*.exr 2"]
-}
-
-test "a layer may be found by its row in one version, and by its own name in another" {
-  expect layers_of(["a_v1_b.1.exr", "a_b_v2.2.exr"], ["a,b"]) == ["a v2 b 2", "a v1 b 1"]
-}
-
-test "a shot's own layer keeps its name and its label beside one that a row takes" {
-  expect layers_of(["a_b_v01.2.jpg", "a_v1_b.1.exr", "a_b_v02.3.jpg"], ["a,b"])
-    == ["a v02 b.jpg 3", "a v1 b 1", "a v1 b.jpg 2"]
-  expect layers_of(["a_b_v1.2.exr", "a_v1_b.1.exr"], ["a,b"])
-    == ["a v1 b 1", "a v1 b~a_b_v*.*.exr 2"]
-}
-
-// Where each file is listed, by its size.
-fn places_of(listing: Listing, plans: Sheet) -> Map<Int, (Text, VersionNumber, Text)> {
-  var places = Map<Int, (Text, VersionNumber, Text)>()
-  for shot in fold(listing, none, plans).shots {
-    for version in shot.versions {
-      for layer, found in version.layers {
-        for file in found.files { places[file.size] = (shot.name, version.number, layer) }
-      }
-    }
-  }
-
-  places
-}
-
-const stems: List<Text> = [
-  "a_vN", "a_vN_b", "a/vN/b/", "a_b_vN", "a-b_vN", "a/b/vN/", "a_B_vN", "a_b_depth_vN", "a_b_c_vN",
-  "a_b_vN_c", "a_main_vN", "a_b_vN_vN",
-]
-
-const row_names: List<(Text, Text)> = [
-  ("a", "b"),
-  ("a", "main"),
-  ("a", "b_c"),
-  ("a_b", "c"),
-  ("a_b", ""),
-  ("a_b", "main.exr"),
-  ("a_b_c", "main"),
-]
-
-test "a sheet moves just the main layers that its rows spell" (
-  names: Set<(u8, Number, Bool)>,
-  choices: List<u8>,
-) {
-  var listing = Listing {}
-  for (choice, version, is_exr) in names {
-    (size, stem) = (listing.files.size, stems[choice % stems.size].replace("N", "{version}"))
-    path = "{stem}.{1000 + size}.{if is_exr { "exr" } else { "jpg" }}"
-    listing.files.push(File { path, size, modified: Moment.epoch() })
-  }
-
-  rows = row_names.filter(row => choices.any(choice => row_names[choice % row_names.size] == row))
-  text = "shot,layer,frames\n" + rows.map(((shot, layer)) => "{shot},{layer},1\n").join("")
-  with_sheet = places_of(listing, sheet.parse(text))
-  expect with_sheet.size == listing.files.size
-
-  for size, (shot, version, layer) in places_of(listing, Map()) {
-    after = with_sheet.get(size) else panic("a file was lost")
-    spelling = rows.last_where(row => ["_", "-", "/"].any(gap => shot == "{row.0}{gap}{row.1}"))
-    is_kept = rows.any(row => row.0 == shot and (row.1 == "" or without_suffix(row.1) == "main"))
-    if spelling is some(row) and without_suffix(layer) == "main" and not is_kept {
-      expect (after.0, after.1, without_suffix(after.2)) == (row.0, version, row.1)
-    } else {
-      expect after == (shot, version, layer)
-    }
-  }
-}
-
-fn without_suffix(layer: Str) -> Text { layer.cut('~').0.cut('.').0 }
 
 // N is a version, and S a size or a rate.
 const sized_paths: List<Text> = [

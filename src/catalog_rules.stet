@@ -59,12 +59,6 @@ spec fn is_rows_place(shot: Str, layer: Str, identity: Identity, plans: Sheet) -
   }
 }
 
-spec fn is_taken_by_row(shot: Str, layer: Str, plans: Sheet) -> Bool {
-  layer == "main" and any row_shot: Text {
-    any row_layer: Text { row_finds(plans, row_shot, row_layer, shot) }
-  }
-}
-
 spec fn is_right_place(
   shot: Str,
   layer: Str,
@@ -75,12 +69,6 @@ spec fn is_right_place(
   if pattern is not none { return is_own_place(shot, layer, identity) }
   is_rows_place(shot, layer, identity, plans)
     or (is_own_place(shot, layer, identity) and not is_taken_by_row(shot, layer, plans))
-}
-
-// A main layer goes under a row that spells its shot, if there's one. Any other sequence stays put.
-spec fn follows_rows(before: Placed, after: Placed, plans: Sheet) -> Bool {
-  if not is_taken_by_row(before.shot, before.layer, plans) { return identical(after, before) }
-  identical(after.found, before.found) and row_finds(plans, after.shot, after.layer, before.shot)
 }
 
 spec fn left_out(skipped: [LeftOut], files: [File], pattern: Pattern?) -> [Text] {

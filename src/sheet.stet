@@ -23,64 +23,6 @@ pub fn Plan.need_of(self, layer: Str) -> Need? { @named.get(layer) else @others 
 // The keys are the shots' names.
 pub type Sheet = Map<Text, Plan>
 
-// The shot has a row whose layer is blank, main or one of main's twins.
-spec fn has_row_for_main(plans: Sheet, shot: Str) -> Bool {
-  plans.get(shot) is some(plan)
-    and (plan.others is not none
-      or any layer, _ in plan.named { layer == "main" or naming.is_twin_of_main(layer) })
-}
-
-// The sheet has a row for this shot and layer, `name` is the two with one character between, and
-// the shot `name` has no row of its own for main.
-pub spec fn row_finds(plans: Sheet, shot: Str, layer: Str, name: Str) -> Bool {
-  not has_row_for_main(plans, name)
-    and plans.get(shot) is some(plan)
-    and plan.named.has(layer)
-    and name.size == shot.size + 1 + layer.size
-    and name.starts_with(shot)
-    and name[shot.size] is '_' | '-' | '.' | ' ' | '/'
-    and name.ends_with(layer)
-}
-
-pub fn keeps_main(plans: Sheet, shot: Str) -> Bool {
-  claim result == has_row_for_main(plans, shot)
-
-  plan = plans.get(shot) else return false
-  plan.need_of(naming.main_layer) is not none
-    or plan.named.any((layer, _) => naming.is_twin_of_main(layer))
-}
-
-const joiners = ascii_set("_-. /")
-
-// Returns the shot and the layer of the row that spells `name`, as intro,logo does intro_logo. Of
-// several, it's the one with the longest shot. There's none if the shot `name` keeps its main.
-pub fn find_row(plans: Sheet, name: Str) -> (Text, Text)? {
-  claim if result is some((shot, layer)) { row_finds(plans, shot, layer, name) }
-  claim every shot: Text {
-    every layer: Text {
-      if row_finds(plans, shot, layer, name) { result is some(row) and row.0.size >= shot.size }
-    }
-  }
-
-  if keeps_main(plans, name) { return none }
-  cut_where(name, (shot, layer) => has_row(plans, shot, layer))
-}
-
-pub fn has_row(plans: Sheet, shot: Str, layer: Str) -> Bool {
-  plans.get(shot) is some(plan) and plan.named.has(layer)
-}
-
-// Cuts `name` at the last joiner that leaves a shot and a layer which `is_row` accepts.
-pub inline fn cut_where(name: Str, is_row: fn(Str, Str) -> Bool) -> (Text, Text)? {
-  for at in reverse 0..name.size {
-    if not joiners.has(name[at]) { continue }
-    (shot, layer) = (name[..at], name[at + 1..])
-    if is_row(shot, layer) { return (shot, layer) }
-  }
-
-  none
-}
-
 pub data Refusal { row: Int? = none, reason: Text }
 
 pub fn Refusal.message(self) -> Text {

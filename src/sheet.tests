@@ -82,40 +82,3 @@ test "rows are numbered as a spreadsheet does" {
   expect outcome("shot,frames,notes\r\na,1,\"two\nlines\"\r\n\r\n,,\r\n{last}")
     .starts_with("row 5:")
 }
-
-fn row_for(name: Str, rows: [Str]) -> Text? {
-  plans = parse("shot,layer,frames\n" + rows.map(row => "{row},1\n").join(""))
-  find_row(plans, name).map(((shot, layer)) => "{shot},{layer}")
-}
-
-test "a row spells its shot, one separator and its layer" {
-  gap = each("_", "-", ".", " ", "/")
-  expect row_for("intro{gap}logo", ["intro,logo"]) == "intro,logo"
-  expect row_for("ep 1/café{gap}é_2", ["ep 1/café,é_2"]) == "ep 1/café,é_2"
-}
-
-test "a row spells nothing else, and one with a blank layer spells nothing" {
-  name = each(
-    "intro",
-    "intro_",
-    "logo",
-    "intrologo",
-    "intro__logo",
-    "intro+logo",
-    "intro_Logo",
-    "Intro_logo",
-    "intro_logo2",
-    "intro_logo_b",
-    "my_intro_logo",
-    "intro_main",
-    "intro_sky",
-    "",
-  )
-  expect row_for(name, ["intro,logo", "intro,", "outro,sky"]) is none
-}
-
-test "of two rows that spell a name, the one with the longer shot is found" {
-  expect row_for("a_b_c", ["a,b_c", "a_b,c"]) == "a_b,c"
-  expect row_for("a_b_c", ["a_b,c", "a,b_c"]) == "a_b,c"
-  expect row_for("a_b_c", ["a_b,d", "a,b_c"]) == "a,b_c"
-}

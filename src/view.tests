@@ -1,5 +1,4 @@
 import ./app { Settings }
-import ./patterns { Pattern }
 import ./samples
 import ./scan { Listing }
 import ./sessions { down, escape, listed_by, printed_by, render, screen_of, type_into, with_sheet }
@@ -234,78 +233,4 @@ test "in an open shot, a layer on twos has blanks in its strip, and a hold has n
   screen = screen_of(with_sheet(listing, "shot,layer,frames\na,bg,hold 99\na,fg,1-3x2"), ["\r"])
   expect screen.contains("bg complete {"▇".repeat(45)}\n")
   expect screen.contains("fg 1 to render {"▇".repeat(15)} {"×".repeat(15)}\n")
-}
-
-test "a layer that a row has found counts as any other does" {
-  app = with_sheet(samples.named_logo(), samples.named_logo_sheet)
-  expect screen_of(app).contains("1 shot 39 files in 4 sequences")
-  expect screen_of(app).contains("intro 1001-1010 v1 v2 1 to render")
-  expect screen_of(app, ["\r"]).contains("logo 1 to render {"▇".repeat(14)}×")
-  expect printed_by(app, ["p\r"]) == "intro\tv2\tlogo\t1004\n"
-  expect printed_by(app, ["n\r"]) == "intro\tv1\t1001-1010\n"
-  expect printed_by(app, ["s\r"]) == "intro\tv2\t1001-1003,1005-1010\nintro\tv1\t1004\n"
-  expect printed_by(app, ["\r", down, down, "xn\r"]) == "intro\tv2\t1001-1010\n"
-}
-
-test "a row finds a layer in a folder of its own" {
-  listing = samples.sequences([
-    "intro/beauty/v002/intro_beauty_v002.#.exr", "intro/logo/v002/intro_logo_v002.#.exr",
-  ])
-
-  app = with_sheet(listing, samples.named_logo_sheet)
-  expect printed_by(app, ["p\r"]).is_empty() and listed_by(app, ["!"]).is_empty()
-  expect printed_by(app, ["n\r"]) == "intro\tv002\t1001-1010\n"
-}
-
-test "a row finds a layer whose name has spaces" {
-  paths = [1001, 1002, 1006, 1008, 1009, 1010].map(n => "Title Card lower third v3_{n}.png")
-  app = with_sheet(
-    samples.listing_of(paths.map(path => path[..])),
-    "shot,layer,frames\nTitle Card,lower third,1001-1009x2",
-  )
-  expect printed_by(app, ["p\r"]) == "Title Card\tv3\tlower third\t1003-1007x2\n"
-  expect printed_by(app, ["n\r"]) == "Title Card\tnone\t1001-1009x2\n"
-}
-
-test "a row leaves alone the names that it doesn't spell, and the layers besides main" {
-  listing = samples.sequences([
-    "intro_v1.#.exr", "intro_Logo_v1.#.exr", "intro_logo2_v1.#.exr", "intro_logo_depth_v1.#.exr",
-    "intro_trees_v1.#.exr", "intrologo_v1.#.exr",
-  ])
-
-  app = with_sheet(listing, "shot,layer,frames\nintro,,1001-1010\nintro,logo,1001-1010")
-  expect printed_by(app, ["p\r"]) == "intro\tv1\tlogo\t1001-1010\n"
-  for shot in ["intro_Logo", "intro_logo", "intro_logo2", "intro_trees", "intrologo"] {
-    expect screen_of(app).contains("\n{shot} 1001-1010 v1 v1 not on sheet")
-  }
-}
-
-test "no layer is found without a sheet, or with a pattern" {
-  expect printed_by(App.new(samples.named_logo()), ["n\r"])
-    == "intro\tv2\t1001-1010\nintro_logo\tv1\t1001-1010\n"
-
-  settings = Settings { pattern: Pattern.read(`{shot}_v{version}.{frame}`) }
-  app = App.new(samples.named_logo(), settings, sheet.parse(samples.named_logo_sheet))
-  expect printed_by(app, ["n\r"])
-    == "intro\tnone\t1001-1010\nintro_beauty\tv2\t1001-1010\nintro_logo\tv1\t1001-1010\n"
-}
-
-test "a shot with a row for its main keeps it, though another row spells the shot" {
-  text = "shot,layer,frames\nintro,logo,1001-1010\nintro_logo,{each("", "main")},1001-1010"
-  both = with_sheet(samples.sequences(["intro_v2_logo.#.exr", "intro_logo_v5.#.exr"]), text)
-  expect printed_by(both, ["p\r"]).is_empty()
-  expect printed_by(both, ["n\r"]) == "intro\tv2\t1001-1010\nintro_logo\tv5\t1001-1010\n"
-
-  one = with_sheet(samples.sequences(["intro_logo_v2.#.exr"]), text)
-  expect printed_by(one, ["p\r"]) == "intro\t-\tlogo\t1001-1010\n"
-  expect printed_by(one, ["n\r"]) == "intro\tnone\t1001-1010\nintro_logo\tv2\t1001-1010\n"
-}
-
-test "a shot whose rows are for other layers still gives up its main" {
-  app = with_sheet(
-    samples.sequences(["intro_logo_v2.#.exr", "intro_logo_depth_v2.#.exr"]),
-    "shot,layer,frames\nintro,logo,1001-1010\nintro_logo,depth,1001-1010",
-  )
-  expect printed_by(app, ["p\r"]).is_empty()
-  expect printed_by(app, ["n\r"]) == "intro\tv2\t1001-1010\nintro_logo\tv2\t1001-1010\n"
 }
