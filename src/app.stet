@@ -55,11 +55,11 @@ pub fn App.new(
 pub fn App.load(edit self, take listing: Listing?, take sheet: Sheet? = none) {
   if listing is none and sheet is none { return }
   if take listing is some(scanned) { @listing = Frozen.of(scanned) }
-  if take sheet is some(plans) { @sheet = Frozen.of(plans) }
+  if take sheet is some(reread) { @sheet = Frozen.of(reread) }
 
   before = @selected_shot()
-  plans = @sheet else Frozen.of<Sheet>(Map())
-  var folded = catalog.fold(@listing, @settings.pattern, plans, @settings.range)
+  written = @sheet else Frozen.of<Sheet>(Map())
+  var folded = catalog.fold(@listing, @settings.pattern, written, @settings.range)
   carry_over.keep_choices(edit folded, @catalog)
   @catalog = Frozen.of(folded)
   @apply_filter(before)

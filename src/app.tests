@@ -326,8 +326,8 @@ fn take_step(edit app: App, edit model: Model, step: Step, layout: Layout) {
       }
     }
     :edit_sheet(rows) => if model.sheet is not none {
-      plans = model.write_sheet(rows)
-      app.load(if layout is :uncoded { some(model.listing(layout)) } else { none }, plans)
+      written = model.write_sheet(rows)
+      app.load(if layout is :uncoded { some(model.listing(layout)) } else { none }, written)
     }
   }
 
@@ -426,8 +426,8 @@ fn compare_with_model(
     },
   }
 
-  plans = rows.map(given => model.write_sheet(given))
-  var app = App.new(model.listing(layout), settings, plans)
+  written = rows.map(given => model.write_sheet(given))
+  var app = App.new(model.listing(layout), settings, written)
   for step in steps {
     take_step(edit app, edit model, step, layout)
     model.forget_lost_choices(range)

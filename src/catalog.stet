@@ -1,4 +1,10 @@
-// Folds a listing's files into sequences, and groups those by shot, version and layer.
+// Folds a listing's files into sequences, and groups those by shot, version and layer. The stages
+// are, in order:
+// 1. `gather` reads each name, by src/naming.stet or src/patterns.stet.
+// 2. src/paddings.stet splits each group of files into sequences.
+// 3. src/placement.stet puts each sequence under a shot and a layer.
+// 4. src/row_matching.stet spells the sheet as the files are, and lets its rows take sequences.
+// 5. `make_shots` groups them, and src/twins.stet tells apart the layers that share a name.
 import ./naming { Identity, Name, main_layer, spells }
 import ./numbering { VersionNumber }
 import ./paddings { SpelledFile, is_drawn_from, is_padded_wider, times_spelled }
@@ -22,7 +28,7 @@ pub data Catalog {
   // The full name of each shot that has files of its own. It stays when the listed one changes.
   full_names: Map<Text, Text> = Map(),
   // The sheet, with its names spelled as the files are.
-  plans: ProofOnly<Sheet> = proof_only(Map()),
+  sheet: ProofOnly<Sheet> = proof_only(Map()),
   frame_count: Int = 0,
   sequence_count: Int = 0,
   skipped: List<LeftOut> = [],
@@ -63,7 +69,7 @@ pub fn fold(
             and version.number == identity.version
             and any name: Text {
               is_named_after(layer, name)
-                and is_right_place(shot.name, name, identity, pattern, result.plans)
+                and is_right_place(shot.name, name, identity, pattern, result.sheet)
             }
         }
       }
@@ -71,12 +77,12 @@ pub fn fold(
   }
 
   // Every shot on the sheet is listed, even with no file, and each shot has its own rows.
-  claim have_same_rows(result.plans, written)
-  claim every name, _ in result.plans {
+  claim have_same_rows(result.sheet, written)
+  claim every name, _ in result.sheet {
     any shot in result.shots { shot.name == name }
   }
 
-  claim every shot in result.shots { has_own_plan(shot, result.plans) }
+  claim every shot in result.shots { has_own_plan(shot, result.sheet) }
 
   (by_identity, skipped) = gather(listing, pattern)
   sequences = make_sequences(by_identity)
@@ -93,7 +99,7 @@ pub fn fold(
   Catalog {
     shots: make_shots(matched.sequences, matched.sheet, range),
     full_names: placement.full_names(matched.sequences, names),
-    plans: proof_only(matched.sheet),
+    sheet: proof_only(matched.sheet),
     frame_count: sequences.sum(found => found.sequence.files.size),
     sequence_count: sequences.size,
     skipped,
@@ -101,6 +107,7 @@ pub fn fold(
   }
 }
 
+// Reads each file's name, and groups the files whose paths differ only in their frames.
 fn gather(listing: Listing, pattern: Pattern?) -> (Groups, List<LeftOut>) {
   claim every at, file in listing.files {
     times_in_groups(result.0, at) == Int(name_of(file.path, pattern) is not none)
@@ -141,6 +148,12 @@ fn gather(listing: Listing, pattern: Pattern?) -> (Groups, List<LeftOut>) {
   (by_identity, skipped)
 }
 
+fn read_name(path: Str, pattern: Pattern?) -> Name {
+  claim if succeeds { spells(path, result) }
+
+  if pattern is some(given) { given.apply(path) } else { naming.guess(path) }
+}
+
 fn make_sequences(by_identity: Groups) -> List<Found> {
   claim every at: Int {
     times_in_found(result, at) == times_in_groups(by_identity, at)
@@ -155,29 +168,30 @@ fn make_sequences(by_identity: Groups) -> List<Found> {
   sequences
 }
 
-fn make_shots(sequences: [Placed], plans: Sheet, range: Span?) -> List<Frozen<Shot>> {
+// Lists each shot that has a sequence or is on the sheet.
+fn make_shots(sequences: [Placed], sheet: Sheet, range: Span?) -> List<Frozen<Shot>> {
   claim every at: Int { times_held(result, at) == times_placed(sequences, at) }
 
   claim every shot in result {
     every version in shot.versions { is_made_of(version, shot.name, sequences) }
   }
 
-  claim every name, _ in plans {
+  claim every name, _ in sheet {
     any shot in result { shot.name == name }
   }
 
-  claim every shot in result { has_own_plan(shot, plans) }
+  claim every shot in result { has_own_plan(shot, sheet) }
 
   by_name = sequences.group_by(placed => placed.shot)
   proof grouping_keeps_files(sequences, placed => placed.shot, by_name)
   var shots = List<Frozen<Shot>>()
   for name, members in by_name {
-    invariant every shot in shots { has_own_plan(shot, plans) }
+    invariant every shot in shots { has_own_plan(shot, sheet) }
     invariant every shot in shots {
       every version in shot.versions { is_made_of(version, shot.name, sequences) }
     }
 
-    made = make_shot(name, members, range, plans.get(name))
+    made = make_shot(name, members, range, sheet.get(name))
     prove every member in members {
       any placed in sequences { identical(placed, member) }
     }
@@ -186,29 +200,23 @@ fn make_shots(sequences: [Placed], plans: Sheet, range: Span?) -> List<Frozen<Sh
     shots.push(Frozen.of(made))
   }
 
-  for name, plan in plans {
-    invariant every listed, _ in plans {
+  for name, plan in sheet {
+    invariant every listed, _ in sheet {
       (_rest.has(listed) and not by_name.has(listed)) or any shot in shots { shot.name == listed }
     }
 
-    invariant every shot in shots { has_own_plan(shot, plans) }
+    invariant every shot in shots { has_own_plan(shot, sheet) }
 
     if not by_name.has(name) { shots.push(Frozen.of(make_shot(name, [], range, plan))) }
   }
 
   prove every at: Int { times_held(shots, at) == times_placed(sequences, at) }
-  prove every name, _ in plans {
+  prove every name, _ in sheet {
     any shot in shots { shot.name == name }
   }
 
   shots.sort_by(shot => numbering.natural_key(shot.name))
   shots
-}
-
-fn read_name(path: Str, pattern: Pattern?) -> Name {
-  claim if succeeds { spells(path, result) }
-
-  if pattern is some(given) { given.apply(path) } else { naming.guess(path) }
 }
 
 fn make_shot(name: Str, sequences: [Placed], range: Span?, plan: Plan?) -> Shot {
@@ -221,7 +229,7 @@ fn make_shot(name: Str, sequences: [Placed], range: Span?, plan: Plan?) -> Shot 
   claim every version in result.versions { is_made_of(version, name, sequences) }
 
   var versions = make_versions(sequences)
-  if plan is some(rows) and unstarted_version(versions, rows) is some(version) {
+  if plan is some(given) and unstarted_version(versions, given) is some(version) {
     versions.push(version)
   }
 

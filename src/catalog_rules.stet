@@ -53,9 +53,9 @@ spec fn is_one_sequence(
 
 // The layer that was read is main, and the row for this shot and layer spells the shot that was
 // read.
-spec fn is_rows_place(shot: Str, layer: Str, identity: Identity, plans: Sheet) -> Bool {
+spec fn is_rows_place(shot: Str, layer: Str, identity: Identity, sheet: Sheet) -> Bool {
   any spelled: Text {
-    row_finds(plans, shot, layer, spelled) and is_own_place(spelled, main_layer, identity)
+    row_finds(sheet, shot, layer, spelled) and is_own_place(spelled, main_layer, identity)
   }
 }
 
@@ -64,11 +64,11 @@ spec fn is_right_place(
   layer: Str,
   identity: Identity,
   pattern: Pattern?,
-  plans: Sheet,
+  sheet: Sheet,
 ) -> Bool {
   if pattern is not none { return is_own_place(shot, layer, identity) }
-  is_rows_place(shot, layer, identity, plans)
-    or (is_own_place(shot, layer, identity) and not is_taken_by_row(shot, layer, plans))
+  is_rows_place(shot, layer, identity, sheet)
+    or (is_own_place(shot, layer, identity) and not is_taken_by_row(shot, layer, sheet))
 }
 
 spec fn left_out(skipped: [LeftOut], files: [File], pattern: Pattern?) -> [Text] {
@@ -80,7 +80,7 @@ fn name_of(path: Str, pattern: Pattern?) -> Name? {
   read_name(path, pattern) catch _ { return none }
 }
 
-spec fn has_own_plan(shot: Shot, plans: Sheet) -> Bool {
-  plan = shot.plan else return not plans.has(shot.name)
-  plans.get(shot.name) is some(listed) and identical(plan, listed)
+spec fn has_own_plan(shot: Shot, sheet: Sheet) -> Bool {
+  plan = shot.plan else return not sheet.has(shot.name)
+  sheet.get(shot.name) is some(listed) and identical(plan, listed)
 }

@@ -44,7 +44,7 @@ fn read_sheet(file: Path?) -> Sheet? { sheet.read(try file) }
 // If only one of the sheet and the folder can be read, that one is still used.
 fn rescan(edit app: App, folder: Path, sheet_file: Path?) {
   var failures = List<Text>()
-  plans = read_sheet(sheet_file) catch e {
+  written = read_sheet(sheet_file) catch e {
     failures.push("This is still the earlier sheet, since the new one failed: {e.message()}")
     none
   }
@@ -54,7 +54,7 @@ fn rescan(edit app: App, folder: Path, sheet_file: Path?) {
     none
   }
 
-  app.load(listing, plans)
+  app.load(listing, written)
   app.notice = if failures.is_empty() {
     "Scanned again: {app.catalog.frame_count.with_noun("file", "files")}."
   } else {
@@ -91,12 +91,12 @@ fn finish(app: App) -> u8 {
 fn main() -> u8 {
   options = cli.read<Options>("frames") catch e { return cli.report(e) }
   (folder, sheet_file) = (options.folder.path(), options.sheet?.path())
-  plans = read_sheet(sheet_file) catch e {
+  written = read_sheet(sheet_file) catch e {
     return io.report(1, "frames: can't use the sheet: {system.unquoted_line(e.message())}")
   }
 
   listing = scan.list(folder) catch e { return io.report(1, "frames: {e}") }
-  var app = App.new(listing, Settings { range: options.range, pattern: options.pattern }, plans)
+  var app = App.new(listing, Settings { range: options.range, pattern: options.pattern }, written)
   ending = run_on_screen(edit app, folder, sheet_file) catch e {
     return io.report(1, "frames: can't use the terminal: {e}")
   }

@@ -10,8 +10,8 @@ pub fn listing_of(paths: [Str]) -> Listing {
 // Returns each sequence's shot, version, layer and frames. Each of `rows` is a sheet's shot and
 // layer.
 pub fn layers_of(paths: [Str], rows: [Str] = []) -> List<Text> {
-  plans = sheet.parse("shot,layer,frames\n" + rows.map(row => "{row},1\n").join(""))
-  catalog.fold(listing_of(paths), none, plans).shots
+  written = sheet.parse("shot,layer,frames\n" + rows.map(row => "{row},1\n").join(""))
+  catalog.fold(listing_of(paths), none, written).shots
     .flat_map(shot => shot.versions.flat_map(version => {
       version.layers.map(
         (layer, found) => "{shot.name} {version.label} {layer} {found.filled.text()}"

@@ -42,7 +42,8 @@ pub type Shot {
 
 // The layer is in the files or on the sheet.
 pub spec fn is_layer_of(versions: [Version], plan: Plan?, layer: Text) -> Bool {
-  has_layer(versions, layer) or (plan is some(rows) and asked_of(rows, versions, layer) is not none)
+  has_layer(versions, layer)
+    or (plan is some(given) and asked_of(given, versions, layer) is not none)
 }
 
 pub spec fn lists_due(versions: [Version], plan: Plan) -> Bool {
@@ -131,7 +132,7 @@ pub fn unstarted_version(found: [Version], plan: Plan) -> Version? {
 // An excuse for a layer that the shot lacks is dropped. Returns none if the others leave no layer
 // to require, since any version would then be complete.
 pub fn Shot.of(name: Str, found: [Version], choices: Choices, take plan: Plan? = none) -> Shot? {
-  proved require if plan is some(rows) { lists_due(found, rows) }
+  proved require if plan is some(given) { lists_due(found, given) }
   claim if result is some(shot) {
     shot.name == name
       and is_permutation(shot.versions, found)
@@ -144,9 +145,9 @@ pub fn Shot.of(name: Str, found: [Version], choices: Choices, take plan: Plan? =
   }
 
   claim (result is none)
-    == if plan is some(rows) {
+    == if plan is some(given) {
       every layer: Text {
-        asked_of(rows, found, layer) is none or choices.excused.has(layer)
+        asked_of(given, found, layer) is none or choices.excused.has(layer)
       }
     } else {
       every version in found {
@@ -156,9 +157,9 @@ pub fn Shot.of(name: Str, found: [Version], choices: Choices, take plan: Plan? =
 
   versions = newest_first(found)
   layers = layer_names(versions, plan)
-  prove if plan is some(rows) {
+  prove if plan is some(given) {
     every layer: Text {
-      asked_of(rows, versions, layer) == asked_of(rows, found, layer)
+      asked_of(given, versions, layer) == asked_of(given, found, layer)
     }
   }
 
@@ -174,8 +175,8 @@ pub fn Shot.of(name: Str, found: [Version], choices: Choices, take plan: Plan? =
     kept.has(layer) == (layers.has(layer) and not choices.excused.has(layer))
   }
 
-  required = try if plan is some(rows) {
-    require_plan(kept, rows)
+  required = try if plan is some(given) {
+    require_plan(kept, given)
   } else {
     require_range(kept, versions, current)
   }
@@ -248,12 +249,12 @@ fn layer_names(versions: [Version], plan: Plan?) -> List<Text> {
   claim every layer: Text { result.has(layer) == is_layer_of(versions, plan, layer) }
 
   var names = rendered_layers(versions)
-  if plan is some(rows) {
-    if rows.others is not none and names.all(layer => rows.named.has(layer)) {
+  if plan is some(given) {
+    if given.others is not none and names.all(layer => given.named.has(layer)) {
       names.add(main_layer)
     }
 
-    names.extend(rows.named.keys())
+    names.extend(given.named.keys())
   }
 
   var sorted = names.keys()

@@ -11,16 +11,16 @@ spec fn is_kept(saying: Saying, is_said: Bool, was_said: Bool) -> Bool {
 }
 
 // The two sheets say the same of every shot, however its name and its layers' are composed.
-pub spec fn have_same_rows(plans: Sheet, written: Sheet) -> Bool {
+pub spec fn have_same_rows(sheet: Sheet, written: Sheet) -> Bool {
   every shot: Text {
     every saying: Saying {
-      is_kept(saying, sheet_says(plans, shot, saying), sheet_says(written, shot, saying))
+      is_kept(saying, sheet_says(sheet, shot, saying), sheet_says(written, shot, saying))
     }
   }
 }
 
-spec fn sheet_says(plans: Sheet, shot: Text, saying: Saying) -> Bool {
-  any name, plan in plans { nfc_spec(name) == shot and plan_says(plan, saying) }
+spec fn sheet_says(sheet: Sheet, shot: Text, saying: Saying) -> Bool {
+  any name, plan in sheet { nfc_spec(name) == shot and plan_says(plan, saying) }
 }
 
 spec fn plan_says(plan: Plan, saying: Saying) -> Bool {

@@ -14,15 +14,15 @@ pub type Spellings = Map<Text, Set<Text>>
 pub fn respell(written: Sheet, spellings: Spellings) -> Sheet {
   claim have_same_rows(result, written)
 
-  var plans = respell_shots(written, spellings)
+  var spelled = respell_shots(written, spellings)
   for shot, layers in spellings {
-    spec before = plans
-    edit plan = plans.get(shot) else continue
+    spec before = spelled
+    edit plan = spelled.get(shot) else continue
     plan.named = respell_layers(plan.named, layers)
-    proof replacing_keeps_rows(before, plans, shot)
+    proof replacing_keeps_rows(before, spelled, shot)
   }
 
-  plans
+  spelled
 }
 
 fn by_composed(names: [Text]) -> Map<Text, List<Text>> {
@@ -39,20 +39,20 @@ fn respell_shots(written: Sheet, spellings: Spellings) -> Sheet {
   claim have_same_rows(result, written)
 
   alike = by_composed(spellings.keys())
-  var plans = copy written
+  var spelled = copy written
   for name, _ in written {
-    invariant have_same_rows(plans, written)
+    invariant have_same_rows(spelled, written)
 
     if spellings.has(name) { continue }
     shot = alike.get(nfc(name))?.first() else continue
-    both = joined(plans.get(shot) else Plan {}, plans[name]) else continue
-    spec before = plans
-    plans.swap_remove(name)
-    plans[shot] = both
-    proof moving_keeps_rows(before, plans, name, shot)
+    both = joined(spelled.get(shot) else Plan {}, spelled[name]) else continue
+    spec before = spelled
+    spelled.swap_remove(name)
+    spelled[shot] = both
+    proof moving_keeps_rows(before, spelled, name, shot)
   }
 
-  plans
+  spelled
 }
 
 // A sheet may spell one shot in two ways. Returns none if those rows clash, so neither overrules
