@@ -52,6 +52,7 @@ pub fn ShotNames.of(identities: [Identity]) -> ShotNames {
       full_name = found else continue
       var name = copy full_name
       while not taken.add(name) {
+        // This and the step below spare the proof a long search.
         invariant is_marked(name, full_name)
 
         name.push('~')

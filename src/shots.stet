@@ -157,6 +157,8 @@ pub fn Shot.of(name: Str, found: [Version], choices: Choices, take plan: Plan? =
 
   versions = newest_first(found)
   layers = layer_names(versions, plan)
+
+  // Sorting the versions doesn't change what the sheet asks of them.
   prove if plan is some(given) {
     every layer: Text {
       asked_of(given, versions, layer) == asked_of(given, found, layer)

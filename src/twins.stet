@@ -13,11 +13,6 @@ pub spec fn is_named_after(layer: Str, name: Str) -> Bool {
   layer.starts_with(name) and (layer.size == name.size or layer[name.size] is '.' | '~')
 }
 
-proof fn begins_with_name(layer: Str, name: Str) {
-  require layer.starts_with(name), layer.size == name.size or layer[name.size] is '.' | '~'
-  claim is_named_after(layer, name)
-}
-
 // What can follow a layer's name, from the least telling to the most. These are the same in every
 // version and every scan, so that what the user excuses never passes to a twin.
 fn endings(found: Found) -> List<Text> {
@@ -100,7 +95,5 @@ pub fn Contested.name_layer(self, placed: Placed, named: Map<Text, Sequence>) ->
   ending = tried.first_where(one => not @has(placed.layer + one, placed.is_moved))
   var layer = placed.layer + (ending else "~{placed.found.sequence.path}")
   while named.has(layer) { layer.push('~') }
-
-  proof begins_with_name(layer, placed.layer)
   layer
 }

@@ -34,6 +34,7 @@ proof fn renaming_keeps_layers(
   claim have_same_layers(after, before)
 }
 
+// Respelling one shot's layers leaves the rest of its plan, and every other shot, as they were.
 proof fn replacing_keeps_rows(before: Sheet, after: Sheet, shot: Text) {
   require before.has(shot), after.has(shot)
   require every name: Text {
