@@ -114,6 +114,5 @@ These are the ones that neither SPEC.md nor README.md gives.
 
 ### Files
 - Hidden files, files that aren't images and links to folders are left out, and `o` lists them.
-- A link to a file has that file's size and date. One that's broken counts as empty, and so does one
-  that leads out of FOLDER, which is also reported as unreadable.
+- A link to a file has that file's size and date. One that's broken counts as empty.
 - If anything couldn't be read, the screen says so, a report is still printed, and the exit code is 1.
