@@ -34,31 +34,30 @@ fn spell_repeat(words: [Word]) -> Text {
   words.map(word => if is_pass { word.cut } else { word.gap + word.text + word.cut }).join("")
 }
 
-// Returns the shot's full name and the layer's. Each is none if it's the same as the short one.
-fn full_names(levels: [Level]) -> (Text?, Text?) {
+// Returns the full names of `shot` and `layer`. Each is none if it's the same as the short one.
+fn full_names(take levels: List<Level>, shot: Text?, layer: Text?) -> (Text?, Text?) {
   if levels.all(level => level.words.all(word => word.cut.is_empty())) { return (none, none) }
 
-  restored = with_cuts_restored(levels)
-  (shot, layer) = (join_words(restored, is_layer: false), join_words(restored, is_layer: true))
+  restore_cuts(edit levels)
+  (full_shot, full_layer) =
+    (join_words(levels, is_layer: false), join_words(levels, is_layer: true))
   (
-    if shot == join_words(levels, is_layer: false) { none } else { shot },
-    if layer == join_words(levels, is_layer: true) { none } else { layer },
+    if full_shot == shot { none } else { full_shot },
+    if full_layer == layer { none } else { full_layer },
   )
 }
 
 // What was cut after a pass goes before it, so that end_mask_title is the mask of end_title. What
 // was cut after a code tells no shots apart, and stays out.
-fn with_cuts_restored(levels: [Level]) -> List<Level> {
+fn restore_cuts(edit levels: List<Level>) {
   code = find_last_code(levels)
-  var restored = copy levels
-  for at, level in levels {
+  for at, edit level in levels {
     last = level.last_word_of_name() else continue
-    for place, word in level.words {
+    for place in 0..level.words.size {
       owner = min(place, last)
       if code is some(code_end) and code_end <= (at, owner) { break }
-      restored[at].words[owner].text += word.cut
+      cut = replace(edit level.words[place].cut, "")
+      level.words[owner].text += cut
     }
   }
-
-  restored
 }

@@ -114,15 +114,16 @@ pub fn guess(path: Str) -> Name {
 
   drop_repeats(edit levels)
   mark_layer(edit levels, versioned)
-  (full_shot, full_layer) = full_names(levels)
+  (shot, layer) = (join_words(levels, is_layer: false), join_words(levels, is_layer: true))
+  (full_shot, full_layer) = full_names(levels, shot, layer)
 
   stem_start = rest.size - stem.size
   identity = Identity {
-    shot: join_words(levels, is_layer: false) else unnamed_shot,
+    shot: shot else unnamed_shot,
     version,
     version_label,
     version_source: :guess,
-    layer: join_words(levels, is_layer: true) else main_layer,
+    layer: layer else main_layer,
     full_shot,
     full_layer,
     extension,
@@ -255,8 +256,15 @@ fn starts_with_digit(text: Str) -> Bool { text.get(0) is some(byte) and byte.is_
 fn join_words(levels: [Level], is_layer: Bool) -> Text? {
   var joined = ""
   for level in levels {
-    for at, word in level.words.filter(word => word.is_layer == is_layer) {
-      if at > 0 { joined.add(word.gap) } else if not joined.is_empty() { joined.push('/') }
+    level_start = joined.size
+    for word in level.words {
+      if word.is_layer != is_layer { continue }
+      if joined.size > level_start {
+        joined.add(word.gap)
+      } else if level_start > 0 {
+        joined.push('/')
+      }
+
       joined.add(word.text)
     }
   }
