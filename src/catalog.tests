@@ -112,50 +112,3 @@ test "every file is in one sequence, or is named as skipped" (names: List<(List<
     expect sizes.count(size => size == file.size) == Int(not is_skipped)
   }
 }
-
-// N is a version, and S a size or a rate.
-const sized_paths: List<Text> = [
-  "a_vN.S.0001",
-  "a_depth_vN.S.0001",
-  "sh010_fog_V00N.S_0001",
-  "a_ver N.S.left.0001",
-  "a_v_000N.S.0001",
-  "a.0001.vN.S",
-  "a_vN.S.25fps.0001",
-  "a/vN.S/0001",
-  "a/vN.S/a_vN.S.0001",
-  "exr_vN.S/a_vN.0001",
-  "sh010_vN.S/fog_vN.S.0001",
-  "vN.S/a_0001_v_0003",
-]
-
-test "a size or a rate is read alike after a version's dot and after an underscore" (
-  width: u16,
-  height: u16,
-) {
-  set_time_limit(120s)
-  for size in ["{width}x{height}", "{height}X{width}", "{width}k", "{width}P", "{width}Fps"] {
-    for path in sized_paths {
-      for versions in [["9", "10"], ["1.2", "1.10b"]] {
-        (dotted, apart) = (
-          versions.map(n => path.replace("N", n).replace("S", size) + ".exr"),
-          versions.map(
-            n => path.replace("N.S", "{n}_S").replace("N", n).replace("S", size) + ".exr"
-          ),
-        )
-
-        expect layers_of(dotted.map(one => one[..])) == layers_of(apart.map(one => one[..]))
-      }
-    }
-  }
-}
-
-test "under a pattern, a version can end as a size does" {
-  paths: List<Str> = [
-    "v1.4k/a_v1.4k.1.exr", "v1.4k/a_v1.4k.01.exr", "v2.4k/a_v2.4k.1.exr", "v2.4k/a_v2.4k.01.exr",
-  ]
-
-  shots = fold(listing_of(paths), Pattern.read(`{shot}_v{version}.{frame}`)).shots
-  expect shots.map(shot => (shot.name, shot.versions[0].label, shot.layers.size))
-    == [("a", "v2.4k", 2)]
-}

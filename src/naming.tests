@@ -1,6 +1,6 @@
 import ./app { App }
-import ./samples
-import ./sessions { printed_by }
+import ./samples { layers_of }
+import ./sessions { printed_by, screen_of, with_sheet }
 
 fn read(path: Str) -> Text {
   Name { identity, frame } = guess(path)
@@ -150,4 +150,50 @@ test "a size is no part of the version, even if its end is taken for the frame" 
 
 test "a size is no part of the version, even if the frame is joined to it" {
   expect read("a_v1.1080p0001.exr") == "a | v1 | 1080p | 1"
+}
+
+// N is a version, and S a size or a rate.
+const sized_paths: List<Text> = [
+  "a_vN.S.0001",
+  "a_depth_vN.S.0001",
+  "sh010_fog_V00N.S_0001",
+  "a_ver N.S.left.0001",
+  "a_v_000N.S.0001",
+  "a.0001.vN.S",
+  "a_vN.S.25fps.0001",
+  "a/vN.S/0001",
+  "a/vN.S/a_vN.S.0001",
+  "exr_vN.S/a_vN.0001",
+  "sh010_vN.S/fog_vN.S.0001",
+  "vN.S/a_0001_v_0003",
+]
+
+test "a size or a rate is read alike after a version's dot and after an underscore" (
+  width: u16,
+  height: u16,
+) {
+  set_time_limit(120s)
+  for size in ["{width}x{height}", "{height}X{width}", "{width}k", "{width}P", "{width}Fps"] {
+    for path in sized_paths {
+      for versions in [["9", "10"], ["1.2", "1.10b"]] {
+        (dotted, apart) = (
+          versions.map(n => path.replace("N", n).replace("S", size) + ".exr"),
+          versions.map(
+            n => path.replace("N.S", "{n}_S").replace("N", n).replace("S", size) + ".exr"
+          ),
+        )
+
+        expect layers_of(dotted.map(one => one[..])) == layers_of(apart.map(one => one[..]))
+      }
+    }
+  }
+}
+
+test "a row can ask for one size, and leave the other off the sheet" {
+  listing =
+    samples.sequences(["intro_v01.1920x1080.#.exr"], without_1004: ["intro_v01.1080x1080.#.exr"])
+  app = with_sheet(listing, "shot,layer,frames\nintro,1920x1080,1001-1010")
+  expect printed_by(app, ["p\r"]).is_empty()
+  expect printed_by(app, ["n\r"]) == "intro\tv01\t1001-1010\n"
+  expect screen_of(app, ["\r"]).contains("1080x1080 not on sheet")
 }

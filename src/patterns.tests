@@ -1,4 +1,5 @@
 import ./app { App, Settings }
+import ./catalog
 import ./samples
 import ./scan { Listing }
 import ./sessions { printed_by }
@@ -150,4 +151,14 @@ test "any other number before the extension is the frame" {
   expect applied(`{shot}.{frame}.*`, "a.01.motion_v.1001.exr").ends_with("| 1001")
   expect applied(`{shot}_v{version}.{frame}.*`, "a.101_v1.2.12.exr") == "a.101 | v1.2 | main | 12"
   expect applied(`{shot}_v{version}.{frame}.*`, "a.100_v0.100.0.exr") == "a.100 | v0.100 | main | 0"
+}
+
+test "under a pattern, a version can end as a size does" {
+  paths: List<Str> = [
+    "v1.4k/a_v1.4k.1.exr", "v1.4k/a_v1.4k.01.exr", "v2.4k/a_v2.4k.1.exr", "v2.4k/a_v2.4k.01.exr",
+  ]
+
+  shots = catalog.fold(samples.listing_of(paths), Pattern.read(`{shot}_v{version}.{frame}`)).shots
+  expect shots.map(shot => (shot.name, shot.versions[0].label, shot.layers.size))
+    == [("a", "v2.4k", 2)]
 }

@@ -165,15 +165,6 @@ test "a shot of one frame is only in doubt while it's off the sheet" {
   expect listed_by(app, ["!"]) == ["sh050"]
 }
 
-test "a row can ask for one size, and leave the other off the sheet" {
-  listing =
-    samples.sequences(["intro_v01.1920x1080.#.exr"], without_1004: ["intro_v01.1080x1080.#.exr"])
-  app = with_sheet(listing, "shot,layer,frames\nintro,1920x1080,1001-1010")
-  expect printed_by(app, ["p\r"]).is_empty()
-  expect printed_by(app, ["n\r"]) == "intro\tv01\t1001-1010\n"
-  expect screen_of(app, ["\r"]).contains("1080x1080 not on sheet")
-}
-
 test "the sheet outranks --range" {
   range = ranges.Span { first: 1001, last: 1012 }
   expect printed_by(with_sheet(samples.short_night(), samples.short_night_sheet, range), ["p\r"])
